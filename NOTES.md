@@ -1,0 +1,14 @@
+# Notes
+
+## Open questions about the spec
+- **Can a contact open?** A real table leg pushes but can't pull. The spec says that a resisted load does *no* work on any allowed motion, which is only true of contacts that stay closed. So here a contact holds both ways, and lifting off isn't one of the movements that it leaves free.
+- **What's the central axis of a pure turn or a pure slide?** No line is singled out, so there's none. The same goes for no load and no motion.
+
+## Rules that must always hold
+1. No number is ever rounded, and none overflows.
+2. The power of a load on a motion is exactly the same at every reference point.
+3. Each load is correctly classed as nothing, a pure force, a pure turn or a mixture, wherever it's measured.
+4. On a load's central axis, all the turning that's left is about that axis. On a motion's, all the sliding is along it.
+5. A resisted load does no work on any allowed motion, and a load that does no work on any of them is resisted.
+6. Joints in parallel allow just the motions that all of them allow. Joints in series resist just the loads that all of them resist.
+7. A freedom is never counted twice, however many joints or contacts repeat each other.

@@ -1,0 +1,3 @@
+// Rigid motions (twists) and loads (wrenches) in exact fractions.
+
+pub module
