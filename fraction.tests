@@ -1,0 +1,43 @@
+type Denominator = i16 where it != 0
+
+test "a fraction is kept in lowest terms, with its sign on top" {
+  expect "{Fraction(6, 8)}" == "3/4"
+  expect "{Fraction(6, -8)}" == "-3/4"
+  expect "{Fraction(-6, -3)}" == "2"
+  expect "{Fraction(0, -5)}" == "0"
+}
+
+test "equal values are equal fractions" (top: i16, bottom: Denominator, factor: Denominator) {
+  expect Fraction(Int(top) * factor, Int(bottom) * factor) == Fraction(top, bottom)
+}
+
+test "arithmetic follows the school rules" (a: i16, b: Denominator, c: i16, d: Denominator) {
+  left = Fraction(a, b)
+  right = Fraction(c, d)
+  expect left.add(right) == Fraction(Int(a) * d + Int(c) * b, Int(b) * d)
+  expect left.sub(right) == Fraction(Int(a) * d - Int(c) * b, Int(b) * d)
+  expect left.mul(right) == Fraction(Int(a) * c, Int(b) * d)
+  expect left.div(right) == if c == 0 { none } else { some(Fraction(Int(a) * d, Int(b) * c)) }
+  expect left.compare(right) == left.sub(right).numerator.sign()
+  expect left.is_zero() == (a == 0)
+}
+
+test "nothing overflows or rounds" {
+  expect "{Fraction(Int.min_value(), -1)}" == "9223372036854775808"
+  expect Fraction(1, 10).add(Fraction(2, 10)) == Fraction(3, 10)
+
+  tiny = Fraction(1, Int.max_value())
+  expect "{tiny.mul(tiny)}" == "1/85070591730234615847396907784232501249"
+  expect Fraction(1).add(tiny.mul(tiny)).sub(Fraction(1)).div(tiny) == tiny
+}
+
+test "a zero denominator is refused" {
+  expect Fraction.of_integers(Integer.from_int(1), Integer.from_int(0)) is none
+  expect Fraction(0).div(Fraction(0)) is none
+}
+
+test "a fraction converts to the nearest float" {
+  expect Fraction(-3, 4).to_float() == -0.75
+  huge = Fraction.of_integers(Integer.from_int(10).pow(400), Integer.from_int(3))
+  expect huge is some(fraction) and fraction.to_float() is none
+}
