@@ -1,5 +1,6 @@
 // Exact fractions of any size.
-import big { Integer }
+import big { Integer, Nat }
+import system
 
 // A fraction is kept in lowest terms with a positive denominator, so `==` compares values.
 pub type Fraction { pub readonly numerator: Integer, pub readonly denominator: Integer }
@@ -23,6 +24,28 @@ pub fn Fraction.new(numerator: Int, denominator: Int = 1) -> Fraction {
 // Returns none if the denominator is zero.
 pub fn Fraction.of_integers(numerator: Integer, denominator: Integer) -> Fraction? {
   if denominator.is_zero() { none } else { in_lowest_terms(numerator, denominator) }
+}
+
+// Reads a whole number, a fraction or a decimal, such as "7", "-3/4" or "0.125". Returns none for
+// anything else. There may be any number of digits, so limit the size of text that you don't trust.
+pub fn Fraction.parse(text: Str) -> Fraction? {
+  if text.cut('/') is (numerator, some(denominator)) {
+    return Fraction.of_integers(try parse_signed(numerator), try parse_digits(denominator))
+  }
+
+  if text.cut('.') is (whole, some(places)) {
+    if parse_digits(places) is none { return none }
+    scale = Integer.from_int(10).pow(places.size)
+    return Fraction.of_integers(try parse_signed("{whole}{places}"), scale)
+  }
+
+  Fraction.of_integers(try parse_signed(text), Integer.from_int(1))
+}
+
+fn parse_signed(text: Str) -> Integer? { Integer.parse_decimal(text, system.no_limit) }
+
+fn parse_digits(text: Str) -> Integer? {
+  (try Nat.parse_decimal(text, system.no_limit)).to_integer()
 }
 
 pub fn Fraction.is_zero(self) -> Bool { @numerator.is_zero() }

@@ -41,3 +41,41 @@ test "a fraction converts to the nearest float" {
   huge = Fraction.of_integers(Integer.from_int(10).pow(400), Integer.from_int(3))
   expect huge is some(fraction) and fraction.to_float() is none
 }
+
+test "whole numbers, fractions and decimals are read exactly" {
+  expect Fraction.parse("+7") == Fraction(7)
+  expect Fraction.parse("-6/8") == Fraction(-3, 4)
+  expect Fraction.parse("0.1") == Fraction(1, 10)
+  expect Fraction.parse("-0.125") == Fraction(-1, 8)
+  expect Fraction.parse("-.5") == Fraction(-1, 2)
+  expect Fraction.parse("-0") == Fraction(0)
+}
+
+test "other text is refused" {
+  text = each(
+    "",
+    "-",
+    ".",
+    "1.",
+    ".-5",
+    "1.2.3",
+    "1/0",
+    "1/",
+    "/2",
+    "1/-2",
+    "1/2/3",
+    "0.5/2",
+    " 1",
+    "1e3",
+  )
+  expect Fraction.parse(text) is none
+}
+
+test "a printed fraction reads back" (top: Int, bottom: Denominator) {
+  expect Fraction.parse("{Fraction(top, bottom)}") == Fraction(top, bottom)
+}
+
+test "a fraction may have any number of digits" {
+  text = "1/{"7".repeat(6000)}"
+  expect Fraction.parse(text) is some(fraction) and "{fraction}" == text
+}
