@@ -1,9 +1,14 @@
 // Exact fractions of any size.
 import big { Integer, Nat }
 import system
+import ./rational { Rational, quotient, ratio, zero }
 
 // A fraction is kept in lowest terms with a positive denominator, so `==` compares values.
 pub type Fraction { pub readonly numerator: Integer, pub readonly denominator: Integer }
+  claim @denominator.value() > 0
+
+// The number that the fraction stands for, for use in claims.
+pub spec fn Fraction.value(self) -> Rational { ratio(@numerator.value(), @denominator.value()) }
 
 pub Fraction is Equal
 
@@ -17,12 +22,18 @@ pub Fraction is Shown {
 // use `of_integers`.
 pub fn Fraction.new(numerator: Int, denominator: Int = 1) -> Fraction {
   require denominator != 0
+  claim result.value() == quotient(numerator, denominator)
 
   in_lowest_terms(Integer.from_int(numerator), Integer.from_int(denominator))
 }
 
 // Returns none if the denominator is zero.
 pub fn Fraction.of_integers(numerator: Integer, denominator: Integer) -> Fraction? {
+  claim (result is none) == (denominator.value() == 0)
+  claim if result is some(fraction) {
+    fraction.value() == quotient(numerator.value(), denominator.value())
+  }
+
   if denominator.is_zero() { none } else { in_lowest_terms(numerator, denominator) }
 }
 
@@ -48,25 +59,62 @@ fn parse_digits(text: Str) -> Integer? {
   (try Nat.parse_decimal(text, system.no_limit)).to_integer()
 }
 
-pub fn Fraction.is_zero(self) -> Bool { @numerator.is_zero() }
+pub fn Fraction.is_zero(self) -> Bool {
+  claim result == (@value() == zero())
+
+  proof rational.cross_multiply(@numerator.value(), @denominator.value(), 0, 1)
+  @numerator.is_zero()
+}
 
 pub fn Fraction.neg(self) -> Fraction {
+  claim result.value() == @value().negated()
+
+  proof rational.negate_ratio(@numerator.value(), @denominator.value())
   Fraction { numerator: @numerator.neg(), denominator: @denominator }
 }
 
 pub fn Fraction.add(self, other: Fraction) -> Fraction {
+  claim result.value() == @value().plus(other.value())
+
+  proof rational.add_ratios(
+    @numerator.value(),
+    @denominator.value(),
+    other.numerator.value(),
+    other.denominator.value(),
+  )
   numerator = @numerator.mul(other.denominator).add(other.numerator.mul(@denominator))
   in_lowest_terms(numerator, @denominator.mul(other.denominator))
 }
 
-pub fn Fraction.sub(self, other: Fraction) -> Fraction { @add(other.neg()) }
+pub fn Fraction.sub(self, other: Fraction) -> Fraction {
+  claim result.value() == @value().minus(other.value())
+
+  @add(other.neg())
+}
 
 pub fn Fraction.mul(self, other: Fraction) -> Fraction {
+  claim result.value() == @value().times(other.value())
+
+  proof rational.multiply_ratios(
+    @numerator.value(),
+    @denominator.value(),
+    other.numerator.value(),
+    other.denominator.value(),
+  )
   in_lowest_terms(@numerator.mul(other.numerator), @denominator.mul(other.denominator))
 }
 
 // Returns none if the divisor is zero.
 pub fn Fraction.div(self, divisor: Fraction) -> Fraction? {
+  claim (result is none) == (divisor.value() == zero())
+  claim if result is some(share) { share.value().times(divisor.value()) == @value() }
+
+  proof rational.division_is_undone(
+    @numerator.value(),
+    @denominator.value(),
+    divisor.numerator.value(),
+    divisor.denominator.value(),
+  )
   Fraction.of_integers(@numerator.mul(divisor.denominator), @denominator.mul(divisor.numerator))
 }
 
@@ -79,16 +127,22 @@ pub fn Fraction.compare(self, other: Fraction) -> Int {
 pub fn Fraction.to_float(self) -> F64? { @numerator.divide_to_float(@denominator) }
 
 fn in_lowest_terms(numerator: Integer, denominator: Integer) -> Fraction {
+  proved require denominator.value() != 0
+  claim result.value() == quotient(numerator.value(), denominator.value())
+
   // Dividing by a factor that has the denominator's sign leaves the denominator positive.
   gcd = numerator.magnitude.gcd(denominator.magnitude).to_integer()
   factor = if denominator.negative { gcd.neg() } else { gcd }
-  Fraction {
-    numerator: divide_exactly(numerator, factor),
-    denominator: divide_exactly(denominator, factor),
-  }
+  top = divide_exactly(numerator, factor)
+  bottom = divide_exactly(denominator, factor)
+  proof rational.cancel_factor(top.value(), bottom.value(), factor.value())
+  Fraction { numerator: top, denominator: bottom }
 }
 
+// The library's gcd isn't proved, so the remainder is checked on every call.
 fn divide_exactly(number: Integer, factor: Integer) -> Integer {
+  claim factor.value() != 0 and result.value() * factor.value() == number.value()
+
   division = number.div_rem_truncated(factor) else panic("a common divisor isn't zero")
   if not division.remainder.is_zero() { panic("a common divisor leaves no remainder") }
   take division.quotient

@@ -3,5 +3,9 @@
 pub module
 
 import ./fraction
+import ./rational
+
+// The claims are stated in this type, which only proofs can use.
+pub type Rational = rational.Rational
 
 pub type Fraction = fraction.Fraction
