@@ -4,8 +4,10 @@ pub module
 
 import ./fraction
 import ./rational
+import ./vector
 
 // The claims are stated in this type, which only proofs can use.
 pub type Rational = rational.Rational
 
 pub type Fraction = fraction.Fraction
+pub type Vector = vector.Vector

@@ -1,0 +1,42 @@
+// Points and directions in space, on right-handed axes.
+import ./fraction { Fraction }
+
+pub data Vector { x: Fraction, y: Fraction, z: Fraction }
+
+pub Vector is Shown {
+  fn text(self) -> Text { "({@x}, {@y}, {@z})" }
+}
+
+// Makes a vector of whole numbers. For other parts, write `Vector { x, y, z }`.
+pub fn Vector.new(x: Int, y: Int, z: Int) -> Vector {
+  Vector { x: Fraction(x), y: Fraction(y), z: Fraction(z) }
+}
+
+// The vector with no length, which as a point is the origin.
+pub fn Vector.zero() -> Vector { Vector(0, 0, 0) }
+
+pub fn Vector.is_zero(self) -> Bool { @x.is_zero() and @y.is_zero() and @z.is_zero() }
+
+pub fn Vector.neg(self) -> Vector { Vector { x: @x.neg(), y: @y.neg(), z: @z.neg() } }
+
+pub fn Vector.add(self, other: Vector) -> Vector {
+  Vector { x: @x.add(other.x), y: @y.add(other.y), z: @z.add(other.z) }
+}
+
+pub fn Vector.sub(self, other: Vector) -> Vector { @add(other.neg()) }
+
+pub fn Vector.scale(self, factor: Fraction) -> Vector {
+  Vector { x: @x.mul(factor), y: @y.mul(factor), z: @z.mul(factor) }
+}
+
+pub fn Vector.dot(self, other: Vector) -> Fraction {
+  @x.mul(other.x).add(@y.mul(other.y)).add(@z.mul(other.z))
+}
+
+pub fn Vector.cross(self, other: Vector) -> Vector {
+  Vector {
+    x: @y.mul(other.z).sub(@z.mul(other.y)),
+    y: @z.mul(other.x).sub(@x.mul(other.z)),
+    z: @x.mul(other.y).sub(@y.mul(other.x)),
+  }
+}
