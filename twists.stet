@@ -5,9 +5,11 @@ pub module
 import ./fraction
 import ./rational
 import ./vector
+import ./wrench
 
 // The claims are stated in this type, which only proofs can use.
 pub type Rational = rational.Rational
 
 pub type Fraction = fraction.Fraction
 pub type Vector = vector.Vector
+pub type Wrench = wrench.Wrench

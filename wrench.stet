@@ -1,0 +1,42 @@
+// Loads on a rigid body.
+import ./fraction { Fraction }
+import ./vector { Vector }
+
+// A load: a force, and the moment of the whole load about the reference point `at`. `==` compares
+// these numbers, so use `is_same_load` for loads that may be measured at different points.
+pub data Wrench { at: Vector, force: Vector, moment: Vector }
+
+pub Wrench is Shown {
+  fn text(self) -> Text { "force {@force}, moment {@moment} about {@at}" }
+}
+
+// A force that acts through a point.
+pub fn Wrench.of_force(force: Vector, at: Vector) -> Wrench {
+  Wrench { at, force, moment: Vector.zero() }
+}
+
+// A pure turn, or couple, which has the same moment about every point.
+pub fn Wrench.of_turn(moment: Vector) -> Wrench {
+  Wrench { at: Vector.zero(), force: Vector.zero(), moment }
+}
+
+// Returns the same load, measured at another point.
+pub fn Wrench.shifted_to(self, point: Vector) -> Wrench {
+  Wrench { at: point, force: @force, moment: @moment.add(@force.cross(point.sub(@at))) }
+}
+
+// Returns both loads acting together, measured at this one's reference point.
+pub fn Wrench.add(self, other: Wrench) -> Wrench {
+  moment = @moment.add(other.shifted_to(@at).moment)
+  Wrench { at: @at, force: @force.add(other.force), moment }
+}
+
+pub fn Wrench.scale(self, factor: Fraction) -> Wrench {
+  Wrench { at: @at, force: @force.scale(factor), moment: @moment.scale(factor) }
+}
+
+// Returns the load that balances this one.
+pub fn Wrench.neg(self) -> Wrench { @scale(Fraction(-1)) }
+
+// Returns true if the two have the same effect on a rigid body, wherever each is measured.
+pub fn Wrench.is_same_load(self, other: Wrench) -> Bool { self == other.shifted_to(@at) }
