@@ -1,6 +1,7 @@
 // Inputs for generated tests. The numbers are few and small, so that zeros, right angles and
 // parallel lines, which are the special cases of this subject, come up often.
 import ./fraction { Fraction }
+import ./twist { Twist }
 import ./vector { Vector }
 import ./wrench { Wrench }
 
@@ -18,4 +19,8 @@ pub fn Arrow.vector(self) -> Vector {
 
 pub fn SixParts.wrench(self) -> Wrench {
   Wrench { at: @at.vector(), force: @direction.vector(), moment: @moment.vector() }
+}
+
+pub fn SixParts.twist(self) -> Twist {
+  Twist { at: @at.vector(), spin: @direction.vector(), velocity: @moment.vector() }
 }

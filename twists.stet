@@ -4,6 +4,7 @@ pub module
 
 import ./fraction
 import ./rational
+import ./twist
 import ./vector
 import ./wrench
 
@@ -12,4 +13,5 @@ pub type Rational = rational.Rational
 
 pub type Fraction = fraction.Fraction
 pub type Vector = vector.Vector
+pub type Twist = twist.Twist
 pub type Wrench = wrench.Wrench

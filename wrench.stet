@@ -1,5 +1,6 @@
 // Loads on a rigid body.
 import ./fraction { Fraction }
+import ./twist { Twist }
 import ./vector { Vector }
 
 // A load: a force, and the moment of the whole load about the reference point `at`. `==` compares
@@ -40,3 +41,9 @@ pub fn Wrench.neg(self) -> Wrench { @scale(Fraction(-1)) }
 
 // Returns true if the two have the same effect on a rigid body, wherever each is measured.
 pub fn Wrench.is_same_load(self, other: Wrench) -> Bool { self == other.shifted_to(@at) }
+
+// Returns the rate at which the load does work on a body that moves like this. The two may be
+// measured at different points.
+pub fn Wrench.power(self, motion: Twist) -> Fraction {
+  @force.dot(motion.shifted_to(@at).velocity).add(@moment.dot(motion.spin))
+}

@@ -42,3 +42,17 @@ test "sums and multiples behave as they do for numbers" (a: SixParts, b: SixPart
   expect first.add(second).add(second.neg()) == first
   expect first.add(second).scale(factor) == first.scale(factor).add(second.scale(factor))
 }
+
+test "only the part of a push that swings a door does work" {
+  swing = Twist.of_spin(Vector(0, 0, 3), at: Vector.zero())
+  handle = Vector(2, 0, 1)
+  expect Wrench.of_force(Vector(0, 10, 0), handle).power(swing) == Fraction(60)
+  expect Wrench.of_force(Vector(0, -10, 0), handle).power(swing) == Fraction(-60)
+  expect Wrench.of_force(Vector(7, 0, -9), handle).power(swing) == Fraction(0)
+  expect Wrench.of_turn(Vector(1, 1, 5)).power(swing) == Fraction(15)
+}
+
+test "power is the same at every point" (load: SixParts, motion: SixParts, p: Arrow, q: Arrow) {
+  (wrench, twist) = (load.wrench(), motion.twist())
+  expect wrench.shifted_to(p.vector()).power(twist.shifted_to(q.vector())) == wrench.power(twist)
+}
