@@ -1,4 +1,5 @@
 // Motions of a rigid body.
+import ./axis { Axis }
 import ./fraction { Fraction }
 import ./vector { Vector }
 
@@ -6,6 +7,9 @@ import ./vector { Vector }
 // that's at the reference point `at`. `==` compares these numbers, so use `is_same_motion` for
 // motions that may be measured at different points.
 pub data Twist { at: Vector, spin: Vector, velocity: Vector }
+
+// What a motion comes to once it's made as simple as it can be.
+pub type MotionKind = still | pure_spin | pure_slide | screw
 
 pub Twist is Shown {
   fn text(self) -> Text { "spin {@spin}, velocity {@velocity} at {@at}" }
@@ -41,3 +45,18 @@ pub fn Twist.neg(self) -> Twist { @scale(Fraction(-1)) }
 
 // Returns true if the two move every point alike, wherever each is measured.
 pub fn Twist.is_same_motion(self, other: Twist) -> Bool { self == other.shifted_to(@at) }
+
+// A motion is a pure spin if some point stands still, which needn't be `at`.
+pub fn Twist.kind(self) -> MotionKind {
+  if @spin.is_zero() {
+    return if @velocity.is_zero() { :still } else { :pure_slide }
+  }
+
+  if @spin.dot(@velocity).is_zero() { :pure_spin } else { :screw }
+}
+
+// Returns the line on which the velocity is parallel to the spin. For a pure spin, that's the line
+// that stands still. A motion with no spin is the same at every point, and has none.
+pub fn Twist.central_axis(self) -> Axis? {
+  axis.central(@spin, @shifted_to(Vector.zero()).velocity)
+}

@@ -30,3 +30,29 @@ test "velocities add and scale at every point" (a: SixParts, b: SixParts, n: Num
     first.shifted_to(point).velocity.scale(n.fraction()).sub(second.shifted_to(point).velocity)
   expect first.scale(n.fraction()).add(second.neg()).shifted_to(point).velocity == expected
 }
+
+test "each kind of motion is recognized from any point" (point: Arrow) {
+  spin = Twist.of_spin(Vector(0, 0, 4), at: Vector(1, 2, 3))
+  slide = Twist.of_slide(Vector(0, 0, -2))
+  expect spin.add(spin.neg()).shifted_to(point.vector()).kind() == :still
+  expect spin.shifted_to(point.vector()).kind() == :pure_spin
+  expect slide.shifted_to(point.vector()).kind() == :pure_slide
+  expect spin.add(slide).shifted_to(point.vector()).kind() == :screw
+}
+
+test "a rolling wheel turns about the line where it touches the road" {
+  wheel = Twist { at: Vector(5, 0, 1), spin: Vector(0, 3, 0), velocity: Vector(3, 0, 0) }
+  expect wheel.central_axis() is some(line)
+    and "{line}" == "through (5, 0, 0) along (0, 3, 0), pitch 0"
+}
+
+test "a motion is a spin about its axis and a slide along it" (motion: SixParts) {
+  twist = motion.twist()
+  if twist.central_axis() is some(line) {
+    slide = Twist.of_slide(line.direction.scale(line.pitch))
+    expect Twist.of_spin(line.direction, line.point).add(slide).is_same_motion(twist)
+    expect twist.kind() == if line.pitch.is_zero() { :pure_spin } else { :screw }
+  } else {
+    expect twist.spin.is_zero()
+  }
+}

@@ -2,16 +2,20 @@
 
 pub module
 
+import ./axis
 import ./fraction
 import ./rational
 import ./twist
 import ./vector
 import ./wrench
 
-// The claims are stated in this type, which only proofs can use.
-pub type Rational = rational.Rational
-
 pub type Fraction = fraction.Fraction
 pub type Vector = vector.Vector
 pub type Twist = twist.Twist
+pub type MotionKind = twist.MotionKind
 pub type Wrench = wrench.Wrench
+pub type LoadKind = wrench.LoadKind
+pub type Axis = axis.Axis
+
+// The claims are stated in this type, which only proofs can use.
+pub type Rational = rational.Rational

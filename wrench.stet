@@ -1,4 +1,5 @@
 // Loads on a rigid body.
+import ./axis { Axis }
 import ./fraction { Fraction }
 import ./twist { Twist }
 import ./vector { Vector }
@@ -6,6 +7,9 @@ import ./vector { Vector }
 // A load: a force, and the moment of the whole load about the reference point `at`. `==` compares
 // these numbers, so use `is_same_load` for loads that may be measured at different points.
 pub data Wrench { at: Vector, force: Vector, moment: Vector }
+
+// What a load comes to once it's made as simple as it can be.
+pub type LoadKind = nothing | pure_force | pure_turn | mixture
 
 pub Wrench is Shown {
   fn text(self) -> Text { "force {@force}, moment {@moment} about {@at}" }
@@ -46,4 +50,19 @@ pub fn Wrench.is_same_load(self, other: Wrench) -> Bool { self == other.shifted_
 // measured at different points.
 pub fn Wrench.power(self, motion: Twist) -> Fraction {
   @force.dot(motion.shifted_to(@at).velocity).add(@moment.dot(motion.spin))
+}
+
+// A load is a pure force if it has no moment about some point, which needn't be `at`.
+pub fn Wrench.kind(self) -> LoadKind {
+  if @force.is_zero() {
+    return if @moment.is_zero() { :nothing } else { :pure_turn }
+  }
+
+  if @force.dot(@moment).is_zero() { :pure_force } else { :mixture }
+}
+
+// Returns the line on which the moment is parallel to the force. For a pure force, that's its line
+// of action. A load with no force is the same at every point, and has none.
+pub fn Wrench.central_axis(self) -> Axis? {
+  axis.central(@force, @shifted_to(Vector.zero()).moment)
 }

@@ -56,3 +56,46 @@ test "power is the same at every point" (load: SixParts, motion: SixParts, p: Ar
   (wrench, twist) = (load.wrench(), motion.twist())
   expect wrench.shifted_to(p.vector()).power(twist.shifted_to(q.vector())) == wrench.power(twist)
 }
+
+test "each kind of load is recognized from any point" (point: Arrow) {
+  push = Wrench.of_force(Vector(0, 0, 4), at: Vector(1, 2, 3))
+  turn = Wrench.of_turn(Vector(0, 0, -2))
+  expect push.add(push.neg()).shifted_to(point.vector()).kind() == :nothing
+  expect push.shifted_to(point.vector()).kind() == :pure_force
+  expect turn.shifted_to(point.vector()).kind() == :pure_turn
+  expect push.add(turn).shifted_to(point.vector()).kind() == :mixture
+}
+
+test "a turn across a force only moves its line" {
+  load = Wrench.of_force(Vector(0, 0, 4), at: Vector.zero()).add(Wrench.of_turn(Vector(2, 0, 0)))
+  expect load.kind() == :pure_force
+  expect load.central_axis() is some(line)
+    and "{line}" == "through (0, 1/2, 0) along (0, 0, 4), pitch 0"
+}
+
+test "two forces on skew lines are a mixture" {
+  lower = Wrench.of_force(Vector(1, 0, 0), at: Vector(0, 0, 0))
+  upper = Wrench.of_force(Vector(0, 1, 0), at: Vector(0, 0, 1))
+  expect lower.add(upper).kind() == :mixture
+  expect lower.add(upper).central_axis() is some(line)
+    and "{line}" == "through (0, 0, 1/2) along (1, 1, 0), pitch -1/2"
+}
+
+test "the faintest turn along a force makes a mixture" {
+  faint = Wrench.of_turn(Vector(0, 0, 1).scale(Fraction(1, Int.max_value())))
+  push = Wrench.of_force(Vector(1, 1, Int.max_value()), at: Vector(Int.min_value(), 5, 7))
+  expect push.add(faint).kind() == :mixture
+}
+
+test "a load is a force along its axis and a turn about it" (load: SixParts, point: Arrow) {
+  wrench = load.wrench()
+  expect wrench.shifted_to(point.vector()).central_axis() == wrench.central_axis()
+  if wrench.central_axis() is some(line) {
+    turn = Wrench.of_turn(line.direction.scale(line.pitch))
+    expect Wrench.of_force(line.direction, line.point).add(turn).is_same_load(wrench)
+    expect line.point.dot(line.direction).is_zero()
+    expect wrench.kind() == if line.pitch.is_zero() { :pure_force } else { :mixture }
+  } else {
+    expect wrench.force.is_zero()
+  }
+}
