@@ -10,6 +10,7 @@ pub type Denominator = Int where 1 <= it <= 3
 pub data Number { numerator: Numerator, denominator: Denominator }
 pub data Arrow { x: Number, y: Number, z: Number }
 pub data SixParts { at: Arrow, direction: Arrow, moment: Arrow }
+pub type Several = List<SixParts> where it.size <= 7
 
 pub fn Number.fraction(self) -> Fraction { Fraction(@numerator, @denominator) }
 

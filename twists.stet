@@ -4,6 +4,7 @@ pub module
 
 import ./axis
 import ./fraction
+import ./freedom
 import ./rational
 import ./twist
 import ./vector
@@ -16,6 +17,7 @@ pub type MotionKind = twist.MotionKind
 pub type Wrench = wrench.Wrench
 pub type LoadKind = wrench.LoadKind
 pub type Axis = axis.Axis
+pub type Freedom = freedom.Freedom
 
 // The claims are stated in this type, which only proofs can use.
 pub type Rational = rational.Rational

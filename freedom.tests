@@ -1,0 +1,56 @@
+import ./model
+import ./samples { Number, Several, SixParts }
+
+test "a door swings on its hinge, and resists all that doesn't swing it" {
+  swing = Twist.of_spin(Vector(0, 0, 5), at: Vector(1, 0, 9))
+  door = Freedom.allowing([swing])
+  expect door.count() == 1
+  expect door.motions()
+    == [Twist { at: Vector.zero(), spin: Vector(0, 0, 1), velocity: Vector(0, -1, 0) }]
+  expect door.allows(swing.neg())
+  expect not door.allows(Twist.of_spin(Vector(0, 0, 5), at: Vector.zero()))
+  expect door.resists(Wrench.of_force(Vector(3, 0, -9), at: Vector(4, 0, 1)))
+  expect not door.resists(Wrench.of_force(Vector(0, 1, 0), at: Vector(4, 0, 1)))
+}
+
+test "empty lists and zeros add nothing" {
+  (still, no_load) = (Twist.of_slide(Vector.zero()), Wrench.of_turn(Vector.zero()))
+  expect Freedom.allowing([]).count() == 0 and Freedom.allowing([still]).count() == 0
+  expect Freedom.resisting([]).count() == 6 and Freedom.resisting([no_load]).count() == 6
+  expect Freedom.allowing([]).allows(still) and Freedom.resisting([]).resists(no_load)
+}
+
+test "a set has one form, however it's described" (parts: Several, n: Number) {
+  motions = parts.map(part => part.twist())
+  freedom = Freedom.allowing(motions)
+  expect Freedom.allowing(motions.reversed() + motions.map(m => m.scale(n.fraction()))) == freedom
+  expect Freedom.allowing(freedom.motions()) == freedom
+  expect Freedom.resisting(freedom.resisted_loads()) == freedom
+}
+
+test "the spins are listed before the slides, and the forces before the turns" (parts: Several) {
+  freedom = Freedom.allowing(parts.map(part => part.twist()))
+  expect freedom.motions().map(motion => motion.spin.is_zero()).is_sorted()
+  expect freedom.resisted_loads().map(load => load.force.is_zero()).is_sorted()
+}
+
+test "a set allows what its motions span, by the model" (parts: Several, other: SixParts) {
+  motions = parts.map(part => part.twist())
+  freedom = Freedom.allowing(motions)
+  expect freedom.count() == model.rank(motions)
+  expect model.span_alike(freedom.motions(), motions)
+  expect freedom.allows(other.twist()) == model.span_alike(motions + [other.twist()], motions)
+  expect freedom.resists(other.wrench()) == motions.all(m => other.wrench().power(m).is_zero())
+}
+
+test "the resisted loads do no work, and make up the rest of the six" (parts: Several) {
+  loads = parts.map(part => part.wrench())
+  freedom = Freedom.resisting(loads)
+  for load in loads + freedom.resisted_loads() {
+    expect freedom.resists(load)
+    expect freedom.motions().all(motion => load.power(motion).is_zero())
+  }
+
+  expect freedom.resisted_loads().size == 6 - freedom.count()
+  expect freedom.count() == 6 - model.rank(parts.map(part => part.twist()))
+}
