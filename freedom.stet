@@ -20,6 +20,18 @@ pub fn Freedom.resisting(loads: [Wrench]) -> Freedom {
   constrained_by(loads.map(load => screw_of_load(load)))
 }
 
+// Joints one after another, as in an arm: the last link can make any sum of their motions. With no
+// joints, it can't move.
+pub fn Freedom.in_series(joints: [Freedom]) -> Freedom {
+  spanned_by(joints.flat_map(joint => joint.allowed))
+}
+
+// Joints or contacts side by side between the same two bodies: a motion has to suit them all. With
+// none, the body is free.
+pub fn Freedom.in_parallel(joints: [Freedom]) -> Freedom {
+  constrained_by(joints.flat_map(joint => joint.resisted))
+}
+
 // Returns the number of degrees of freedom, from 0 to 6.
 pub fn Freedom.count(self) -> Int { @allowed.size }
 

@@ -54,3 +54,41 @@ test "the resisted loads do no work, and make up the rest of the six" (parts: Se
   expect freedom.resisted_loads().size == 6 - freedom.count()
   expect freedom.count() == 6 - model.rank(parts.map(part => part.twist()))
 }
+
+fn allowing(parts: [SixParts]) -> Freedom { Freedom.allowing(parts.map(part => part.twist())) }
+
+test "no joints in series are rigid, and none in parallel are free" {
+  expect Freedom.in_series([]).count() == 0
+  expect Freedom.in_parallel([]).count() == 6
+}
+
+test "a joint that's repeated changes nothing" (parts: Several) {
+  joint = allowing(parts)
+  expect Freedom.in_series([joint, joint, joint]) == joint
+  expect Freedom.in_parallel([joint, joint, joint]) == joint
+}
+
+// Random joints seldom overlap, so these two tests give them some motions in common.
+type Few = List<SixParts> where it.size <= 3
+
+test "joints in series span all their motions, by the model" (a: Few, b: Few, common: Few) {
+  chain = Freedom.in_series([allowing(a + common), allowing(common + b)])
+  motions = (a + b + common).map(part => part.twist())
+  expect model.span_alike(chain.motions(), motions)
+  expect chain.count() == model.rank(motions)
+}
+
+test "joints in parallel keep the motions that they share, by the model" (
+  a: Few,
+  b: Few,
+  common: Few,
+) {
+  (left, right) = ((a + common).map(part => part.twist()), (common + b).map(part => part.twist()))
+  shared_motions = Freedom.in_parallel([Freedom.allowing(left), Freedom.allowing(right)]).motions()
+  expect model.span_alike(left + shared_motions, left)
+  expect model.span_alike(right + shared_motions, right)
+
+  // This is Grassmann's formula for the dimension of an intersection.
+  expected_count = model.rank(left) + model.rank(right) - model.rank(left + right)
+  expect shared_motions.size == expected_count and model.rank(shared_motions) == expected_count
+}
