@@ -1,0 +1,79 @@
+// The usual joints and contacts, as the motions that each allows. A direction may have any length
+// but zero.
+//
+// A contact stays closed, so it holds against a pull as well as a push.
+
+pub module
+
+import ./twists { Fraction, Freedom, Twist, Vector, Wrench }
+
+// An axis or a normal was the zero vector. Accepting one would quietly turn a hinge into a weld,
+// or leave a contact out.
+pub data ZeroDirection {}
+
+pub ZeroDirection is Shown {
+  fn text(self) -> Text { "an axis or a normal can't be the zero vector" }
+}
+
+// Allows no motion, as a weld does.
+pub fn fixed() -> Freedom { Freedom.allowing([]) }
+
+// Allows every motion.
+pub fn free() -> Freedom { Freedom.resisting([]) }
+
+// Spins about the line through `at` along `axis`.
+pub fn hinge(at: Vector, axis: Vector) -> Freedom fails ZeroDirection {
+  check_direction(axis)
+  Freedom.allowing([Twist.of_spin(axis, at)])
+}
+
+// Slides in one direction, without turning.
+pub fn slider(direction: Vector) -> Freedom fails ZeroDirection {
+  check_direction(direction)
+  Freedom.allowing([Twist.of_slide(direction)])
+}
+
+// Advances along its axis by `pitch` for each radian that it turns. A right-handed thread has a
+// positive pitch.
+pub fn screw(at: Vector, axis: Vector, pitch: Fraction) -> Freedom fails ZeroDirection {
+  check_direction(axis)
+  Freedom.allowing([Twist { at, spin: axis, velocity: axis.scale(pitch) }])
+}
+
+// Spins about its axis and slides along it, each independently of the other.
+pub fn cylinder(at: Vector, axis: Vector) -> Freedom fails ZeroDirection {
+  Freedom.in_series([hinge(at, axis), slider(axis)])
+}
+
+// Spins in any way about one point.
+pub fn ball(at: Vector) -> Freedom {
+  Freedom.allowing(axes().map(axis => Twist.of_spin(axis, at)))
+}
+
+// Slides and turns on a flat face, as a puck does on ice.
+pub fn planar(normal: Vector) -> Freedom fails ZeroDirection {
+  check_direction(normal)
+  slides = axes().map(axis => Twist.of_slide(axis.cross(normal)))
+  Freedom.allowing(slides + [Twist.of_spin(normal, Vector.zero())])
+}
+
+// A point that touches a surface without friction. It only resists a force along the normal.
+pub fn smooth_contact(at: Vector, normal: Vector) -> Freedom fails ZeroDirection {
+  check_direction(normal)
+  Freedom.resisting([Wrench.of_force(normal, at)])
+}
+
+// A point that doesn't slip, and so resists any force through it.
+pub fn rough_contact(at: Vector) -> Freedom { ball(at) }
+
+// A small patch that doesn't slip, such as a fingertip. It also resists a turn about the normal.
+pub fn soft_contact(at: Vector, normal: Vector) -> Freedom fails ZeroDirection {
+  check_direction(normal)
+  Freedom.in_parallel([rough_contact(at), Freedom.resisting([Wrench.of_turn(normal)])])
+}
+
+fn check_direction(direction: Vector) {
+  if direction.is_zero() { fail ZeroDirection {} }
+}
+
+fn axes() -> [Vector; 3] { [Vector(1, 0, 0), Vector(0, 1, 0), Vector(0, 0, 1)] }
