@@ -6,6 +6,7 @@ import ./axis
 import ./fraction
 import ./freedom
 import ./rational
+import ./triple
 import ./twist
 import ./vector
 import ./wrench
@@ -19,5 +20,6 @@ pub type LoadKind = wrench.LoadKind
 pub type Axis = axis.Axis
 pub type Freedom = freedom.Freedom
 
-// The claims are stated in this type, which only proofs can use.
+// The claims are stated in these types, which only proofs can use.
 pub type Rational = rational.Rational
+pub type Triple = triple.Triple
