@@ -25,6 +25,7 @@ pub spec fn quotient(top: Int, bottom: Int) -> Rational {
 }
 
 pub spec fn zero() -> Rational { ratio(0, 1) }
+pub spec fn one() -> Rational { ratio(1, 1) }
 
 pub spec fn Rational.plus(self, other: Rational) -> Rational {
   opaque
@@ -42,6 +43,18 @@ pub spec fn Rational.negated(self) -> Rational {
 }
 
 pub spec fn Rational.minus(self, other: Rational) -> Rational { @plus(other.negated()) }
+
+pub spec fn Rational.inverse(self) -> Rational {
+  opaque
+
+  require self != zero()
+  claim result.times(self) == one()
+
+  proof is_a_ratio(self)
+  proof division_is_undone(1, 1, @top, @bottom)
+
+  quotient(@bottom, @top)
+}
 
 // The lowest terms of top / bottom, found by way of its continued fraction.
 spec fn reduced(top: Int, bottom: Int) -> (Int, Int) {

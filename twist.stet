@@ -1,6 +1,10 @@
 // Motions of a rigid body.
 import ./axis { Axis }
 import ./fraction { Fraction }
+import ./motor { Motor }
+import ./proofs/axes
+import ./proofs/shifts
+import ./triple { Triple, zeros }
 import ./vector { Vector }
 
 // A motion at one instant: the body's angular velocity, and the velocity of the point of the body
@@ -10,6 +14,14 @@ pub data Twist { at: Vector, spin: Vector, velocity: Vector }
 
 // What a motion comes to once it's made as simple as it can be.
 pub type MotionKind = still | pure_spin | pure_slide | screw
+
+// The motion's six numbers as they're stored, for use in claims.
+pub spec fn Twist.value(self) -> Motor {
+  Motor { direction: @spin.value(), moment: @velocity.value() }
+}
+
+// What those numbers would be at any point, for use in claims.
+pub spec fn Twist.value_at(self, point: Triple) -> Motor { @value().shifted(@at.value(), point) }
 
 pub Twist is Shown {
   fn text(self) -> Text { "spin {@spin}, velocity {@velocity} at {@at}" }
@@ -27,16 +39,32 @@ pub fn Twist.of_slide(velocity: Vector) -> Twist {
 
 // Returns the same motion, measured at another point.
 pub fn Twist.shifted_to(self, point: Vector) -> Twist {
+  claim result.at == point and result.value() == @value_at(point.value())
+  claim every p: Triple { result.value_at(p) == @value_at(p) } by {
+    shifts.shift_twice(@value(), @at.value(), point.value(), p)
+  }
+
   Twist { at: point, spin: @spin, velocity: @velocity.add(@spin.cross(point.sub(@at))) }
 }
 
 // Returns both motions happening together, measured at this one's reference point.
 pub fn Twist.add(self, other: Twist) -> Twist {
+  claim result.at == @at
+  claim every p: Triple { result.value_at(p) == @value_at(p).plus(other.value_at(p)) } by {
+    shifts.shift_sum(@value(), other.value_at(@at.value()), @at.value(), p)
+    shifts.shift_twice(other.value(), other.at.value(), @at.value(), p)
+  }
+
   velocity = @velocity.add(other.shifted_to(@at).velocity)
   Twist { at: @at, spin: @spin.add(other.spin), velocity }
 }
 
 pub fn Twist.scale(self, factor: Fraction) -> Twist {
+  claim result.at == @at
+  claim every p: Triple { result.value_at(p) == @value_at(p).times(factor.value()) } by {
+    shifts.shift_multiple(@value(), factor.value(), @at.value(), p)
+  }
+
   Twist { at: @at, spin: @spin.scale(factor), velocity: @velocity.scale(factor) }
 }
 
@@ -48,6 +76,16 @@ pub fn Twist.is_same_motion(self, other: Twist) -> Bool { self == other.shifted_
 
 // A motion is a pure spin if some point stands still, which needn't be `at`.
 pub fn Twist.kind(self) -> MotionKind {
+  spec has_spin = @spin.value() != zeros()
+  spec is_still_somewhere = any p: Triple { @value_at(p).moment == zeros() }
+
+  claim (result == :still) == (not has_spin and is_still_somewhere)
+  claim (result == :pure_spin) == (has_spin and is_still_somewhere)
+  claim (result == :pure_slide) == (not has_spin and not is_still_somewhere)
+  claim (result == :screw) == (has_spin and not is_still_somewhere)
+
+  proof axes.when_moment_vanishes(@value(), @at.value())
+
   if @spin.is_zero() {
     return if @velocity.is_zero() { :still } else { :pure_slide }
   }
@@ -58,5 +96,12 @@ pub fn Twist.kind(self) -> MotionKind {
 // Returns the line on which the velocity is parallel to the spin. For a pure spin, that's the line
 // that stands still. A motion with no spin is the same at every point, and has none.
 pub fn Twist.central_axis(self) -> Axis? {
+  claim (result is none) == (@spin.value() == zeros())
+  claim if result is some(line) { line.is_central(@value(), @at.value()) }
+
+  prove every p: Triple { @value_at(zeros()).shifted(zeros(), p) == @value_at(p) } by {
+    shifts.shift_twice(@value(), @at.value(), zeros(), p)
+  }
+
   axis.central(@spin, @shifted_to(Vector.zero()).velocity)
 }

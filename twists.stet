@@ -5,6 +5,7 @@ pub module
 import ./axis
 import ./fraction
 import ./freedom
+import ./motor
 import ./rational
 import ./triple
 import ./twist
@@ -23,3 +24,4 @@ pub type Freedom = freedom.Freedom
 // The claims are stated in these types, which only proofs can use.
 pub type Rational = rational.Rational
 pub type Triple = triple.Triple
+pub type Motor = motor.Motor

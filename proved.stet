@@ -1,0 +1,12 @@
+// The rules that compare several calls of the package. This file is only here for its proofs.
+import ./twists { Fraction, Twist, Vector, Wrench }
+
+// Shifting a load and a motion, even to different points, doesn't change the power.
+pub fn powers(load: Wrench, motion: Twist, p: Vector, q: Vector) -> (Fraction, Fraction) {
+  claim result.0.value() == result.1.value()
+
+  (shifted_load, shifted_motion) = (load.shifted_to(p), motion.shifted_to(q))
+  prove shifted_load.value_at(p.value()) == load.value_at(p.value())
+  prove shifted_motion.value_at(p.value()) == motion.value_at(p.value())
+  (load.power(motion), shifted_load.power(shifted_motion))
+}
