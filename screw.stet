@@ -1,40 +1,106 @@
 // The linear algebra that twists and wrenches share.
+part proofs/screw
+
 import ./fraction { Fraction }
+import ./motor { Motor }
+import ./proofs/elimination
+import ./rational { zero }
 import ./vector { Vector }
 
 // A twist or a wrench, measured at the origin. The direction is its spin or force, and the moment
 // is its velocity or moment.
 internal data Screw { direction: Vector, moment: Vector }
 
+internal spec fn Screw.value(self) -> Motor {
+  Motor { direction: @direction.value(), moment: @moment.value() }
+}
+
+// Two screws are *reciprocal* if their product is zero. This says that `motor` is to all of these.
+internal spec fn is_reciprocal(motor: Motor, screws: [Screw]) -> Bool {
+  every screw in screws { motor.product(screw.value()) == zero() }
+}
+
+// Each list spans exactly what's reciprocal to the other.
+internal spec fn are_complements(left: [Screw], right: [Screw]) -> Bool {
+  (every screw in right { is_reciprocal(screw.value(), left) }) and leave_no_gap(left, right)
+}
+
+spec fn leave_no_gap(left: [Screw], right: [Screw]) -> Bool {
+  every a: Motor {
+    every b: Motor {
+      if is_reciprocal(a, left) and is_reciprocal(b, right) { a.product(b) == zero() }
+    }
+  }
+}
+
 // The reciprocal product, which for a wrench and a twist is the power.
 internal fn Screw.product(self, other: Screw) -> Fraction {
+  claim result.value() == @value().product(other.value())
+
   @direction.dot(other.moment).add(@moment.dot(other.direction))
 }
 
-// Two screws are *reciprocal* if their product is zero.
 internal fn Screw.is_reciprocal_to_all(self, others: [Screw]) -> Bool {
+  claim result == is_reciprocal(@value(), others)
+
   others.all(other => @product(other).is_zero())
 }
 
 // Returns a basis of the screws that are reciprocal to all of these. It's in reduced row echelon
 // form, so it depends only on what they span, and not on their order or scale.
 internal fn reciprocal_basis(screws: [Screw]) -> List<Screw> {
+  claim are_complements(screws, result)
+
   var basis = unit_screws()
-  for screw in screws { basis = narrowed(basis, screw) }
+  proof units_span_all(basis)
+  for at, screw in screws {
+    invariant are_complements(screws[..at], basis)
+
+    spec before = basis
+    basis = narrowed(basis, screw)
+    proof narrowing_keeps_complements(screws[..at], screw, before, basis)
+    prove screws[..at + 1] == screws[..at] + [screw]
+  }
+
   basis
 }
 
 // Returns a basis of those combinations of `basis` that are reciprocal to `screw`.
 fn narrowed(take basis: List<Screw>, screw: Screw) -> List<Screw> {
-  // Taking the last row that will do, and no other, is what keeps the echelon form.
-  at = basis.find_last_where(row => not row.product(screw).is_zero()) else return basis
+  claim is_narrowing(basis, screw, result)
+
+  at = last_pivot(basis, screw) else return basis
+  proof elimination.product_commutes(basis[at].value(), screw.value())
   pivot = basis.remove(at)
-  basis.map(row => row.eliminated(pivot, screw))
+  rows = basis.map(row => row.eliminated(pivot, screw))
+  proof elimination_narrows(old basis, at, screw, rows)
+  rows
+}
+
+// Finds a row that isn't reciprocal to `screw`. Taking the last is what keeps the echelon form.
+fn last_pivot(basis: [Screw], screw: Screw) -> Size? {
+  claim if result is some(at) {
+    at < basis.size and screw.value().product(basis[at].value()) != zero()
+  } else {
+    is_reciprocal(screw.value(), basis)
+  }
+
+  for at, row in reverse basis {
+    invariant is_reciprocal(screw.value(), basis[at..])
+
+    if not screw.product(row).is_zero() { return at }
+  }
+
+  none
 }
 
 // Subtracts as much of `pivot` as makes this row reciprocal to `screw`.
 fn Screw.eliminated(self, pivot: Screw, screw: Screw) -> Screw {
+  proved require pivot.value().product(screw.value()) != zero()
+  claim result.value() == elimination.eliminated(@value(), pivot.value(), screw.value())
+
   share = @product(screw).div(pivot.product(screw)) else panic("a pivot isn't reciprocal")
+  proof elimination.share_is_unique(@value(), pivot.value(), screw.value(), share.value())
   Screw {
     direction: @direction.sub(pivot.direction.scale(share)),
     moment: @moment.sub(pivot.moment.scale(share)),
@@ -42,13 +108,15 @@ fn Screw.eliminated(self, pivot: Screw, screw: Screw) -> Screw {
 }
 
 fn unit_screws() -> List<Screw> {
-  (x, y, z, zero) = (Vector(1, 0, 0), Vector(0, 1, 0), Vector(0, 0, 1), Vector.zero())
+  claim are_units(result)
+
+  (x, y, z, no_part) = (Vector(1, 0, 0), Vector(0, 1, 0), Vector(0, 0, 1), Vector.zero())
   [
-    Screw { direction: x, moment: zero },
-    Screw { direction: y, moment: zero },
-    Screw { direction: z, moment: zero },
-    Screw { direction: zero, moment: x },
-    Screw { direction: zero, moment: y },
-    Screw { direction: zero, moment: z },
+    Screw { direction: x, moment: no_part },
+    Screw { direction: y, moment: no_part },
+    Screw { direction: z, moment: no_part },
+    Screw { direction: no_part, moment: x },
+    Screw { direction: no_part, moment: y },
+    Screw { direction: no_part, moment: z },
   ]
 }

@@ -1,0 +1,152 @@
+// One step of Gaussian elimination on motors.
+import ../motor { Motor }
+import ../rational { Rational, one, ratio, zero }
+import ../triple { Triple, zeros }
+import ./algebra { raw_one, raw_zero, same_scalar, scalar, vector }
+
+// `row`, less as much of `pivot` as makes its product with `screw` zero.
+pub spec fn eliminated(row: Motor, pivot: Motor, screw: Motor) -> Motor {
+  opaque
+
+  require pivot.product(screw) != zero()
+
+  less(row, pivot, row.product(screw).times(pivot.product(screw).inverse()))
+}
+
+pub spec fn less(row: Motor, pivot: Motor, share: Rational) -> Motor {
+  Motor {
+    direction: row.direction.minus(pivot.direction.times(share)),
+    moment: row.moment.minus(pivot.moment.times(share)),
+  }
+}
+
+pub proof fn product_commutes(a: Motor, b: Motor) {
+  claim a.product(b) == b.product(a)
+
+  (d, m, e, n) = (vector(a.direction), vector(a.moment), vector(b.direction), vector(b.moment))
+  same_scalar(d.dot(n).plus(m.dot(e)), e.dot(m).plus(n.dot(d)))
+}
+
+pub proof fn share_is_unique(row: Motor, pivot: Motor, screw: Motor, share: Rational) {
+  require pivot.product(screw) != zero()
+  require share.times(pivot.product(screw)) == row.product(screw)
+  claim less(row, pivot, share) == eliminated(row, pivot, screw)
+
+  (k, p, inverse) =
+    (scalar(share), scalar(pivot.product(screw)), scalar(pivot.product(screw).inverse()))
+  same_scalar(k.times(p).times(inverse), k.times(inverse.times(p)))
+  same_scalar(k.times(raw_one()), k)
+}
+
+pub proof fn elimination_works(row: Motor, pivot: Motor, screw: Motor) {
+  require pivot.product(screw) != zero()
+  claim eliminated(row, pivot, screw).product(screw) == zero()
+
+  product_is_linear(row, pivot, row.product(screw).times(pivot.product(screw).inverse()), screw)
+  (r, p, inverse) = (
+    scalar(row.product(screw)),
+    scalar(pivot.product(screw)),
+    scalar(pivot.product(screw).inverse()),
+  )
+  same_scalar(r.times(inverse).times(p), r.times(inverse.times(p)))
+  same_scalar(r.minus(r.times(raw_one())), raw_zero())
+}
+
+// What's reciprocal to the pivot can't tell that any of it was subtracted.
+pub proof fn elimination_is_unseen(row: Motor, pivot: Motor, screw: Motor, other: Motor) {
+  require pivot.product(screw) != zero()
+  claim if other.product(pivot) == zero() {
+    other.product(eliminated(row, pivot, screw)) == other.product(row)
+  }
+
+  share = row.product(screw).times(pivot.product(screw).inverse())
+  product_is_linear(row, pivot, share, other)
+  product_commutes(other, pivot)
+  product_commutes(other, row)
+  product_commutes(other, eliminated(row, pivot, screw))
+  r = scalar(row.product(other))
+  same_scalar(r.minus(scalar(share).times(raw_zero())), r)
+}
+
+// Eliminating on one side of a product is the same as eliminating on the other, with the pivot and
+// the screw swapped.
+pub proof fn elimination_changes_sides(row: Motor, pivot: Motor, screw: Motor, other: Motor) {
+  require pivot.product(screw) != zero(), screw.product(pivot) != zero()
+  claim other.product(eliminated(row, pivot, screw)) == eliminated(other, screw, pivot).product(row)
+
+  product_commutes(pivot, screw)
+  product_commutes(row, screw)
+  product_commutes(other, pivot)
+  product_commutes(other, row)
+  product_commutes(other, eliminated(row, pivot, screw))
+  inverse = pivot.product(screw).inverse()
+  product_is_linear(row, pivot, row.product(screw).times(inverse), other)
+  product_is_linear(other, screw, other.product(pivot).times(inverse), row)
+  (a, b, k) = (scalar(row.product(screw)), scalar(other.product(pivot)), scalar(inverse))
+  same_scalar(a.times(k).times(b), b.times(k).times(a))
+}
+
+proof fn product_is_linear(row: Motor, pivot: Motor, share: Rational, other: Motor) {
+  claim less(row, pivot, share).product(other)
+    == row.product(other).minus(share.times(pivot.product(other)))
+
+  dot_is_linear(row.direction, pivot.direction, share, other.moment)
+  dot_is_linear(row.moment, pivot.moment, share, other.direction)
+  (a, b) = (scalar(row.direction.dot(other.moment)), scalar(row.moment.dot(other.direction)))
+  (c, d) = (scalar(pivot.direction.dot(other.moment)), scalar(pivot.moment.dot(other.direction)))
+  k = scalar(share)
+  same_scalar(a.minus(k.times(c)).plus(b.minus(k.times(d))), a.plus(b).minus(k.times(c.plus(d))))
+}
+
+proof fn dot_is_linear(a: Triple, b: Triple, share: Rational, c: Triple) {
+  claim a.minus(b.times(share)).dot(c) == a.dot(c).minus(share.times(b.dot(c)))
+
+  (u, v, w, k) = (vector(a), vector(b), vector(c), scalar(share))
+  same_scalar(u.minus(v.times(k)).dot(w), u.dot(w).minus(k.times(v.dot(w))))
+}
+
+// The motor that has these whole numbers.
+pub spec fn whole(a: Int, b: Int, c: Int, d: Int, e: Int, f: Int) -> Motor {
+  Motor {
+    direction: Triple { x: ratio(a, 1), y: ratio(b, 1), z: ratio(c, 1) },
+    moment: Triple { x: ratio(d, 1), y: ratio(e, 1), z: ratio(f, 1) },
+  }
+}
+
+// A product with a unit motor picks out one of the six numbers.
+pub proof fn products_with_units(motor: Motor) {
+  claim motor.product(whole(1, 0, 0, 0, 0, 0)) == motor.moment.x
+  claim motor.product(whole(0, 1, 0, 0, 0, 0)) == motor.moment.y
+  claim motor.product(whole(0, 0, 1, 0, 0, 0)) == motor.moment.z
+  claim motor.product(whole(0, 0, 0, 1, 0, 0)) == motor.direction.x
+  claim motor.product(whole(0, 0, 0, 0, 1, 0)) == motor.direction.y
+  claim motor.product(whole(0, 0, 0, 0, 0, 1)) == motor.direction.z
+  claim motor.product(whole(0, 0, 0, 0, 0, 0)) == zero()
+
+  dots_with_units(motor.direction)
+  dots_with_units(motor.moment)
+  prove every n: Rational { n.plus(zero()) == n and zero().plus(n) == n } by { zero_and_one(n) }
+}
+
+proof fn dots_with_units(triple: Triple) {
+  claim triple.dot(Triple { x: one(), y: zero(), z: zero() }) == triple.x
+  claim triple.dot(Triple { x: zero(), y: one(), z: zero() }) == triple.y
+  claim triple.dot(Triple { x: zero(), y: zero(), z: one() }) == triple.z
+  claim triple.dot(zeros()) == zero()
+
+  zero_and_one(triple.x)
+  zero_and_one(triple.y)
+  zero_and_one(triple.z)
+  zero_and_one(zero())
+}
+
+proof fn zero_and_one(number: Rational) {
+  claim number.times(one()) == number and number.times(zero()) == zero()
+  claim number.plus(zero()) == number and zero().plus(number) == number
+
+  n = scalar(number)
+  same_scalar(n.times(raw_one()), n)
+  same_scalar(n.times(raw_zero()), raw_zero())
+  same_scalar(n.plus(raw_zero()), n)
+  same_scalar(raw_zero().plus(n), n)
+}
