@@ -5,7 +5,7 @@ import ./rational { Rational, quotient, ratio, zero }
 
 // A fraction is kept in lowest terms with a positive denominator, so `==` compares values.
 pub type Fraction { pub readonly numerator: Integer, pub readonly denominator: Integer }
-  claim @denominator.value() > 0
+  where denominator.sign() > 0
 
 // The number that the fraction stands for, for use in claims.
 pub spec fn Fraction.value(self) -> Rational { ratio(@numerator.value(), @denominator.value()) }
@@ -127,7 +127,7 @@ pub fn Fraction.compare(self, other: Fraction) -> Int {
 pub fn Fraction.to_float(self) -> F64? { @numerator.divide_to_float(@denominator) }
 
 fn in_lowest_terms(numerator: Integer, denominator: Integer) -> Fraction {
-  proved require denominator.value() != 0
+  require not denominator.is_zero()
   claim result.value() == quotient(numerator.value(), denominator.value())
 
   // Dividing by a factor that has the denominator's sign leaves the denominator positive.

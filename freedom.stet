@@ -1,5 +1,9 @@
 // The motions that a joint or a contact allows, and the loads that it resists.
-import ./screw { Screw, reciprocal_basis }
+import ./motor { Motor }
+import ./proofs/shifts
+import ./rational { zero }
+import ./screw { Screw, are_complements, complement_twice, is_reciprocal, reciprocal_basis }
+import ./triple { zeros }
 import ./twist { Twist }
 import ./vector { Vector }
 import ./wrench { Wrench }
@@ -7,28 +11,55 @@ import ./wrench { Wrench }
 // A set of allowed motions, which has every sum and multiple of its members. Each set has just one
 // form, so `==` says whether two allow the same motions.
 pub type Freedom { allowed: List<Screw>, resisted: List<Screw> }
+  claim are_complements(@allowed, @resisted) and are_complements(@resisted, @allowed)
 
 pub Freedom is Equal
 
+// What `allows` and `resists` answer, for any six numbers at the origin. These are for claims.
+pub spec fn Freedom.permits(self, motion: Motor) -> Bool { is_reciprocal(motion, @resisted) }
+pub spec fn Freedom.withstands(self, load: Motor) -> Bool { is_reciprocal(load, @allowed) }
+
+// Says that a load does no work on any of these motions. Its numbers are those at the origin.
+pub spec fn works_on_none(load: Motor, motions: [Twist]) -> Bool {
+  every motion in motions { load.product(motion.value_at(zeros())) == zero() }
+}
+
+// Says that none of these loads does work on a motion. Its numbers are those at the origin.
+pub spec fn is_worked_by_none(motion: Motor, loads: [Wrench]) -> Bool {
+  every load in loads { motion.product(load.value_at(zeros())) == zero() }
+}
+
 // Allows these motions, all their sums and multiples, and nothing else.
 pub fn Freedom.allowing(motions: [Twist]) -> Freedom {
+  claim every load: Motor { result.withstands(load) == works_on_none(load, motions) }
+
   spanned_by(motions.map(motion => screw_of_motion(motion)))
 }
 
 // Allows just the motions on which none of these loads does work.
 pub fn Freedom.resisting(loads: [Wrench]) -> Freedom {
+  claim every motion: Motor { result.permits(motion) == is_worked_by_none(motion, loads) }
+
   constrained_by(loads.map(load => screw_of_load(load)))
 }
 
 // Joints one after another, as in an arm: the last link can make any sum of their motions. With no
 // joints, it can't move.
 pub fn Freedom.in_series(joints: [Freedom]) -> Freedom {
+  claim every load: Motor {
+    result.withstands(load) == every joint in joints { joint.withstands(load) }
+  }
+
   spanned_by(joints.flat_map(joint => joint.allowed))
 }
 
 // Joints or contacts side by side between the same two bodies: a motion has to suit them all. With
 // none, the body is free.
 pub fn Freedom.in_parallel(joints: [Freedom]) -> Freedom {
+  claim every motion: Motor {
+    result.permits(motion) == every joint in joints { joint.permits(motion) }
+  }
+
   constrained_by(joints.flat_map(joint => joint.resisted))
 }
 
@@ -36,40 +67,77 @@ pub fn Freedom.in_parallel(joints: [Freedom]) -> Freedom {
 pub fn Freedom.count(self) -> Int { @allowed.size }
 
 pub fn Freedom.allows(self, motion: Twist) -> Bool {
+  spec numbers = motion.value_at(zeros())
+
+  claim result == @permits(numbers)
+  claim result == every load: Motor {
+    if @withstands(load) { numbers.product(load) == zero() }
+  }
+
   screw_of_motion(motion).is_reciprocal_to_all(@resisted)
 }
 
 // Returns true if the load is held in full, so that it does no work on any allowed motion.
 pub fn Freedom.resists(self, load: Wrench) -> Bool {
+  spec numbers = load.value_at(zeros())
+
+  claim result == @withstands(numbers)
+  claim result == every motion: Motor {
+    if @permits(motion) { numbers.product(motion) == zero() }
+  }
+
   screw_of_load(load).is_reciprocal_to_all(@allowed)
 }
 
 // Returns one motion for each degree of freedom, measured at the origin. The allowed motions are
 // their sums and multiples. Those with spin come first, and then the pure slides.
 pub fn Freedom.motions(self) -> List<Twist> {
+  claim result.size == @count()
+  claim every motion in result { @permits(motion.value_at(zeros())) }
+  claim every load: Motor { @withstands(load) == works_on_none(load, result) }
+
+  proof shifts.shift_any_nowhere(zeros())
+
   @allowed.map(row => Twist { at: Vector.zero(), spin: row.direction, velocity: row.moment })
 }
 
 // Returns `6 - count()` loads, measured at the origin. The resisted loads are their sums and
 // multiples. Those with force come first, and then the pure turns.
 pub fn Freedom.resisted_loads(self) -> List<Wrench> {
+  claim every load in result { @withstands(load.value_at(zeros())) }
+  claim every motion: Motor { @permits(motion) == is_worked_by_none(motion, result) }
+
+  proof shifts.shift_any_nowhere(zeros())
+
   @resisted.map(row => Wrench { at: Vector.zero(), force: row.direction, moment: row.moment })
 }
 
 fn spanned_by(motions: [Screw]) -> Freedom {
+  claim every load: Motor { result.withstands(load) == is_reciprocal(load, motions) }
+
   resisted = reciprocal_basis(motions)
-  Freedom { allowed: reciprocal_basis(resisted), resisted }
+  allowed = reciprocal_basis(resisted)
+  proof complement_twice(motions, resisted, allowed)
+  Freedom { allowed, resisted }
 }
 
 fn constrained_by(loads: [Screw]) -> Freedom {
+  claim every motion: Motor { result.permits(motion) == is_reciprocal(motion, loads) }
+
   allowed = reciprocal_basis(loads)
-  Freedom { resisted: reciprocal_basis(allowed), allowed }
+  resisted = reciprocal_basis(allowed)
+  proof complement_twice(loads, allowed, resisted)
+  Freedom { allowed, resisted }
 }
 
 fn screw_of_motion(motion: Twist) -> Screw {
+  claim result.value() == motion.value_at(zeros())
+
   Screw { direction: motion.spin, moment: motion.shifted_to(Vector.zero()).velocity }
 }
 
 fn screw_of_load(load: Wrench) -> Screw {
+  claim result.value() == load.value_at(zeros())
+
   Screw { direction: load.force, moment: load.shifted_to(Vector.zero()).moment }
 }

@@ -1,5 +1,6 @@
 // The rules that compare several calls of the package. This file is only here for its proofs.
-import ./twists { Fraction, Twist, Vector, Wrench }
+import ./triple { zeros }
+import ./twists { Fraction, Freedom, Twist, Vector, Wrench }
 
 // Shifting a load and a motion, even to different points, doesn't change the power.
 pub fn powers(load: Wrench, motion: Twist, p: Vector, q: Vector) -> (Fraction, Fraction) {
@@ -9,4 +10,14 @@ pub fn powers(load: Wrench, motion: Twist, p: Vector, q: Vector) -> (Fraction, F
   prove shifted_load.value_at(p.value()) == load.value_at(p.value())
   prove shifted_motion.value_at(p.value()) == motion.value_at(p.value())
   (load.power(motion), shifted_load.power(shifted_motion))
+}
+
+// A resisted load does no work on an allowed motion, wherever each of them is measured.
+pub fn resisted_loads_do_no_work(freedom: Freedom, load: Wrench, motion: Twist) -> Bool {
+  claim result
+
+  if not freedom.resists(load) or not freedom.allows(motion) { return true }
+  power = load.power(motion)
+  prove power.value() == load.value_at(zeros()).product(motion.value_at(zeros()))
+  power.is_zero()
 }

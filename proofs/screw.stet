@@ -114,7 +114,17 @@ proof fn narrowing_keeps_complements(done: [Screw], screw: Screw, before: [Screw
   }
 }
 
-internal proof fn complements_commute(left: [Screw], right: [Screw]) {
+// The complement of a complement spans what the first list does.
+internal proof fn complement_twice(first: [Screw], second: [Screw], third: [Screw]) {
+  require are_complements(first, second), are_complements(second, third)
+  claim are_complements(third, second)
+  claim every motor: Motor { is_reciprocal(motor, third) == is_reciprocal(motor, first) }
+
+  complements_commute(first, second)
+  complements_commute(second, third)
+}
+
+proof fn complements_commute(left: [Screw], right: [Screw]) {
   require are_complements(left, right)
   claim are_complements(right, left)
 

@@ -4,7 +4,11 @@ import ../rational { Rational }
 import ../triple { Triple }
 import ./algebra { same_scalar, same_vector, scalar, vector }
 
-pub proof fn shift_nowhere(motor: Motor, at: Triple) {
+pub proof fn shift_any_nowhere(at: Triple) {
+  claim every motor: Motor { motor.shifted(at, at) == motor } by { shift_nowhere(motor, at) }
+}
+
+proof fn shift_nowhere(motor: Motor, at: Triple) {
   claim motor.shifted(at, at) == motor
 
   (d, m, a) = (vector(motor.direction), vector(motor.moment), vector(at))
