@@ -2,7 +2,10 @@
 import ./motor { Motor }
 import ./proofs/shifts
 import ./rational { zero }
-import ./screw { Screw, are_complements, complement_twice, is_reciprocal, reciprocal_basis }
+import ./screw {
+  Screw, are_complements, are_independent, complement_twice, is_reciprocal, reciprocal_basis,
+  singles_out,
+}
 import ./triple { zeros }
 import ./twist { Twist }
 import ./vector { Vector }
@@ -12,6 +15,7 @@ import ./wrench { Wrench }
 // form, so `==` says whether two allow the same motions.
 pub type Freedom { allowed: List<Screw>, resisted: List<Screw> }
   claim are_complements(@allowed, @resisted) and are_complements(@resisted, @allowed)
+  claim are_independent(@allowed) and are_independent(@resisted)
 
 pub Freedom is Equal
 
@@ -27,6 +31,14 @@ pub spec fn works_on_none(load: Motor, motions: [Twist]) -> Bool {
 // Says that none of these loads does work on a motion. Its numbers are those at the origin.
 pub spec fn is_worked_by_none(motion: Motor, loads: [Wrench]) -> Bool {
   every load in loads { motion.product(load.value_at(zeros())) == zero() }
+}
+
+// Says that a load does work on the motion at `at`, and on no other. Its numbers are those at the
+// origin.
+pub spec fn works_only_on(load: Motor, motions: [Twist], at: Int) -> Bool {
+  every i in 0..motions.size {
+    (load.product(motions[i].value_at(zeros())) != zero()) == (i == at)
+  }
 }
 
 // Allows these motions, all their sums and multiples, and nothing else.
@@ -95,6 +107,15 @@ pub fn Freedom.motions(self) -> List<Twist> {
   claim result.size == @count()
   claim every motion in result { @permits(motion.value_at(zeros())) }
   claim every load: Motor { @withstands(load) == works_on_none(load, result) }
+
+  // No freedom is counted twice.
+  claim every at in 0..result.size {
+    any load: Motor { works_only_on(load, result, at) }
+  } by {
+    prove every load: Motor {
+      if singles_out(load, @allowed, at) { works_only_on(load, result, at) }
+    }
+  }
 
   proof shifts.shift_any_nowhere(zeros())
 

@@ -33,6 +33,17 @@ spec fn leave_no_gap(left: [Screw], right: [Screw]) -> Bool {
   }
 }
 
+// No screw in the list is a combination of the others, since some motor tells it from them all.
+internal spec fn are_independent(screws: [Screw]) -> Bool {
+  every at in 0..screws.size {
+    any probe: Motor { singles_out(probe, screws, at) }
+  }
+}
+
+internal spec fn singles_out(probe: Motor, screws: [Screw], at: Int) -> Bool {
+  every i in 0..screws.size { (probe.product(screws[i].value()) != zero()) == (i == at) }
+}
+
 // The reciprocal product, which for a wrench and a twist is the power.
 internal fn Screw.product(self, other: Screw) -> Fraction {
   claim result.value() == @value().product(other.value())
@@ -50,11 +61,13 @@ internal fn Screw.is_reciprocal_to_all(self, others: [Screw]) -> Bool {
 // form, so it depends only on what they span, and not on their order or scale.
 internal fn reciprocal_basis(screws: [Screw]) -> List<Screw> {
   claim are_complements(screws, result)
+  claim are_independent(result)
 
   var basis = unit_screws()
   proof units_span_all(basis)
+  proof units_are_independent(basis)
   for at, screw in screws {
-    invariant are_complements(screws[..at], basis)
+    invariant are_complements(screws[..at], basis) and are_independent(basis)
 
     spec before = basis
     basis = narrowed(basis, screw)
@@ -68,12 +81,14 @@ internal fn reciprocal_basis(screws: [Screw]) -> List<Screw> {
 // Returns a basis of those combinations of `basis` that are reciprocal to `screw`.
 fn narrowed(take basis: List<Screw>, screw: Screw) -> List<Screw> {
   claim is_narrowing(basis, screw, result)
+  claim if are_independent(basis) { are_independent(result) }
 
   at = last_pivot(basis, screw) else return basis
   proof elimination.product_commutes(basis[at].value(), screw.value())
   pivot = basis.remove(at)
   rows = basis.map(row => row.eliminated(pivot, screw))
   proof elimination_narrows(old basis, at, screw, rows)
+  proof elimination_keeps_independence(old basis, at, screw, rows)
   rows
 }
 

@@ -1,4 +1,5 @@
-// Why `reciprocal_basis` finds all that's reciprocal to its screws, and nothing else.
+// Why `reciprocal_basis` finds all that's reciprocal to its screws, nothing else, and nothing
+// twice.
 part of screw
 
 spec fn are_units(rows: [Screw]) -> Bool {
@@ -50,23 +51,30 @@ spec fn look_alike(a: Motor, b: Motor, screw: Screw) -> Bool {
   }
 }
 
-proof fn elimination_narrows(before: [Screw], at: Int, screw: Screw, after: [Screw]) {
-  require 0 <= at < before.size, before[at].value().product(screw.value()) != zero()
-  require after.size == before.size - 1
-  require every i in 0..after.size {
-    after[i].value() == elimination.eliminated(
-      before[if i < at { i } else { i + 1 }].value(),
-      before[at].value(),
-      screw.value(),
-    )
-  }
+// `after` is the rows of `before` but the pivot, which is the one at `at`, each eliminated by it.
+spec fn is_elimination(before: [Screw], at: Int, screw: Screw, after: [Screw]) -> Bool {
+  0 <= at < before.size
+    and before[at].value().product(screw.value()) != zero()
+    and after.size == before.size - 1
+    and every i in 0..after.size {
+      after[i].value()
+        == elimination.eliminated(before[source(i, at)].value(), before[at].value(), screw.value())
+    }
+}
 
+// Where a row was before the one at `removed` was taken out.
+spec fn source(row: Int, removed: Int) -> Int {
+  if row < removed { row } else { row + 1 }
+}
+
+proof fn elimination_narrows(before: [Screw], at: Int, screw: Screw, after: [Screw]) {
+  require is_elimination(before, at, screw, after)
   claim is_narrowing(before, screw, after)
 
   (pivot, s) = (before[at].value(), screw.value())
   elimination.product_commutes(pivot, s)
   prove every i in 0..after.size { s.product(after[i].value()) == zero() } by {
-    elimination.elimination_works(before[if i < at { i } else { i + 1 }].value(), pivot, s)
+    elimination.elimination_works(before[source(i, at)].value(), pivot, s)
     elimination.product_commutes(after[i].value(), s)
   }
 
@@ -74,7 +82,7 @@ proof fn elimination_narrows(before: [Screw], at: Int, screw: Screw, after: [Scr
     if is_reciprocal(a, before) { is_reciprocal(a, after) }
   } by {
     prove every i in 0..after.size { a.product(after[i].value()) == zero() } by {
-      elimination.elimination_is_unseen(before[if i < at { i } else { i + 1 }].value(), pivot, s, a)
+      elimination.elimination_is_unseen(before[source(i, at)].value(), pivot, s, a)
     }
   }
 
@@ -144,5 +152,42 @@ proof fn reciprocity_commutes(left: [Screw], right: [Screw]) {
     every b: Motor { a.product(b) == b.product(a) }
   } by {
     elimination.product_commutes(a, b)
+  }
+}
+
+proof fn units_are_independent(rows: [Screw]) {
+  require are_units(rows)
+  claim are_independent(rows)
+
+  rational.cross_multiply(1, 1, 0, 1)
+  prove every at in 0..6 {
+    any probe: Motor { singles_out(probe, rows, at) }
+  } by {
+    partner = rows[(at + 3) % 6].value()
+    elimination.products_with_units(partner)
+    prove singles_out(partner, rows, at) by { cases at }
+  }
+}
+
+// A probe for one row is reciprocal to the pivot, so it still works afterward.
+proof fn elimination_keeps_independence(before: [Screw], at: Int, screw: Screw, after: [Screw]) {
+  require is_elimination(before, at, screw, after)
+  claim if are_independent(before) { are_independent(after) }
+
+  prove every row in 0..after.size {
+    every probe: Motor {
+      if singles_out(probe, before, source(row, at)) { singles_out(probe, after, row) }
+    }
+  } by {
+    prove every i in 0..after.size {
+      probe.product(after[i].value()) == probe.product(before[source(i, at)].value())
+    } by {
+      elimination.elimination_is_unseen(
+        before[source(i, at)].value(),
+        before[at].value(),
+        screw.value(),
+        probe,
+      )
+    }
   }
 }
