@@ -99,3 +99,14 @@ test "no number of smooth contacts stops a sphere from spinning" (normals: List<
   contacts = directions.map(normal => smooth_contact(center.add(normal), normal))
   expect Freedom.in_parallel(contacts) == ball(center)
 }
+
+test "hundreds of contacts with huge coordinates still leave a shaft its two freedoms" {
+  center = Vector(Int.max_value(), Int.min_value(), 1).scale(Fraction(1, Int.max_value() - 1))
+  axis = Vector(3, Int.max_value(), -7)
+  contacts = List.filled_by(300, i => {
+    normal = axis.cross(Vector(i * i, 1, -i)).scale(Fraction(1, i + 1))
+    smooth_contact(center.add(axis.scale(Fraction(i % 17, 13))).add(normal), normal)
+  })
+
+  expect Freedom.in_parallel(contacts) == cylinder(center, axis)
+}
