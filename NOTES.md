@@ -12,3 +12,13 @@
 5. A resisted load does no work on any allowed motion, and a load that does no work on any of them is resisted.
 6. Joints in parallel allow just the motions that all of them allow. Joints in series resist just the loads that all of them resist.
 7. A freedom is never counted twice, however many joints or contacts repeat each other.
+
+## Other rules
+- A sum is measured at the reference point of the value that `add` is called on.
+- `of_turn` and `of_slide` are measured at the origin, and so is all that `motions()` and `resisted_loads()` list.
+- Those two lists depend only on the set, and not on how it was described. Each item's first nonzero number is 1, and items with a spin or a force come first.
+- An axis's direction is the force or the spin itself, and isn't scaled to length 1.
+- A pitch is per radian, and is positive for a right-handed thread.
+- No joints in series allow nothing, and no joints in parallel allow everything.
+- A zero twist or wrench in `allowing` or `resisting` adds nothing, and isn't an error.
+- `Fraction.parse` takes a sign only at the front, no spaces or exponents, and any number of digits.

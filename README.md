@@ -1,3 +1,66 @@
 # twists
+A Stet package for rigid motions (*twists*) and loads (*wrenches*), in exact fractions of any size. It adds them, shifts their reference points, finds their central axes, and works out which motions a set of joints or contacts leaves free and which loads it resists.
 
-Rigid motions (twists) and loads (wrenches) in exact fractions, as a Stet package. SPEC.md describes it.
+Add it to your program with `stet add PATH/TO/THIS/FOLDER local/twists`, and then:
+
+```stet
+import local/twists { Freedom, Twist, Vector, Wrench }
+import local/twists/joints
+
+fn main() {
+  up = Vector(0, 0, 1)
+  hinges = [joints.hinge(Vector(0, 0, 0), up), joints.hinge(Vector(0, 0, 2), up)]
+  door = Freedom.in_parallel(hinges)
+  push = Wrench.of_force(Vector(0, 10, 0), at: Vector(1, 0, 1))
+  swing = Twist.of_spin(up, at: Vector.zero())
+
+  Console.print("{push.shifted_to(Vector.zero()).moment}")  // (-10, 0, 10)
+  Console.print("{push.kind().name}")  // pure_force
+  Console.print("{push.power(swing)}")  // 10
+  Console.print("{door.count()}")  // 1
+  Console.print("{door.allows(swing)} {door.resists(push)}")  // true false
+}
+```
+
+demo/main.stet is a longer program, which `stet run demo/main.stet` runs.
+
+## The calls
+Everything is given on one set of right-handed axes, in any consistent units. A twist or a wrench carries its own reference point, so you can combine two that were measured at different points.
+
+| Type | To make one | What it does |
+|-|-|-|
+| `Fraction` | `Fraction(3)`, `Fraction(3, 4)`, `parse("-0.75")`, `of_integers` | `add`, `sub`, `mul`, `div`, `neg`, `compare`, `is_zero`, `to_float` |
+| `Vector` | `Vector(1, 2, 3)`, `Vector { x, y, z }`, `zero()` | `add`, `sub`, `scale`, `neg`, `dot`, `cross`, `is_zero` |
+| `Wrench` | `of_force(force, at)`, `of_turn(moment)`, `Wrench { at, force, moment }` | `shifted_to(point)`, `add`, `scale`, `neg`, `kind`, `central_axis`, `is_same_load`, `power(twist)` |
+| `Twist` | `of_spin(spin, at)`, `of_slide(velocity)`, `Twist { at, spin, velocity }` | `shifted_to(point)`, `add`, `scale`, `neg`, `kind`, `central_axis`, `is_same_motion` |
+| `Freedom` | `allowing(twists)`, `resisting(wrenches)`, `in_series(joints)`, `in_parallel(joints)` | `count`, `allows(twist)`, `resists(wrench)`, `motions`, `resisted_loads`, `==` |
+
+- A load's `kind` is `nothing`, `pure_force`, `pure_turn` or `mixture`. A motion's is `still`, `pure_spin`, `pure_slide` or `screw`.
+- `central_axis` gives the line's `point` nearest the origin, its `direction` and the `pitch`, or none if there's no force or no spin.
+- `==` on twists and wrenches compares their reference points too. `is_same_motion` and `is_same_load` don't.
+- `twists/joints` makes the usual Freedoms: `fixed`, `free`, `hinge`, `slider`, `screw`, `cylinder`, `ball`, `planar`, `smooth_contact`, `rough_contact` and `soft_contact`. They fail with `ZeroDirection` if an axis or a normal is zero.
+- A contact stays closed, so it holds against a pull as well as a push.
+- A Freedom describes one instant. A linkage that has moved needs a new one, made from its joints' new positions.
+
+## What's proved
+These hold for numbers of any size, in every call that returns.
+- Adding, subtracting, multiplying and dividing fractions is exact, and so is vector arithmetic.
+- A shift doesn't change a load or a motion. At every point, a sum or a multiple is the sum or the multiple of the numbers there.
+- The power of a load on a motion is exactly the same at every reference point.
+- Each load is correctly classed, by whether it has a force and whether there's any point about which it has no moment. The same goes for motions.
+- All along a central axis, the moment is the pitch times the force, or the velocity is the pitch times the spin. There's an axis exactly when there's a force or a spin.
+- A resisted load does no work on any allowed motion, and a load that does no work on any of them is resisted.
+- Joints in parallel allow just the motions that all of them allow. Joints in series resist just the loads that all of them resist.
+- `motions()` lists `count()` allowed motions, with no freedom missing or counted twice. The motions on which none of `resisted_loads()` does work are just the allowed ones.
+
+The proofs rely on the claims of Stet's `big`. Its gcd isn't proved, so each time a fraction is reduced, it's **checked at run time** that the gcd divides both parts. So is that a denominator isn't zero: `Fraction(1, 0)` panics, while `div`, `parse` and `of_integers` return none.
+
+## What's only tested
+- That fractions end up in lowest terms and each Freedom has one form, which `==`, `is_same_load` and `is_same_motion` rely on.
+- The named joints and contacts, against textbook mechanisms, and the `of_force`, `of_turn`, `of_spin` and `of_slide` shorthands.
+- That `resisted_loads()` has `6 - count()` items, and the order of that list and of `motions()`.
+- Reversing a twist or a wrench with `neg`, and parsing, printing, comparing and converting fractions.
+
+Freedoms are also compared with a plain Gaussian elimination, in model.tests.
+
+The claims are stated in the terms of rational.stet, triple.stet and motor.stet. They stand beside the code and in proved.stet, and their lemmas are in proofs/.
