@@ -62,7 +62,6 @@ fn parse_digits(text: Str) -> Integer? {
 pub fn Fraction.is_zero(self) -> Bool {
   claim result == (@value() == zero())
 
-  proof rational.cross_multiply(@numerator.value(), @denominator.value(), 0, 1)
   @numerator.is_zero()
 }
 

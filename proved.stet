@@ -1,15 +1,11 @@
 // The rules that compare several calls of the package. This file is only here for its proofs.
-import ./triple { zeros }
 import ./twists { Fraction, Freedom, Twist, Vector, Wrench }
 
 // Shifting a load and a motion, even to different points, doesn't change the power.
 pub fn powers(load: Wrench, motion: Twist, p: Vector, q: Vector) -> (Fraction, Fraction) {
   claim result.0.value() == result.1.value()
 
-  (shifted_load, shifted_motion) = (load.shifted_to(p), motion.shifted_to(q))
-  prove shifted_load.value_at(p.value()) == load.value_at(p.value())
-  prove shifted_motion.value_at(p.value()) == motion.value_at(p.value())
-  (load.power(motion), shifted_load.power(shifted_motion))
+  (load.power(motion), load.shifted_to(p).power(motion.shifted_to(q)))
 }
 
 // A resisted load does no work on an allowed motion, wherever each of them is measured.
@@ -17,7 +13,5 @@ pub fn resisted_loads_do_no_work(freedom: Freedom, load: Wrench, motion: Twist) 
   claim result
 
   if not freedom.resists(load) or not freedom.allows(motion) { return true }
-  power = load.power(motion)
-  prove power.value() == load.value_at(zeros()).product(motion.value_at(zeros()))
-  power.is_zero()
+  load.power(motion).is_zero()
 }

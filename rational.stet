@@ -77,9 +77,7 @@ proof fn reduced_is_unique(a: Int, b: Int, c: Int, d: Int) {
   claim reduced(a, b) == reduced(c, d)
 
   unfold reduced(a, b)
-  unfold reduced(c, d)
   whole = a.floor_div(b)
-  prove (a - whole * b) * d == (c - whole * d) * b
   prove 0 <= c - whole * d < d
   prove c.floor_div(d) == whole
   if a - whole * b != 0 { reduced_is_unique(b, a - whole * b, d, c - whole * d) }
@@ -138,7 +136,6 @@ pub proof fn division_is_undone(a: Int, b: Int, c: Int, d: Int) {
   claim (ratio(c, d) == zero()) == (c == 0)
   claim if c != 0 { quotient(a * d, b * c).times(ratio(c, d)) == ratio(a, b) }
 
-  cross_multiply(c, d, 0, 1)
   if c != 0 {
     sign = if c > 0 { 1 } else { -1 }
     multiply_ratios(sign * a * d, sign * b * c, c, d)

@@ -67,12 +67,12 @@ internal fn reciprocal_basis(screws: [Screw]) -> List<Screw> {
   proof units_span_all(basis)
   proof units_are_independent(basis)
   for at, screw in screws {
+    // The basis is already the answer for the screws so far.
     invariant are_complements(screws[..at], basis) and are_independent(basis)
 
     spec before = basis
     basis = narrowed(basis, screw)
     proof narrowing_keeps_complements(screws[..at], screw, before, basis)
-    prove screws[..at + 1] == screws[..at] + [screw]
   }
 
   basis
@@ -101,8 +101,6 @@ fn last_pivot(basis: [Screw], screw: Screw) -> Size? {
   }
 
   for at, row in reverse basis {
-    invariant is_reciprocal(screw.value(), basis[at..])
-
     if not screw.product(row).is_zero() { return at }
   }
 

@@ -52,7 +52,6 @@ pub fn Twist.add(self, other: Twist) -> Twist {
   claim result.at == @at
   claim every p: Triple { result.value_at(p) == @value_at(p).plus(other.value_at(p)) } by {
     shifts.shift_sum(@value(), other.value_at(@at.value()), @at.value(), p)
-    shifts.shift_twice(other.value(), other.at.value(), @at.value(), p)
   }
 
   velocity = @velocity.add(other.shifted_to(@at).velocity)

@@ -52,7 +52,6 @@ pub fn Wrench.add(self, other: Wrench) -> Wrench {
   claim result.at == @at
   claim every p: Triple { result.value_at(p) == @value_at(p).plus(other.value_at(p)) } by {
     shifts.shift_sum(@value(), other.value_at(@at.value()), @at.value(), p)
-    shifts.shift_twice(other.value(), other.at.value(), @at.value(), p)
   }
 
   moment = @moment.add(other.shifted_to(@at).moment)
@@ -80,7 +79,6 @@ pub fn Wrench.power(self, motion: Twist) -> Fraction {
   // It's force · velocity + moment · spin, at whichever point both are measured.
   claim every p: Triple { result.value() == @value_at(p).product(motion.value_at(p)) } by {
     shifts.shift_product(@value(), motion.value_at(@at.value()), @at.value(), p)
-    shifts.shift_twice(motion.value(), motion.at.value(), @at.value(), p)
   }
 
   @force.dot(motion.shifted_to(@at).velocity).add(@moment.dot(motion.spin))

@@ -16,9 +16,6 @@ pub proof fn when_moment_vanishes(motor: Motor, from: Triple) {
 
   if motor.direction == zeros() {
     shift_without_direction(motor, from, from)
-    prove every to: Triple { motor.shifted(from, to) == motor } by {
-      shift_without_direction(motor, from, to)
-    }
   } else if motor.direction.dot(motor.moment) == zero() {
     cross_part_goes(motor, from)
   } else {
@@ -67,13 +64,7 @@ pub proof fn only_zero_has_no_length(triple: Triple) {
   claim (triple.dot(triple) == zero()) == (triple == zeros())
 
   v = vector(triple)
-  cross_multiply(v.dot(v).top, v.dot(v).bottom, 0, 1)
-  same_scalar(raw_zeros().dot(raw_zeros()), raw_zero())
-  if v.dot(v).top == 0 {
-    prove v.x * v.x >= 0 and v.y * v.y >= 0 and v.z * v.z >= 0
-    prove v.x == 0 and v.y == 0 and v.z == 0
-    same_vector(v, raw_zeros())
-  }
+  if v.dot(v).top == 0 { same_vector(v, raw_zeros()) }
 }
 
 // For a motor at the origin, d × m / |d|² is square to d, and the moment there is d (d · m) / |d|².

@@ -20,12 +20,7 @@ pub spec fn less(row: Motor, pivot: Motor, share: Rational) -> Motor {
   }
 }
 
-pub proof fn product_commutes(a: Motor, b: Motor) {
-  claim a.product(b) == b.product(a)
-
-  (d, m, e, n) = (vector(a.direction), vector(a.moment), vector(b.direction), vector(b.moment))
-  same_scalar(d.dot(n).plus(m.dot(e)), e.dot(m).plus(n.dot(d)))
-}
+pub proof fn product_commutes(a: Motor, b: Motor) { claim a.product(b) == b.product(a) }
 
 pub proof fn share_is_unique(row: Motor, pivot: Motor, screw: Motor, share: Rational) {
   require pivot.product(screw) != zero()
@@ -62,8 +57,6 @@ pub proof fn elimination_is_unseen(row: Motor, pivot: Motor, screw: Motor, other
   share = row.product(screw).times(pivot.product(screw).inverse())
   product_is_linear(row, pivot, share, other)
   product_commutes(other, pivot)
-  product_commutes(other, row)
-  product_commutes(other, eliminated(row, pivot, screw))
   r = scalar(row.product(other))
   same_scalar(r.minus(scalar(share).times(raw_zero())), r)
 }
@@ -145,8 +138,5 @@ proof fn zero_and_one(number: Rational) {
   claim number.plus(zero()) == number and zero().plus(number) == number
 
   n = scalar(number)
-  same_scalar(n.times(raw_one()), n)
   same_scalar(n.times(raw_zero()), raw_zero())
-  same_scalar(n.plus(raw_zero()), n)
-  same_scalar(raw_zero().plus(n), n)
 }

@@ -22,9 +22,7 @@ proof fn units_span_all(rows: [Screw]) {
     elimination.products_with_units(b)
   }
 
-  prove every a: Motor { a.product(elimination.whole(0, 0, 0, 0, 0, 0)) == zero() } by {
-    elimination.products_with_units(a)
-  }
+  prove every a: Motor { a.product(elimination.whole(0, 0, 0, 0, 0, 0)) == zero() }
 }
 
 // `after` spans those combinations of `before` that are reciprocal to `screw`.
@@ -75,7 +73,6 @@ proof fn elimination_narrows(before: [Screw], at: Int, screw: Screw, after: [Scr
   elimination.product_commutes(pivot, s)
   prove every i in 0..after.size { s.product(after[i].value()) == zero() } by {
     elimination.elimination_works(before[source(i, at)].value(), pivot, s)
-    elimination.product_commutes(after[i].value(), s)
   }
 
   prove every a: Motor {
@@ -89,6 +86,7 @@ proof fn elimination_narrows(before: [Screw], at: Int, screw: Screw, after: [Scr
   prove every b: Motor {
     if is_reciprocal(b, after) { has_stand_in(b, screw, before) }
   } by {
+    // Subtracting some of the screw from b makes it reciprocal to the pivot, and so to every row.
     stand_in = elimination.eliminated(b, s, pivot)
     elimination.elimination_works(b, s, pivot)
     prove every i in 0..before.size { stand_in.product(before[i].value()) == zero() } by {
@@ -103,8 +101,6 @@ proof fn elimination_narrows(before: [Screw], at: Int, screw: Screw, after: [Scr
     } by {
       elimination.elimination_is_unseen(b, s, pivot, other)
     }
-
-    prove is_reciprocal(stand_in, before) and look_alike(stand_in, b, screw)
   }
 }
 
@@ -114,7 +110,6 @@ proof fn narrowing_keeps_complements(done: [Screw], screw: Screw, before: [Screw
 
   complements_commute(done, before)
   prove every other in done + [screw] { is_reciprocal(other.value(), after) }
-  reciprocity_commutes(after, done + [screw])
   prove every a: Motor {
     if is_reciprocal(a, done + [screw]) {
       is_reciprocal(a, done) and a.product(screw.value()) == zero()
@@ -129,24 +124,11 @@ internal proof fn complement_twice(first: [Screw], second: [Screw], third: [Scre
   claim every motor: Motor { is_reciprocal(motor, third) == is_reciprocal(motor, first) }
 
   complements_commute(first, second)
-  complements_commute(second, third)
 }
 
 proof fn complements_commute(left: [Screw], right: [Screw]) {
   require are_complements(left, right)
   claim are_complements(right, left)
-
-  reciprocity_commutes(left, right)
-  prove every a: Motor {
-    every b: Motor { a.product(b) == b.product(a) }
-  } by {
-    elimination.product_commutes(a, b)
-  }
-}
-
-proof fn reciprocity_commutes(left: [Screw], right: [Screw]) {
-  require every screw in right { is_reciprocal(screw.value(), left) }
-  claim every screw in left { is_reciprocal(screw.value(), right) }
 
   prove every a: Motor {
     every b: Motor { a.product(b) == b.product(a) }
@@ -165,7 +147,7 @@ proof fn units_are_independent(rows: [Screw]) {
   } by {
     partner = rows[(at + 3) % 6].value()
     elimination.products_with_units(partner)
-    prove singles_out(partner, rows, at) by { cases at }
+    prove singles_out(partner, rows, at)
   }
 }
 
