@@ -22,7 +22,7 @@ fn main() {
 }
 ```
 
-demo/main.stet is a longer program, which `stet run demo/main.stet` runs.
+demo/main.stet is a longer example, with a central axis and a set of contacts.
 
 ## The calls
 Everything is given on one set of right-handed axes, in any consistent units. A twist or a wrench carries its own reference point, so you can combine two that were measured at different points.
