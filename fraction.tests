@@ -31,6 +31,24 @@ test "nothing overflows or rounds" {
   expect Fraction(1).add(tiny.mul(tiny)).sub(Fraction(1)).div(tiny) == tiny
 }
 
+fn power_of_ten(exponent: Size) -> Fraction {
+  Fraction { numerator: Integer.from_int(10).pow(exponent), denominator: Integer.from_int(1) }
+}
+
+// A float has about 16 digits, and no number beyond 10^309 or nearer to zero than 10^-324.
+test "fractions compare exactly where floats couldn't" (top: i16, bottom: Denominator) {
+  hair = Fraction(1).div(power_of_ten(each(30, 400))) else panic("a power of ten isn't zero")
+  lower = Fraction(top, bottom).mul(each(Fraction(1), hair, power_of_ten(400)))
+  higher = lower.add(hair)
+  expect lower.compare(higher) == -1 and higher.compare(lower) == 1
+  expect higher.compare(higher) == 0 and higher != lower
+}
+
+test "one is less than one and a hair" {
+  expect Fraction.parse("1.000000000000000000000000000001") is some(more)
+    and Fraction(1).compare(more) == -1
+}
+
 test "a zero denominator is refused" {
   expect Fraction.of_integers(Integer.from_int(1), Integer.from_int(0)) is none
   expect Fraction(0).div(Fraction(0)) is none
@@ -42,6 +60,11 @@ test "a fraction converts to the nearest float" {
   expect huge is some(fraction) and fraction.to_float() is none
 }
 
+test "a fraction converts even if neither of its parts would" {
+  huge = power_of_ten(400)
+  expect huge.add(Fraction(1)).div(huge.mul(Fraction(-3)))?.to_float() == -1.0 / 3.0
+}
+
 test "whole numbers, fractions and decimals are read exactly" {
   expect Fraction.parse("+7") == Fraction(7)
   expect Fraction.parse("-6/8") == Fraction(-3, 4)
@@ -49,6 +72,13 @@ test "whole numbers, fractions and decimals are read exactly" {
   expect Fraction.parse("-0.125") == Fraction(-1, 8)
   expect Fraction.parse("-.5") == Fraction(-1, 2)
   expect Fraction.parse("-0") == Fraction(0)
+}
+
+test "every digit of a long decimal counts" (whole: Int, places: u32) {
+  text = "{whole}.{"0".repeat(390)}{Int(places).zero_pad(10)}"
+  rest = Fraction(if whole < 0 { -Int(places) } else { Int(places) })
+  scale = power_of_ten(400)
+  expect Fraction.parse(text)?.mul(scale) == Fraction(whole).mul(scale).add(rest)
 }
 
 test "other text is refused" {

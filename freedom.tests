@@ -1,3 +1,4 @@
+import ./fraction { Fraction }
 import ./model
 import ./samples { Number, Several, SixParts }
 
@@ -32,6 +33,23 @@ test "the spins are listed before the slides, and the forces before the turns" (
   freedom = Freedom.allowing(parts.map(part => part.twist()))
   expect freedom.motions().map(motion => motion.spin.is_zero()).is_sorted()
   expect freedom.resisted_loads().map(load => load.force.is_zero()).is_sorted()
+}
+
+test "each listed item is measured at the origin, and starts with a 1" (parts: Several) {
+  freedom = Freedom.allowing(parts.map(part => part.twist()))
+  items = freedom.motions().map(motion => (motion.at, motion.spin, motion.velocity))
+    + freedom.resisted_loads().map(load => (load.at, load.force, load.moment))
+  for (at, a, b) in items {
+    expect at == Vector.zero()
+    expect [a.x, a.y, a.z, b.x, b.y, b.z].first_where(n => not n.is_zero()) == Fraction(1)
+  }
+}
+
+test "two sets are equal only if they allow the same motions" (parts: Several, other: SixParts) {
+  motions = parts.map(part => part.twist())
+  changed = motions.last_items(max(0, motions.size - 1)) + [other.twist()]
+  expect (Freedom.allowing(motions) == Freedom.allowing(changed))
+    == model.span_alike(motions, changed)
 }
 
 test "a set allows what its motions span, by the model" (parts: Several, other: SixParts) {

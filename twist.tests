@@ -14,6 +14,25 @@ test "rolling is a spin about the hub plus a slide" {
   expect not about_hub.is_same_motion(rolling)
 }
 
+test "two different spins about one point aren't the same motion" {
+  at = Vector(0, 0, 1)
+  other = each(Vector(0, 4, 0), Vector(0, -3, 0), Vector(3, 0, 0), Vector.zero())
+  expect not Twist.of_spin(Vector(0, 3, 0), at).is_same_motion(Twist.of_spin(other, at))
+}
+
+test "adding any motion at all makes a different one" (motion: SixParts, extra: Arrow, p: Arrow) {
+  twist = motion.twist()
+  added = each(Twist.of_spin(extra.vector(), twist.at), Twist.of_slide(extra.vector()))
+  sum = twist.add(added).shifted_to(p.vector())
+  expect twist.is_same_motion(sum) == extra.vector().is_zero()
+}
+
+test "a spin is measured on its axis, and a slide at the origin" (size: Arrow, point: Arrow) {
+  (vector, at, zero) = (size.vector(), point.vector(), Vector.zero())
+  expect Twist.of_spin(vector, at) == Twist { at, spin: vector, velocity: zero }
+  expect Twist.of_slide(vector) == Twist { at: zero, spin: zero, velocity: vector }
+}
+
 test "no two points of the body move closer or further apart" (
   motion: SixParts,
   p: Arrow,

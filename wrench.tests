@@ -13,6 +13,25 @@ test "a force can slide along its line, but not off it" {
   expect not push.is_same_load(Wrench.of_force(Vector(0, 10, 0), at: Vector(3, 0, 0)))
 }
 
+test "two different forces through one point aren't the same load" {
+  at = Vector(2, 0, 0)
+  other = each(Vector(0, 11, 0), Vector(0, -10, 0), Vector(10, 0, 0), Vector.zero())
+  expect not Wrench.of_force(Vector(0, 10, 0), at).is_same_load(Wrench.of_force(other, at))
+}
+
+test "adding any load at all makes a different one" (load: SixParts, extra: Arrow, point: Arrow) {
+  wrench = load.wrench()
+  added = each(Wrench.of_force(extra.vector(), wrench.at), Wrench.of_turn(extra.vector()))
+  sum = wrench.add(added).shifted_to(point.vector())
+  expect wrench.is_same_load(sum) == extra.vector().is_zero()
+}
+
+test "a force is measured where it acts, and a turn at the origin" (size: Arrow, point: Arrow) {
+  (vector, at, zero) = (size.vector(), point.vector(), Vector.zero())
+  expect Wrench.of_force(vector, at) == Wrench { at, force: vector, moment: zero }
+  expect Wrench.of_turn(vector) == Wrench { at: zero, force: zero, moment: vector }
+}
+
 test "two hands on a steering wheel add up to a pure turn" {
   right = Wrench.of_force(Vector(0, 5, 0), at: Vector(1, 0, 0))
   left = Wrench.of_force(Vector(0, -5, 0), at: Vector(-1, 0, 0))
