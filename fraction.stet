@@ -119,6 +119,13 @@ pub fn Fraction.div(self, divisor: Fraction) -> Fraction? {
 
 // Returns -1, 0 or 1, as this fraction is less than, equal to or greater than the other.
 pub fn Fraction.compare(self, other: Fraction) -> Int {
+  claim result
+    == if @value() == other.value() { 0 } else if @value().is_less(other.value()) { -1 } else { 1 }
+
+  spec (a, b) = (@numerator.value(), @denominator.value())
+  spec (c, d) = (other.numerator.value(), other.denominator.value())
+  proof rational.cross_multiply(a, b, c, d)
+  proof rational.compare_ratios(a, b, c, d)
   @numerator.mul(other.denominator).compare(other.numerator.mul(@denominator))
 }
 

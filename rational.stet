@@ -44,6 +44,10 @@ pub spec fn Rational.negated(self) -> Rational {
 
 pub spec fn Rational.minus(self, other: Rational) -> Rational { @plus(other.negated()) }
 
+pub spec fn Rational.is_less(self, other: Rational) -> Bool {
+  @top * other.bottom < other.top * @bottom
+}
+
 pub spec fn Rational.inverse(self) -> Rational {
   opaque
 
@@ -92,6 +96,15 @@ pub proof fn cross_multiply(a: Int, b: Int, c: Int, d: Int) {
   claim (ratio(a, b) == ratio(c, d)) == (a * d == c * b)
 
   if a * d == c * b { reduced_is_unique(a, b, c, d) }
+}
+
+pub proof fn compare_ratios(a: Int, b: Int, c: Int, d: Int) {
+  require b > 0, d > 0
+  claim ratio(a, b).is_less(ratio(c, d)) == (a * d < c * b)
+
+  x = ratio(a, b)
+  y = ratio(c, d)
+  prove (x.top * y.bottom - y.top * x.bottom) * (b * d) == (a * d - c * b) * (x.bottom * y.bottom)
 }
 
 pub proof fn add_ratios(a: Int, b: Int, c: Int, d: Int) {
