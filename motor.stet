@@ -1,10 +1,13 @@
 // The six numbers of a twist or a wrench at one point, which the package's claims are stated in.
 // Nothing here is compiled.
 import ./rational { Rational }
-import ./triple { Triple }
+import ./triple { Triple, zeros }
 
 // The direction is the spin or the force, and the moment is the velocity or the moment.
 pub spec data Motor { direction: Triple, moment: Triple }
+
+// No load, or no motion.
+pub spec fn no_motor() -> Motor { Motor { direction: zeros(), moment: zeros() } }
 
 // The numbers at `to`, given that these are the numbers at `from`.
 pub spec fn Motor.shifted(self, from: Triple, to: Triple) -> Motor {

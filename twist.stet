@@ -1,7 +1,7 @@
 // Motions of a rigid body.
 import ./axis { Axis }
 import ./fraction { Fraction }
-import ./motor { Motor }
+import ./motor { Motor, no_motor }
 import ./proofs/axes
 import ./proofs/shifts
 import ./triple { Triple, zeros }
@@ -29,11 +29,27 @@ pub Twist is Shown {
 
 // A spin about an axis through a point.
 pub fn Twist.of_spin(spin: Vector, at: Vector) -> Twist {
+  claim result.at == at and result.value() == Motor { direction: spin.value(), moment: zeros() }
+
+  // Each point goes round the axis, counterclockwise if the spin points at you.
+  claim every p: Triple {
+    result.value_at(p).moment == spin.value().cross(p.minus(at.value()))
+  } by {
+    shifts.shift_without_moment(spin.value(), at.value(), p)
+  }
+
   Twist { at, spin, velocity: Vector.zero() }
 }
 
 // A pure slide, in which every point has the same velocity.
 pub fn Twist.of_slide(velocity: Vector) -> Twist {
+  spec slide = Motor { direction: zeros(), moment: velocity.value() }
+
+  claim result.at.value() == zeros() and result.value() == slide
+  claim every p: Triple { result.value_at(p) == slide } by {
+    shifts.shift_without_direction(slide, zeros(), p)
+  }
+
   Twist { at: Vector.zero(), spin: Vector.zero(), velocity }
 }
 
@@ -68,7 +84,14 @@ pub fn Twist.scale(self, factor: Fraction) -> Twist {
 }
 
 // Returns the motion in reverse.
-pub fn Twist.neg(self) -> Twist { @scale(Fraction(-1)) }
+pub fn Twist.neg(self) -> Twist {
+  claim result.at == @at
+  claim every p: Triple { @value_at(p).plus(result.value_at(p)) == no_motor() } by {
+    shifts.reverse_cancels(@value_at(p))
+  }
+
+  @scale(Fraction(-1))
+}
 
 // Returns true if the two move every point alike, wherever each is measured.
 pub fn Twist.is_same_motion(self, other: Twist) -> Bool { self == other.shifted_to(@at) }

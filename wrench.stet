@@ -1,7 +1,7 @@
 // Loads on a rigid body.
 import ./axis { Axis }
 import ./fraction { Fraction }
-import ./motor { Motor }
+import ./motor { Motor, no_motor }
 import ./proofs/axes
 import ./proofs/shifts
 import ./triple { Triple, zeros }
@@ -29,11 +29,27 @@ pub Wrench is Shown {
 
 // A force that acts through a point.
 pub fn Wrench.of_force(force: Vector, at: Vector) -> Wrench {
+  claim result.at == at and result.value() == Motor { direction: force.value(), moment: zeros() }
+
+  // This is the law of the lever: the moment about any point is the arm × the force.
+  claim every p: Triple {
+    result.value_at(p).moment == at.value().minus(p).cross(force.value())
+  } by {
+    shifts.shift_without_moment(force.value(), at.value(), p)
+  }
+
   Wrench { at, force, moment: Vector.zero() }
 }
 
 // A pure turn, or couple, which has the same moment about every point.
 pub fn Wrench.of_turn(moment: Vector) -> Wrench {
+  spec turn = Motor { direction: zeros(), moment: moment.value() }
+
+  claim result.at.value() == zeros() and result.value() == turn
+  claim every p: Triple { result.value_at(p) == turn } by {
+    shifts.shift_without_direction(turn, zeros(), p)
+  }
+
   Wrench { at: Vector.zero(), force: Vector.zero(), moment }
 }
 
@@ -68,7 +84,14 @@ pub fn Wrench.scale(self, factor: Fraction) -> Wrench {
 }
 
 // Returns the load that balances this one.
-pub fn Wrench.neg(self) -> Wrench { @scale(Fraction(-1)) }
+pub fn Wrench.neg(self) -> Wrench {
+  claim result.at == @at
+  claim every p: Triple { @value_at(p).plus(result.value_at(p)) == no_motor() } by {
+    shifts.reverse_cancels(@value_at(p))
+  }
+
+  @scale(Fraction(-1))
+}
 
 // Returns true if the two have the same effect on a rigid body, wherever each is measured.
 pub fn Wrench.is_same_load(self, other: Wrench) -> Bool { self == other.shifted_to(@at) }

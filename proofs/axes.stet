@@ -15,7 +15,7 @@ pub proof fn when_moment_vanishes(motor: Motor, from: Triple) {
     }
 
   if motor.direction == zeros() {
-    shift_without_direction(motor, from, from)
+    shifts.shift_without_direction(motor, from, from)
   } else if motor.direction.dot(motor.moment) == zero() {
     cross_part_goes(motor, from)
   } else {
@@ -23,14 +23,6 @@ pub proof fn when_moment_vanishes(motor: Motor, from: Triple) {
       axial_part_stays(motor, from, to)
     }
   }
-}
-
-// With no direction, a motor is the same at every point.
-proof fn shift_without_direction(motor: Motor, from: Triple, to: Triple) {
-  claim if motor.direction == zeros() { motor.shifted(from, to) == motor }
-
-  (m, r) = (vector(motor.moment), vector(to.minus(from)))
-  same_vector(m.plus(raw_zeros().cross(r)), m)
 }
 
 // No shift removes the part of a moment that's along the direction.
