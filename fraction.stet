@@ -1,6 +1,7 @@
 // Exact fractions of any size.
 import big { Integer, Nat }
 import system
+import ./gcd { gcd }
 import ./rational { Rational, quotient, ratio, zero }
 
 // A fraction is kept in lowest terms with a positive denominator, so `==` compares values.
@@ -132,20 +133,24 @@ pub fn Fraction.compare(self, other: Fraction) -> Int {
 // Returns the nearest float, for drawing or display, or none if that would be infinite.
 pub fn Fraction.to_float(self) -> F64? { @numerator.divide_to_float(@denominator) }
 
-fn in_lowest_terms(numerator: Integer, denominator: Integer) -> Fraction {
+fn in_lowest_terms(take numerator: Integer, take denominator: Integer) -> Fraction {
   require not denominator.is_zero()
   claim result.value() == quotient(numerator.value(), denominator.value())
 
   // Dividing by a factor that has the denominator's sign leaves the denominator positive.
-  gcd = numerator.magnitude.gcd(denominator.magnitude).to_integer()
-  factor = if denominator.negative { gcd.neg() } else { gcd }
+  divisor = gcd(numerator.magnitude, denominator.magnitude).to_integer()
+  if divisor.to_int() == 1 and not denominator.negative {
+    return Fraction { numerator, denominator }
+  }
+
+  factor = if denominator.negative { divisor.neg() } else { divisor }
   top = divide_exactly(numerator, factor)
   bottom = divide_exactly(denominator, factor)
   proof rational.cancel_factor(top.value(), bottom.value(), factor.value())
   Fraction { numerator: top, denominator: bottom }
 }
 
-// The library's gcd isn't proved, so the remainder is checked on every call.
+// The remainder is checked on every call.
 fn divide_exactly(number: Integer, factor: Integer) -> Integer {
   claim factor.value() != 0 and result.value() * factor.value() == number.value()
 

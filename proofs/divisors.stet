@@ -1,0 +1,125 @@
+// Common divisors of whole numbers.
+
+// The greatest common divisor, by Euclid's algorithm.
+pub spec fn greatest_divisor(a: Int, b: Int) -> Int {
+  opaque
+
+  decreases max(b, -b)
+  claim result >= 0
+
+  if b == 0 { return max(a, -a) }
+  size = max(b, -b)
+  greatest_divisor(size, a - a.floor_div(size) * size)
+}
+
+spec fn divides(divisor: Int, number: Int) -> Bool {
+  opaque
+
+  if divisor == 0 { number == 0 } else { number % divisor == 0 }
+}
+
+// How many times the divisor goes into the number.
+spec fn share(number: Int, divisor: Int) -> Int {
+  opaque
+
+  require divides(divisor, number)
+  claim result * divisor == number
+
+  if divisor == 0 { 0 } else { number / divisor }
+}
+
+proof fn divides_multiple(divisor: Int, times: Int) { claim divides(divisor, times * divisor) }
+
+proof fn divides_combination(divisor: Int, x: Int, y: Int, a: Int, b: Int) {
+  require divides(divisor, x), divides(divisor, y)
+  claim divides(divisor, a * x + b * y)
+
+  divides_multiple(divisor, a * share(x, divisor) + b * share(y, divisor))
+}
+
+proof fn divide_each_other(x: Int, y: Int) {
+  require x >= 0, y >= 0, divides(x, y), divides(y, x)
+  claim x == y
+}
+
+// The common divisors are just the divisors of the greatest.
+proof fn common_divisors(divisor: Int, x: Int, y: Int) {
+  decreases max(y, -y)
+  claim (divides(divisor, x) and divides(divisor, y)) == divides(divisor, greatest_divisor(x, y))
+
+  unfold greatest_divisor(x, y)
+  divides_multiple(divisor, 0)
+  either_sign(divisor, x)
+  either_sign(divisor, y)
+  if y == 0 { return }
+  size = max(y, -y)
+  whole = x.floor_div(size)
+  rest = x - whole * size
+  common_divisors(divisor, size, rest)
+  if divides(divisor, size) and divides(divisor, x) {
+    divides_combination(divisor, x, size, 1, -whole)
+  }
+
+  if divides(divisor, size) and divides(divisor, rest) {
+    divides_combination(divisor, rest, size, 1, whole)
+  }
+}
+
+proof fn either_sign(divisor: Int, number: Int) {
+  claim divides(divisor, -number) == divides(divisor, number)
+}
+
+proof fn divides_both(x: Int, y: Int) {
+  claim divides(greatest_divisor(x, y), x) and divides(greatest_divisor(x, y), y)
+
+  divides_multiple(greatest_divisor(x, y), 1)
+  common_divisors(greatest_divisor(x, y), x, y)
+}
+
+proof fn divides_combinations(x: Int, y: Int, a: Int, b: Int, c: Int, d: Int) {
+  claim divides(greatest_divisor(x, y), greatest_divisor(a * x + b * y, c * x + d * y))
+
+  divisor = greatest_divisor(x, y)
+  divides_both(x, y)
+  divides_combination(divisor, x, y, a, b)
+  divides_combination(divisor, x, y, c, d)
+  common_divisors(divisor, a * x + b * y, c * x + d * y)
+}
+
+pub proof fn steps_keep_divisor(x: Int, y: Int, a: Int, b: Int, c: Int, d: Int) {
+  require a * d - b * c == 1 or a * d - b * c == -1
+  claim greatest_divisor(a * x + b * y, c * x + d * y) == greatest_divisor(x, y)
+
+  (u, v, sign) = (a * x + b * y, c * x + d * y, a * d - b * c)
+  divides_combinations(x, y, a, b, c, d)
+
+  // These are the steps that undo them.
+  divides_combinations(u, v, sign * d, -sign * b, -sign * c, sign * a)
+  prove sign * d * u + -sign * b * v == x
+  prove -sign * c * u + sign * a * v == y
+  divide_each_other(greatest_divisor(x, y), greatest_divisor(u, v))
+}
+
+pub proof fn order_is_ignored(x: Int, y: Int) {
+  claim greatest_divisor(y, x) == greatest_divisor(x, y)
+
+  steps_keep_divisor(x, y, 0, 1, 1, 0)
+}
+
+// What `Int.gcd` claims of its result is enough.
+pub proof fn is_greatest(divisor: Int, x: Int, y: Int) {
+  spec greatest = greatest_divisor(x, y)
+
+  claim greatest <= max(max(x, -x), max(y, -y))
+  claim if greatest > 0 { x % greatest == 0 and y % greatest == 0 } else { x == 0 and y == 0 }
+  claim if divisor > 0
+      and greatest > 0
+      and x % divisor == 0
+      and y % divisor == 0
+      and divisor % greatest == 0 {
+    divisor == greatest
+  }
+
+  divides_both(x, y)
+  common_divisors(divisor, x, y)
+}
