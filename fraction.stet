@@ -2,16 +2,28 @@
 import big { Integer, Nat }
 import system
 import ./gcd { gcd }
+import ./proofs/divisors { greatest_divisor }
 import ./rational { Rational, quotient, ratio, zero }
 
 // A fraction is kept in lowest terms with a positive denominator, so `==` compares values.
 pub type Fraction { pub readonly numerator: Integer, pub readonly denominator: Integer }
   where denominator.sign() > 0
+  claim greatest_divisor(@numerator.value(), @denominator.value()) == 1
 
 // The number that the fraction stands for, for use in claims.
 pub spec fn Fraction.value(self) -> Rational { ratio(@numerator.value(), @denominator.value()) }
 
 pub Fraction is Equal
+
+// Two fractions are `==` exactly when they stand for the same number.
+pub proof fn Fraction.equals_by_value(self, other: Fraction) {
+  claim (self == other) == (@value() == other.value())
+
+  rational.lowest_terms_stay(@numerator.value(), @denominator.value())
+  rational.lowest_terms_stay(other.numerator.value(), other.denominator.value())
+  @numerator.equals_by_value(other.numerator)
+  @denominator.equals_by_value(other.denominator)
+}
 
 pub Fraction is Shown {
   fn text(self) -> Text {
@@ -70,6 +82,7 @@ pub fn Fraction.neg(self) -> Fraction {
   claim result.value() == @value().negated()
 
   proof rational.negate_ratio(@numerator.value(), @denominator.value())
+  proof divisors.signs_are_ignored(@numerator.value(), @denominator.value())
   Fraction { numerator: @numerator.neg(), denominator: @denominator }
 }
 
@@ -134,27 +147,37 @@ pub fn Fraction.compare(self, other: Fraction) -> Int {
 pub fn Fraction.to_float(self) -> F64? { @numerator.divide_to_float(@denominator) }
 
 fn in_lowest_terms(take numerator: Integer, take denominator: Integer) -> Fraction {
-  require not denominator.is_zero()
+  proved require denominator.value() != 0
   claim result.value() == quotient(numerator.value(), denominator.value())
 
-  // Dividing by a factor that has the denominator's sign leaves the denominator positive.
+  proof divisors.signs_are_ignored(numerator.value(), denominator.value())
   divisor = gcd(numerator.magnitude, denominator.magnitude).to_integer()
   if divisor.to_int() == 1 and not denominator.negative {
     return Fraction { numerator, denominator }
   }
 
+  proof divisors.divides_both(numerator.value(), denominator.value())
+  proof divisors.either_sign(divisor.value(), numerator.value())
+  proof divisors.either_sign(divisor.value(), denominator.value())
+
+  // Dividing by a factor that has the denominator's sign leaves the denominator positive.
   factor = if denominator.negative { divisor.neg() } else { divisor }
   top = divide_exactly(numerator, factor)
   bottom = divide_exactly(denominator, factor)
   proof rational.cancel_factor(top.value(), bottom.value(), factor.value())
+  proof divisors.nothing_is_left(top.value(), bottom.value(), factor.value())
   Fraction { numerator: top, denominator: bottom }
 }
 
-// The remainder is checked on every call.
 fn divide_exactly(number: Integer, factor: Integer) -> Integer {
-  claim factor.value() != 0 and result.value() * factor.value() == number.value()
+  proved require factor.value() != 0 and divisors.divides(factor.value(), number.value())
+  claim result.value() * factor.value() == number.value()
 
   division = number.div_rem_truncated(factor) else panic("a common divisor isn't zero")
-  if not division.remainder.is_zero() { panic("a common divisor leaves no remainder") }
+  proof divisors.leaves_no_remainder(
+    factor.value(),
+    division.quotient.value(),
+    division.remainder.value(),
+  )
   take division.quotient
 }

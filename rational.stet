@@ -1,6 +1,8 @@
 // The rational numbers of mathematics, which the package's claims are stated in. Nothing here is
 // compiled.
 
+import ./proofs/divisors { greatest_divisor }
+
 // Each number has just one form, so `==` compares values.
 pub spec type Rational { pub readonly top: Int, pub readonly bottom: Int }
   claim @bottom > 0 and reduced(@top, @bottom) == (@top, @bottom)
@@ -87,9 +89,28 @@ proof fn reduced_is_unique(a: Int, b: Int, c: Int, d: Int) {
   if a - whole * b != 0 { reduced_is_unique(b, a - whole * b, d, c - whole * d) }
 }
 
+proof fn reducing_cancels(top: Int, bottom: Int) {
+  require bottom > 0
+  decreases bottom
+  claim reduced(top, bottom).0 * greatest_divisor(top, bottom) == top
+  claim reduced(top, bottom).1 * greatest_divisor(top, bottom) == bottom
+
+  unfold reduced(top, bottom)
+  unfold greatest_divisor(top, bottom)
+  rest = top - top.floor_div(bottom) * bottom
+  if rest != 0 { reducing_cancels(bottom, rest) }
+}
+
 // These lemmas turn a question about rationals into one about integers.
 
 pub proof fn is_a_ratio(number: Rational) { claim number == ratio(number.top, number.bottom) }
+
+pub proof fn lowest_terms_stay(top: Int, bottom: Int) {
+  require bottom > 0, greatest_divisor(top, bottom) == 1
+  claim ratio(top, bottom).top == top and ratio(top, bottom).bottom == bottom
+
+  reducing_cancels(top, bottom)
+}
 
 pub proof fn cross_multiply(a: Int, b: Int, c: Int, d: Int) {
   require b > 0, d > 0

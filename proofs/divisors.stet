@@ -12,7 +12,7 @@ pub spec fn greatest_divisor(a: Int, b: Int) -> Int {
   greatest_divisor(size, a - a.floor_div(size) * size)
 }
 
-spec fn divides(divisor: Int, number: Int) -> Bool {
+pub spec fn divides(divisor: Int, number: Int) -> Bool {
   opaque
 
   if divisor == 0 { number == 0 } else { number % divisor == 0 }
@@ -65,11 +65,13 @@ proof fn common_divisors(divisor: Int, x: Int, y: Int) {
   }
 }
 
-proof fn either_sign(divisor: Int, number: Int) {
+pub proof fn either_sign(divisor: Int, number: Int) {
   claim divides(divisor, -number) == divides(divisor, number)
+  claim divides(-divisor, number) == divides(divisor, number)
 }
 
-proof fn divides_both(x: Int, y: Int) {
+pub proof fn divides_both(x: Int, y: Int) {
+  claim if y != 0 { greatest_divisor(x, y) > 0 }
   claim divides(greatest_divisor(x, y), x) and divides(greatest_divisor(x, y), y)
 
   divides_multiple(greatest_divisor(x, y), 1)
@@ -122,4 +124,35 @@ pub proof fn is_greatest(divisor: Int, x: Int, y: Int) {
 
   divides_both(x, y)
   common_divisors(divisor, x, y)
+}
+
+pub proof fn signs_are_ignored(x: Int, y: Int) {
+  claim greatest_divisor(-x, y) == greatest_divisor(x, y)
+  claim greatest_divisor(x, -y) == greatest_divisor(x, y)
+  claim greatest_divisor(-x, -y) == greatest_divisor(x, y)
+
+  steps_keep_divisor(x, y, -1, 0, 0, 1)
+  steps_keep_divisor(x, y, 1, 0, 0, -1)
+  steps_keep_divisor(x, y, -1, 0, 0, -1)
+}
+
+pub proof fn leaves_no_remainder(divisor: Int, whole: Int, rest: Int) {
+  require divides(divisor, whole * divisor + rest), max(rest, -rest) < max(divisor, -divisor)
+  claim rest == 0
+
+  divides_multiple(divisor, 1)
+  divides_combination(divisor, whole * divisor + rest, divisor, 1, -whole)
+}
+
+// Once the greatest divisor has been cancelled, there's no other.
+pub proof fn nothing_is_left(x: Int, y: Int, factor: Int) {
+  require factor != 0, greatest_divisor(x * factor, y * factor) == max(factor, -factor)
+  claim greatest_divisor(x, y) == 1
+
+  (divisor, size) = (greatest_divisor(x, y), max(factor, -factor))
+  divides_both(x, y)
+  divides_multiple(divisor * factor, share(x, divisor))
+  divides_multiple(divisor * factor, share(y, divisor))
+  common_divisors(divisor * factor, x * factor, y * factor)
+  prove share(size, divisor * factor) * divisor * factor == size
 }
