@@ -3,9 +3,11 @@ import ./twists { Fraction, Freedom, Twist, Vector, Wrench }
 
 // Shifting a load and a motion, even to different points, doesn't change the power.
 pub fn powers(load: Wrench, motion: Twist, p: Vector, q: Vector) -> (Fraction, Fraction) {
-  claim result.0.value() == result.1.value()
+  claim result.0 == result.1
 
-  (load.power(motion), load.shifted_to(p).power(motion.shifted_to(q)))
+  (here, there) = (load.power(motion), load.shifted_to(p).power(motion.shifted_to(q)))
+  proof here.equals_by_value(there)
+  (here, there)
 }
 
 // A resisted load does no work on an allowed motion, wherever each of them is measured.
@@ -14,4 +16,12 @@ pub fn resisted_loads_do_no_work(freedom: Freedom, load: Wrench, motion: Twist) 
 
   if not freedom.resists(load) or not freedom.allows(motion) { return true }
   load.power(motion).is_zero()
+}
+
+// Loads that are called the same do the same work, on motions that are called the same.
+pub fn the_same_do_the_same_work(a: Wrench, b: Wrench, first: Twist, second: Twist) -> Bool {
+  claim result
+
+  if not a.is_same_load(b) or not first.is_same_motion(second) { return true }
+  a.power(first).compare(b.power(second)) == 0
 }

@@ -94,7 +94,16 @@ pub fn Twist.neg(self) -> Twist {
 }
 
 // Returns true if the two move every point alike, wherever each is measured.
-pub fn Twist.is_same_motion(self, other: Twist) -> Bool { self == other.shifted_to(@at) }
+pub fn Twist.is_same_motion(self, other: Twist) -> Bool {
+  claim result == every p: Triple { @value_at(p) == other.value_at(p) }
+
+  shifted = other.shifted_to(@at)
+  proof shifts.shift_any_nowhere(@at.value())
+  proof @spin.equals_by_value(shifted.spin)
+  proof @velocity.equals_by_value(shifted.velocity)
+  prove @value_at(@at.value()) == @value()
+  self == shifted
+}
 
 // A motion is a pure spin if some point stands still, which needn't be `at`.
 pub fn Twist.kind(self) -> MotionKind {

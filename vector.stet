@@ -8,6 +8,15 @@ pub data Vector { x: Fraction, y: Fraction, z: Fraction }
 // The vector of mathematics that this stands for, for use in claims.
 pub spec fn Vector.value(self) -> Triple { Triple { x: @x.value(), y: @y.value(), z: @z.value() } }
 
+// Two vectors are `==` exactly when they stand for the same one.
+pub proof fn Vector.equals_by_value(self, other: Vector) {
+  claim (self == other) == (@value() == other.value())
+
+  @x.equals_by_value(other.x)
+  @y.equals_by_value(other.y)
+  @z.equals_by_value(other.z)
+}
+
 pub Vector is Shown {
   fn text(self) -> Text { "({@x}, {@y}, {@z})" }
 }

@@ -94,7 +94,16 @@ pub fn Wrench.neg(self) -> Wrench {
 }
 
 // Returns true if the two have the same effect on a rigid body, wherever each is measured.
-pub fn Wrench.is_same_load(self, other: Wrench) -> Bool { self == other.shifted_to(@at) }
+pub fn Wrench.is_same_load(self, other: Wrench) -> Bool {
+  claim result == every p: Triple { @value_at(p) == other.value_at(p) }
+
+  shifted = other.shifted_to(@at)
+  proof shifts.shift_any_nowhere(@at.value())
+  proof @force.equals_by_value(shifted.force)
+  proof @moment.equals_by_value(shifted.moment)
+  prove @value_at(@at.value()) == @value()
+  self == shifted
+}
 
 // Returns the rate at which the load does work on a body that moves like this. The two may be
 // measured at different points.
