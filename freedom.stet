@@ -16,6 +16,7 @@ import ./wrench { Wrench }
 pub type Freedom { allowed: List<Screw>, resisted: List<Screw> }
   claim are_complements(@allowed, @resisted) and are_complements(@resisted, @allowed)
   claim are_independent(@allowed) and are_independent(@resisted)
+  claim @allowed.size + @resisted.size == 6
 
 pub Freedom is Equal
 
@@ -38,6 +39,14 @@ pub spec fn is_worked_by_none(motion: Motor, loads: [Wrench]) -> Bool {
 pub spec fn works_only_on(load: Motor, motions: [Twist], at: Int) -> Bool {
   every i in 0..motions.size {
     (load.product(motions[i].value_at(zeros())) != zero()) == (i == at)
+  }
+}
+
+// Says that the load at `at` does work on a motion, and that no other does. Its numbers are those
+// at the origin.
+pub spec fn is_worked_only_by(motion: Motor, loads: [Wrench], at: Int) -> Bool {
+  every i in 0..loads.size {
+    (motion.product(loads[i].value_at(zeros())) != zero()) == (i == at)
   }
 }
 
@@ -76,7 +85,11 @@ pub fn Freedom.in_parallel(joints: [Freedom]) -> Freedom {
 }
 
 // Returns the number of degrees of freedom, from 0 to 6.
-pub fn Freedom.count(self) -> Int { @allowed.size }
+pub fn Freedom.count(self) -> Int {
+  claim 0 <= result <= 6
+
+  @allowed.size
+}
 
 pub fn Freedom.allows(self, motion: Twist) -> Bool {
   spec numbers = motion.value_at(zeros())
@@ -125,8 +138,18 @@ pub fn Freedom.motions(self) -> List<Twist> {
 // Returns `6 - count()` loads, measured at the origin. The resisted loads are their sums and
 // multiples. Those with force come first, and then the pure turns.
 pub fn Freedom.resisted_loads(self) -> List<Wrench> {
+  claim result.size == 6 - @count()
   claim every load in result { @withstands(load.value_at(zeros())) }
   claim every motion: Motor { @permits(motion) == is_worked_by_none(motion, result) }
+
+  // No load is counted twice.
+  claim every at in 0..result.size {
+    any motion: Motor { is_worked_only_by(motion, result, at) }
+  } by {
+    prove every motion: Motor {
+      if singles_out(motion, @resisted, at) { is_worked_only_by(motion, result, at) }
+    }
+  }
 
   proof shifts.shift_any_nowhere(zeros())
 

@@ -62,6 +62,7 @@ internal fn Screw.is_reciprocal_to_all(self, others: [Screw]) -> Bool {
 internal fn reciprocal_basis(screws: [Screw]) -> List<Screw> {
   claim are_complements(screws, result)
   claim are_independent(result)
+  claim if are_independent(screws) { result.size == 6 - screws.size }
 
   var basis = unit_screws()
   proof units_span_all(basis)
@@ -69,7 +70,9 @@ internal fn reciprocal_basis(screws: [Screw]) -> List<Screw> {
   for at, screw in screws {
     // The basis is already the answer for the screws so far.
     invariant are_complements(screws[..at], basis) and are_independent(basis)
+    invariant if are_independent(screws) { basis.size == 6 - at }
 
+    proof independent_screws_narrow(screws, at, basis)
     spec before = basis
     basis = narrowed(basis, screw)
     proof narrowing_keeps_complements(screws[..at], screw, before, basis)
@@ -82,6 +85,7 @@ internal fn reciprocal_basis(screws: [Screw]) -> List<Screw> {
 fn narrowed(take basis: List<Screw>, screw: Screw) -> List<Screw> {
   claim is_narrowing(basis, screw, result)
   claim if are_independent(basis) { are_independent(result) }
+  claim result.size == if is_reciprocal(screw.value(), basis) { basis.size } else { basis.size - 1 }
 
   at = last_pivot(basis, screw) else return basis
   proof elimination.product_commutes(basis[at].value(), screw.value())

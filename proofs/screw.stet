@@ -173,3 +173,15 @@ proof fn elimination_keeps_independence(before: [Screw], at: Int, screw: Screw, 
     }
   }
 }
+
+// A screw that's no combination of the ones before it isn't reciprocal to all that they leave.
+proof fn independent_screws_narrow(screws: [Screw], at: Int, basis: [Screw]) {
+  require 0 <= at < screws.size, are_complements(screws[..at], basis)
+  claim if are_independent(screws) { not is_reciprocal(screws[at].value(), basis) }
+
+  prove every probe: Motor {
+    if singles_out(probe, screws, at) {
+      is_reciprocal(probe, screws[..at]) and probe.product(screws[at].value()) != zero()
+    }
+  }
+}
