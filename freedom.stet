@@ -1,10 +1,10 @@
 // The motions that a joint or a contact allows, and the loads that it resists.
 import ./motor { Motor }
 import ./proofs/shifts
-import ./rational { zero }
+import ./rational { one, zero }
 import ./screw {
-  Screw, are_complements, are_independent, complement_twice, is_reciprocal, reciprocal_basis,
-  singles_out,
+  Screw, are_complements, are_independent, complement_twice, is_echelon, is_reciprocal,
+  reciprocal_basis, singles_out,
 }
 import ./triple { zeros }
 import ./twist { Twist }
@@ -17,6 +17,7 @@ pub type Freedom { allowed: List<Screw>, resisted: List<Screw> }
   claim are_complements(@allowed, @resisted) and are_complements(@resisted, @allowed)
   claim are_independent(@allowed) and are_independent(@resisted)
   claim @allowed.size + @resisted.size == 6
+  claim is_echelon(@allowed) and is_echelon(@resisted)
 
 pub Freedom is Equal
 
@@ -48,6 +49,13 @@ pub spec fn is_worked_only_by(motion: Motor, loads: [Wrench], at: Int) -> Bool {
   every i in 0..loads.size {
     (motion.product(loads[i].value_at(zeros())) != zero()) == (i == at)
   }
+}
+
+// Says that each item's first nonzero number is 1, and is further along than in the item before. So
+// those with a direction come first.
+pub spec fn are_in_order(items: [Motor]) -> Bool {
+  (every item in items { item.number(item.lead()) == one() })
+    and every i in 1..items.size { items[i - 1].lead() < items[i].lead() }
 }
 
 // Allows these motions, all their sums and multiples, and nothing else.
@@ -118,6 +126,8 @@ pub fn Freedom.resists(self, load: Wrench) -> Bool {
 // their sums and multiples. Those with spin come first, and then the pure slides.
 pub fn Freedom.motions(self) -> List<Twist> {
   claim result.size == @count()
+  claim every motion in result { motion.at.value() == zeros() }
+  claim are_in_order(result.map(motion => motion.value()))
   claim every motion in result { @permits(motion.value_at(zeros())) }
   claim every load: Motor { @withstands(load) == works_on_none(load, result) }
 
@@ -139,6 +149,8 @@ pub fn Freedom.motions(self) -> List<Twist> {
 // multiples. Those with force come first, and then the pure turns.
 pub fn Freedom.resisted_loads(self) -> List<Wrench> {
   claim result.size == 6 - @count()
+  claim every load in result { load.at.value() == zeros() }
+  claim are_in_order(result.map(load => load.value()))
   claim every load in result { @withstands(load.value_at(zeros())) }
   claim every motion: Motor { @permits(motion) == is_worked_by_none(motion, result) }
 

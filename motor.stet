@@ -1,6 +1,6 @@
 // The six numbers of a twist or a wrench at one point, which the package's claims are stated in.
 // Nothing here is compiled.
-import ./rational { Rational }
+import ./rational { Rational, zero }
 import ./triple { Triple, zeros }
 
 // The direction is the spin or the force, and the moment is the velocity or the moment.
@@ -8,6 +8,31 @@ pub spec data Motor { direction: Triple, moment: Triple }
 
 // No load, or no motion.
 pub spec fn no_motor() -> Motor { Motor { direction: zeros(), moment: zeros() } }
+
+// One of the six numbers, which are counted from 0 with the direction's first.
+pub spec fn Motor.number(self, at: Int) -> Rational {
+  opaque
+
+  match at {
+    0 => @direction.x
+    1 => @direction.y
+    2 => @direction.z
+    3 => @moment.x
+    4 => @moment.y
+    5 => @moment.z
+    else => zero()
+  }
+}
+
+// Where the first number that isn't zero is, or 6 if there's none.
+pub spec fn Motor.lead(self) -> Int {
+  opaque
+
+  claim 0 <= result <= 6 and every at in 0..result { @number(at) == zero() }
+  claim if result < 6 { @number(result) != zero() }
+
+  range_list(0, 6).find_where(at => @number(at) != zero()) else 6
+}
 
 // The numbers at `to`, given that these are the numbers at `from`.
 pub spec fn Motor.shifted(self, from: Triple, to: Triple) -> Motor {

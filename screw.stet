@@ -1,10 +1,10 @@
 // The linear algebra that twists and wrenches share.
-part proofs/screw
+part proofs/echelon, proofs/screw
 
 import ./fraction { Fraction }
 import ./motor { Motor }
 import ./proofs/elimination
-import ./rational { zero }
+import ./rational { one, zero }
 import ./vector { Vector }
 
 // A twist or a wrench, measured at the origin. The direction is its spin or force, and the moment
@@ -44,6 +44,17 @@ internal spec fn singles_out(probe: Motor, screws: [Screw], at: Int) -> Bool {
   every i in 0..screws.size { (probe.product(screws[i].value()) != zero()) == (i == at) }
 }
 
+// Reduced row echelon form: each row starts with a 1, further along than the row before it does,
+// and the other rows have a 0 there.
+internal spec fn is_echelon(rows: [Screw]) -> Bool {
+  every i in 0..rows.size {
+    rows[i].value().lead() < 6 and every j in 0..rows.size {
+      (if i < j { rows[i].value().lead() < rows[j].value().lead() })
+        and rows[j].value().number(rows[i].value().lead()) == if i == j { one() } else { zero() }
+    }
+  }
+}
+
 // The reciprocal product, which for a wrench and a twist is the power.
 internal fn Screw.product(self, other: Screw) -> Fraction {
   claim result.value() == @value().product(other.value())
@@ -61,15 +72,17 @@ internal fn Screw.is_reciprocal_to_all(self, others: [Screw]) -> Bool {
 // form, so it depends only on what they span, and not on their order or scale.
 internal fn reciprocal_basis(screws: [Screw]) -> List<Screw> {
   claim are_complements(screws, result)
-  claim are_independent(result)
+  claim are_independent(result) and is_echelon(result)
   claim if are_independent(screws) { result.size == 6 - screws.size }
 
   var basis = unit_screws()
   proof units_span_all(basis)
   proof units_are_independent(basis)
+  proof units_are_echelon(basis)
   for at, screw in screws {
     // The basis is already the answer for the screws so far.
     invariant are_complements(screws[..at], basis) and are_independent(basis)
+    invariant is_echelon(basis)
     invariant if are_independent(screws) { basis.size == 6 - at }
 
     proof independent_screws_narrow(screws, at, basis)
@@ -85,6 +98,7 @@ internal fn reciprocal_basis(screws: [Screw]) -> List<Screw> {
 fn narrowed(take basis: List<Screw>, screw: Screw) -> List<Screw> {
   claim is_narrowing(basis, screw, result)
   claim if are_independent(basis) { are_independent(result) }
+  claim if is_echelon(basis) { is_echelon(result) }
   claim result.size == if is_reciprocal(screw.value(), basis) { basis.size } else { basis.size - 1 }
 
   at = last_pivot(basis, screw) else return basis
@@ -93,13 +107,18 @@ fn narrowed(take basis: List<Screw>, screw: Screw) -> List<Screw> {
   rows = basis.map(row => row.eliminated(pivot, screw))
   proof elimination_narrows(old basis, at, screw, rows)
   proof elimination_keeps_independence(old basis, at, screw, rows)
+  proof elimination_keeps_echelon(old basis, at, screw, rows)
   rows
 }
 
 // Finds a row that isn't reciprocal to `screw`. Taking the last is what keeps the echelon form.
 fn last_pivot(basis: [Screw], screw: Screw) -> Size? {
   claim if result is some(at) {
-    at < basis.size and screw.value().product(basis[at].value()) != zero()
+    at < basis.size
+      and screw.value().product(basis[at].value()) != zero()
+      and every later in at + 1..basis.size {
+        screw.value().product(basis[later].value()) == zero()
+      }
   } else {
     is_reciprocal(screw.value(), basis)
   }

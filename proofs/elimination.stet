@@ -121,6 +121,68 @@ pub proof fn products_with_units(motor: Motor) {
   prove every n: Rational { n.plus(zero()) == n and zero().plus(n) == n } by { zero_and_one(n) }
 }
 
+// The motor whose product with any other is that one's number at `at`.
+pub spec fn picker(at: Int) -> Motor {
+  opaque
+
+  match at {
+    0 => whole(0, 0, 0, 1, 0, 0)
+    1 => whole(0, 0, 0, 0, 1, 0)
+    2 => whole(0, 0, 0, 0, 0, 1)
+    3 => whole(1, 0, 0, 0, 0, 0)
+    4 => whole(0, 1, 0, 0, 0, 0)
+    5 => whole(0, 0, 1, 0, 0, 0)
+    else => whole(0, 0, 0, 0, 0, 0)
+  }
+}
+
+pub proof fn picker_picks(at: Int, motor: Motor) {
+  claim picker(at).product(motor) == motor.number(at)
+
+  products_with_units(motor)
+  product_commutes(picker(at), motor)
+}
+
+pub proof fn elimination_keeps_number(row: Motor, pivot: Motor, screw: Motor, at: Int) {
+  require pivot.product(screw) != zero()
+  claim if pivot.number(at) == zero() or screw.product(row) == zero() {
+    eliminated(row, pivot, screw).number(at) == row.number(at)
+  }
+
+  share = row.product(screw).times(pivot.product(screw).inverse())
+  product_commutes(screw, row)
+  same_scalar(raw_zero().times(scalar(pivot.product(screw).inverse())), raw_zero())
+  numbers_are_linear(row, pivot, share, at)
+  nothing_is_subtracted(row.number(at), share, pivot.number(at))
+}
+
+pub proof fn elimination_keeps_lead(row: Motor, pivot: Motor, screw: Motor) {
+  require pivot.product(screw) != zero()
+  require row.lead() < pivot.lead() or screw.product(row) == zero()
+  claim eliminated(row, pivot, screw).lead() == row.lead()
+
+  elimination_keeps_number(row, pivot, screw, row.lead())
+  elimination_keeps_number(row, pivot, screw, eliminated(row, pivot, screw).lead())
+}
+
+pub proof fn numbers_are_linear(row: Motor, pivot: Motor, share: Rational, at: Int) {
+  claim less(row, pivot, share).number(at) == row.number(at).minus(share.times(pivot.number(at)))
+
+  product_is_linear(row, pivot, share, picker(at))
+  prove every motor: Motor { motor.product(picker(at)) == motor.number(at) } by {
+    picker_picks(at, motor)
+    product_commutes(picker(at), motor)
+  }
+}
+
+pub proof fn nothing_is_subtracted(number: Rational, a: Rational, b: Rational) {
+  claim if a == zero() or b == zero() { number.minus(a.times(b)) == number }
+
+  n = scalar(number)
+  same_scalar(n.minus(raw_zero().times(scalar(b))), n)
+  same_scalar(n.minus(scalar(a).times(raw_zero())), n)
+}
+
 proof fn dots_with_units(triple: Triple) {
   claim triple.dot(Triple { x: one(), y: zero(), z: zero() }) == triple.x
   claim triple.dot(Triple { x: zero(), y: one(), z: zero() }) == triple.y
