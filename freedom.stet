@@ -25,6 +25,23 @@ pub Freedom is Equal
 pub spec fn Freedom.permits(self, motion: Motor) -> Bool { is_reciprocal(motion, @resisted) }
 pub spec fn Freedom.withstands(self, load: Motor) -> Bool { is_reciprocal(load, @allowed) }
 
+// Two sets are `==` exactly when they allow the same motions, and exactly when they resist the same
+// loads.
+pub proof fn Freedom.equals_by_value(self, other: Freedom) {
+  spec allow_alike = every motion: Motor { @permits(motion) == other.permits(motion) }
+  spec resist_alike = every load: Motor { @withstands(load) == other.withstands(load) }
+
+  claim (self == other) == allow_alike
+  claim (self == other) == resist_alike
+
+  screw.complements_span_alike(@allowed, @resisted, other.allowed, other.resisted)
+  screw.complements_span_alike(@resisted, @allowed, other.resisted, other.allowed)
+  if allow_alike or resist_alike {
+    screw.echelon_is_unique(@allowed, other.allowed)
+    screw.echelon_is_unique(@resisted, other.resisted)
+  }
+}
+
 // Says that a load does no work on any of these motions. Its numbers are those at the origin.
 pub spec fn works_on_none(load: Motor, motions: [Twist]) -> Bool {
   every motion in motions { load.product(motion.value_at(zeros())) == zero() }

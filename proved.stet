@@ -25,3 +25,25 @@ pub fn the_same_do_the_same_work(a: Wrench, b: Wrench, first: Twist, second: Twi
   if not a.is_same_load(b) or not first.is_same_motion(second) { return true }
   a.power(first).compare(b.power(second)) == 0
 }
+
+// A set that's made again from what it lists is the same set.
+pub fn the_lists_describe_the_set(freedom: Freedom) -> Bool {
+  claim result
+
+  from_motions = Freedom.allowing(freedom.motions())
+  from_loads = Freedom.resisting(freedom.resisted_loads())
+  proof freedom.equals_by_value(from_motions)
+  proof freedom.equals_by_value(from_loads)
+  from_motions == freedom and from_loads == freedom
+}
+
+// The order of joints doesn't matter, and repeating one adds no freedom and takes none away.
+pub fn repeated_joints_change_nothing(a: Freedom, b: Freedom) -> Bool {
+  claim result
+
+  (chain, longer) = (Freedom.in_series([a, b]), Freedom.in_series([b, a, b]))
+  (pair, wider) = (Freedom.in_parallel([a, b]), Freedom.in_parallel([b, a, b]))
+  proof chain.equals_by_value(longer)
+  proof pair.equals_by_value(wider)
+  chain == longer and pair == wider
+}

@@ -1,5 +1,5 @@
 // The linear algebra that twists and wrenches share.
-part proofs/echelon, proofs/screw
+part proofs/echelon, proofs/one_form, proofs/screw
 
 import ./fraction { Fraction }
 import ./motor { Motor }

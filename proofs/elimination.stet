@@ -165,7 +165,7 @@ pub proof fn elimination_keeps_lead(row: Motor, pivot: Motor, screw: Motor) {
   elimination_keeps_number(row, pivot, screw, eliminated(row, pivot, screw).lead())
 }
 
-pub proof fn numbers_are_linear(row: Motor, pivot: Motor, share: Rational, at: Int) {
+proof fn numbers_are_linear(row: Motor, pivot: Motor, share: Rational, at: Int) {
   claim less(row, pivot, share).number(at) == row.number(at).minus(share.times(pivot.number(at)))
 
   product_is_linear(row, pivot, share, picker(at))
@@ -175,7 +175,55 @@ pub proof fn numbers_are_linear(row: Motor, pivot: Motor, share: Rational, at: I
   }
 }
 
-pub proof fn nothing_is_subtracted(number: Rational, a: Rational, b: Rational) {
+pub proof fn numbers_differ(a: Motor, b: Motor, at: Int) {
+  claim (less(a, b, one()).number(at) == zero()) == (a.number(at) == b.number(at))
+
+  numbers_are_linear(a, b, one(), at)
+  no_difference(a.number(at), b.number(at))
+}
+
+pub proof fn same_numbers(a: Motor, b: Motor) {
+  require every at in 0..6 { a.number(at) == b.number(at) }
+  claim a == b
+
+  prove a.number(0) == b.number(0) and a.number(1) == b.number(1) and a.number(2) == b.number(2)
+  prove a.number(3) == b.number(3) and a.number(4) == b.number(4) and a.number(5) == b.number(5)
+}
+
+pub proof fn less_is_unseen(row: Motor, pivot: Motor, share: Rational, other: Motor) {
+  claim if other.product(pivot) == zero() {
+    other.product(less(row, pivot, share)) == other.product(row)
+  }
+
+  product_is_linear(row, pivot, share, other)
+  product_commutes(other, pivot)
+  product_commutes(other, row)
+  product_commutes(other, less(row, pivot, share))
+  nothing_is_subtracted(row.product(other), share, zero())
+}
+
+pub proof fn less_a_picker(row: Motor, at: Int, share: Rational, other: Motor) {
+  spec product = less(row, picker(at), share).product(other)
+
+  claim if share == zero() or other.number(at) == zero() { product == row.product(other) }
+  claim if share == row.product(other) and other.number(at) == one() { product == zero() }
+
+  product_is_linear(row, picker(at), share, other)
+  picker_picks(at, other)
+  nothing_is_subtracted(row.product(other), share, other.number(at))
+  same_scalar(scalar(share).minus(scalar(share).times(raw_one())), raw_zero())
+}
+
+proof fn no_difference(a: Rational, b: Rational) {
+  claim (a.minus(one().times(b)) == zero()) == (a == b)
+
+  (x, y) = (scalar(a), scalar(b))
+  same_scalar(x.minus(raw_one().times(x)), raw_zero())
+  same_scalar(x.minus(raw_one().times(y)).plus(y), x)
+  zero_and_one(b)
+}
+
+proof fn nothing_is_subtracted(number: Rational, a: Rational, b: Rational) {
   claim if a == zero() or b == zero() { number.minus(a.times(b)) == number }
 
   n = scalar(number)

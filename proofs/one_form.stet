@@ -1,0 +1,162 @@
+// Why two lists in echelon form are equal if they span the same motors.
+part of screw
+
+internal spec fn span_alike(left: [Screw], right: [Screw]) -> Bool {
+  every motor: Motor { is_reciprocal(motor, left) == is_reciprocal(motor, right) }
+}
+
+internal proof fn echelon_is_unique(left: [Screw], right: [Screw]) {
+  require is_echelon(left), is_echelon(right), span_alike(left, right)
+  claim left == right
+
+  leads_are_shared(left, right)
+  leads_are_shared(right, left)
+  same_leads(left, right, max(left.size, right.size))
+  prove every i in 0..left.size { left[i] == right[i] } by { same_row(left, right, i) }
+}
+
+internal proof fn complements_span_alike(a: [Screw], b: [Screw], c: [Screw], d: [Screw]) {
+  require are_complements(a, b), are_complements(c, d)
+  claim if span_alike(a, c) { span_alike(b, d) }
+
+  complements_commute(a, b)
+  complements_commute(c, d)
+}
+
+// No motor that's reciprocal to all the rows tells this one from them.
+spec fn is_spanned(motor: Motor, rows: [Screw]) -> Bool {
+  every other: Motor {
+    if is_reciprocal(other, rows) { other.product(motor) == zero() }
+  }
+}
+
+spec fn has_lead(rows: [Screw], lead: Int) -> Bool {
+  any row in rows { row.value().lead() == lead }
+}
+
+// `probe`, changed only in what it makes of the leads of the first `count` rows, so as to be
+// reciprocal to those rows.
+spec fn cleared(probe: Motor, rows: [Screw], count: Int) -> Motor {
+  opaque
+
+  require 0 <= count <= rows.size
+  decreases count
+
+  if count == 0 { return probe }
+  row = rows[count - 1].value()
+  elimination.less(
+    cleared(probe, rows, count - 1),
+    elimination.picker(row.lead()),
+    probe.product(row),
+  )
+}
+
+proof fn clearing_is_unseen(probe: Motor, rows: [Screw], count: Int, motor: Motor) {
+  require 0 <= count <= rows.size
+  require every i in 0..count {
+    probe.product(rows[i].value()) == zero() or motor.number(rows[i].value().lead()) == zero()
+  }
+
+  decreases count
+  claim cleared(probe, rows, count).product(motor) == probe.product(motor)
+
+  unfold cleared(probe, rows, count)
+  if count == 0 { return }
+  row = rows[count - 1].value()
+  clearing_is_unseen(probe, rows, count - 1, motor)
+  elimination.less_a_picker(cleared(probe, rows, count - 1), row.lead(), probe.product(row), motor)
+}
+
+proof fn clearing_works(probe: Motor, rows: [Screw], count: Int, at: Int) {
+  require is_echelon(rows), 0 <= at < count <= rows.size
+  decreases count
+  claim cleared(probe, rows, count).product(rows[at].value()) == zero()
+
+  unfold cleared(probe, rows, count)
+  (row, last) = (rows[at].value(), rows[count - 1].value())
+  elimination.less_a_picker(cleared(probe, rows, count - 1), last.lead(), probe.product(last), row)
+  if at == count - 1 {
+    clearing_is_unseen(probe, rows, at, row)
+  } else {
+    clearing_works(probe, rows, count - 1, at)
+  }
+}
+
+// A motor in the span has as much of each row as its number at that row's lead says. So if the rows
+// that it has any of are all zero at `at`, it is too.
+proof fn leads_decide(motor: Motor, rows: [Screw], at: Int) {
+  require is_echelon(rows), is_spanned(motor, rows)
+  require every row in rows {
+    row.value().number(at) == zero() or motor.number(row.value().lead()) == zero()
+  }
+
+  claim motor.number(at) == zero()
+
+  probe = elimination.picker(at)
+  prove every other: Motor { probe.product(other) == other.number(at) } by {
+    elimination.picker_picks(at, other)
+  }
+
+  clearing_is_unseen(probe, rows, rows.size, motor)
+  prove every i in 0..rows.size {
+    cleared(probe, rows, rows.size).product(rows[i].value()) == zero()
+  } by {
+    clearing_works(probe, rows, rows.size, i)
+  }
+
+  prove is_reciprocal(cleared(probe, rows, rows.size), rows)
+}
+
+proof fn leads_are_shared(left: [Screw], right: [Screw]) {
+  require is_echelon(left), is_echelon(right), span_alike(left, right)
+  claim every row in left { has_lead(right, row.value().lead()) } by {
+    if not has_lead(right, row.value().lead()) {
+      leads_decide(row.value(), right, row.value().lead())
+    }
+  }
+}
+
+// Both lists of leads rise, so if they have the same members, they have them in the same places.
+proof fn same_leads(left: [Screw], right: [Screw], count: Int) {
+  require is_echelon(left), is_echelon(right), count >= 0
+  require every row in left { has_lead(right, row.value().lead()) }
+  require every row in right { has_lead(left, row.value().lead()) }
+  decreases count
+  claim min(left.size, count) == min(right.size, count)
+  claim every i in 0..min(left.size, count) { left[i].value().lead() == right[i].value().lead() }
+
+  if count == 0 { return }
+  at = count - 1
+  same_leads(left, right, at)
+  prove if at < left.size { has_lead(right, left[at].value().lead()) }
+  prove if at < right.size { has_lead(left, right[at].value().lead()) }
+}
+
+// The difference of the two rows is in the span, and is zero at every lead.
+proof fn same_row(left: [Screw], right: [Screw], at: Int) {
+  require is_echelon(left), is_echelon(right), span_alike(left, right)
+  require 0 <= at < left.size, left.size == right.size
+  require every i in 0..left.size { left[i].value().lead() == right[i].value().lead() }
+  claim left[at] == right[at]
+
+  (a, b) = (left[at].value(), right[at].value())
+  difference = elimination.less(a, b, one())
+  prove every other: Motor {
+    if is_reciprocal(other, left) { other.product(difference) == zero() }
+  } by {
+    prove is_reciprocal(other, right)
+    elimination.less_is_unseen(a, b, one(), other)
+  }
+
+  prove every k in 0..6 {
+    (difference.number(k) == zero()) == (a.number(k) == b.number(k))
+  } by {
+    elimination.numbers_differ(a, b, k)
+  }
+
+  prove every i in 0..left.size { difference.number(left[i].value().lead()) == zero() }
+  prove every k in 0..6 { a.number(k) == b.number(k) } by { leads_decide(difference, left, k) }
+  elimination.same_numbers(a, b)
+  left[at].direction.equals_by_value(right[at].direction)
+  left[at].moment.equals_by_value(right[at].moment)
+}
