@@ -1,12 +1,16 @@
 // The motions that a joint or a contact allows, and the loads that it resists.
+part proofs/freedom
+
 import ./motor { Motor }
+import ./proofs/elimination
 import ./proofs/shifts
+import ./proofs/spans { is_in_span, is_reciprocal_to }
 import ./rational { one, zero }
 import ./screw {
   Screw, are_complements, are_independent, complement_twice, is_echelon, is_reciprocal,
   reciprocal_basis, singles_out,
 }
-import ./triple { zeros }
+import ./triple { Triple, zeros }
 import ./twist { Twist }
 import ./vector { Vector }
 import ./wrench { Wrench }
@@ -25,6 +29,11 @@ pub Freedom is Equal
 pub spec fn Freedom.permits(self, motion: Motor) -> Bool { is_reciprocal(motion, @resisted) }
 pub spec fn Freedom.withstands(self, load: Motor) -> Bool { is_reciprocal(load, @allowed) }
 
+// What `allows` answers, for the six numbers at any point.
+pub spec fn Freedom.permits_at(self, motion: Motor, point: Triple) -> Bool {
+  @permits(motion.shifted(point, zeros()))
+}
+
 // Two sets are `==` exactly when they allow the same motions, and exactly when they resist the same
 // loads.
 pub proof fn Freedom.equals_by_value(self, other: Freedom) {
@@ -40,6 +49,26 @@ pub proof fn Freedom.equals_by_value(self, other: Freedom) {
     screw.echelon_is_unique(@allowed, other.allowed)
     screw.echelon_is_unique(@resisted, other.resisted)
   }
+}
+
+// The numbers of each motion at a point.
+pub spec fn motions_at(motions: [Twist], point: Triple) -> [Motor] {
+  opaque
+
+  claim result.size == motions.size
+  claim every i in 0..motions.size { result[i] == motions[i].value_at(point) }
+
+  motions.map(motion => motion.value_at(point))
+}
+
+// The numbers of each load at a point.
+pub spec fn loads_at(loads: [Wrench], point: Triple) -> [Motor] {
+  opaque
+
+  claim result.size == loads.size
+  claim every i in 0..loads.size { result[i] == loads[i].value_at(point) }
+
+  loads.map(load => load.value_at(point))
 }
 
 // Says that a load does no work on any of these motions. Its numbers are those at the origin.
@@ -78,6 +107,13 @@ pub spec fn are_in_order(items: [Motor]) -> Bool {
 // Allows these motions, all their sums and multiples, and nothing else.
 pub fn Freedom.allowing(motions: [Twist]) -> Freedom {
   claim every load: Motor { result.withstands(load) == works_on_none(load, motions) }
+  claim every p: Triple {
+    every motion: Motor {
+      result.permits_at(motion, p) == motion.is_combination(motions_at(motions, p))
+    }
+  } by {
+    permits_combinations(result, motions, motion, p)
+  }
 
   spanned_by(motions.map(motion => screw_of_motion(motion)))
 }
@@ -85,6 +121,11 @@ pub fn Freedom.allowing(motions: [Twist]) -> Freedom {
 // Allows just the motions on which none of these loads does work.
 pub fn Freedom.resisting(loads: [Wrench]) -> Freedom {
   claim every motion: Motor { result.permits(motion) == is_worked_by_none(motion, loads) }
+  claim every load: Motor {
+    result.withstands(load) == load.is_combination(loads_at(loads, zeros()))
+  } by {
+    withstands_combinations(result, loads, load)
+  }
 
   constrained_by(loads.map(load => screw_of_load(load)))
 }
@@ -120,6 +161,10 @@ pub fn Freedom.allows(self, motion: Twist) -> Bool {
   spec numbers = motion.value_at(zeros())
 
   claim result == @permits(numbers)
+  claim every p: Triple { result == @permits_at(motion.value_at(p), p) } by {
+    shifts.shift_twice(motion.value(), motion.at.value(), p, zeros())
+  }
+
   claim result == every load: Motor {
     if @withstands(load) { numbers.product(load) == zero() }
   }
@@ -147,6 +192,13 @@ pub fn Freedom.motions(self) -> List<Twist> {
   claim are_in_order(result.map(motion => motion.value()))
   claim every motion in result { @permits(motion.value_at(zeros())) }
   claim every load: Motor { @withstands(load) == works_on_none(load, result) }
+  claim every p: Triple {
+    every motion: Motor {
+      @permits_at(motion, p) == motion.is_combination(motions_at(result, p))
+    }
+  } by {
+    permits_combinations(self, result, motion, p)
+  }
 
   // No freedom is counted twice.
   claim every at in 0..result.size {
@@ -170,6 +222,11 @@ pub fn Freedom.resisted_loads(self) -> List<Wrench> {
   claim are_in_order(result.map(load => load.value()))
   claim every load in result { @withstands(load.value_at(zeros())) }
   claim every motion: Motor { @permits(motion) == is_worked_by_none(motion, result) }
+  claim every load: Motor {
+    @withstands(load) == load.is_combination(loads_at(result, zeros()))
+  } by {
+    withstands_combinations(self, result, load)
+  }
 
   // No load is counted twice.
   claim every at in 0..result.size {

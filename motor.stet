@@ -51,3 +51,24 @@ pub spec fn Motor.times(self, factor: Rational) -> Motor {
 pub spec fn Motor.product(self, other: Motor) -> Rational {
   @direction.dot(other.moment).plus(@moment.dot(other.direction))
 }
+
+// Says that this is a sum of multiples of the parts.
+pub spec fn Motor.is_combination(self, parts: [Motor]) -> Bool {
+  opaque
+
+  any amounts: Amounts {
+    amounts.items.size == parts.size and self == weighted_sum(parts, amounts.items)
+  }
+}
+
+pub spec data Amounts { items: List<Rational> }
+
+// Each part times its amount, added up.
+pub spec fn weighted_sum(parts: [Motor], amounts: [Rational]) -> Motor {
+  require amounts.size == parts.size
+  decreases parts.size
+
+  if parts.is_empty() { return no_motor() }
+  last = parts.size - 1
+  weighted_sum(parts[..last], amounts[..last]).plus(parts[last].times(amounts[last]))
+}

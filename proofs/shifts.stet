@@ -41,6 +41,13 @@ pub proof fn shift_twice(motor: Motor, from: Triple, via: Triple, to: Triple) {
   same_vector(m.plus(d.cross(b.minus(a))).plus(d.cross(c.minus(b))), m.plus(d.cross(c.minus(a))))
 }
 
+pub proof fn shift_back(motor: Motor, from: Triple, to: Triple) {
+  claim motor.shifted(from, to).shifted(to, from) == motor
+
+  shift_twice(motor, from, to, from)
+  shift_nowhere(motor, from)
+}
+
 pub proof fn shift_sum(a: Motor, b: Motor, from: Triple, to: Triple) {
   claim a.plus(b).shifted(from, to) == a.shifted(from, to).plus(b.shifted(from, to))
 
