@@ -2,9 +2,17 @@
 // but zero.
 //
 // A contact stays closed, so it holds against a pull as well as a push.
+//
+// In the claims, a motion's direction is its spin, and its moment is its velocity at the joint.
 
 pub module
 
+import ./motor { Motor, no_motor }
+import ./proofs/joints as lemmas
+import ./proofs/shifts
+import ./proofs/spans
+import ./freedom { motions_at }
+import ./triple { zeros }
 import ./twists { Fraction, Freedom, Twist, Vector, Wrench }
 
 // An axis or a normal was the zero vector. Accepting one would quietly turn a hinge into a weld,
@@ -16,33 +24,88 @@ pub ZeroDirection is Shown {
 }
 
 // Allows no motion, as a weld does.
-pub fn fixed() -> Freedom { Freedom.allowing([]) }
+pub fn fixed() -> Freedom {
+  claim every motion: Motor { result.permits_at(motion, zeros()) == (motion == no_motor()) } by {
+    spans.peel(motion, motions_at([], zeros()))
+  }
+
+  Freedom.allowing([])
+}
 
 // Allows every motion.
-pub fn free() -> Freedom { Freedom.resisting([]) }
+pub fn free() -> Freedom {
+  claim every motion: Motor { result.permits_at(motion, zeros()) }
+
+  Freedom.resisting([])
+}
 
 // Spins about the line through `at` along `axis`.
 pub fn hinge(at: Vector, axis: Vector) -> Freedom fails ZeroDirection {
+  claim fails == (axis.value() == zeros())
+  claim if succeeds {
+    every motion: Motor {
+      result.permits_at(motion, at.value())
+        == (motion.direction.is_along(axis.value()) and motion.moment == zeros())
+    }
+  }
+
   check_direction(axis)
-  Freedom.allowing([Twist.of_spin(axis, at)])
+  motions = [Twist.of_spin(axis, at)]
+  proof shifts.shift_any_nowhere(at.value())
+  proof lemmas.hinge(motions_at(motions, at.value()), axis.value())
+  Freedom.allowing(motions)
 }
 
 // Slides in one direction, without turning.
 pub fn slider(direction: Vector) -> Freedom fails ZeroDirection {
+  claim fails == (direction.value() == zeros())
+  claim if succeeds {
+    every motion: Motor {
+      result.permits_at(motion, zeros())
+        == (motion.direction == zeros() and motion.moment.is_along(direction.value()))
+    }
+  }
+
   check_direction(direction)
-  Freedom.allowing([Twist.of_slide(direction)])
+  motions = [Twist.of_slide(direction)]
+  proof lemmas.slider(motions_at(motions, zeros()), direction.value())
+  Freedom.allowing(motions)
 }
 
 // Advances along its axis by `pitch` for each radian that it turns. A right-handed thread has a
 // positive pitch.
 pub fn screw(at: Vector, axis: Vector, pitch: Fraction) -> Freedom fails ZeroDirection {
+  claim fails == (axis.value() == zeros())
+  claim if succeeds {
+    every motion: Motor {
+      result.permits_at(motion, at.value())
+        == (motion.direction.is_along(axis.value())
+          and motion.moment == motion.direction.times(pitch.value()))
+    }
+  }
+
   check_direction(axis)
-  Freedom.allowing([Twist { at, spin: axis, velocity: axis.scale(pitch) }])
+  motions = [Twist { at, spin: axis, velocity: axis.scale(pitch) }]
+  proof shifts.shift_any_nowhere(at.value())
+  proof lemmas.screw(motions_at(motions, at.value()), axis.value(), pitch.value())
+  Freedom.allowing(motions)
 }
 
 // Spins about its axis and slides along it, each independently of the other.
 pub fn cylinder(at: Vector, axis: Vector) -> Freedom fails ZeroDirection {
-  Freedom.in_series([hinge(at, axis), slider(axis)])
+  claim fails == (axis.value() == zeros())
+  claim if succeeds {
+    every motion: Motor {
+      result.permits_at(motion, at.value())
+        == (motion.direction.is_along(axis.value()) and motion.moment.is_along(axis.value()))
+    }
+  }
+
+  check_direction(axis)
+  motions = [Twist.of_spin(axis, at), Twist.of_slide(axis)]
+  proof shifts.shift_any_nowhere(at.value())
+  proof lemmas.cylinder(motions_at(motions, at.value()), axis.value())
+  Freedom.allowing(motions)
 }
 
 // Spins in any way about one point.

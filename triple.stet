@@ -25,6 +25,11 @@ pub spec fn Triple.times(self, factor: Rational) -> Triple {
   Triple { x: @x.times(factor), y: @y.times(factor), z: @z.times(factor) }
 }
 
+// Says that this is a multiple of `axis`, which may be zero or negative.
+pub spec fn Triple.is_along(self, axis: Triple) -> Bool {
+  any amount: Rational { self == axis.times(amount) }
+}
+
 pub spec fn Triple.dot(self, other: Triple) -> Rational {
   opaque
 

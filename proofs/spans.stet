@@ -62,7 +62,7 @@ pub proof fn peel(motor: Motor, parts: [Motor]) {
   }
 }
 
-proof fn is_weighted_sum(parts: [Motor], items: [Rational]) {
+pub proof fn is_weighted_sum(parts: [Motor], items: [Rational]) {
   require items.size == parts.size
   claim weighted_sum(parts, items).is_combination(parts)
 
