@@ -12,6 +12,7 @@ import ./proofs/joints as lemmas
 import ./proofs/shifts
 import ./proofs/spans
 import ./freedom { motions_at }
+import ./rational { zero }
 import ./triple { zeros }
 import ./twists { Fraction, Freedom, Twist, Vector, Wrench }
 
@@ -110,28 +111,70 @@ pub fn cylinder(at: Vector, axis: Vector) -> Freedom fails ZeroDirection {
 
 // Spins in any way about one point.
 pub fn ball(at: Vector) -> Freedom {
-  Freedom.allowing(axes().map(axis => Twist.of_spin(axis, at)))
+  claim every motion: Motor {
+    result.permits_at(motion, at.value()) == (motion.moment == zeros())
+  }
+
+  spins = axes().map(axis => Twist.of_spin(axis, at))
+  proof shifts.shift_any_nowhere(at.value())
+  proof lemmas.ball(motions_at(spins, at.value()))
+  Freedom.allowing(spins)
 }
 
 // Slides and turns on a flat face, as a puck does on ice.
 pub fn planar(normal: Vector) -> Freedom fails ZeroDirection {
+  claim fails == (normal.value() == zeros())
+  claim if succeeds {
+    every motion: Motor {
+      result.permits_at(motion, zeros())
+        == (motion.direction.is_along(normal.value())
+          and motion.moment.dot(normal.value()) == zero())
+    }
+  }
+
   check_direction(normal)
   slides = axes().map(axis => Twist.of_slide(axis.cross(normal)))
-  Freedom.allowing(slides + [Twist.of_spin(normal, Vector.zero())])
+  motions = slides + [Twist.of_spin(normal, Vector.zero())]
+  proof shifts.shift_any_nowhere(zeros())
+  proof lemmas.planar(motions_at(motions, zeros()), normal.value())
+  Freedom.allowing(motions)
 }
 
 // A point that touches a surface without friction. It only resists a force along the normal.
 pub fn smooth_contact(at: Vector, normal: Vector) -> Freedom fails ZeroDirection {
+  claim fails == (normal.value() == zeros())
+  claim if succeeds {
+    every motion: Motor {
+      result.permits_at(motion, at.value()) == (motion.moment.dot(normal.value()) == zero())
+    }
+  }
+
   check_direction(normal)
+  proof lemmas.work_at_a_contact(at.value(), normal.value())
   Freedom.resisting([Wrench.of_force(normal, at)])
 }
 
 // A point that doesn't slip, and so resists any force through it.
-pub fn rough_contact(at: Vector) -> Freedom { ball(at) }
+pub fn rough_contact(at: Vector) -> Freedom {
+  claim every motion: Motor {
+    result.permits_at(motion, at.value()) == (motion.moment == zeros())
+  }
+
+  ball(at)
+}
 
 // A small patch that doesn't slip, such as a fingertip. It also resists a turn about the normal.
 pub fn soft_contact(at: Vector, normal: Vector) -> Freedom fails ZeroDirection {
+  claim fails == (normal.value() == zeros())
+  claim if succeeds {
+    every motion: Motor {
+      result.permits_at(motion, at.value())
+        == (motion.moment == zeros() and motion.direction.dot(normal.value()) == zero())
+    }
+  }
+
   check_direction(normal)
+  proof lemmas.work_at_a_contact(at.value(), normal.value())
   Freedom.in_parallel([rough_contact(at), Freedom.resisting([Wrench.of_turn(normal)])])
 }
 

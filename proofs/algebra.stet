@@ -163,7 +163,7 @@ inline spec fn raw_cross(a: RawVector, b: RawVector) -> RawVector {
   }
 }
 
-inline spec fn RawVector.parts(self) -> (RawScalar, RawScalar, RawScalar) {
+pub inline spec fn RawVector.parts(self) -> (RawScalar, RawScalar, RawScalar) {
   claim @value() == Triple { x: result.0.value(), y: result.1.value(), z: result.2.value() }
 
   (
