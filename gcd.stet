@@ -3,16 +3,20 @@
 import big { Nat, limbs_value, place_value }
 import ./proofs/divisors { greatest_divisor }
 
+must only panic explicitly
+
 internal fn gcd(first: Nat, second: Nat) -> Nat {
   spec expected = greatest_divisor(first.value(), second.value())
 
   claim result.value() == expected
+  claim terminates
 
   if word_gcd(first, second) is some(divisor) { return divisor }
 
   var x = copy first, y = copy second
   loop {
     invariant greatest_divisor(x.value(), y.value()) == expected
+    decreases x.value() + y.value()
 
     proof divisors.order_is_ignored(x.value(), y.value())
     if x.compare(y) < 0 { swap(edit x, edit y) }
@@ -46,12 +50,14 @@ fn word_gcd(first: Nat, second: Nat) -> Nat? {
 fn leap(x: Nat, y: Nat) -> (Nat, Nat)? {
   claim if result is some((u, v)) {
     greatest_divisor(u.value(), v.value()) == greatest_divisor(x.value(), y.value())
+      and u.value() + v.value() < x.value() + y.value()
   }
 
   shift = max(x.bit_length() - 63, 0)
   steps = try leading_steps(bits_from(x, shift), bits_from(y, shift))
   proof divisors.steps_keep_divisor(x.value(), y.value(), steps.a, steps.b, steps.c, steps.d)
-  (try combination(steps.a, x, steps.b, y), try combination(steps.c, x, steps.d, y))
+  (u, v) = (try combination(steps.a, x, steps.b, y), try combination(steps.c, x, steps.d, y))
+  if u.compare(x) < 0 and v.compare(y) < 0 { (u, v) } else { none }
 }
 
 // Returns the 64 bits that start at bit `shift`.
@@ -62,7 +68,7 @@ fn bits_from(number: Nat, shift: Size) -> u64 {
 }
 
 // Steps of Euclid's algorithm, which take (x, y) to (a x + b y, c x + d y).
-type Steps { a: Int, b: Int, c: Int, d: Int }
+type Steps { a: i32, b: i32, c: i32, d: i32 }
   // They can be undone in whole numbers, so even a wrong guess keeps the common divisors.
   claim @a * @d - @b * @c == 1 or @a * @d - @b * @c == -1
 
@@ -71,28 +77,28 @@ type Steps { a: Int, b: Int, c: Int, d: Int }
 fn leading_steps(x: u64, y: u64) -> Steps? {
   var high = x, low = y, steps = Steps { a: 1, b: 0, c: 0, d: 1 }
   while low >= 1 << 32 and high % low >= 1 << 32 {
-    times = Int(high / low)
+    decreases low
+
+    times = i128(high / low)
+    (c, d) = (try i32.of(steps.a - times * steps.c), try i32.of(steps.b - times * steps.d))
+    steps = Steps { a: steps.c, b: steps.d, c, d }
     (high, low) = (low, high % low)
-    steps = Steps {
-      a: steps.c,
-      b: steps.d,
-      c: steps.a - times * steps.c,
-      d: steps.b - times * steps.d,
-    }
   }
 
   if steps.b == 0 { none } else { steps }
 }
 
-// Returns a x + b y, in one pass. Returns none if that's negative or has more limbs than `x`.
-fn combination(a: Int, x: Nat, b: Int, y: Nat) -> Nat? {
-  require y.limbs.size <= x.limbs.size
+// Returns a x + b y, in one pass. Returns none if that's negative, or if it or `y` has more limbs
+// than `x`.
+fn combination(a: i32, x: Nat, b: i32, y: Nat) -> Nat? {
   claim if result is some(sum) { sum.value() == a * x.value() + b * y.value() }
+
+  if y.limbs.size > x.limbs.size { return none }
 
   var limbs = List<u64>(), carry: i128 = 0
   limbs.reserve(x.limbs.size)
   for at, limb in x.limbs {
-    invariant limbs.size == at
+    invariant limbs.size == at and -(1 << 33) <= carry <= 1 << 33
     invariant limbs_value(limbs) + place_value(2 * at) * carry
       == a * limbs_value(x.limbs[..at]) + b * limbs_value(y.limbs[..min(at, y.limbs.size)])
 

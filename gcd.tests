@@ -1,5 +1,4 @@
-// The answer is proved, so these tests are for what isn't: that it comes, with no overflow on the
-// way.
+// The answer is proved. These tests compare it with another gcd, in case the claim is wrong.
 
 fn agrees_with_big(x: Nat, y: Nat) -> Bool { gcd(x, y) == x.gcd(y) and gcd(y, x) == x.gcd(y) }
 
