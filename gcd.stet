@@ -3,8 +3,6 @@
 import big { Nat, limbs_value, place_value }
 import ./proofs/divisors { greatest_divisor }
 
-must only panic explicitly
-
 internal fn gcd(first: Nat, second: Nat) -> Nat {
   spec expected = greatest_divisor(first.value(), second.value())
 

@@ -7,6 +7,8 @@
 
 pub module
 
+must not panic
+
 import ./motor { Motor, no_motor }
 import ./proofs/joints as lemmas
 import ./proofs/shifts

@@ -2,6 +2,9 @@
 
 pub module
 
+// The other claims are about calls that return, so they would miss a panic.
+must not panic
+
 import ./axis
 import ./fraction
 import ./freedom
