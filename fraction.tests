@@ -97,6 +97,12 @@ test "other text is refused" {
     "0.5/2",
     " 1",
     "1e3",
+    "1 ",
+    "+-1",
+    "1/+2",
+    "1.+5",
+    "1/2.5",
+    "1_000",
   )
   expect Fraction.parse(text) is none
 }

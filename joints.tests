@@ -44,6 +44,7 @@ test "a zero direction is refused" {
   expect planar(zero) fails ZeroDirection {}
   expect smooth_contact(at, zero) fails ZeroDirection {}
   expect soft_contact(at, zero) fails ZeroDirection {}
+  expect "{ZeroDirection {}}" == "an axis or a normal can't be the zero vector"
 }
 
 test "a door's two hinges have to line up exactly" {

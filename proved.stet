@@ -1,4 +1,10 @@
 // The rules that compare several calls of the package. This file is only here for its proofs.
+import ./joints
+import ./motor { Motor }
+import ./proofs/joints as lemmas
+import ./proofs/shifts
+import ./rational { zero }
+import ./triple { zeros }
 import ./twists { Fraction, Freedom, Twist, Vector, Wrench }
 
 // Shifting a load and a motion, even to different points, doesn't change the power.
@@ -46,4 +52,32 @@ pub fn repeated_joints_change_nothing(a: Freedom, b: Freedom) -> Bool {
   proof chain.equals_by_value(longer)
   proof pair.equals_by_value(wider)
   chain == longer and pair == wider
+}
+
+// A door turns on its hinge, and no push on the hinge itself can swing it.
+pub fn a_hinge_turns_and_holds(at: Vector, axis: Vector, rate: Fraction, force: Vector) -> Bool {
+  claim result
+
+  hinge = joints.hinge(at, axis) catch _ { return axis.is_zero() }
+  (swing, push) = (Twist.of_spin(axis.scale(rate), at), Wrench.of_force(force, at))
+  proof shifts.shift_any_nowhere(at.value())
+  proof lemmas.a_force_at_a_still_point(at.value(), force.value())
+  prove every motion: Motor {
+    if hinge.permits(motion) { push.value_at(zeros()).product(motion) == zero() }
+  } by {
+    prove hinge.permits_at(motion.shifted(zeros(), at.value()), at.value())
+  }
+
+  hinge.allows(swing) and hinge.resists(push)
+}
+
+// No allowed motion moves the touching point into the surface or off it, whatever else holds the
+// body.
+pub fn a_contact_stays_closed(at: Vector, normal: Vector, others: Freedom, motion: Twist) -> Bool {
+  claim result
+
+  contact = joints.smooth_contact(at, normal) catch _ { return normal.is_zero() }
+  if not Freedom.in_parallel([others, contact]).allows(motion) { return true }
+  proof shifts.shift_twice(motion.value(), motion.at.value(), at.value(), zeros())
+  motion.shifted_to(at).velocity.dot(normal).is_zero()
 }

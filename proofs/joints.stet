@@ -270,3 +270,26 @@ pub proof fn work_at_a_contact(at: Triple, normal: Triple) {
     same_scalar(d.dot(n).plus(m.dot(raw_zeros())), d.dot(n))
   }
 }
+
+// A force does no work if the point that it acts through stands still.
+pub proof fn a_force_at_a_still_point(at: Triple, force: Triple) {
+  spec load = Motor { direction: force, moment: zeros() }
+
+  claim every motion: Motor {
+    if motion.shifted(zeros(), at).moment == zeros() {
+      load.shifted(at, zeros()).product(motion) == zero()
+    }
+  } by {
+    there = motion.shifted(zeros(), at)
+    shifts.shift_back(motion, zeros(), at)
+    shifts.shift_product(load, there, at, zeros())
+    same_scalar(
+      vector(force).dot(raw_zeros()).plus(raw_zeros().dot(vector(there.direction))),
+      raw_zero(),
+    )
+  }
+
+  claim every motion: Motor { motion.shifted(zeros(), at).shifted(at, zeros()) == motion } by {
+    shifts.shift_back(motion, zeros(), at)
+  }
+}
