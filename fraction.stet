@@ -19,6 +19,7 @@ pub Fraction is Equal
 pub proof fn Fraction.equals_by_value(self, other: Fraction) {
   claim (self == other) == (@value() == other.value())
 
+  // Each fraction's parts are already those of its value.
   rational.lowest_terms_stay(@numerator.value(), @denominator.value())
   rational.lowest_terms_stay(other.numerator.value(), other.denominator.value())
   @numerator.equals_by_value(other.numerator)
@@ -157,8 +158,6 @@ fn in_lowest_terms(take numerator: Integer, take denominator: Integer) -> Fracti
   }
 
   proof divisors.divides_both(numerator.value(), denominator.value())
-  proof divisors.either_sign(divisor.value(), numerator.value())
-  proof divisors.either_sign(divisor.value(), denominator.value())
 
   // Dividing by a factor that has the denominator's sign leaves the denominator positive.
   factor = if denominator.negative { divisor.neg() } else { divisor }
@@ -174,10 +173,5 @@ fn divide_exactly(number: Integer, factor: Integer) -> Integer {
   claim result.value() * factor.value() == number.value()
 
   division = number.div_rem_truncated(factor) else panic("a common divisor isn't zero")
-  proof divisors.leaves_no_remainder(
-    factor.value(),
-    division.quotient.value(),
-    division.remainder.value(),
-  )
   take division.quotient
 }

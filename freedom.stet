@@ -44,7 +44,6 @@ pub proof fn Freedom.equals_by_value(self, other: Freedom) {
   claim (self == other) == resist_alike
 
   screw.complements_span_alike(@allowed, @resisted, other.allowed, other.resisted)
-  screw.complements_span_alike(@resisted, @allowed, other.resisted, other.allowed)
   if allow_alike or resist_alike {
     screw.echelon_is_unique(@allowed, other.allowed)
     screw.echelon_is_unique(@resisted, other.resisted)

@@ -60,7 +60,6 @@ pub fn a_hinge_turns_and_holds(at: Vector, axis: Vector, rate: Fraction, force: 
 
   hinge = joints.hinge(at, axis) catch _ { return axis.is_zero() }
   (swing, push) = (Twist.of_spin(axis.scale(rate), at), Wrench.of_force(force, at))
-  proof shifts.shift_any_nowhere(at.value())
   proof lemmas.a_force_at_a_still_point(at.value(), force.value())
   prove every motion: Motor {
     if hinge.permits(motion) { push.value_at(zeros()).product(motion) == zero() }

@@ -95,8 +95,6 @@ proof fn reducing_cancels(top: Int, bottom: Int) {
   claim reduced(top, bottom).0 * greatest_divisor(top, bottom) == top
   claim reduced(top, bottom).1 * greatest_divisor(top, bottom) == bottom
 
-  unfold reduced(top, bottom)
-  unfold greatest_divisor(top, bottom)
   rest = top - top.floor_div(bottom) * bottom
   if rest != 0 { reducing_cancels(bottom, rest) }
 }
@@ -122,10 +120,6 @@ pub proof fn cross_multiply(a: Int, b: Int, c: Int, d: Int) {
 pub proof fn compare_ratios(a: Int, b: Int, c: Int, d: Int) {
   require b > 0, d > 0
   claim ratio(a, b).is_less(ratio(c, d)) == (a * d < c * b)
-
-  x = ratio(a, b)
-  y = ratio(c, d)
-  prove (x.top * y.bottom - y.top * x.bottom) * (b * d) == (a * d - c * b) * (x.bottom * y.bottom)
 }
 
 pub proof fn add_ratios(a: Int, b: Int, c: Int, d: Int) {

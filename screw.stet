@@ -82,7 +82,11 @@ internal fn reciprocal_basis(screws: [Screw]) -> List<Screw> {
   for at, screw in screws {
     // The basis is already the answer for the screws so far.
     invariant are_complements(screws[..at], basis) and are_independent(basis)
+
+    // It stays in echelon form.
     invariant is_echelon(basis)
+
+    // Each independent screw has taken one row from it.
     invariant if are_independent(screws) { basis.size == 6 - at }
 
     proof independent_screws_narrow(screws, at, basis)

@@ -101,7 +101,6 @@ pub fn Twist.is_same_motion(self, other: Twist) -> Bool {
   proof shifts.shift_any_nowhere(@at.value())
   proof @spin.equals_by_value(shifted.spin)
   proof @velocity.equals_by_value(shifted.velocity)
-  prove @value_at(@at.value()) == @value()
   self == shifted
 }
 

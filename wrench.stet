@@ -101,7 +101,6 @@ pub fn Wrench.is_same_load(self, other: Wrench) -> Bool {
   proof shifts.shift_any_nowhere(@at.value())
   proof @force.equals_by_value(shifted.force)
   proof @moment.equals_by_value(shifted.moment)
-  prove @value_at(@at.value()) == @value()
   self == shifted
 }
 

@@ -33,13 +33,6 @@ proof fn divides_multiple(divisor: Int, times: Int) { claim divides(divisor, tim
 proof fn divides_combination(divisor: Int, x: Int, y: Int, a: Int, b: Int) {
   require divides(divisor, x), divides(divisor, y)
   claim divides(divisor, a * x + b * y)
-
-  divides_multiple(divisor, a * share(x, divisor) + b * share(y, divisor))
-}
-
-proof fn divide_each_other(x: Int, y: Int) {
-  require x >= 0, y >= 0, divides(x, y), divides(y, x)
-  claim x == y
 }
 
 // The common divisors are just the divisors of the greatest.
@@ -47,10 +40,6 @@ proof fn common_divisors(divisor: Int, x: Int, y: Int) {
   decreases max(y, -y)
   claim (divides(divisor, x) and divides(divisor, y)) == divides(divisor, greatest_divisor(x, y))
 
-  unfold greatest_divisor(x, y)
-  divides_multiple(divisor, 0)
-  either_sign(divisor, x)
-  either_sign(divisor, y)
   if y == 0 { return }
   size = max(y, -y)
   whole = x.floor_div(size)
@@ -60,21 +49,16 @@ proof fn common_divisors(divisor: Int, x: Int, y: Int) {
     divides_combination(divisor, x, size, 1, -whole)
   }
 
+  // The other way round, what divides the remainder and `size` divides x.
   if divides(divisor, size) and divides(divisor, rest) {
     divides_combination(divisor, rest, size, 1, whole)
   }
-}
-
-pub proof fn either_sign(divisor: Int, number: Int) {
-  claim divides(divisor, -number) == divides(divisor, number)
-  claim divides(-divisor, number) == divides(divisor, number)
 }
 
 pub proof fn divides_both(x: Int, y: Int) {
   claim if y != 0 { greatest_divisor(x, y) > 0 }
   claim divides(greatest_divisor(x, y), x) and divides(greatest_divisor(x, y), y)
 
-  divides_multiple(greatest_divisor(x, y), 1)
   common_divisors(greatest_divisor(x, y), x, y)
 }
 
@@ -99,7 +83,6 @@ pub proof fn steps_keep_divisor(x: Int, y: Int, a: Int, b: Int, c: Int, d: Int) 
   divides_combinations(u, v, sign * d, -sign * b, -sign * c, sign * a)
   prove sign * d * u + -sign * b * v == x
   prove -sign * c * u + sign * a * v == y
-  divide_each_other(greatest_divisor(x, y), greatest_divisor(u, v))
 }
 
 pub proof fn order_is_ignored(x: Int, y: Int) {
@@ -132,16 +115,6 @@ pub proof fn signs_are_ignored(x: Int, y: Int) {
   claim greatest_divisor(-x, -y) == greatest_divisor(x, y)
 
   steps_keep_divisor(x, y, -1, 0, 0, 1)
-  steps_keep_divisor(x, y, 1, 0, 0, -1)
-  steps_keep_divisor(x, y, -1, 0, 0, -1)
-}
-
-pub proof fn leaves_no_remainder(divisor: Int, whole: Int, rest: Int) {
-  require divides(divisor, whole * divisor + rest), max(rest, -rest) < max(divisor, -divisor)
-  claim rest == 0
-
-  divides_multiple(divisor, 1)
-  divides_combination(divisor, whole * divisor + rest, divisor, 1, -whole)
 }
 
 // Once the greatest divisor has been cancelled, there's no other.

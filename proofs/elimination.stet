@@ -178,16 +178,12 @@ proof fn numbers_are_linear(row: Motor, pivot: Motor, share: Rational, at: Int) 
 pub proof fn numbers_differ(a: Motor, b: Motor, at: Int) {
   claim (less(a, b, one()).number(at) == zero()) == (a.number(at) == b.number(at))
 
-  numbers_are_linear(a, b, one(), at)
   no_difference(a.number(at), b.number(at))
 }
 
 pub proof fn same_numbers(a: Motor, b: Motor) {
   require every at in 0..6 { a.number(at) == b.number(at) }
   claim a == b
-
-  prove a.number(0) == b.number(0) and a.number(1) == b.number(1) and a.number(2) == b.number(2)
-  prove a.number(3) == b.number(3) and a.number(4) == b.number(4) and a.number(5) == b.number(5)
 }
 
 pub proof fn less_is_unseen(row: Motor, pivot: Motor, share: Rational, other: Motor) {
@@ -197,8 +193,6 @@ pub proof fn less_is_unseen(row: Motor, pivot: Motor, share: Rational, other: Mo
 
   product_is_linear(row, pivot, share, other)
   product_commutes(other, pivot)
-  product_commutes(other, row)
-  product_commutes(other, less(row, pivot, share))
   nothing_is_subtracted(row.product(other), share, zero())
 }
 

@@ -10,9 +10,6 @@ proof fn permits_combinations(freedom: Freedom, motions: [Twist], motion: Motor,
   claim freedom.permits_at(motion, point) == motion.is_combination(at_point)
 
   (at_origin, numbers) = (motions_at(motions, zeros()), motion.shifted(point, zeros()))
-  prove every load: Motor {
-    is_reciprocal(load, freedom.allowed) == is_reciprocal_to(load, at_origin)
-  }
 
   reciprocal_is_in_span(freedom.resisted, freedom.allowed, at_origin, numbers)
 
@@ -24,6 +21,7 @@ proof fn permits_combinations(freedom: Freedom, motions: [Twist], motion: Motor,
     shifts.shift_twice(motions[i].value(), motions[i].at.value(), point, zeros())
   }
 
+  // The motion is in the span at the point exactly when it is at the origin.
   spans.shift_span(motion, at_point, at_origin, point, zeros())
   spans.shift_span(numbers, at_origin, at_point, zeros(), point)
   shifts.shift_back(motion, point, zeros())
@@ -41,7 +39,6 @@ proof fn withstands_combinations(freedom: Freedom, loads: [Wrench], load: Motor)
     is_reciprocal(motion, freedom.resisted) == is_reciprocal_to(motion, parts)
   }
 
-  reciprocal_is_in_span(freedom.allowed, freedom.resisted, parts, load)
   spans.span_is_combinations(load, parts)
 }
 
@@ -53,7 +50,5 @@ proof fn reciprocal_is_in_span(left: [Screw], right: [Screw], parts: [Motor], mo
 
   claim is_reciprocal(motor, left) == is_in_span(motor, parts)
 
-  prove every row in left { motor.product(row.value()) == row.value().product(motor) } by {
-    elimination.product_commutes(motor, row.value())
-  }
+  prove every row in left { motor.product(row.value()) == row.value().product(motor) }
 }

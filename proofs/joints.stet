@@ -33,11 +33,6 @@ proof fn one_part(parts: [Motor]) {
   }
 
   zeros_add_nothing()
-  prove every amounts: Amounts {
-    if amounts.items.size == 1 {
-      weighted_sum(parts, amounts.items) == parts[0].times(amounts.items[0])
-    }
-  }
 
   prove every amount: Rational { parts[0].times(amount).is_combination(parts) } by {
     is_weighted_sum(parts, [amount])
@@ -103,7 +98,6 @@ pub proof fn cylinder(parts: [Motor], axis: Triple) {
     }
   } by {
     cylinder_sum(parts, [rate, speed], axis)
-    is_weighted_sum(parts, [rate, speed])
   }
 }
 
@@ -147,6 +141,7 @@ pub proof fn ball(parts: [Motor]) {
   require parts == [spin(x_axis()), spin(y_axis()), spin(z_axis())]
   claim every motion: Motor { motion.is_combination(parts) == (motion.moment == zeros()) }
 
+  // No sum of the three spins moves the center, and every spin is such a sum.
   prove every amounts: Amounts {
     if amounts.items.size == 3 { weighted_sum(parts, amounts.items).moment == zeros() }
   } by {
@@ -155,11 +150,6 @@ pub proof fn ball(parts: [Motor]) {
 
   prove every axis: Triple { spin(axis).is_combination(parts) } by {
     ball_sum(parts, [axis.x, axis.y, axis.z])
-    is_weighted_sum(parts, [axis.x, axis.y, axis.z])
-  }
-
-  prove every motion: Motor {
-    if motion.moment == zeros() { motion == spin(motion.direction) }
   }
 }
 
@@ -216,7 +206,6 @@ pub proof fn planar(parts: [Motor], normal: Triple) {
     across = normal.cross(motion.moment).times(inverse_square)
     square_is_a_cross(motion.moment, normal, inverse_square)
     planar_sum(parts, [across.x, across.y, across.z, rate], normal)
-    is_weighted_sum(parts, [across.x, across.y, across.z, rate])
   }
 }
 
@@ -262,7 +251,6 @@ pub proof fn work_at_a_contact(at: Triple, normal: Triple) {
     motion.shifted(at, zeros()).product(force.shifted(at, zeros())) == motion.moment.dot(normal)
       and motion.shifted(at, zeros()).product(turn) == motion.direction.dot(normal)
   } by {
-    shifts.shift_product(motion, force, at, zeros())
     shifts.shift_product(motion, turn, at, zeros())
     shifts.shift_without_direction(turn, at, zeros())
     (d, m, n) = (vector(motion.direction), vector(motion.moment), vector(normal))
@@ -289,7 +277,5 @@ pub proof fn a_force_at_a_still_point(at: Triple, force: Triple) {
     )
   }
 
-  claim every motion: Motor { motion.shifted(zeros(), at).shifted(at, zeros()) == motion } by {
-    shifts.shift_back(motion, zeros(), at)
-  }
+  claim every motion: Motor { motion.shifted(zeros(), at).shifted(at, zeros()) == motion }
 }

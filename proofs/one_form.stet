@@ -20,7 +20,6 @@ internal proof fn complements_span_alike(a: [Screw], b: [Screw], c: [Screw], d: 
   claim if span_alike(a, c) { span_alike(b, d) }
 
   complements_commute(a, b)
-  complements_commute(c, d)
 }
 
 // No motor that's reciprocal to all the rows tells this one from them.
@@ -60,7 +59,6 @@ proof fn clearing_is_unseen(probe: Motor, rows: [Screw], count: Int, motor: Moto
   decreases count
   claim cleared(probe, rows, count).product(motor) == probe.product(motor)
 
-  unfold cleared(probe, rows, count)
   if count == 0 { return }
   row = rows[count - 1].value()
   clearing_is_unseen(probe, rows, count - 1, motor)
@@ -72,7 +70,6 @@ proof fn clearing_works(probe: Motor, rows: [Screw], count: Int, at: Int) {
   decreases count
   claim cleared(probe, rows, count).product(rows[at].value()) == zero()
 
-  unfold cleared(probe, rows, count)
   (row, last) = (rows[at].value(), rows[count - 1].value())
   elimination.less_a_picker(cleared(probe, rows, count - 1), last.lead(), probe.product(last), row)
   if at == count - 1 {
@@ -103,8 +100,6 @@ proof fn leads_decide(motor: Motor, rows: [Screw], at: Int) {
   } by {
     clearing_works(probe, rows, rows.size, i)
   }
-
-  prove is_reciprocal(cleared(probe, rows, rows.size), rows)
 }
 
 proof fn leads_are_shared(left: [Screw], right: [Screw]) {
@@ -144,7 +139,6 @@ proof fn same_row(left: [Screw], right: [Screw], at: Int) {
   prove every other: Motor {
     if is_reciprocal(other, left) { other.product(difference) == zero() }
   } by {
-    prove is_reciprocal(other, right)
     elimination.less_is_unseen(a, b, one(), other)
   }
 
@@ -154,7 +148,6 @@ proof fn same_row(left: [Screw], right: [Screw], at: Int) {
     elimination.numbers_differ(a, b, k)
   }
 
-  prove every i in 0..left.size { difference.number(left[i].value().lead()) == zero() }
   prove every k in 0..6 { a.number(k) == b.number(k) } by { leads_decide(difference, left, k) }
   elimination.same_numbers(a, b)
   left[at].direction.equals_by_value(right[at].direction)

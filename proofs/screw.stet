@@ -88,7 +88,6 @@ proof fn elimination_narrows(before: [Screw], at: Int, screw: Screw, after: [Scr
   } by {
     // Subtracting some of the screw from b makes it reciprocal to the pivot, and so to every row.
     stand_in = elimination.eliminated(b, s, pivot)
-    elimination.elimination_works(b, s, pivot)
     prove every i in 0..before.size { stand_in.product(before[i].value()) == zero() } by {
       elimination.elimination_changes_sides(before[i].value(), pivot, s, b)
       if i != at {

@@ -45,7 +45,6 @@ pub proof fn peel(motor: Motor, parts: [Motor]) {
     }
   } by {
     less_is_undone(motor, last, amounts.items[end], weighted_sum(rest, amounts.items[..end]))
-    is_weighted_sum(rest, amounts.items[..end])
   }
 
   prove every amount: Rational {
@@ -58,19 +57,15 @@ pub proof fn peel(motor: Motor, parts: [Motor]) {
   } by {
     less_is_undone(motor, last, amount, weighted_sum(rest, amounts.items))
     is_weighted_sum(parts, amounts.items + [amount])
-    prove (amounts.items + [amount])[..end] == amounts.items
   }
 }
 
 pub proof fn is_weighted_sum(parts: [Motor], items: [Rational]) {
   require items.size == parts.size
   claim weighted_sum(parts, items).is_combination(parts)
-
-  amounts = Amounts { items }
-  prove weighted_sum(parts, items) == weighted_sum(parts, amounts.items)
 }
 
-pub proof fn less_is_undone(motor: Motor, part: Motor, amount: Rational, rest: Motor) {
+proof fn less_is_undone(motor: Motor, part: Motor, amount: Rational, rest: Motor) {
   claim (less(motor, part, amount) == rest) == (motor == rest.plus(part.times(amount)))
 
   minus_is_undone(motor.direction, part.direction.times(amount), rest.direction)
@@ -107,7 +102,6 @@ proof fn span_has_combinations(motor: Motor, parts: [Motor]) {
     prove every other: Motor {
       if is_reciprocal_to(other, parts) { other.product(motor) == zero() }
     } by {
-      prove is_reciprocal_to(other, rest)
       elimination.less_is_unseen(motor, last, amount, other)
     }
   }
@@ -124,7 +118,6 @@ proof fn span_has_no_more(motor: Motor, parts: [Motor]) {
       elimination.picker_picks(at, motor)
     }
 
-    elimination.same_numbers(motor, no_motor())
     return
   }
 
@@ -152,11 +145,9 @@ proof fn last_part_goes(motor: Motor, rest: [Motor], last: Motor) {
     prove every other: Motor {
       if is_reciprocal_to(other, rest) { other.product(less(motor, last, zero())) == zero() }
     } by {
-      prove is_reciprocal_to(other, rest + [last])
       elimination.less_is_unseen(motor, last, zero(), other)
     }
 
-    prove is_in_span(less(motor, last, zero()), rest)
     return
   }
 
@@ -165,8 +156,6 @@ proof fn last_part_goes(motor: Motor, rest: [Motor], last: Motor) {
   } by {
     elimination.product_commutes(probe, last)
     probe_measures(motor, rest, last, probe)
-    amount = motor.product(probe).times(last.product(probe).inverse())
-    prove is_in_span(less(motor, last, amount), rest)
   }
 }
 
@@ -183,12 +172,8 @@ proof fn probe_measures(motor: Motor, rest: [Motor], last: Motor, probe: Motor) 
     elimination.elimination_works(other, probe, last)
     prove every part in rest { stand_in.product(part) == zero() } by {
       elimination.product_commutes(part, stand_in)
-      elimination.product_commutes(part, probe)
-      elimination.product_commutes(part, other)
       elimination.elimination_is_unseen(other, probe, last, part)
     }
-
-    prove is_reciprocal_to(stand_in, rest + [last])
   }
 }
 
@@ -207,7 +192,6 @@ pub proof fn shift_span(motor: Motor, parts: [Motor], moved: [Motor], from: Trip
     shifts.shift_back(other, to, from)
     prove every i in 0..parts.size { back.product(parts[i]) == zero() } by {
       shifts.shift_product(back, parts[i], from, to)
-      prove other.product(moved[i]) == zero()
     }
 
     shifts.shift_product(back, motor, from, to)
