@@ -12,6 +12,8 @@
 5. A resisted load does no work on any allowed motion, and a load that does no work on any of them is resisted.
 6. Joints in parallel allow just the motions that all of them allow. Joints in series resist just the loads that all of them resist.
 7. A freedom is never counted twice, however many joints or contacts repeat each other.
+8. The freedoms and the resisted loads number six between them.
+9. Two fractions are `==` just when they're the same number, and two Freedoms just when they allow the same motions. Two loads or two motions are the same just when they agree at every point.
 
 ## Other rules
 - A sum is measured at the reference point of the value that `add` is called on.

@@ -43,24 +43,55 @@ Everything is given on one set of right-handed axes, in any consistent units. A 
 - A Freedom describes one instant. A linkage that has moved needs a new one, made from its joints' new positions.
 
 ## What's proved
-These hold for numbers of any size, in every call that returns.
-- Adding, subtracting, multiplying and dividing fractions is exact, and so is vector arithmetic.
-- A shift doesn't change a load or a motion. At every point, a sum or a multiple is the sum or the multiple of the numbers there.
+These hold for numbers of any size.
+
+**Fractions and vectors**
+- Adding, subtracting, multiplying, dividing and comparing fractions is exact, and so is vector arithmetic.
+- A fraction is always in lowest terms, and `==` on fractions and vectors is true just when they're the same number or vector.
+
+**Loads and motions**
+- `of_force` follows the law of the lever, and `of_spin` takes every point round its axis. Both are measured at the point that you give. `of_turn` and `of_slide` are the same everywhere, and are measured at the origin.
+- A shift doesn't change a load or a motion. At every point, a sum or a multiple is the sum or the multiple of the numbers there, and `neg` cancels what it's called on.
+- `is_same_load` and `is_same_motion` are true just when all six numbers agree at every point.
 - The power of a load on a motion is exactly the same at every reference point.
 - Each load is correctly classed, by whether it has a force and whether there's any point about which it has no moment. The same goes for motions.
 - All along a central axis, the moment is the pitch times the force, or the velocity is the pitch times the spin. There's an axis exactly when there's a force or a spin.
+
+**Freedoms**
+- `allowing` allows just the sums and multiples of its motions, and `resisting` resists just those of its loads.
 - A resisted load does no work on any allowed motion, and a load that does no work on any of them is resisted.
 - Joints in parallel allow just the motions that all of them allow. Joints in series resist just the loads that all of them resist.
-- `motions()` lists `count()` allowed motions, with no freedom missing or counted twice. The motions on which none of `resisted_loads()` does work are just the allowed ones.
+- `motions()` lists `count()` motions and `resisted_loads()` lists `6 - count()` loads, with none missing or counted twice. They're measured at the origin, each one's first nonzero number is 1, and those with a spin or a force come first.
+- Two Freedoms are `==` just when they allow the same motions, however each was made.
 
-The proofs rely on the claims of Stet's `big`. Its gcd isn't proved, so each time a fraction is reduced, it's **checked at run time** that the gcd divides both parts. So is that a denominator isn't zero: `Fraction(1, 0)` panics, while `div`, `parse` and `of_integers` return none.
+**Joints and contacts.** Each fails just when its axis, direction or normal is zero, and otherwise allows exactly these motions. Zero counts as along any line, and as square to it.
+
+| Joint | Its spin | Its velocity, at the joint's point |
+|-|-|-|
+| `fixed` | zero | zero |
+| `free` | any | any |
+| `hinge` | along the axis | zero |
+| `slider` | zero | along the direction |
+| `screw` | along the axis | the pitch times the spin |
+| `cylinder` | along the axis | along the axis |
+| `ball`, `rough_contact` | any | zero |
+| `planar` | along the normal | square to the normal |
+| `smooth_contact` | any | square to the normal |
+| `soft_contact` | square to the normal | zero |
+
+**No call panics,** except that `Fraction(1, 0)` does. That a denominator passed to it isn't zero is **checked at run time**, while `div`, `parse` and `of_integers` return none. The search for a common divisor, which is the package's only open-ended loop, is proved to end.
+
+### Where the proofs stop
+- They rely on the claims of Stet's `big` and of `Int.gcd`. They don't use the gcd in `big`, which isn't proved.
+- They say nothing about time or memory. Exact numbers can grow very long.
+- They start from fractions, so the step from text to a fraction, and from a fraction to text or a float, is outside them.
+- The claims are stated in the terms of rational.stet, triple.stet and motor.stet, so a wrong definition there could hide the same slip in the code. Tests of doors, wheels and textbook linkages guard against that.
+
+The claims stand beside the code and in proved.stet, and their lemmas are in proofs/.
 
 ## What's only tested
-- That fractions end up in lowest terms and each Freedom has one form, which `==`, `is_same_load` and `is_same_motion` rely on.
-- The named joints and contacts, against textbook mechanisms, and the `of_force`, `of_turn`, `of_spin` and `of_slide` shorthands.
-- That `resisted_loads()` has `6 - count()` items, and the order of that list and of `motions()`.
-- Reversing a twist or a wrench with `neg`, and parsing, printing, comparing and converting fractions.
+- That `parse` reads every digit exactly and refuses other text.
+- What printing and `to_float` give.
+- That the axes are right-handed.
 
-Freedoms are also compared with a plain Gaussian elimination, in model.tests.
-
-The claims are stated in the terms of rational.stet, triple.stet and motor.stet. They stand beside the code and in proved.stet, and their lemmas are in proofs/.
+As a check on the claims, Freedoms are also compared with a plain Gaussian elimination in model.tests, and the gcd with the one in `big`.
