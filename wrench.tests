@@ -49,6 +49,21 @@ test "forces add up by the law of the lever" (pushes: List<(Arrow, Arrow)>, pivo
   expect total.moment == moment
 }
 
+// The total grows to some 20,000 digits. The test would run out of time if each sum took time in
+// proportion to the square of that.
+test "thousands of loads add up, though their denominators all differ" {
+  pushes = List.filled_by(2000, i => {
+    force = Vector(0, 1, 0).scale(Fraction(1, 1_000_000_000_000 + i))
+    Wrench.of_force(force, at: Vector(i, 0, 0))
+  })
+
+  var total = Wrench.of_turn(Vector.zero())
+  for push in pushes { total = total.add(push) }
+  expect total.force.y.denominator.magnitude.bit_length() > 60_000
+  for push in pushes { total = total.add(push.neg()) }
+  expect total.kind() == :nothing
+}
+
 test "a shift doesn't depend on its route" (load: SixParts, via: Arrow, end: Arrow) {
   wrench = load.wrench()
   expect wrench.shifted_to(via.vector()).shifted_to(end.vector()) == wrench.shifted_to(end.vector())
