@@ -1,3 +1,6 @@
+import big { Nat }
+import random
+
 type Denominator = i16 where it != 0
 
 test "a fraction is kept in lowest terms, with its sign on top" {
@@ -29,6 +32,28 @@ test "nothing overflows or rounds" {
   tiny = Fraction(1, Int.max_value())
   expect "{tiny.mul(tiny)}" == "1/85070591730234615847396907784232501249"
   expect Fraction(1).add(tiny.mul(tiny)).sub(Fraction(1)).div(tiny) == tiny
+}
+
+// An odd number over a power of two, with more than a million digits in each.
+fn long_fraction() -> Fraction {
+  var rng = random.new(1)
+  limbs = List.filled_by(60_000, _ => u64(rng.below(Int.max_value())) | 1)
+  Fraction {
+    numerator: Nat.from_limbs(limbs).to_integer(),
+    denominator: Integer.from_int(1).shl(64 * limbs.size),
+  }
+}
+
+// A running total meets one short number after another. A few passes over these digits take
+// milliseconds, while a step that takes time in proportion to their square outlasts the test.
+test "every operation on a long fraction and a short one is quick" (top: Int, bottom: Denominator) {
+  (long, short) = (long_fraction(), Fraction(top, bottom))
+  expect short.add(long).sub(short) == long
+  expect short.sub(long).neg().add(short) == long
+  expect long.add(short).compare(Fraction(0)) == long.compare(short.neg())
+  if short.is_zero() { return }
+  expect short.mul(long).div(short) == long
+  expect short.div(long) is some(share) and short.div(share) == long
 }
 
 fn power_of_ten(exponent: Size) -> Fraction {
