@@ -39,6 +39,7 @@ Everything is given on one set of right-handed axes, in any consistent units. A 
 - `central_axis` gives the line's `point` nearest the origin, its `direction` and the `pitch`, or none if there's no force or no spin.
 - `==` on twists and wrenches compares their reference points too. `is_same_motion` and `is_same_load` don't.
 - `twists/joints` makes the usual Freedoms: `fixed`, `free`, `hinge`, `slider`, `screw`, `cylinder`, `ball`, `planar`, `smooth_contact`, `rough_contact` and `soft_contact`. They fail with `ZeroDirection` if an axis or a normal is zero.
+- In a long sum, write `total.add(load)`. The other way round shifts the whole total each time, which is much slower once its numbers are long.
 - A contact stays closed, so it holds against a pull as well as a push.
 - A Freedom describes one instant. A linkage that has moved needs a new one, made from its joints' new positions.
 
@@ -93,5 +94,6 @@ The claims stand beside the code and in proved.stet, and their lemmas are in pro
 - That `parse` reads every digit exactly and refuses other text.
 - What printing and `to_float` give.
 - That the axes are right-handed.
+- That arithmetic on a long fraction and a short one, as in a running total, takes only a few passes over the long one's digits.
 
 As a check on the claims, Freedoms are also compared with a plain Gaussian elimination in model.tests, and the gcd with the one in `big`.

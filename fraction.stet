@@ -90,14 +90,27 @@ pub fn Fraction.neg(self) -> Fraction {
 pub fn Fraction.add(self, other: Fraction) -> Fraction {
   claim result.value() == @value().plus(other.value())
 
-  proof rational.add_ratios(
-    @numerator.value(),
-    @denominator.value(),
-    other.numerator.value(),
-    other.denominator.value(),
-  )
-  numerator = @numerator.mul(other.denominator).add(other.numerator.mul(@denominator))
-  in_lowest_terms(numerator, @denominator.mul(other.denominator))
+  spec (a, b) = (@numerator.value(), @denominator.value())
+  spec (c, d) = (other.numerator.value(), other.denominator.value())
+  proof rational.add_ratios(a, b, c, d)
+  proof rational.zero_is_trivial(@value())
+  proof rational.zero_is_trivial(other.value())
+  if @is_zero() { return other }
+  if other.is_zero() { return self }
+
+  // Only a factor that the denominators share can cancel, so the search is kept to that.
+  common = common_factor(@denominator, other.denominator)
+  (left, right) = (divide_exactly(@denominator, common), divide_exactly(other.denominator, common))
+  spec (l, r, g) = (left.value(), right.value(), common.value())
+  sum = in_lowest_terms(@numerator.mul(right).add(other.numerator.mul(left)), common)
+  denominator = sum.denominator.mul(left).mul(right)
+
+  spec (top, bottom) = (sum.numerator.value(), sum.denominator.value())
+  proof divisors.nothing_is_left(l, r, g)
+  proof divisors.sum_is_coprime(a, c, l, r, g, top, bottom)
+  proof rational.cross_multiply(top, bottom, a * r + c * l, g)
+  proof rational.cross_multiply(top, denominator.value(), a * d + c * b, b * d)
+  Fraction { numerator: sum.numerator, denominator }
 }
 
 pub fn Fraction.sub(self, other: Fraction) -> Fraction {
@@ -109,13 +122,29 @@ pub fn Fraction.sub(self, other: Fraction) -> Fraction {
 pub fn Fraction.mul(self, other: Fraction) -> Fraction {
   claim result.value() == @value().times(other.value())
 
-  proof rational.multiply_ratios(
-    @numerator.value(),
-    @denominator.value(),
-    other.numerator.value(),
-    other.denominator.value(),
-  )
-  in_lowest_terms(@numerator.mul(other.numerator), @denominator.mul(other.denominator))
+  spec (a, b) = (@numerator.value(), @denominator.value())
+  spec (c, d) = (other.numerator.value(), other.denominator.value())
+  proof rational.multiply_ratios(a, b, c, d)
+  proof rational.zero_is_trivial(@value())
+  proof rational.zero_is_trivial(other.value())
+  if @is_zero() { return self }
+  if other.is_zero() { return other }
+
+  // A numerator can only cancel with the other fraction's denominator.
+  left = in_lowest_terms(@numerator, other.denominator)
+  right = in_lowest_terms(other.numerator, @denominator)
+
+  spec (p, q) = (left.numerator.value(), left.denominator.value())
+  spec (r, s) = (right.numerator.value(), right.denominator.value())
+  proof divisors.parts_are_coprime(a, b, p, s)
+  proof divisors.parts_are_coprime(c, d, r, q)
+  proof divisors.products_are_coprime(p, r, q, s)
+  proof rational.multiply_ratios(p, q, r, s)
+  proof rational.multiply_ratios(a, d, c, b)
+  Fraction {
+    numerator: left.numerator.mul(right.numerator),
+    denominator: left.denominator.mul(right.denominator),
+  }
 }
 
 // Returns none if the divisor is zero.
@@ -123,13 +152,20 @@ pub fn Fraction.div(self, divisor: Fraction) -> Fraction? {
   claim (result is none) == (divisor.value() == zero())
   claim if result is some(share) { share.value().times(divisor.value()) == @value() }
 
-  proof rational.division_is_undone(
-    @numerator.value(),
-    @denominator.value(),
-    divisor.numerator.value(),
-    divisor.denominator.value(),
-  )
-  Fraction.of_integers(@numerator.mul(divisor.denominator), @denominator.mul(divisor.numerator))
+  if divisor.is_zero() { return none }
+
+  spec (a, b) = (@numerator.value(), @denominator.value())
+  spec (c, d) = (divisor.numerator.value(), divisor.denominator.value())
+  proof divisors.order_is_ignored(c, d)
+  proof divisors.signs_are_ignored(d, c)
+  inverse = Fraction {
+    numerator: divisor.denominator.mul_int(divisor.numerator.sign()),
+    denominator: divisor.numerator.abs(),
+  }
+
+  proof rational.multiply_ratios(a, b, inverse.numerator.value(), inverse.denominator.value())
+  proof rational.division_is_undone(a, b, c, d)
+  @mul(inverse)
 }
 
 // Returns -1, 0 or 1, as this fraction is less than, equal to or greater than the other.
@@ -150,14 +186,13 @@ pub fn Fraction.to_float(self) -> F64? { @numerator.divide_to_float(@denominator
 fn in_lowest_terms(take numerator: Integer, take denominator: Integer) -> Fraction {
   proved require denominator.value() != 0
   claim result.value() == quotient(numerator.value(), denominator.value())
+  claim divisors.divides(result.numerator.value(), numerator.value())
+  claim divisors.divides(result.denominator.value(), denominator.value())
 
-  proof divisors.signs_are_ignored(numerator.value(), denominator.value())
-  divisor = gcd(numerator.magnitude, denominator.magnitude).to_integer()
+  divisor = common_factor(numerator, denominator)
   if divisor.to_int() == 1 and not denominator.negative {
     return Fraction { numerator, denominator }
   }
-
-  proof divisors.divides_both(numerator.value(), denominator.value())
 
   // Dividing by a factor that has the denominator's sign leaves the denominator positive.
   factor = if denominator.negative { divisor.neg() } else { divisor }
@@ -165,13 +200,28 @@ fn in_lowest_terms(take numerator: Integer, take denominator: Integer) -> Fracti
   bottom = divide_exactly(denominator, factor)
   proof rational.cancel_factor(top.value(), bottom.value(), factor.value())
   proof divisors.nothing_is_left(top.value(), bottom.value(), factor.value())
+  proof divisors.divides_multiple(top.value(), factor.value())
+  proof divisors.divides_multiple(bottom.value(), factor.value())
   Fraction { numerator: top, denominator: bottom }
+}
+
+// This takes time in proportion to the product of the two lengths. So the arithmetic cancels before
+// it multiplies, while one of the two may still be short.
+fn common_factor(x: Integer, y: Integer) -> Integer {
+  claim result.value() == greatest_divisor(x.value(), y.value())
+  claim divisors.divides(result.value(), x.value()) and divisors.divides(result.value(), y.value())
+  claim if y.value() != 0 { result.value() > 0 }
+
+  proof divisors.signs_are_ignored(x.value(), y.value())
+  proof divisors.divides_both(x.value(), y.value())
+  gcd(x.magnitude, y.magnitude).to_integer()
 }
 
 fn divide_exactly(number: Integer, factor: Integer) -> Integer {
   proved require factor.value() != 0 and divisors.divides(factor.value(), number.value())
   claim result.value() * factor.value() == number.value()
 
+  if factor.to_int() == 1 { return number }
   division = number.div_rem_truncated(factor) else panic("a common divisor isn't zero")
   take division.quotient
 }

@@ -140,6 +140,18 @@ pub proof fn multiply_ratios(a: Int, b: Int, c: Int, d: Int) {
   cross_multiply(x.top * y.top, x.bottom * y.bottom, a * c, b * d)
 }
 
+pub proof fn zero_is_trivial(number: Rational) {
+  claim number.plus(zero()) == number and zero().plus(number) == number
+  claim number.times(zero()) == zero() and zero().times(number) == zero()
+
+  is_a_ratio(number)
+  add_ratios(number.top, number.bottom, 0, 1)
+  add_ratios(0, 1, number.top, number.bottom)
+  multiply_ratios(number.top, number.bottom, 0, 1)
+  multiply_ratios(0, 1, number.top, number.bottom)
+  cross_multiply(0, number.bottom, 0, 1)
+}
+
 pub proof fn negate_ratio(a: Int, b: Int) {
   require b > 0
   claim ratio(a, b).negated() == ratio(-a, b)

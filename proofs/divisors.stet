@@ -28,7 +28,7 @@ spec fn share(number: Int, divisor: Int) -> Int {
   if divisor == 0 { 0 } else { number / divisor }
 }
 
-proof fn divides_multiple(divisor: Int, times: Int) { claim divides(divisor, times * divisor) }
+pub proof fn divides_multiple(divisor: Int, times: Int) { claim divides(divisor, times * divisor) }
 
 proof fn divides_combination(divisor: Int, x: Int, y: Int, a: Int, b: Int) {
   require divides(divisor, x), divides(divisor, y)
@@ -128,4 +128,92 @@ pub proof fn nothing_is_left(x: Int, y: Int, factor: Int) {
   divides_multiple(divisor * factor, share(y, divisor))
   common_divisors(divisor * factor, x * factor, y * factor)
   prove share(size, divisor * factor) * divisor * factor == size
+}
+
+// Bézout's identity: the greatest divisor is a sum of multiples of the two numbers.
+spec fn multipliers(x: Int, y: Int) -> (Int, Int) {
+  opaque
+
+  decreases max(y, -y)
+  claim result.0 * x + result.1 * y == greatest_divisor(x, y)
+
+  if y == 0 {
+    return (if x < 0 { -1 } else { 1 }, 0)
+  }
+
+  size = max(y, -y)
+  whole = x.floor_div(size)
+  (a, b) = multipliers(size, x - whole * size)
+  (b, if y < 0 { b * whole - a } else { a - b * whole })
+}
+
+// Two numbers are *coprime* if their greatest divisor is 1.
+proof fn are_coprime(x: Int, y: Int, a: Int, b: Int) {
+  require a * x + b * y == 1
+  claim greatest_divisor(x, y) == 1
+
+  divides_both(x, y)
+  divides_combination(greatest_divisor(x, y), x, y, a, b)
+}
+
+pub proof fn parts_are_coprime(x: Int, y: Int, x_part: Int, y_part: Int) {
+  require greatest_divisor(x, y) == 1, divides(x_part, x), divides(y_part, y)
+  claim greatest_divisor(x_part, y_part) == 1
+
+  (a, b) = multipliers(x, y)
+  are_coprime(x_part, y_part, a * share(x, x_part), b * share(y, y_part))
+}
+
+proof fn product_is_coprime(x: Int, y: Int, z: Int) {
+  require greatest_divisor(x, y) == 1, greatest_divisor(x, z) == 1
+  claim greatest_divisor(x, y * z) == 1
+
+  ((a, b), (c, d)) = (multipliers(x, y), multipliers(x, z))
+  are_coprime(x, y * z, a + b * y * c, b * d)
+}
+
+pub proof fn products_are_coprime(w: Int, x: Int, y: Int, z: Int) {
+  require greatest_divisor(w, y) == 1, greatest_divisor(w, z) == 1
+  require greatest_divisor(x, y) == 1, greatest_divisor(x, z) == 1
+  claim greatest_divisor(w * x, y * z) == 1
+
+  product_is_coprime(w, y, z)
+  product_is_coprime(x, y, z)
+  order_is_ignored(w, y * z)
+  order_is_ignored(x, y * z)
+  product_is_coprime(y * z, w, x)
+  order_is_ignored(y * z, w * x)
+}
+
+// In x / (left common) + y / (right common), the numerator is coprime to `left`.
+proof fn sum_is_coprime_to_one(x: Int, y: Int, left: Int, right: Int, common: Int, top: Int) {
+  require greatest_divisor(x, left * common) == 1, greatest_divisor(left, right) == 1
+  require divides(top, x * right + y * left)
+  claim greatest_divisor(top, left) == 1
+
+  ((a, b), (c, d)) = (multipliers(x, left * common), multipliers(left, right))
+  times = share(x * right + y * left, top)
+  are_coprime(top, left, a * d * times, b * common + a * x * c - a * d * y)
+}
+
+// So once it's been cancelled with `common`, leaving top / bottom, nothing else can cancel.
+pub proof fn sum_is_coprime(
+  x: Int,
+  y: Int,
+  left: Int,
+  right: Int,
+  common: Int,
+  top: Int,
+  bottom: Int,
+) {
+  require greatest_divisor(x, left * common) == 1, greatest_divisor(y, right * common) == 1
+  require greatest_divisor(left, right) == 1, greatest_divisor(top, bottom) == 1
+  require divides(top, x * right + y * left)
+  claim greatest_divisor(top, bottom * left * right) == 1
+
+  order_is_ignored(left, right)
+  sum_is_coprime_to_one(x, y, left, right, common, top)
+  sum_is_coprime_to_one(y, x, right, left, common, top)
+  product_is_coprime(top, bottom, left)
+  product_is_coprime(top, bottom * left, right)
 }
