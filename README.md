@@ -49,6 +49,8 @@ These hold for numbers of any size.
 **Fractions and vectors**
 - Adding, subtracting, multiplying, dividing and comparing fractions is exact, and so is vector arithmetic.
 - A fraction is always in lowest terms, and `==` on fractions and vectors is true just when they're the same number or vector.
+- `parse` takes just an optional sign and then a whole number, a fraction whose denominator isn't zero, or a decimal with digits after its point. It reads every digit exactly.
+- A fraction prints as its numerator and, unless it's whole, a slash and its denominator. That text reads back as the same fraction.
 
 **Loads and motions**
 - `of_force` follows the law of the lever, and `of_spin` takes every point round its axis. Both are measured at the point that you give. `of_turn` and `of_slide` are the same everywhere, and are measured at the origin.
@@ -85,14 +87,12 @@ These hold for numbers of any size.
 ### Where the proofs stop
 - They rely on the claims of Stet's `big` and of `Int.gcd`. They don't use the gcd in `big`, which isn't proved.
 - They say nothing about time or memory. Exact numbers can grow very long.
-- They start from fractions, so the step from text to a fraction, and from a fraction to text or a float, is outside them.
-- The claims are stated in the terms of rational.stet, triple.stet and motor.stet, so a wrong definition there could hide the same slip in the code. Tests of doors, wheels and textbook linkages guard against that.
+- The claims are stated in the terms of rational.stet, numeral.stet, triple.stet and motor.stet, so a wrong definition there could hide the same slip in the code. Tests of doors, wheels and textbook linkages guard against that.
 
 The claims stand beside the code and in proved.stet, and their lemmas are in proofs/.
 
 ## What's only tested
-- That `parse` reads every digit exactly and refuses other text.
-- What printing and `to_float` give.
+- What `to_float` gives, and how vectors, loads, motions and axes print.
 - That the axes are right-handed.
 - That arithmetic on a long fraction and a short one, as in a running total, takes only a few passes over the long one's digits.
 

@@ -137,6 +137,7 @@ test "a printed fraction reads back" (top: Int, bottom: Denominator) {
 }
 
 test "a fraction may have any number of digits" {
-  text = "1/{"7".repeat(6000)}"
+  digits = "7".repeat(6000)
+  text = each("1/{digits}", "-{digits}/2", digits)
   expect Fraction.parse(text) is some(fraction) and "{fraction}" == text
 }

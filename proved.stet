@@ -1,11 +1,20 @@
 // The rules that compare several calls of the package. This file is only here for its proofs.
 import ./joints
 import ./motor { Motor }
+import ./numeral
 import ./proofs/joints as lemmas
 import ./proofs/shifts
 import ./rational { zero }
 import ./triple { zeros }
 import ./twists { Fraction, Freedom, Twist, Vector, Wrench }
+
+// A fraction that's been printed reads back as itself, however long it is.
+pub proof fn printed_fractions_read_back(fraction: Fraction) {
+  claim Fraction.parse(fraction.text()) == fraction
+
+  numeral.printing_spells(fraction.numerator.value(), fraction.denominator.value())
+  if Fraction.parse(fraction.text()) is some(again) { again.equals_by_value(fraction) }
+}
 
 // Shifting a load and a motion, even to different points, doesn't change the power.
 pub fn powers(load: Wrench, motion: Twist, p: Vector, q: Vector) -> (Fraction, Fraction) {
