@@ -47,7 +47,7 @@ Everything is given on one set of right-handed axes, in any consistent units. A 
 These hold for numbers of any size.
 
 **Fractions and vectors**
-- Adding, subtracting, multiplying, dividing and comparing fractions is exact, and so is vector arithmetic.
+- Adding, subtracting, multiplying, dividing and comparing fractions is exact, and so is vector arithmetic. The axes are right-handed.
 - A fraction is always in lowest terms, and `==` on fractions and vectors is true just when they're the same number or vector.
 - `parse` takes just an optional sign and then a whole number, a fraction whose denominator isn't zero, or a decimal with digits after its point. It reads every digit exactly.
 - A fraction prints as its numerator and, unless it's whole, a slash and its denominator. That text reads back as the same fraction.
@@ -93,7 +93,6 @@ The claims stand beside the code and in proved.stet, and their lemmas are in pro
 
 ## What's only tested
 - What `to_float` gives, and how vectors, loads, motions and axes print.
-- That the axes are right-handed.
 - That arithmetic on a long fraction and a short one, as in a running total, takes only a few passes over the long one's digits.
 
 As a check on the claims, Freedoms are also compared with a plain Gaussian elimination in model.tests, and the gcd with the one in `big`.

@@ -89,3 +89,16 @@ pub fn a_contact_stays_closed(at: Vector, normal: Vector, others: Freedom, motio
   proof shifts.shift_twice(motion.value(), motion.at.value(), at.value(), zeros())
   motion.shifted_to(at).velocity.dot(normal).is_zero()
 }
+
+// The other claims would still hold on mirrored axes, if `Triple.cross` were mirrored too.
+pub fn the_axes_are_right_handed() -> Bool {
+  claim result
+
+  (x, y, z) = (Vector(1, 0, 0), Vector(0, 1, 0), Vector(0, 0, 1))
+  proof lemmas.axes_are_right_handed()
+  (xy, yz, zx) = (x.cross(y), y.cross(z), z.cross(x))
+  proof xy.equals_by_value(z)
+  proof yz.equals_by_value(x)
+  proof zx.equals_by_value(y)
+  xy == z and yz == x and zx == y
+}
