@@ -86,7 +86,7 @@ These hold for numbers of any size.
 
 ### Where the proofs stop
 - They rely on the claims of Stet's `big` and of `Int.gcd`. They don't use the gcd in `big`, which isn't proved.
-- They say nothing about time or memory. Exact numbers can grow very long.
+- They say nothing about time, or about running out of memory or stack. Exact numbers can grow very long.
 - The claims are stated in the terms of rational.stet, numeral.stet, triple.stet and motor.stet, so a wrong definition there could hide the same slip in the code. Tests of doors, wheels and textbook linkages guard against that.
 
 The claims stand beside the code and in proved.stet, and their lemmas are in proofs/.

@@ -85,6 +85,36 @@ test "a fraction converts to the nearest float" {
   expect huge is some(fraction) and fraction.to_float() is none
 }
 
+// The exact value of a float that isn't negative. Infinity's bits give 2^1024.
+fn value_of_float(bits: u64) -> Fraction {
+  (exponent, digits) = (Int(bits >> 52), Int(bits & ((1 << 52) - 1)))
+  if exponent == 0 { return Fraction(digits).mul(power_of_two(-1074)) }
+  Fraction(digits + (1 << 52)).mul(power_of_two(exponent - 1075))
+}
+
+fn power_of_two(exponent: Int) -> Fraction {
+  one = Integer.from_int(1)
+  Fraction { numerator: one.shl(max(exponent, 0)), denominator: one.shl(max(-exponent, 0)) }
+}
+
+type FiniteBits = u64 where it < 0x7ff0_0000_0000_0000
+
+test "a fraction rounds once, to the nearer float, or to the even one in a tie" (
+  drawn: FiniteBits,
+) {
+  // These are zero, the last float below the normal ones, and the largest.
+  bits: u64 = each(drawn, 0, 0x000f_ffff_ffff_ffff, 0x7fef_ffff_ffff_ffff)
+  (low, high) = (value_of_float(bits), value_of_float(bits + 1))
+  tie = low.add(high).mul(Fraction(1, 2))
+  hair = high.sub(low).mul(Fraction(1, Int.max_value()))
+  cases = [(low, bits), (tie.sub(hair), bits), (tie, bits + bits % 2), (tie.add(hair), bits + 1)]
+  for (fraction, nearest) in cases {
+    float = F64.from_bits(nearest)
+    expected = if float.is_finite() { some(float) } else { none }
+    expect fraction.to_float() == expected and fraction.neg().to_float() == expected.map(x => -x)
+  }
+}
+
 test "a fraction converts even if neither of its parts would" {
   huge = power_of_ten(400)
   expect huge.add(Fraction(1)).div(huge.mul(Fraction(-3)))?.to_float() == -1.0 / 3.0

@@ -1,4 +1,8 @@
 // The rules that compare several calls of the package. This file is only here for its proofs.
+
+must not panic
+
+import big { Integer }
 import ./joints
 import ./motor { Motor }
 import ./numeral
@@ -101,4 +105,54 @@ pub fn the_axes_are_right_handed() -> Bool {
   proof yz.equals_by_value(x)
   proof zx.equals_by_value(y)
   xy == z and yz == x and zx == y
+}
+
+// A public function could turn away some input with a `require`, and its claims would then skip
+// that input. So these make each public call with any arguments at all, under this file's
+// `must not panic`. Add a new public function here too.
+
+pub fn any_fractions_are_taken(a: Fraction, b: Fraction, top: Integer, bottom: Integer, text: Str) {
+  _ = (Fraction.of_integers(top, bottom), Fraction.parse(text), a.text(), a.to_float())
+  _ = (a.is_zero(), a.neg(), a.add(b), a.sub(b), a.mul(b), a.div(b), a.compare(b))
+}
+
+pub fn any_whole_numbers_are_taken(x: Int, y: Int, z: Int) {
+  if y != 0 { _ = Fraction(x, y) }
+  _ = Vector(x, y, z)
+}
+
+pub fn any_vectors_are_taken(a: Vector, b: Vector, factor: Fraction) {
+  _ = (a.is_zero(), a.neg(), a.add(b), a.sub(b), a.scale(factor), a.dot(b), a.cross(b), a.text())
+  _ = (Wrench.of_force(a, b), Wrench.of_turn(a), Twist.of_spin(a, b), Twist.of_slide(a))
+}
+
+pub fn any_loads_are_taken(a: Wrench, b: Wrench, motion: Twist, point: Vector, factor: Fraction) {
+  _ = (a.shifted_to(point), a.add(b), a.scale(factor), a.neg(), a.is_same_load(b))
+  _ = (a.power(motion), a.kind(), a.central_axis()?.text(), a.text())
+}
+
+pub fn any_motions_are_taken(a: Twist, b: Twist, point: Vector, factor: Fraction) {
+  _ = (a.shifted_to(point), a.add(b), a.scale(factor), a.neg(), a.is_same_motion(b))
+  _ = (a.kind(), a.central_axis()?.text(), a.text())
+}
+
+pub fn any_lists_are_taken(motions: [Twist], loads: [Wrench], freedoms: [Freedom]) {
+  _ = (Freedom.allowing(motions), Freedom.resisting(loads))
+  _ = (Freedom.in_series(freedoms), Freedom.in_parallel(freedoms))
+}
+
+pub fn any_freedom_is_taken(freedom: Freedom, motion: Twist, load: Wrench) {
+  _ = (freedom.count(), freedom.motions(), freedom.resisted_loads())
+  _ = (freedom.allows(motion), freedom.resists(load))
+}
+
+pub fn any_joints_are_taken(at: Vector, axis: Vector, pitch: Fraction) {
+  _ = (joints.ball(at), joints.rough_contact(at))
+  _ = joints.hinge(at, axis) catch _ {}
+  _ = joints.slider(axis) catch _ {}
+  _ = joints.screw(at, axis, pitch) catch _ {}
+  _ = joints.cylinder(at, axis) catch _ {}
+  _ = joints.planar(axis) catch _ {}
+  _ = joints.smooth_contact(at, axis) catch _ {}
+  _ = joints.soft_contact(at, axis) catch _ {}
 }
