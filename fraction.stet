@@ -152,6 +152,7 @@ pub fn Fraction.mul(self, other: Fraction) -> Fraction {
   left = in_lowest_terms(@numerator, other.denominator)
   right = in_lowest_terms(other.numerator, @denominator)
 
+  // Nothing else cancels, since p and s are factors of a and b, and r and q are factors of c and d.
   spec (p, q) = (left.numerator.value(), left.denominator.value())
   spec (r, s) = (right.numerator.value(), right.denominator.value())
   proof divisors.parts_are_coprime(a, b, p, s)
@@ -218,8 +219,6 @@ fn in_lowest_terms(take numerator: Integer, take denominator: Integer) -> Fracti
   bottom = divide_exactly(denominator, factor)
   proof rational.cancel_factor(top.value(), bottom.value(), factor.value())
   proof divisors.nothing_is_left(top.value(), bottom.value(), factor.value())
-  proof divisors.divides_multiple(top.value(), factor.value())
-  proof divisors.divides_multiple(bottom.value(), factor.value())
   Fraction { numerator: top, denominator: bottom }
 }
 

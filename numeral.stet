@@ -51,8 +51,6 @@ pub proof fn printing_spells(top: Int, bottom: Int) {
   require bottom > 0
   claim spells(printed(top, bottom), ratio(top, bottom))
 
-  decimal_back(max(top, -top))
-  decimal_back(bottom)
   prove unsigned(signed_decimal(top)) == decimal(max(top, -top))
   prove if bottom > 1 {
     spells_around(printed(top, bottom), signed_decimal(top).size, ratio(top, bottom))
@@ -76,8 +74,6 @@ pub proof fn point_is_dropped(whole: [u8], places: [u8]) {
   claim signed_value(whole + places)
     == signed_value(whole) * power(10, places.size) + sign(whole) * value_of_digits(places, 10)
 
-  prove unsigned(whole + places) == unsigned(whole) + places
-
   digits_join(unsigned(whole), places)
 }
 
@@ -90,18 +86,5 @@ pub proof fn first_mark_decides(text: [u8]) {
       } else {
         are_digits(unsigned(text)) and number == ratio(signed_value(text), 1)
       }
-  } by {
-    prove every at in 0..text.size {
-      if spells_around(text, at, number) { (text.find('/') else text.find('.')) == at }
-    } by {
-      mark_is_alone(text, at, number)
-    }
-  }
-}
-
-proof fn mark_is_alone(text: [u8], at: Int, number: Rational) {
-  require 0 <= at < text.size
-  claim if spells_around(text, at, number) {
-    every i in 0..text.size { (text[i] is '/' | '.') == (i == at) }
   }
 }

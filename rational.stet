@@ -146,9 +146,7 @@ pub proof fn zero_is_trivial(number: Rational) {
 
   is_a_ratio(number)
   add_ratios(number.top, number.bottom, 0, 1)
-  add_ratios(0, 1, number.top, number.bottom)
   multiply_ratios(number.top, number.bottom, 0, 1)
-  multiply_ratios(0, 1, number.top, number.bottom)
   cross_multiply(0, number.bottom, 0, 1)
 }
 

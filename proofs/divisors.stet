@@ -28,7 +28,7 @@ spec fn share(number: Int, divisor: Int) -> Int {
   if divisor == 0 { 0 } else { number / divisor }
 }
 
-pub proof fn divides_multiple(divisor: Int, times: Int) { claim divides(divisor, times * divisor) }
+proof fn divides_multiple(divisor: Int, times: Int) { claim divides(divisor, times * divisor) }
 
 proof fn divides_combination(divisor: Int, x: Int, y: Int, a: Int, b: Int) {
   require divides(divisor, x), divides(divisor, y)
@@ -177,6 +177,7 @@ pub proof fn products_are_coprime(w: Int, x: Int, y: Int, z: Int) {
   require greatest_divisor(x, y) == 1, greatest_divisor(x, z) == 1
   claim greatest_divisor(w * x, y * z) == 1
 
+  // Each of w and x is coprime to y z, and so their product is.
   product_is_coprime(w, y, z)
   product_is_coprime(x, y, z)
   order_is_ignored(w, y * z)
@@ -214,6 +215,8 @@ pub proof fn sum_is_coprime(
   order_is_ignored(left, right)
   sum_is_coprime_to_one(x, y, left, right, common, top)
   sum_is_coprime_to_one(y, x, right, left, common, top)
+
+  // The denominator is built up one factor at a time.
   product_is_coprime(top, bottom, left)
   product_is_coprime(top, bottom * left, right)
 }

@@ -118,14 +118,6 @@ pub proof fn axes_are_right_handed() {
   claim x_axis().cross(y_axis()) == z_axis()
   claim y_axis().cross(z_axis()) == x_axis()
   claim z_axis().cross(x_axis()) == y_axis()
-
-  i = RawVector { x: 1, y: 0, z: 0, bottom: 1 }
-  j = RawVector { x: 0, y: 1, z: 0, bottom: 1 }
-  k = RawVector { x: 0, y: 0, z: 1, bottom: 1 }
-  prove i.value() == x_axis() and j.value() == y_axis() and k.value() == z_axis()
-  same_vector(i.cross(j), k)
-  same_vector(j.cross(k), i)
-  same_vector(k.cross(i), j)
 }
 
 // Any vector is a sum of multiples of the axes, and a cross product can be taken one axis at a
