@@ -93,6 +93,6 @@ The claims stand beside the code and in proved.stet, and their lemmas are in pro
 
 ## What's only tested
 - What `to_float` gives, and how vectors, loads, motions and axes print.
-- That arithmetic on a long fraction and a short one, as in a running total, takes only a few passes over the long one's digits.
+- That arithmetic on a long fraction and a short one, as in a running total, is quick even at a million digits.
 
 As a check on the claims, Freedoms are also compared with a plain Gaussian elimination in model.tests, and the gcd with the one in `big`.

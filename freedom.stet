@@ -188,7 +188,10 @@ pub fn Freedom.resists(self, load: Wrench) -> Bool {
 pub fn Freedom.motions(self) -> List<Twist> {
   claim result.size == @count()
   claim every motion in result { motion.at.value() == zeros() }
-  claim are_in_order(result.map(motion => motion.value()))
+  claim are_in_order(result.map(motion => motion.value())) by {
+    echelon_is_in_order(@allowed, result.map(motion => motion.value()))
+  }
+
   claim every motion in result { @permits(motion.value_at(zeros())) }
   claim every load: Motor { @withstands(load) == works_on_none(load, result) }
   claim every p: Triple {
@@ -218,7 +221,10 @@ pub fn Freedom.motions(self) -> List<Twist> {
 pub fn Freedom.resisted_loads(self) -> List<Wrench> {
   claim result.size == 6 - @count()
   claim every load in result { load.at.value() == zeros() }
-  claim are_in_order(result.map(load => load.value()))
+  claim are_in_order(result.map(load => load.value())) by {
+    echelon_is_in_order(@resisted, result.map(load => load.value()))
+  }
+
   claim every load in result { @withstands(load.value_at(zeros())) }
   claim every motion: Motor { @permits(motion) == is_worked_by_none(motion, result) }
   claim every load: Motor {

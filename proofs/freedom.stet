@@ -52,3 +52,9 @@ proof fn reciprocal_is_in_span(left: [Screw], right: [Screw], parts: [Motor], mo
 
   prove every row in left { motor.product(row.value()) == row.value().product(motor) }
 }
+
+proof fn echelon_is_in_order(rows: [Screw], items: [Motor]) {
+  require is_echelon(rows), items.size == rows.size
+  require every i in 0..rows.size { items[i] == rows[i].value() }
+  claim are_in_order(items)
+}
