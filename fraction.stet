@@ -97,6 +97,9 @@ pub fn Fraction.is_zero(self) -> Bool {
   @numerator.is_zero()
 }
 
+// Returns -1, 0 or 1.
+internal fn Fraction.sign(self) -> Int { @numerator.sign() }
+
 pub fn Fraction.neg(self) -> Fraction {
   claim result.value() == @value().negated()
 

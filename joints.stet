@@ -180,7 +180,7 @@ pub fn soft_contact(at: Vector, normal: Vector) -> Freedom fails ZeroDirection {
   Freedom.in_parallel([rough_contact(at), Freedom.resisting([Wrench.of_turn(normal)])])
 }
 
-fn check_direction(direction: Vector) {
+internal fn check_direction(direction: Vector) {
   if direction.is_zero() { fail ZeroDirection {} }
 }
 

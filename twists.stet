@@ -6,10 +6,12 @@ pub module
 must not panic
 
 import ./axis
+import ./body
 import ./fraction
 import ./freedom
 import ./motor
 import ./rational
+import ./support
 import ./triple
 import ./twist
 import ./vector
@@ -23,6 +25,8 @@ pub type Wrench = wrench.Wrench
 pub type LoadKind = wrench.LoadKind
 pub type Axis = axis.Axis
 pub type Freedom = freedom.Freedom
+pub type Support = support.Support
+pub type Body = body.Body
 
 // The claims are stated in these types, which only proofs can use.
 pub type Rational = rational.Rational

@@ -1,0 +1,28 @@
+// What a body can rest on or hang from: joints, and supports that act only one way.
+import ./freedom { Freedom }
+import ./joints { ZeroDirection }
+import ./twist { Twist }
+import ./vector { Vector }
+import ./wrench { Wrench }
+
+pub type Support { kind: Kind }
+
+// A one-way support is kept as its reaction at a share of 1, measured at its own point.
+type Kind = joint(Freedom) | one_way(Wrench)
+
+// A support whose reaction is any load that `freedom` resists.
+pub fn Support.joint(freedom: Freedom) -> Support { Support { kind: :joint(freedom) } }
+
+// A frictionless pin that pushes, or a cable that pulls. Its reaction on the body is a force at
+// `at`, which is `direction` times a share of zero or more.
+pub fn Support.one_way(at: Vector, direction: Vector) -> Support fails ZeroDirection {
+  joints.check_direction(direction)
+  Support { kind: :one_way(Wrench.of_force(direction, at)) }
+}
+
+internal fn Support.allows(self, motion: Twist) -> Bool {
+  match @kind {
+    :joint(freedom) => freedom.allows(motion)
+    :one_way(unit) => unit.power(motion).sign() >= 0
+  }
+}
