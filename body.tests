@@ -1,4 +1,7 @@
+import ./freedom { Freedom }
 import ./joints { ZeroDirection }
+import ./samples { Arrow, Prop, SixParts, Trial, body_on }
+import ./statics
 import ./vector { Vector }
 
 fn up() -> Vector { Vector(0, 0, 1) }
@@ -9,6 +12,40 @@ fn three_pins() -> Body { Body(pins(three_points())) }
 fn flap() -> Body {
   hinge = joints.hinge(Vector.zero(), Vector(0, 1, 0))
   Body([Support.joint(hinge), Support.one_way(Vector(4, 0, 0), Vector(-4, 0, 3))])
+}
+
+fn table_on_legs() -> Body {
+  Body(pins([Vector(0, 0, 0), Vector(4, 0, 0), Vector(4, 2, 0), Vector(0, 2, 0)]))
+}
+
+fn fixture() -> Body {
+  wall = [Vector(1, 0, 1), Vector(3, 0, 1)].map(at => Support.one_way(at, Vector(0, 1, 0)))
+  Body(pins(three_points()) + wall + [Support.one_way(Vector(0, 2, 1), Vector(1, 0, 0))])
+}
+
+fn door() -> Body {
+  Body([Vector(0, 0, 0), Vector(0, 0, 2)].map(at => Support.joint(joints.hinge(at, up()))))
+}
+
+fn weight(size: Int, at: Vector) -> Wrench { Wrench.of_force(Vector(0, 0, -size), at) }
+fn no_load() -> Wrench { Wrench.of_turn(Vector.zero()) }
+fn upward(sizes: [Int]) -> List<Vector> { sizes.map(size => Vector(0, 0, size)) }
+
+fn Body.reactions(self, load: Wrench) -> List<Wrench> {
+  :held(reactions) = @response(load) else panic("the load isn't held")
+  reactions
+}
+
+fn Body.forces(self, load: Wrench) -> List<Vector> {
+  @reactions(load).map(reaction => reaction.force)
+}
+
+fn Body.is_escape(self, motion: Twist, load: Wrench) -> Bool {
+  motion.at == load.at and @allows(motion) and load.power(motion).sign() > 0
+}
+
+fn Body.has_escape(self, load: Wrench) -> Bool {
+  not @holds(load) and @response(load) is :escape(motion) and @is_escape(motion, load)
 }
 
 test "a block may lift off its pins or slide on them, but not sink" {
@@ -33,4 +70,70 @@ test "a motion has to suit the joints as well as the one-way supports" {
 
 test "a one-way support needs a direction" {
   expect Support.one_way(Vector(1, 2, 3), Vector.zero()) fails ZeroDirection {}
+}
+
+test "three pins share a weight, even on the edge of tipping" {
+  expect three_pins().reactions(weight(12, Vector(2, 2, 5))) == [
+    Wrench.of_force(Vector(0, 0, 3), at: Vector(1, 1, 0)),
+    Wrench.of_force(Vector(0, 0, 3), at: Vector(3, 1, 0)),
+    Wrench.of_force(Vector(0, 0, 6), at: Vector(2, 3, 0)),
+  ]
+
+  expect three_pins().forces(weight(12, Vector(2, 1, 5))) == upward([6, 6, 0])
+  expect table_on_legs().forces(weight(100, Vector(4, 1, 1))) == upward([0, 50, 50, 0])
+}
+
+test "pins let a block tip, lift or slide, where closed contacts stop the first two" {
+  closed = Freedom.in_parallel(three_points().map(at => joints.smooth_contact(at, up())))
+  for load in [weight(12, Vector(50, 2, 0)), Wrench.of_force(up(), at: Vector(2, 2, 0))] {
+    expect three_pins().has_escape(load) and closed.resists(load)
+  }
+
+  expect three_pins().has_escape(Wrench.of_force(Vector(1, 0, -12), at: Vector(2, 2, 0)))
+}
+
+test "a cable holds a flap up, but not down" {
+  load = weight(30, Vector(2, 1, 0))
+  expect flap().reactions(load) == [
+    Wrench { at: Vector(2, 1, 0), force: Vector(20, 0, 15), moment: Vector(15, 30, 20) },
+    Wrench.of_force(Vector(-20, 0, 15), at: Vector(4, 0, 0)),
+  ]
+
+  :escape(motion) = flap().response(load.neg()) else panic("a cable can't push")
+  rate = motion.spin.y.neg()
+  expect rate.sign() > 0 and motion.at == load.at
+  expect motion.is_same_motion(Twist.of_spin(Vector(0, -1, 0).scale(rate), at: Vector.zero()))
+}
+
+test "six pins locate a part" {
+  expect fixture().forces(Wrench.of_force(Vector(-12, -12, -12), at: Vector(3, 3, 2)))
+    == upward([3, 3, 6]) + [Vector(0, 6, 0), Vector(0, 6, 0), Vector(12, 0, 0)]
+}
+
+test "a door's hinges hold its weight, but not a push" {
+  expect door().holds(weight(30, Vector(1, 0, 1)))
+  expect door().has_escape(Wrench.of_force(Vector(0, 10, 0), at: Vector(1, 0, 1)))
+}
+
+test "with no supports, only the zero load is held" (parts: SixParts) {
+  expect Body([]).reactions(no_load()) == []
+  expect Body([]).has_escape(parts.wrench()) == (parts.wrench().kind() != :nothing)
+}
+
+test "a load gets possible reactions that cancel it, or else a true escape" (trial: Trial) {
+  (props, load) = (trial.props(), trial.load())
+  body = body_on(props)
+  expect body.holds(load) == statics.is_held(props, load)
+  if body.has_escape(load) { return }
+
+  reactions = body.reactions(load)
+  expect reactions.size == props.size
+  var total = load
+  for at, reaction in reactions {
+    expect statics.is_possible(props[at], reaction)
+    expect reaction.at == if props[at] is :one_way(unit) { unit.at } else { load.at }
+    total = total.add(reaction)
+  }
+
+  expect total.kind() == :nothing
 }

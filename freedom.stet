@@ -271,8 +271,16 @@ fn screw_of_motion(motion: Twist) -> Screw {
   Screw { direction: motion.spin, moment: motion.shifted_to(Vector.zero()).velocity }
 }
 
-fn screw_of_load(load: Wrench) -> Screw {
+internal fn screw_of_load(load: Wrench) -> Screw {
   claim result.value() == load.value_at(zeros())
 
   Screw { direction: load.force, moment: load.shifted_to(Vector.zero()).moment }
+}
+
+internal fn motion_of_screw(screw: Screw, at: Vector) -> Twist {
+  Twist { at: Vector.zero(), spin: screw.direction, velocity: screw.moment }.shifted_to(at)
+}
+
+internal fn load_of_screw(screw: Screw, at: Vector) -> Wrench {
+  Wrench { at: Vector.zero(), force: screw.direction, moment: screw.moment }.shifted_to(at)
 }

@@ -55,6 +55,18 @@ internal spec fn is_echelon(rows: [Screw]) -> Bool {
   }
 }
 
+internal fn Screw.zero() -> Screw { Screw { direction: Vector.zero(), moment: Vector.zero() } }
+
+internal fn Screw.add(self, other: Screw) -> Screw {
+  Screw { direction: @direction.add(other.direction), moment: @moment.add(other.moment) }
+}
+
+internal fn Screw.scale(self, factor: Fraction) -> Screw {
+  Screw { direction: @direction.scale(factor), moment: @moment.scale(factor) }
+}
+
+internal fn Screw.neg(self) -> Screw { @scale(Fraction(-1)) }
+
 // The reciprocal product, which for a wrench and a twist is the power.
 internal fn Screw.product(self, other: Screw) -> Fraction {
   claim result.value() == @value().product(other.value())
@@ -99,7 +111,7 @@ internal fn reciprocal_basis(screws: [Screw]) -> List<Screw> {
 }
 
 // Returns a basis of those combinations of `basis` that are reciprocal to `screw`.
-fn narrowed(take basis: List<Screw>, screw: Screw) -> List<Screw> {
+internal fn narrowed(take basis: List<Screw>, screw: Screw) -> List<Screw> {
   claim is_narrowing(basis, screw, result)
   claim if are_independent(basis) { are_independent(result) }
   claim if is_echelon(basis) { is_echelon(result) }
@@ -116,7 +128,7 @@ fn narrowed(take basis: List<Screw>, screw: Screw) -> List<Screw> {
 }
 
 // Finds a row that isn't reciprocal to `screw`. Taking the last is what keeps the echelon form.
-fn last_pivot(basis: [Screw], screw: Screw) -> Size? {
+internal fn last_pivot(basis: [Screw], screw: Screw) -> Size? {
   claim if result is some(at) {
     at < basis.size
       and screw.value().product(basis[at].value()) != zero()
@@ -147,7 +159,7 @@ fn Screw.eliminated(self, pivot: Screw, screw: Screw) -> Screw {
   }
 }
 
-fn unit_screws() -> List<Screw> {
+internal fn unit_screws() -> List<Screw> {
   claim are_units(result)
 
   (x, y, z, no_part) = (Vector(1, 0, 0), Vector(0, 1, 0), Vector(0, 0, 1), Vector.zero())

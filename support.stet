@@ -1,6 +1,7 @@
 // What a body can rest on or hang from: joints, and supports that act only one way.
-import ./freedom { Freedom }
+import ./freedom { Freedom, load_of_screw, screw_of_load }
 import ./joints { ZeroDirection }
+import ./screw { Screw }
 import ./twist { Twist }
 import ./vector { Vector }
 import ./wrench { Wrench }
@@ -24,5 +25,24 @@ internal fn Support.allows(self, motion: Twist) -> Bool {
   match @kind {
     :joint(freedom) => freedom.allows(motion)
     :one_way(unit) => unit.power(motion).sign() >= 0
+  }
+}
+
+// The support's reactions are the sums of these loads, each taken zero or more times.
+internal fn Support.stop_loads(self) -> List<Screw> {
+  match @kind {
+    :joint(freedom) => {
+      loads = freedom.resisted_loads().map(load => screw_of_load(load))
+      loads + loads.map(load => load.neg())
+    }
+    :one_way(unit) => [screw_of_load(unit)]
+  }
+}
+
+// Measures a reaction to `load` at the point where it's reported.
+internal fn Support.measured(self, reaction: Screw, load: Wrench) -> Wrench {
+  match @kind {
+    :joint(_) => load_of_screw(reaction, load.at)
+    :one_way(unit) => load_of_screw(reaction, unit.at)
   }
 }

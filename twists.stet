@@ -27,6 +27,7 @@ pub type Axis = axis.Axis
 pub type Freedom = freedom.Freedom
 pub type Support = support.Support
 pub type Body = body.Body
+pub type Response = body.Response
 
 // The claims are stated in these types, which only proofs can use.
 pub type Rational = rational.Rational

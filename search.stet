@@ -1,0 +1,78 @@
+// The search for reactions that hold a load, or else for a motion that it drives.
+//
+// It proposes a motion, and looks for a stop that blocks it. If there is one, the body has to slide
+// along that stop, which is the same problem with one freedom fewer. So the recursion is at most
+// six deep, and no tie between stops can make it go round in circles. This is Seidel's method for
+// linear programs with few unknowns.
+import ./fraction { Fraction }
+import ./screw { Screw, last_pivot, narrowed, unit_screws }
+
+// A load that a support can put on the body, as it can any multiple of it from zero up. It blocks
+// the motions on which it has negative power. A joint is pairs of opposite stops.
+internal data Stop { support: Size, load: Screw }
+
+// The reactions are multiples of stops, and `rest` is their sum with the load.
+internal data Balance { reactions: List<Stop>, rest: Screw }
+
+internal type Outcome = held(Balance) | moves(Screw)
+
+// Finds reactions that leave no rest, or a motion that no stop blocks and on which the load has
+// positive power.
+internal fn search(stops: [Stop], load: Screw) -> Outcome {
+  search_within(unit_screws(), stops, load)
+}
+
+// The same, for a body that can only make combinations of the motions in `basis`. The rest only has
+// to do no work on those.
+fn search_within(basis: [Screw], stops: [Stop], load: Screw) -> Outcome {
+  var motion = driven_motion(basis, load) else return :held(Balance { reactions: [], rest: load })
+  var unmet = copy stops, met = List<Stop>()
+  while next_blocker(unmet, motion) is some(at) {
+    stop = unmet.remove(at)
+    match take search_within(narrowed(basis, stop.load), met, load) {
+      :held(balance) => return :held(balance.with_reaction(stop, motion))
+      :moves(next) => motion = next
+    }
+
+    met = touching_first([stop] + met, motion)
+  }
+
+  :moves(motion)
+}
+
+// Returns a combination of `basis` on which the load has positive power, if there is one.
+fn driven_motion(basis: [Screw], load: Screw) -> Screw? {
+  motion = basis[try last_pivot(basis, load)]
+  if load.product(motion).sign() > 0 { motion } else { motion.neg() }
+}
+
+// Adds as much of a stop as leaves the rest with no power on a motion that the stop blocks.
+fn Balance.with_reaction(self, stop: Stop, blocked: Screw) -> Balance {
+  share = @rest.product(blocked).div(stop.load.product(blocked)) else panic("it blocks the motion")
+  reaction = Stop { support: stop.support, load: stop.load.scale(share.neg()) }
+  Balance { reactions: @reactions + [reaction], rest: @rest.add(reaction.load) }
+}
+
+// Finds a stop that blocks the motion. Any would give a right answer, but the choice decides the
+// speed: try those that `touching_first` has put in front, and then take the hardest hit.
+fn next_blocker(stops: [Stop], motion: Screw) -> Size? {
+  var hardest: Size? = none, lowest = Fraction(0)
+  for at, stop in stops {
+    power = stop.load.product(motion)
+    if power.compare(lowest) >= 0 { continue }
+    if at < 6 { return at }
+    (hardest, lowest) = (at, power)
+  }
+
+  hardest
+}
+
+// The stops that one motion slides along are the likeliest to block the next.
+fn touching_first(take stops: List<Stop>, motion: Screw) -> List<Stop> {
+  var touching = List<Stop>(), clear = List<Stop>()
+  for stop in take stops {
+    if stop.load.product(motion).is_zero() { touching.push(stop) } else { clear.push(stop) }
+  }
+
+  touching + clear
+}

@@ -1,0 +1,84 @@
+// A plain model of a body on supports. It writes down the equations of balance, with an unknown for
+// each share, and eliminates the unknowns one by one as Fourier and Motzkin did. It shares none of
+// the package's search.
+import ./fraction { Fraction }
+import ./samples { Prop }
+import ./wrench { Wrench }
+
+// Says that `constant`, plus each unknown times its factor, is zero or more. An equation says that
+// it's exactly zero.
+data Condition { factors: List<Fraction>, constant: Fraction, is_equation: Bool }
+
+data Unknown { load: Wrench, may_be_negative: Bool }
+
+pub fn is_held(props: [Prop], load: Wrench) -> Bool {
+  unknowns = unknowns_of(props)
+  var conditions = balance(unknowns, load)
+  for at in 0..unknowns.size { conditions = eliminate(conditions, at) }
+  conditions.all(condition => condition.is_met())
+}
+
+// Returns true if the support can have this reaction.
+pub fn is_possible(prop: Prop, reaction: Wrench) -> Bool { is_held([prop], reaction.neg()) }
+
+fn unknowns_of(props: [Prop]) -> List<Unknown> {
+  props.flat_map(prop => {
+    prop.unit_reactions().map(load => Unknown { load, may_be_negative: prop is :joint(_) })
+  })
+}
+
+fn balance(unknowns: [Unknown], load: Wrench) -> List<Condition> {
+  columns = unknowns.map(unknown => six_numbers(unknown.load))
+  var conditions = List<Condition>()
+  for row, constant in six_numbers(load) {
+    factors = columns.map(column => column[row])
+    conditions.push(Condition { factors, constant, is_equation: true })
+  }
+
+  for at, unknown in unknowns {
+    if unknown.may_be_negative { continue }
+    factors = List.filled_by(unknowns.size, i => Fraction(if i == at { 1 } else { 0 }))
+    conditions.push(Condition { factors, constant: Fraction(0), is_equation: false })
+  }
+
+  conditions
+}
+
+// Returns what the other unknowns must meet for this one to have any value.
+fn eliminate(conditions: [Condition], at: Size) -> List<Condition> {
+  if conditions.first_where(c => c.is_equation and c.sign(at) != 0) is some(equation) {
+    return conditions.map(condition => condition.cancelled(equation, at))
+  }
+
+  var kept = conditions.filter(condition => condition.sign(at) == 0)
+  for lower in conditions.filter(condition => condition.sign(at) > 0) {
+    for upper in conditions.filter(condition => condition.sign(at) < 0) {
+      kept.push_unique(lower.cancelled(upper, at))
+    }
+  }
+
+  kept
+}
+
+fn Condition.sign(self, at: Size) -> Int { @factors[at].compare(Fraction(0)) }
+
+// Subtracts as much of `other` as leaves out one unknown.
+fn Condition.cancelled(self, other: Condition, at: Size) -> Condition {
+  times = @factors[at].div(other.factors[at]) else panic("`other` has the unknown")
+  Condition {
+    factors: List.filled_by(@factors.size, i => @factors[i].sub(other.factors[i].mul(times))),
+    constant: @constant.sub(other.constant.mul(times)),
+    is_equation: @is_equation,
+  }
+}
+
+// This is for a condition that has no unknowns left.
+fn Condition.is_met(self) -> Bool {
+  sign = @constant.compare(Fraction(0))
+  sign == 0 or (sign > 0 and not @is_equation)
+}
+
+fn six_numbers(load: Wrench) -> List<Fraction> {
+  moment = load.moment.add(load.at.cross(load.force))
+  [load.force.x, load.force.y, load.force.z, moment.x, moment.y, moment.z]
+}
