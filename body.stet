@@ -1,7 +1,8 @@
 // One rigid body on a list of supports: whether it stays put, and what each support bears.
+import ./fraction { Fraction }
 import ./freedom { motion_of_screw, screw_of_load }
 import ./screw { Screw }
-import ./search { Stop, search }
+import ./search { Stop, search, tipping_point }
 import ./support { Support }
 import ./twist { Twist }
 import ./wrench { Wrench }
@@ -11,6 +12,11 @@ pub data Body { supports: List<Support> }
 // What comes of a load. There's one reaction for each support, in order. An escape is an allowed
 // motion on which the load has positive power.
 pub type Response = held(List<Wrench>) | escape(Twist)
+
+// How much of an extra load a body can take. With a limit come the greatest multiple of the extra
+// that's held, and the way that the body starts to go: an allowed motion on which that total has
+// zero power, and the extra has positive power. `not_held` has the standing load's escape.
+pub type Limit = unlimited | limited(Fraction, Twist) | not_held(Twist)
 
 // The supports may repeat, line up or oppose each other, and there may be none.
 pub fn Body.new(take supports: List<Support>) -> Body { Body { supports } }
@@ -32,6 +38,18 @@ pub fn Body.response(self, load: Wrench) -> Response {
       :held(List.filled_by(@supports.size, i => @supports[i].measured(reactions[i], load)))
     }
   }
+}
+
+// Returns how many times `extra` can be added to `standing`. The standing load has to be held by
+// itself, even if the extra would steady it. Motions are measured at its reference point.
+pub fn Body.limit(self, standing: Wrench, extra: Wrench) -> Limit {
+  (stops, load) = (@stops(), screw_of_load(standing))
+  if search(stops, load) is :moves(escape) {
+    return :not_held(motion_of_screw(escape, standing.at))
+  }
+
+  tipping = tipping_point(stops, load, screw_of_load(extra)) else return :unlimited
+  :limited(tipping.multiple, motion_of_screw(tipping.motion, standing.at))
 }
 
 fn Body.stops(self) -> List<Stop> {

@@ -137,3 +137,55 @@ test "a load gets possible reactions that cancel it, or else a true escape" (tri
 
   expect total.kind() == :nothing
 }
+
+test "a table tips over the edge that's nearest to an extra weight" {
+  limit = table_on_legs().limit(weight(100, Vector(2, 1, 1)), weight(1, Vector(7, 1, 1)))
+  :limited(multiple, motion) = limit else panic("the weight is outside the legs")
+  expect multiple == Fraction(200, 3)
+
+  legs = [Vector(0, 0, 0), Vector(4, 0, 0), Vector(4, 2, 0), Vector(0, 2, 0)]
+  expect legs.map(leg => motion.shifted_to(leg).velocity.z.sign()) == [1, 0, 0, 1]
+}
+
+test "a table takes any weight between its legs, and no sideways push" {
+  (stand, standing) = (table_on_legs(), weight(100, Vector(2, 1, 1)))
+  expect stand.limit(standing, weight(1, Vector(3, 1, 1))) == :unlimited
+  expect stand.limit(standing, no_load()) == :unlimited
+
+  push = Wrench.of_force(Vector(1, 0, 0), at: Vector(2, 1, 1))
+  expect stand.limit(standing, push) is :limited(multiple, _) and multiple.is_zero()
+}
+
+test "a standing load has to be held by itself, even if the extra would steady it" {
+  (stand, standing) = (table_on_legs(), weight(100, Vector(5, 1, 1)))
+  expect stand.holds(standing.add(weight(100, Vector(0, 1, 1))))
+  expect stand.limit(standing, weight(1, Vector(0, 1, 1))) is :not_held(motion)
+    and stand.is_escape(motion, standing)
+}
+
+// The extra takes load off the supports that `eased` picks, since most others would have no room.
+test "a limit is the model's, and its motion is the way the body goes" (
+  trial: Trial,
+  eased: List<Bool>,
+  stray: SixParts?,
+) {
+  (props, standing) = (trial.props(), trial.load())
+  var extra = stray?.wrench() else no_load()
+  for at, prop in props {
+    for unit in prop.unit_reactions() {
+      extra = extra.add(if eased.get(at) == true { unit } else { unit.neg() })
+    }
+  }
+
+  body = body_on(props)
+  match body.limit(standing, extra) {
+    :not_held(motion) => expect body.is_escape(motion, standing)
+    :unlimited =>
+      expect body.holds(standing) and statics.held_multiples(props, standing, extra).1 is none
+    :limited(multiple, motion) => {
+      expect statics.held_multiples(props, standing, extra) == (Fraction(0), multiple)
+      expect body.is_escape(motion, extra.shifted_to(standing.at))
+      expect standing.add(extra.scale(multiple)).power(motion).is_zero()
+    }
+  }
+}

@@ -16,20 +16,35 @@ internal data Balance { reactions: List<Stop>, rest: Screw }
 
 internal type Outcome = held(Balance) | moves(Screw)
 
-// Finds reactions that leave no rest, or a motion that no stop blocks and on which the load has
-// positive power.
+// The most of an extra load that's held, and the way that the body then starts to go.
+internal data Tipping { multiple: Fraction, motion: Screw }
+
+// Finds reactions that leave no rest, or else a motion that no stop blocks and on which the load
+// has positive power.
 internal fn search(stops: [Stop], load: Screw) -> Outcome {
-  search_within(unit_screws(), stops, load)
+  search_within(unit_screws(), stops, Screw.zero(), load)
 }
 
-// The same, for a body that can only make combinations of the motions in `basis`. The rest only has
-// to do no work on those.
-fn search_within(basis: [Screw], stops: [Stop], load: Screw) -> Outcome {
-  var motion = driven_motion(basis, load) else return :held(Balance { reactions: [], rest: load })
+// Returns the greatest multiple of `extra` that's held together with `standing`, or none if there's
+// no greatest. Some multiple has to be held, though it may be negative.
+internal fn tipping_point(stops: [Stop], standing: Screw, extra: Screw) -> Tipping? {
+  :moves(motion) = search_within(unit_screws(), stops, standing, extra) else return none
+  ratio = standing.product(motion).div(extra.product(motion)) else panic("some multiple is held")
+  Tipping { multiple: ratio.neg(), motion }
+}
+
+// Finds reactions that hold `extra`, or else the motion that goes first as more and more of it is
+// added to `standing`. The body can only make combinations of the motions in `basis`, so the rest
+// only has to do no work on those.
+fn search_within(basis: [Screw], stops: [Stop], standing: Screw, extra: Screw) -> Outcome {
+  driven = driven_motion(basis, extra) else return :held(Balance { reactions: [], rest: extra })
+
+  // Nothing goes sooner than a motion that the standing load drives whatever the extra is.
+  var motion = driven_motion(narrowed(basis, extra), standing) else driven
   var unmet = copy stops, met = List<Stop>()
   while next_blocker(unmet, motion) is some(at) {
     stop = unmet.remove(at)
-    match take search_within(narrowed(basis, stop.load), met, load) {
+    match take search_within(narrowed(basis, stop.load), met, standing, extra) {
       :held(balance) => return :held(balance.with_reaction(stop, motion))
       :moves(next) => motion = next
     }

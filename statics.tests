@@ -21,6 +21,33 @@ pub fn is_held(props: [Prop], load: Wrench) -> Bool {
 // Returns true if the support can have this reaction.
 pub fn is_possible(prop: Prop, reaction: Wrench) -> Bool { is_held([prop], reaction.neg()) }
 
+// Returns the least and the greatest multiple of `extra`, from zero up, that's held together with
+// `standing`. Some multiple has to be.
+pub fn held_multiples(props: [Prop], standing: Wrench, extra: Wrench) -> (Fraction, Fraction?) {
+  range_of(unknowns_of(props) + [Unknown { load: extra, may_be_negative: false }], standing)
+    else panic("a multiple that's never negative has a least value")
+}
+
+// Returns the least and the greatest value of the last unknown, or none if it has no least.
+fn range_of(unknowns: [Unknown], load: Wrench) -> (Fraction, Fraction?)? {
+  last = unknowns.size - 1
+  var conditions = balance(unknowns, load)
+  for at in 0..last { conditions = eliminate(conditions, at) }
+
+  var least: Fraction? = none, greatest: Fraction? = none
+  for condition in conditions {
+    bound = condition.constant.neg().div(condition.factors[last]) else continue
+    if condition.is_equation { return (bound, bound) }
+    if condition.sign(last) > 0 {
+      if (least?.compare(bound) else -1) < 0 { least = bound }
+    } else if (greatest?.compare(bound) else 1) > 0 {
+      greatest = bound
+    }
+  }
+
+  (try least, greatest)
+}
+
 fn unknowns_of(props: [Prop]) -> List<Unknown> {
   props.flat_map(prop => {
     prop.unit_reactions().map(load => Unknown { load, may_be_negative: prop is :joint(_) })

@@ -28,6 +28,7 @@ pub type Freedom = freedom.Freedom
 pub type Support = support.Support
 pub type Body = body.Body
 pub type Response = body.Response
+pub type Limit = body.Limit
 
 // The claims are stated in these types, which only proofs can use.
 pub type Rational = rational.Rational
