@@ -18,6 +18,21 @@ pub type Response = held(List<Wrench>) | escape(Twist)
 // zero power, and the extra has positive power. `not_held` has the standing load's escape.
 pub type Limit = unlimited | limited(Fraction, Twist) | not_held(Twist)
 
+// The shares that a one-way support can have. `greatest` is none if they have no limit.
+pub data ShareRange { least: Fraction, greatest: Fraction? }
+
+pub type ShareError = no_such_support | is_a_joint | not_held
+
+pub ShareError is Shown {
+  fn text(self) -> Text {
+    match self {
+      :no_such_support => "there's no support with that index"
+      :is_a_joint => "only a one-way support has a share, and that's a joint"
+      :not_held => "the load isn't held"
+    }
+  }
+}
+
 // The supports may repeat, line up or oppose each other, and there may be none.
 pub fn Body.new(take supports: List<Support>) -> Body { Body { supports } }
 
@@ -37,6 +52,24 @@ pub fn Body.response(self, load: Wrench) -> Response {
       reactions = @sum_by_support(balance.reactions)
       :held(List.filled_by(@supports.size, i => @supports[i].measured(reactions[i], load)))
     }
+  }
+}
+
+// Returns the least and the greatest share of the one-way support at `index`, over all the
+// reactions that hold the load.
+pub fn Body.share_range(self, load: Wrench, index: Int) -> ShareRange fails ShareError {
+  support = @supports.get(index) else fail :no_such_support
+  unit = support.unit_reaction() else fail :is_a_joint
+  if not @holds(load) { fail :not_held }
+
+  // To the other supports, this one's reaction is just an extra load.
+  var others = copy self
+  _ = others.supports.remove(index)
+  (stops, standing) = (others.stops(), screw_of_load(load))
+  lowest = tipping_point(stops, standing, unit.neg())?.multiple.neg() else Fraction(0)
+  ShareRange {
+    least: if lowest.sign() > 0 { lowest } else { Fraction(0) },
+    greatest: tipping_point(stops, standing, unit)?.multiple,
   }
 }
 

@@ -14,6 +14,16 @@ fn flap() -> Body {
   Body([Support.joint(hinge), Support.one_way(Vector(4, 0, 0), Vector(-4, 0, 3))])
 }
 
+fn flap_with_stop() -> Body { flap().with_pin(Vector(4, 0, 0), up().neg()) }
+
+fn Body.with_pin(self, at: Vector, direction: Vector) -> Body {
+  Body(@supports + [Support.one_way(at, direction)])
+}
+
+fn long_third_pin() -> Body {
+  Body(pins(three_points()[..2])).with_pin(Vector(2, 3, 0), Vector(0, 0, 2))
+}
+
 fn table_on_legs() -> Body {
   Body(pins([Vector(0, 0, 0), Vector(4, 0, 0), Vector(4, 2, 0), Vector(0, 2, 0)]))
 }
@@ -187,5 +197,50 @@ test "a limit is the model's, and its motion is the way the body goes" (
       expect body.is_escape(motion, extra.shifted_to(standing.at))
       expect standing.add(extra.scale(multiple)).power(motion).is_zero()
     }
+  }
+}
+
+fn between(least: Int, greatest: Int?) -> ShareRange {
+  ShareRange { least: Fraction(least), greatest: greatest.map(share => Fraction(share)) }
+}
+
+test "each of a table's four legs has a range of shares" {
+  load = weight(100, Vector(3, 1, 1))
+  expect [0, 1, 2, 3].map(leg => table_on_legs().share_range(load, leg))
+    == [between(0, 25), between(25, 50), between(25, 50), between(0, 25)]
+}
+
+test "a share is a multiple of the direction as it was given" {
+  load = weight(12, Vector(2, 2, 5))
+  expect long_third_pin().forces(load) == upward([3, 3, 6])
+  expect long_third_pin().share_range(load, 2) == between(3, 3)
+  expect flap().share_range(weight(30, Vector(2, 1, 0)), 1) == between(5, 5)
+}
+
+test "a cable can be tightened against a stop without limit" {
+  load = weight(30, Vector(2, 1, 0))
+  expect flap_with_stop().share_range(load, 1) == between(5, none)
+  expect flap_with_stop().share_range(load, 2) == between(0, none)
+}
+
+test "a joint, a missing support and a load that isn't held have no shares" {
+  load = weight(30, Vector(2, 1, 0))
+  expect flap().share_range(load.neg(), 1) fails :not_held
+  for either in [load, load.neg()] {
+    expect flap().share_range(either, 0) fails :is_a_joint
+    expect flap().share_range(either, each(-1, 2, Int.min_value())) fails :no_such_support
+  }
+
+  expect Body([]).share_range(no_load(), 0) fails :no_such_support
+}
+
+test "the least and the greatest shares are the model's" (trial: Trial) {
+  (props, load) = (trial.props(), trial.load())
+  body = body_on(props)
+  if not body.holds(load) { return }
+  for at, prop in props {
+    :one_way(unit) = prop else continue
+    (least, greatest) = statics.held_multiples(props[..at] + props[at + 1..], load, unit)
+    expect body.share_range(load, at) == ShareRange { least, greatest }
   }
 }

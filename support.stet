@@ -39,6 +39,11 @@ internal fn Support.stop_loads(self) -> List<Screw> {
   }
 }
 
+// Returns a one-way support's reaction at a share of 1, or none for a joint.
+internal fn Support.unit_reaction(self) -> Screw? {
+  if @kind is :one_way(unit) { screw_of_load(unit) } else { none }
+}
+
 // Measures a reaction to `load` at the point where it's reported.
 internal fn Support.measured(self, reaction: Screw, load: Wrench) -> Wrench {
   match @kind {

@@ -28,6 +28,8 @@ pub type Freedom = freedom.Freedom
 pub type Support = support.Support
 pub type Body = body.Body
 pub type Response = body.Response
+pub type ShareRange = body.ShareRange
+pub type ShareError = body.ShareError
 pub type Limit = body.Limit
 
 // The claims are stated in these types, which only proofs can use.
