@@ -1,6 +1,6 @@
 // One rigid body on a list of supports: whether it stays put, and what each support bears.
 import ./fraction { Fraction }
-import ./freedom { motion_of_screw, screw_of_load }
+import ./freedom { Freedom, motion_of_screw, screw_of_load }
 import ./screw { Screw }
 import ./search { Stop, search, tipping_point }
 import ./support { Support }
@@ -9,9 +9,11 @@ import ./wrench { Wrench }
 
 pub data Body { supports: List<Support> }
 
-// What comes of a load. There's one reaction for each support, in order. An escape is an allowed
-// motion on which the load has positive power.
-pub type Response = held(List<Wrench>) | escape(Twist)
+// What comes of a load. There's one reaction for each support, in order.
+pub type Response =
+  | determinate(List<Wrench>)    // These reactions hold it, and no others do.
+  | indeterminate(List<Wrench>)  // These hold it, but they're only one possibility among many.
+  | escape(Twist)                // It isn't held, and has positive power on this allowed motion.
 
 // How much of an extra load a body can take. With a limit come the greatest multiple of the extra
 // that's held, and the way that the body starts to go: an allowed motion on which that total has
@@ -50,7 +52,8 @@ pub fn Body.response(self, load: Wrench) -> Response {
     :moves(motion) => :escape(motion_of_screw(motion, load.at))
     :held(balance) => {
       reactions = @sum_by_support(balance.reactions)
-      :held(List.filled_by(@supports.size, i => @supports[i].measured(reactions[i], load)))
+      measured = List.filled_by(@supports.size, i => @supports[i].measured(reactions[i], load))
+      if @has_no_others(reactions) { :determinate(measured) } else { :indeterminate(measured) }
     }
   }
 }
@@ -98,4 +101,39 @@ fn Body.sum_by_support(self, parts: [Stop]) -> List<Screw> {
   var sums = List.filled(@supports.size, Screw.zero())
   for part in parts { sums[part.support] = sums[part.support].add(part.load) }
   sums
+}
+
+// Returns true if no other reactions have the same sum. Any others would differ from these by
+// changes that cancel out. A one-way support with no reaction is *idle*, and can only take more,
+// while the rest can change either way.
+fn Body.has_no_others(self, reactions: [Screw]) -> Bool {
+  var changeable = copy self, idle = List<Screw>(), left_free = Freedom.resisting([])
+  for at, support in @supports {
+    if support.unit_reaction() is some(unit) and reactions[at].is_zero() {
+      idle.push(unit)
+      continue
+    }
+
+    // A load that this support and the earlier ones both resist could be passed between them.
+    closed = support.closed()
+    if Freedom.in_series([left_free, closed]).count() < 6 { return false }
+    left_free = Freedom.in_parallel([left_free, closed])
+    changeable.supports[at] = Support.joint(closed)
+  }
+
+  changeable.can_lift_off_each(idle)
+}
+
+// Returns true if each of these loads has positive power on some allowed motion. Each motion that's
+// found is independent of the earlier ones, so if they're the body's stops, there are at most six.
+fn Body.can_lift_off_each(self, loads: [Screw]) -> Bool {
+  stops = @stops()
+  var motions = List<Screw>()
+  for load in loads {
+    if motions.any(motion => load.product(motion).sign() > 0) { continue }
+    :moves(motion) = search(stops, load) else return false
+    motions.push(motion)
+  }
+
+  true
 }

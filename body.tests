@@ -42,8 +42,10 @@ fn no_load() -> Wrench { Wrench.of_turn(Vector.zero()) }
 fn upward(sizes: [Int]) -> List<Vector> { sizes.map(size => Vector(0, 0, size)) }
 
 fn Body.reactions(self, load: Wrench) -> List<Wrench> {
-  :held(reactions) = @response(load) else panic("the load isn't held")
-  reactions
+  match @response(load) {
+    :determinate(reactions) | :indeterminate(reactions) => reactions
+    :escape(_) => panic("the load isn't held")
+  }
 }
 
 fn Body.forces(self, load: Wrench) -> List<Vector> {
@@ -242,5 +244,39 @@ test "the least and the greatest shares are the model's" (trial: Trial) {
     :one_way(unit) = prop else continue
     (least, greatest) = statics.held_multiples(props[..at] + props[at + 1..], load, unit)
     expect body.share_range(load, at) == ShareRange { least, greatest }
+  }
+}
+
+test "three legs, a hinge with a cable, or no supports at all have only one set of reactions" {
+  expect three_pins().response(weight(12, each(Vector(2, 2, 5), Vector(2, 1, 5))))
+    is :determinate(_)
+  expect flap().response(weight(30, Vector(2, 1, 0))) is :determinate(_)
+  expect Body([]).response(no_load()) == :determinate([])
+}
+
+test "four legs, two hinges, or a cable against a stop have many" {
+  expect table_on_legs().response(weight(100, Vector(3, 1, 1))) is :indeterminate(_)
+  expect door().response(weight(30, Vector(1, 0, 1))) is :indeterminate(_)
+  expect door().response(no_load()) is :indeterminate(_)
+  expect flap_with_stop().response(no_load()) is :indeterminate(_)
+}
+
+test "four legs have only one set of reactions on the edge of tipping, or with no load" {
+  load = each(weight(100, Vector(4, 1, 1)), weight(100, Vector(4, 2, 1)), no_load())
+  expect table_on_legs().response(load) is :determinate(_)
+}
+
+test "a repeated pin only leaves a choice if it bears something" {
+  doubled = three_pins().with_pin(Vector(2, 3, -1), up())
+  expect doubled.response(weight(12, Vector(2, 1, 5))) is :determinate(_)
+  expect doubled.response(weight(12, Vector(2, 2, 5))) is :indeterminate(_)
+}
+
+test "reactions are the only ones just when the model says so" (trial: Trial) {
+  (props, load) = (trial.props(), trial.load())
+  match body_on(props).response(load) {
+    :determinate(_) => expect statics.is_determinate(props, load)
+    :indeterminate(_) => expect not statics.is_determinate(props, load)
+    :escape(_) => expect not statics.is_held(props, load)
   }
 }

@@ -57,6 +57,8 @@ internal spec fn is_echelon(rows: [Screw]) -> Bool {
 
 internal fn Screw.zero() -> Screw { Screw { direction: Vector.zero(), moment: Vector.zero() } }
 
+internal fn Screw.is_zero(self) -> Bool { @direction.is_zero() and @moment.is_zero() }
+
 internal fn Screw.add(self, other: Screw) -> Screw {
   Screw { direction: @direction.add(other.direction), moment: @moment.add(other.moment) }
 }

@@ -28,6 +28,18 @@ pub fn held_multiples(props: [Prop], standing: Wrench, extra: Wrench) -> (Fracti
     else panic("a multiple that's never negative has a least value")
 }
 
+// Returns true if a held load leaves each unknown just one value.
+pub fn is_determinate(props: [Prop], load: Wrench) -> Bool {
+  unknowns = unknowns_of(props)
+  for at, unknown in unknowns {
+    others = unknowns[..at] + unknowns[at + 1..]
+    (least, greatest) = range_of(others + [unknown], load) else return false
+    if greatest != least { return false }
+  }
+
+  true
+}
+
 // Returns the least and the greatest value of the last unknown, or none if it has no least.
 fn range_of(unknowns: [Unknown], load: Wrench) -> (Fraction, Fraction?)? {
   last = unknowns.size - 1

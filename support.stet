@@ -39,6 +39,14 @@ internal fn Support.stop_loads(self) -> List<Screw> {
   }
 }
 
+// Returns the motions that are left if the support acts both ways.
+internal fn Support.closed(self) -> Freedom {
+  match @kind {
+    :joint(freedom) => freedom
+    :one_way(unit) => Freedom.resisting([unit])
+  }
+}
+
 // Returns a one-way support's reaction at a share of 1, or none for a joint.
 internal fn Support.unit_reaction(self) -> Screw? {
   if @kind is :one_way(unit) { screw_of_load(unit) } else { none }
