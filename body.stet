@@ -2,9 +2,10 @@
 import ./fraction { Fraction }
 import ./freedom { Freedom, motion_of_screw, screw_of_load }
 import ./screw { Screw }
-import ./search { Stop, search, tipping_point }
+import ./search { Stop, search, tipping_point, unblocked_motion }
 import ./support { Support }
 import ./twist { Twist }
+import ./vector { Vector }
 import ./wrench { Wrench }
 
 pub data Body { supports: List<Support> }
@@ -86,6 +87,12 @@ pub fn Body.limit(self, standing: Wrench, extra: Wrench) -> Limit {
 
   tipping = tipping_point(stops, load, screw_of_load(extra)) else return :unlimited
   :limited(tipping.multiple, motion_of_screw(tipping.motion, standing.at))
+}
+
+// Returns an allowed motion that isn't still, measured at the origin. There's none just when the
+// body is clamped, so that it holds every load.
+pub fn Body.free_motion(self) -> Twist? {
+  motion_of_screw(try unblocked_motion(@stops()), Vector.zero())
 }
 
 fn Body.stops(self) -> List<Stop> {

@@ -2,7 +2,6 @@ import ./freedom { Freedom }
 import ./joints { ZeroDirection }
 import ./samples { Arrow, Prop, SixParts, Trial, body_on }
 import ./statics
-import ./vector { Vector }
 
 fn up() -> Vector { Vector(0, 0, 1) }
 fn pins(points: [Vector]) -> List<Support> { points.map(at => Support.one_way(at, up())) }
@@ -278,5 +277,41 @@ test "reactions are the only ones just when the model says so" (trial: Trial) {
     :determinate(_) => expect statics.is_determinate(props, load)
     :indeterminate(_) => expect not statics.is_determinate(props, load)
     :escape(_) => expect not statics.is_held(props, load)
+  }
+}
+
+fn Body.is_loose(self) -> Bool {
+  @free_motion() is some(motion)
+    and @allows(motion)
+    and motion.kind() != :still
+    and motion.at.is_zero()
+}
+
+test "a flap is clamped once it has a stop as well as a cable" {
+  expect flap().is_loose()
+  expect flap_with_stop().free_motion() is none
+}
+
+test "a seventh pin clamps a part, but only if it presses it against all of the other six" {
+  expect fixture().is_loose()
+  expect fixture().with_pin(Vector(3, 3, 2), Vector(-1, -1, -1)).free_motion() is none
+  expect fixture().with_pin(Vector(2, 2, 2), up().neg()).is_loose()
+}
+
+test "a body that can't lift off anything may still slide or swing" {
+  expect Body([]).is_loose() and door().is_loose()
+  expect three_pins().with_pin(Vector(2, 2, 1), up().neg()).is_loose()
+  expect Body([Support.joint(joints.fixed())]).free_motion() is none
+}
+
+test "a body has no free motion just when it holds each force and turn, by the model" (
+  trial: Trial,
+) {
+  props = trial.props()
+  units = joints.fixed().resisted_loads()
+  if units.all(unit => statics.is_held(props, unit) and statics.is_held(props, unit.neg())) {
+    expect body_on(props).free_motion() is none
+  } else {
+    expect body_on(props).is_loose()
   }
 }

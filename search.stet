@@ -5,7 +5,7 @@
 // six deep, and no tie between stops can make it go round in circles. This is Seidel's method for
 // linear programs with few unknowns.
 import ./fraction { Fraction }
-import ./screw { Screw, last_pivot, narrowed, unit_screws }
+import ./screw { Screw, last_pivot, narrowed, reciprocal_basis, unit_screws }
 
 // A load that a support can put on the body, as it can any multiple of it from zero up. It blocks
 // the motions on which it has negative power. A joint is pairs of opposite stops.
@@ -31,6 +31,17 @@ internal fn tipping_point(stops: [Stop], standing: Screw, extra: Screw) -> Tippi
   :moves(motion) = search_within(unit_screws(), stops, standing, extra) else return none
   ratio = standing.product(motion).div(extra.product(motion)) else panic("some multiple is held")
   Tipping { multiple: ratio.neg(), motion }
+}
+
+// Returns a motion that isn't still and that no stop blocks, if there is one.
+internal fn unblocked_motion(stops: [Stop]) -> Screw? {
+  // If such a motion lifts off any stop, then their total has positive power on it.
+  var total = Screw.zero()
+  for stop in stops { total = total.add(stop.load) }
+  if search(stops, total) is :moves(motion) { return motion }
+
+  // Otherwise it has to slide along them all.
+  reciprocal_basis(stops.map(stop => stop.load)).first()
 }
 
 // Finds reactions that hold `extra`, or else the motion that goes first as more and more of it is
