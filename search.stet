@@ -53,7 +53,7 @@ fn search_within(basis: [Screw], stops: [Stop], standing: Screw, extra: Screw) -
   // Nothing goes sooner than a motion that the standing load drives whatever the extra is.
   var motion = driven_motion(narrowed(basis, extra), standing) else driven
   var unmet = copy stops, met = List<Stop>()
-  while next_blocker(unmet, motion) is some(at) {
+  while next_blocker(unmet, motion, is_outermost: basis.size == 6) is some(at) {
     stop = unmet.remove(at)
     match take search_within(narrowed(basis, stop.load), met, standing, extra) {
       :held(balance) => return :held(balance.with_reaction(stop, motion))
@@ -80,13 +80,14 @@ fn Balance.with_reaction(self, stop: Stop, blocked: Screw) -> Balance {
 }
 
 // Finds a stop that blocks the motion. Any would give a right answer, but the choice decides the
-// speed: try those that `touching_first` has put in front, and then take the hardest hit.
-fn next_blocker(stops: [Stop], motion: Screw) -> Size? {
+// speed. The user's order may creep round a curve, so the outermost search takes the stop that's
+// hit hardest. The others take the first, since `touching_first` has sorted theirs.
+fn next_blocker(stops: [Stop], motion: Screw, is_outermost: Bool) -> Size? {
   var hardest: Size? = none, lowest = Fraction(0)
   for at, stop in stops {
     power = stop.load.product(motion)
     if power.compare(lowest) >= 0 { continue }
-    if at < 6 { return at }
+    if not is_outermost { return at }
     (hardest, lowest) = (at, power)
   }
 
