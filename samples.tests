@@ -50,15 +50,15 @@ pub fn body_on(props: [Prop]) -> Body {
 // faces the support before it, and a repeat is that support again.
 pub type Piece = pin(Arrow, Arrow) | leg(Number, Number) | joint(Several) | opposite | repeat
 pub type Amount = Int where 0 <= it <= 2
-pub type Pieces = List<(Piece, Amount)> where it.size <= 7
+pub type Unused = Int where 0 <= it <= 8
 
 // Random loads are seldom held. So this one is what the supports bear at these amounts, perhaps
-// with a stray load on top.
-pub data Trial { pieces: Pieces, stray: SixParts?, at: Arrow }
+// with a stray load on top. The pieces are an array, since generated lists are mostly short.
+pub data Trial { pieces: [(Piece, Amount); 8], unused: Unused, stray: SixParts?, at: Arrow }
 
 pub fn Trial.props(self) -> List<Prop> {
   var props = List<Prop>()
-  for (piece, _) in @pieces {
+  for (piece, _) in @pieces[..8 - @unused] {
     before = props.last() else one_way(Vector.zero(), Vector.zero())
     props.push(match piece {
       :pin(at, direction) => one_way(at.vector(), direction.vector())
