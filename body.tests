@@ -131,8 +131,8 @@ test "with no supports, only the zero load is held" (parts: SixParts) {
   expect Body([]).has_escape(parts.wrench()) == (parts.wrench().kind() != :nothing)
 }
 
-test "a load gets possible reactions that cancel it, or else a true escape" (trial: Trial) {
-  (props, load) = (trial.props(), trial.load())
+test "a load gets possible reactions that cancel it, or else a true escape" (seed: u64) {
+  Trial { props, load, .. } = samples.trial(seed)
   body = body_on(props)
   expect body.holds(load) == statics.is_held(props, load)
   if body.has_escape(load) { return }
@@ -174,20 +174,8 @@ test "a standing load has to be held by itself, even if the extra would steady i
     and stand.is_escape(motion, standing)
 }
 
-// The extra takes load off the supports that `eased` picks, since most others would have no room.
-test "a limit is the model's, and its motion is the way the body goes" (
-  trial: Trial,
-  eased: List<Bool>,
-  stray: SixParts?,
-) {
-  (props, standing) = (trial.props(), trial.load())
-  var extra = stray?.wrench() else no_load()
-  for at, prop in props {
-    for unit in prop.unit_reactions() {
-      extra = extra.add(if eased.get(at) == true { unit } else { unit.neg() })
-    }
-  }
-
+test "a limit is the model's, and its motion is the way the body goes" (seed: u64) {
+  Trial { props, load: standing, extra } = samples.trial(seed)
   body = body_on(props)
   match body.limit(standing, extra) {
     :not_held(motion) => expect body.is_escape(motion, standing)
@@ -235,8 +223,8 @@ test "a joint, a missing support and a load that isn't held have no shares" {
   expect Body([]).share_range(no_load(), 0) fails :no_such_support
 }
 
-test "the least and the greatest shares are the model's" (trial: Trial) {
-  (props, load) = (trial.props(), trial.load())
+test "the least and the greatest shares are the model's" (seed: u64) {
+  Trial { props, load, .. } = samples.trial(seed)
   body = body_on(props)
   if not body.holds(load) { return }
   for at, prop in props {
@@ -271,8 +259,14 @@ test "a repeated pin only leaves a choice if it bears something" {
   expect doubled.response(weight(12, Vector(2, 2, 5))) is :indeterminate(_)
 }
 
-test "reactions are the only ones just when the model says so" (trial: Trial) {
-  (props, load) = (trial.props(), trial.load())
+test "a fourth closed contact leaves a choice, even on the edge" {
+  legs = table_on_legs().supports.map(leg => Support.joint(leg.closed()))
+  expect Body(legs[..3]).response(weight(100, Vector(4, 1, 1))) is :determinate(_)
+  expect Body(legs).response(weight(100, Vector(4, 1, 1))) is :indeterminate(_)
+}
+
+test "reactions are the only ones just when the model says so" (seed: u64) {
+  Trial { props, load, .. } = samples.trial(seed)
   match body_on(props).response(load) {
     :determinate(_) => expect statics.is_determinate(props, load)
     :indeterminate(_) => expect not statics.is_determinate(props, load)
@@ -304,10 +298,8 @@ test "a body that can't lift off anything may still slide or swing" {
   expect Body([Support.joint(joints.fixed())]).free_motion() is none
 }
 
-test "a body has no free motion just when it holds each force and turn, by the model" (
-  trial: Trial,
-) {
-  props = trial.props()
+test "a body has no free motion just when it holds each force and turn, by the model" (seed: u64) {
+  props = samples.trial(seed).props
   units = joints.fixed().resisted_loads()
   if units.all(unit => statics.is_held(props, unit) and statics.is_held(props, unit.neg())) {
     expect body_on(props).free_motion() is none

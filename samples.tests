@@ -1,5 +1,6 @@
 // Inputs for generated tests. The numbers are few and small, so that zeros, right angles and
 // parallel lines, which are the special cases of this subject, come up often.
+import random
 import ./body { Body }
 import ./fraction { Fraction }
 import ./freedom { Freedom }
@@ -46,44 +47,47 @@ pub fn body_on(props: [Prop]) -> Body {
   }))
 }
 
-// Legs all stand on one floor, so that a few of them are already more than enough. An opposite
-// faces the support before it, and a repeat is that support again.
-pub type Piece = pin(Arrow, Arrow) | leg(Number, Number) | joint(Several) | opposite | repeat
-pub type Amount = Int where 0 <= it <= 2
-pub type Unused = Int where 0 <= it <= 8
+// Supports, and two loads to try on them.
+pub data Trial { props: List<Prop>, load: Wrench, extra: Wrench }
 
-// Random loads are seldom held. So this one is what the supports bear at these amounts, perhaps
-// with a stray load on top. The pieces are an array, since generated lists are mostly short.
-pub data Trial { pieces: [(Piece, Amount); 8], unused: Unused, stray: SixParts?, at: Arrow }
-
-pub fn Trial.props(self) -> List<Prop> {
-  var props = List<Prop>()
-  for (piece, _) in @pieces[..8 - @unused] {
-    before = props.last() else one_way(Vector.zero(), Vector.zero())
-    props.push(match piece {
-      :pin(at, direction) => one_way(at.vector(), direction.vector())
-      :leg(x, y) => {
-        one_way(Vector { x: x.fraction(), y: y.fraction(), z: Fraction(0) }, Vector(0, 0, 1))
-      }
-      :joint(loads) => :joint(Freedom.resisting(loads.map(load => load.wrench())))
-      :opposite => if before is :one_way(unit) { :one_way(unit.neg()) } else { before }
-      :repeat => before
+// Generated lists of supports are mostly short, and seldom overlap or hold a load. So a trial is
+// drawn from a seed, with up to nine supports on a small grid.
+pub fn trial(seed: u64) -> Trial {
+  var rng = random.new(seed), props = List<Prop>()
+  is_flat = rng.below(2) == 0
+  for _ in 0..rng.below(10) {
+    (at, direction) = (grid_point(edit rng), grid_point(edit rng))
+    unit =
+      Wrench.of_force(if is_flat or direction.is_zero() { Vector(0, 0, 1) } else { direction }, at)
+    earlier = rng.choice(props) else Prop.one_way(unit)
+    props.push(match rng.below(12) {
+      0 => earlier
+      1 => if earlier is :one_way(opposed) { :one_way(opposed.neg()) } else { earlier }
+      2 => :joint(Freedom.resisting([unit]))
+      3 => :joint(Freedom.resisting(List.filled_by(rng.below(6), _ => stray_load(edit rng))))
+      else => :one_way(unit)
     })
   }
 
-  props
+  Trial { load: borne_load(edit rng, props, 0), extra: borne_load(edit rng, props, -1), props }
 }
 
-pub fn Trial.load(self) -> Wrench {
-  var load = @stray?.wrench() else Wrench.of_turn(Vector.zero())
-  for at, prop in @props() {
-    for unit in prop.unit_reactions() { load = load.add(unit.scale(Fraction(-@pieces[at].1))) }
+// Returns what the supports bear at shares from `least` to 2, sometimes with a stray load on top.
+fn borne_load(edit rng: random.Rng, props: [Prop], least: Int) -> Wrench {
+  var load = stray_load(edit rng).scale(Fraction(if rng.below(4) == 0 { 1 } else { 0 }))
+  for unit in props.flat_map(prop => prop.unit_reactions()) {
+    if rng.below(2) == 0 {
+      load = load.add(unit.scale(Fraction(-least - rng.below(3 - least))))
+    }
   }
 
-  load.shifted_to(@at.vector())
+  load
 }
 
-// A zero direction is refused, so up stands in for it.
-fn one_way(at: Vector, direction: Vector) -> Prop {
-  :one_way(Wrench.of_force(if direction.is_zero() { Vector(0, 0, 1) } else { direction }, at))
+fn stray_load(edit rng: random.Rng) -> Wrench {
+  Wrench { at: grid_point(edit rng), force: grid_point(edit rng), moment: grid_point(edit rng) }
+}
+
+fn grid_point(edit rng: random.Rng) -> Vector {
+  Vector(rng.below(3) - 1, rng.below(3) - 1, rng.below(3) - 1).scale(Fraction(1, 2))
 }
