@@ -123,7 +123,7 @@ fn Body.has_no_others(self, reactions: [Screw]) -> Bool {
 
     // A load that this support and the earlier ones both resist could be passed between them.
     closed = support.closed()
-    if Freedom.in_series([left_free, closed]).count() < 6 { return false }
+    if Freedom.in_series([copy left_free, closed]).count() < 6 { return false }
     left_free = Freedom.in_parallel([left_free, closed])
     changeable.supports[at] = Support.joint(closed)
   }

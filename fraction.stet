@@ -4,6 +4,7 @@ import system
 import ./gcd { gcd }
 import ./numeral { are_digits, signed_value, spells, unsigned }
 import ./proofs/divisors { greatest_divisor }
+import ./proofs/signs
 import ./rational { Rational, quotient, ratio, zero }
 
 // A fraction is kept in lowest terms with a positive denominator, so `==` compares values.
@@ -98,7 +99,12 @@ pub fn Fraction.is_zero(self) -> Bool {
 }
 
 // Returns -1, 0 or 1.
-internal fn Fraction.sign(self) -> Int { @numerator.sign() }
+internal fn Fraction.sign(self) -> Int {
+  claim result == @value().sign()
+
+  proof signs.of_ratio(@numerator.value(), @denominator.value())
+  @numerator.sign()
+}
 
 pub fn Fraction.neg(self) -> Fraction {
   claim result.value() == @value().negated()

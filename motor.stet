@@ -1,6 +1,6 @@
 // The six numbers of a twist or a wrench at one point, which the package's claims are stated in.
 // Nothing here is compiled.
-import ./rational { Rational, zero }
+import ./rational { Rational, ratio, zero }
 import ./triple { Triple, zeros }
 
 // The direction is the spin or the force, and the moment is the velocity or the moment.
@@ -47,6 +47,8 @@ pub spec fn Motor.times(self, factor: Rational) -> Motor {
   Motor { direction: @direction.times(factor), moment: @moment.times(factor) }
 }
 
+pub spec fn Motor.negated(self) -> Motor { @times(ratio(-1, 1)) }
+
 // For a wrench and a twist at one point, this is force · velocity + moment · spin.
 pub spec fn Motor.product(self, other: Motor) -> Rational {
   @direction.dot(other.moment).plus(@moment.dot(other.direction))
@@ -71,4 +73,11 @@ pub spec fn weighted_sum(parts: [Motor], amounts: [Rational]) -> Motor {
   if parts.is_empty() { return no_motor() }
   last = parts.size - 1
   weighted_sum(parts[..last], amounts[..last]).plus(parts[last].times(amounts[last]))
+}
+
+pub spec fn total(parts: [Motor]) -> Motor {
+  decreases parts.size
+
+  if parts.is_empty() { return no_motor() }
+  total(parts[..parts.size - 1]).plus(parts[parts.size - 1])
 }

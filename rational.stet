@@ -50,6 +50,19 @@ pub spec fn Rational.is_less(self, other: Rational) -> Bool {
   @top * other.bottom < other.top * @bottom
 }
 
+pub spec fn Rational.is_at_most(self, other: Rational) -> Bool {
+  opaque
+  not other.is_less(self)
+}
+
+pub spec fn Rational.sign(self) -> Int {
+  opaque
+
+  claim -1 <= result <= 1
+
+  @top.sign()
+}
+
 pub spec fn Rational.inverse(self) -> Rational {
   opaque
 

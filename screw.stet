@@ -2,8 +2,9 @@
 part proofs/echelon, proofs/one_form, proofs/screw
 
 import ./fraction { Fraction }
-import ./motor { Motor }
+import ./motor { Motor, no_motor }
 import ./proofs/elimination
+import ./proofs/linear
 import ./rational { one, zero }
 import ./vector { Vector }
 
@@ -18,6 +19,13 @@ internal spec fn Screw.value(self) -> Motor {
 // Two screws are *reciprocal* if their product is zero. This says that `motor` is to all of these.
 internal spec fn is_reciprocal(motor: Motor, screws: [Screw]) -> Bool {
   every screw in screws { motor.product(screw.value()) == zero() }
+}
+
+// The motor is a combination of the screws, since whatever is reciprocal to them is so to it.
+internal spec fn spans(screws: [Screw], motor: Motor) -> Bool {
+  every other: Motor {
+    if is_reciprocal(other, screws) { other.product(motor) == zero() }
+  }
 }
 
 // Each list spans exactly what's reciprocal to the other.
@@ -55,19 +63,35 @@ internal spec fn is_echelon(rows: [Screw]) -> Bool {
   }
 }
 
-internal fn Screw.zero() -> Screw { Screw { direction: Vector.zero(), moment: Vector.zero() } }
+internal fn Screw.zero() -> Screw {
+  claim result.value() == no_motor()
 
-internal fn Screw.is_zero(self) -> Bool { @direction.is_zero() and @moment.is_zero() }
+  Screw { direction: Vector.zero(), moment: Vector.zero() }
+}
+
+internal fn Screw.is_zero(self) -> Bool {
+  claim result == (@value() == no_motor())
+
+  @direction.is_zero() and @moment.is_zero()
+}
 
 internal fn Screw.add(self, other: Screw) -> Screw {
+  claim result.value() == @value().plus(other.value())
+
   Screw { direction: @direction.add(other.direction), moment: @moment.add(other.moment) }
 }
 
 internal fn Screw.scale(self, factor: Fraction) -> Screw {
+  claim result.value() == @value().times(factor.value())
+
   Screw { direction: @direction.scale(factor), moment: @moment.scale(factor) }
 }
 
-internal fn Screw.neg(self) -> Screw { @scale(Fraction(-1)) }
+internal fn Screw.neg(self) -> Screw {
+  claim result.value() == @value().negated()
+
+  @scale(Fraction(-1))
+}
 
 // The reciprocal product, which for a wrench and a twist is the power.
 internal fn Screw.product(self, other: Screw) -> Fraction {

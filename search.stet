@@ -4,8 +4,18 @@
 // along that stop, which is the same problem with one freedom fewer. So the recursion is at most
 // six deep, and no tie between stops can make it go round in circles. This is Seidel's method for
 // linear programs with few unknowns.
+part proofs/search
+
 import ./fraction { Fraction }
-import ./screw { Screw, last_pivot, narrowed, reciprocal_basis, unit_screws }
+import ./motor { Motor, no_motor, total }
+import ./proofs/algebra { raw_zero, same_scalar, scalar }
+import ./proofs/linear
+import ./proofs/minors { blend, minor }
+import ./proofs/signs
+import ./rational { Rational, zero }
+import ./screw {
+  Screw, is_narrowed, is_reciprocal, last_pivot, narrowed, reciprocal_basis, spans, unit_screws,
+}
 
 // A load that a support can put on the body, as it can any multiple of it from zero up. It blocks
 // the motions on which it has negative power. A joint is pairs of opposite stops.
@@ -19,63 +29,230 @@ internal type Outcome = held(Balance) | moves(Screw)
 // The most of an extra load that's held, and the way that the body then starts to go.
 internal data Tipping { multiple: Fraction, motion: Screw }
 
+internal spec fn is_unblocked(stops: [Stop], motion: Motor) -> Bool {
+  every stop in stops { stop.load.value().product(motion).sign() >= 0 }
+}
+
+// The load has positive power only on motions that are blocked.
+internal spec fn can_hold(stops: [Stop], load: Motor) -> Bool {
+  every motion: Motor {
+    if is_unblocked(stops, motion) { load.product(motion).sign() <= 0 }
+  }
+}
+
+// Going up from any multiple of the extra that's held, just those up to the limit are.
+internal spec fn is_held_up_to(
+  stops: [Stop],
+  standing: Motor,
+  extra: Motor,
+  limit: Rational?,
+) -> Bool {
+  every start: Rational {
+    every multiple: Rational {
+      if can_hold(stops, standing.plus(extra.times(start))) and start.is_at_most(multiple) {
+        can_hold(stops, standing.plus(extra.times(multiple)))
+          == (limit is not some(most) or multiple.is_at_most(most))
+      }
+    }
+  }
+}
+
+internal spec fn is_multiple(reaction: Stop, stop: Stop) -> Bool {
+  reaction.support == stop.support and any share: Rational {
+    share.sign() >= 0 and reaction.load.value() == stop.load.value().times(share)
+  }
+}
+
+internal spec fn are_multiples(reactions: [Stop], stops: [Stop]) -> Bool {
+  every reaction in reactions {
+    any stop in stops { is_multiple(reaction, stop) }
+  }
+}
+
+internal spec fn loads_of(stops: [Stop]) -> [Motor] {
+  opaque
+
+  claim result.size == stops.size
+  claim every i in 0..stops.size { result[i] == stops[i].load.value() }
+
+  stops.map(stop => stop.load.value())
+}
+
 // Finds reactions that leave no rest, or else a motion that no stop blocks and on which the load
 // has positive power.
 internal fn search(stops: [Stop], load: Screw) -> Outcome {
-  search_within(unit_screws(), stops, Screw.zero(), load)
+  claim (result is :held(_)) == can_hold(stops, load.value())
+  claim match result {
+    :held(balance) => are_multiples(balance.reactions, stops)
+      and total(loads_of(balance.reactions)).plus(load.value()) == no_motor()
+    :moves(motion) =>
+      is_unblocked(stops, motion.value()) and load.value().product(motion.value()).sign() > 0
+  }
+
+  units = unit_screws()
+  outcome = search_within(units, stops, Screw.zero(), load)
+  proof screw.units_span_each(units)
+  proof signs.of_zero()
+  proof if outcome is :held(balance) { balance_holds(units, stops, load.value(), balance) }
+  proof if outcome is :moves(motion) { linear.product_of_nothing(motion.value()) }
+
+  outcome
 }
 
 // Returns the greatest multiple of `extra` that's held together with `standing`, or none if there's
 // no greatest. Some multiple has to be held, though it may be negative.
 internal fn tipping_point(stops: [Stop], standing: Screw, extra: Screw) -> Tipping? {
-  :moves(motion) = search_within(unit_screws(), stops, standing, extra) else return none
-  ratio = standing.product(motion).div(extra.product(motion)) else panic("some multiple is held")
-  Tipping { multiple: ratio.neg(), motion }
+  spec base = standing.value()
+  spec step = extra.value()
+
+  proved require any multiple: Rational { can_hold(stops, base.plus(step.times(multiple))) }
+  claim is_held_up_to(stops, base, step, result?.multiple.value())
+  claim if result is some(Tipping { multiple, motion }) {
+    is_unblocked(stops, motion.value())
+      and step.product(motion.value()).sign() > 0
+      and base.plus(step.times(multiple.value())).product(motion.value()) == zero()
+  }
+
+  units = unit_screws()
+  proof screw.units_span_each(units)
+  proof signs.of_zero()
+  match search_within(units, stops, standing, extra) {
+    :held(balance) => {
+      proof balance_holds(units, stops, step, balance)
+      proof no_limit(stops, base, step)
+      none
+    }
+    :moves(motion) => {
+      proof held_somewhere(stops, base, step, motion.value())
+      ratio =
+        standing.product(motion).div(extra.product(motion)) else panic("some multiple is held")
+      proof limit_is_held(stops, base, step, motion.value(), ratio.value())
+      proof limit_is_greatest(stops, base, step, motion.value(), ratio.value().negated())
+      Tipping { multiple: ratio.neg(), motion }
+    }
+  }
 }
 
 // Returns a motion that isn't still and that no stop blocks, if there is one.
 internal fn unblocked_motion(stops: [Stop]) -> Screw? {
-  // If such a motion lifts off any stop, then their total has positive power on it.
-  var total = Screw.zero()
-  for stop in stops { total = total.add(stop.load) }
-  if search(stops, total) is :moves(motion) { return motion }
+  claim if result is some(motion) {
+    is_unblocked(stops, motion.value()) and motion.value() != no_motor()
+  } else {
+    every motion: Motor {
+      if is_unblocked(stops, motion) { motion == no_motor() }
+    }
+  }
+
+  // If such a motion lifts off any stop, then their sum has positive power on it.
+  var sum = Screw.zero()
+  for at, stop in stops {
+    invariant sum.value() == total(loads_of(stops)[..at])
+
+    sum = sum.add(stop.load)
+  }
+
+  proof signs.of_zero()
+  proof linear.product_of_nothing(sum.value())
+  if search(stops, sum) is :moves(motion) { return motion }
 
   // Otherwise it has to slide along them all.
-  reciprocal_basis(stops.map(stop => stop.load)).first()
+  loads = stops.map(stop => stop.load)
+  slides = reciprocal_basis(loads)
+  proof only_slides_are_left(stops, loads, slides)
+  slides.first()
 }
 
 // Finds reactions that hold `extra`, or else the motion that goes first as more and more of it is
 // added to `standing`. The body can only make combinations of the motions in `basis`, so the rest
 // only has to do no work on those.
 fn search_within(basis: [Screw], stops: [Stop], standing: Screw, extra: Screw) -> Outcome {
-  driven = driven_motion(basis, extra) else return :held(Balance { reactions: [], rest: extra })
+  spec base = standing.value()
+  spec step = extra.value()
+
+  require basis.size <= 6
+  decreases basis.size
+  claim terminates
+  claim match result {
+    :held(balance) => is_balance(basis, stops, step, balance)
+    :moves(motion) => goes_first(basis, stops, base, step, motion.value())
+  }
+
+  proof linear.nothing_is_added(step)
+  driven =
+    driven_motion(basis, extra) else return :held(Balance { reactions: [], rest: copy extra })
 
   // Nothing goes sooner than a motion that the standing load drives whatever the extra is.
-  var motion = driven_motion(narrowed(basis, extra), standing) else driven
+  unworked = narrowed(copy basis, extra)
+  var motion = driven_motion(unworked, standing) else driven
+  proof screw.narrowing_narrows(basis, extra, unworked)
+  proof first_motion(basis, unworked, base, step, motion.value())
+
   var unmet = copy stops, met = List<Stop>()
   while next_blocker(unmet, motion, is_outermost: basis.size == 6) is some(at) {
+    invariant goes_first(basis, met, base, step, motion.value())
+    invariant every stop in stops { met.has(stop) or unmet.has(stop) }
+    invariant (every stop in met { stops.has(stop) }) and every stop in unmet { stops.has(stop) }
+    decreases unmet.size
+
     stop = unmet.remove(at)
-    match take search_within(narrowed(basis, stop.load), met, standing, extra) {
-      :held(balance) => return :held(balance.with_reaction(stop, motion))
+    along = narrowed(copy basis, stop.load)
+    if along.size >= basis.size { panic("a stop that blocks a motion takes a freedom away") }
+
+    spec blocked = motion.value()
+    proof signs.of_zero()
+    proof screw.narrowing_narrows(basis, stop.load, along)
+    match take search_within(along, met, standing, extra) {
+      :held(balance) => {
+        proof reactions_add_power(balance.reactions, met, step, blocked)
+        widened = balance.with_reaction(stop, motion)
+        proof next_balance(basis, along, met, stops, stop, step, blocked, balance, widened)
+        return :held(widened)
+      }
       :moves(next) => motion = next
     }
 
+    proof next_motion(basis, along, met, stop, base, step, blocked, motion.value())
+    spec unsorted = [stop] + met
     met = touching_first([stop] + met, motion)
+    proof more_stops_are_open(basis, unsorted, met, base, step, motion.value())
   }
 
+  proof more_stops_are_open(basis, met, stops, base, step, motion.value())
   :moves(motion)
 }
 
 // Returns a combination of `basis` on which the load has positive power, if there is one.
 fn driven_motion(basis: [Screw], load: Screw) -> Screw? {
+  claim if result is some(motion) {
+    spans(basis, motion.value()) and load.value().product(motion.value()).sign() > 0
+  } else {
+    is_reciprocal(load.value(), basis)
+  }
+
   motion = basis[try last_pivot(basis, load)]
+  proof signs.of_zero()
+  prove every other: Motor {
+    other.product(motion.value().negated()).sign() == -other.product(motion.value()).sign()
+  } by {
+    linear.product_of_reverse(motion.value(), other)
+    linear.products_commute()
+  }
+
   if load.product(motion).sign() > 0 { motion } else { motion.neg() }
 }
 
 // Adds as much of a stop as leaves the rest with no power on a motion that the stop blocks.
 fn Balance.with_reaction(self, stop: Stop, blocked: Screw) -> Balance {
-  share = @rest.product(blocked).div(stop.load.product(blocked)) else panic("it blocks the motion")
-  reaction = Stop { support: stop.support, load: stop.load.scale(share.neg()) }
+  proved require stop.load.value().product(blocked.value()).sign() < 0
+  proved require @rest.value().product(blocked.value()).sign() >= 0
+  claim adds_reaction(self, stop, blocked.value(), result)
+
+  proof signs.of_zero()
+  ratio = @rest.product(blocked).div(stop.load.product(blocked)) else panic("it blocks the motion")
+  reaction = Stop { support: stop.support, load: stop.load.scale(ratio.neg()) }
+  proof share_cancels(@rest.value(), stop.load.value(), blocked.value(), ratio.value())
+  proof signs.of_product(ratio.value(), stop.load.value().product(blocked.value()))
+  proof signs.of_negated(ratio.value())
   Balance { reactions: @reactions + [reaction], rest: @rest.add(reaction.load) }
 }
 
@@ -83,12 +260,24 @@ fn Balance.with_reaction(self, stop: Stop, blocked: Screw) -> Balance {
 // speed. The user's order may creep round a curve, so the outermost search takes the stop that's
 // hit hardest. The others take the first, since `touching_first` has sorted theirs.
 fn next_blocker(stops: [Stop], motion: Screw, is_outermost: Bool) -> Size? {
+  claim if result is some(at) {
+    at < stops.size and stops[at].load.value().product(motion.value()).sign() < 0
+  } else {
+    is_unblocked(stops, motion.value())
+  }
+
   var hardest: Size? = none, lowest = Fraction(0)
   for at, stop in stops {
+    invariant if hardest is some(i) {
+      i < stops.size and stops[i].load.value().product(motion.value()).sign() < 0
+    } else {
+      is_unblocked(stops[..at], motion.value())
+    }
+
     power = stop.load.product(motion)
-    if power.compare(lowest) >= 0 { continue }
+    if power.sign() >= 0 { continue }
     if not is_outermost { return at }
-    (hardest, lowest) = (at, power)
+    if hardest is none or power.compare(lowest) < 0 { (hardest, lowest) = (at, power) }
   }
 
   hardest
@@ -96,6 +285,8 @@ fn next_blocker(stops: [Stop], motion: Screw, is_outermost: Bool) -> Size? {
 
 // The stops that one motion slides along are the likeliest to block the next.
 fn touching_first(take stops: List<Stop>, motion: Screw) -> List<Stop> {
+  claim (every stop in stops { result.has(stop) }) and every stop in result { stops.has(stop) }
+
   var touching = List<Stop>(), clear = List<Stop>()
   for stop in take stops {
     if stop.load.product(motion).is_zero() { touching.push(stop) } else { clear.push(stop) }

@@ -184,3 +184,30 @@ proof fn independent_screws_narrow(screws: [Screw], at: Int, basis: [Screw]) {
     }
   }
 }
+
+internal proof fn units_span_each(rows: [Screw]) {
+  require are_units(rows)
+  claim every motor: Motor { spans(rows, motor) } by {
+    prove every other: Motor { motor.product(other) == other.product(motor) } by {
+      elimination.product_commutes(motor, other)
+    }
+
+    prove is_reciprocal(motor, [])
+  }
+
+  units_span_all(rows)
+}
+
+// `after` spans those of the motors of `before` that are reciprocal to `wall`.
+internal spec fn is_narrowed(before: [Screw], wall: Motor, after: [Screw]) -> Bool {
+  every motor: Motor {
+    spans(after, motor) == (spans(before, motor) and wall.product(motor) == zero())
+  }
+}
+
+internal proof fn narrowing_narrows(before: [Screw], screw: Screw, after: [Screw]) {
+  require is_narrowing(before, screw, after)
+  claim is_narrowed(before, screw.value(), after)
+
+  linear.products_commute()
+}

@@ -89,12 +89,13 @@ fn main() {
       }
     }
 
+    body = Body(supports)
     for others in [0, 1, 5, 50] {
       var load = units[0].neg()
       for _ in 0..others { load = load.add(units[rng.below(200)].neg()) }
       extra = Wrench.of_force(scattered(edit rng, 100_000), at: scattered(edit rng, 100_000))
-      ask(Body(supports), load, extra, layout.name)
-      ask(Body(supports), load, units[rng.below(200)], layout.name)
+      ask(body, load, extra, layout.name)
+      ask(body, load, units[rng.below(200)], layout.name)
     }
   }
 }

@@ -1,0 +1,126 @@
+// Sums and multiples of motors, and their products with others.
+import ../motor { Motor, no_motor, total }
+import ../rational { Rational, ratio, zero }
+import ../triple { Triple }
+import ./algebra { RawScalar, raw_zero, raw_zeros, same_scalar, same_vector, scalar, vector }
+import ./elimination
+import ./signs
+
+pub proof fn products_commute() {
+  claim every a: Motor {
+    every b: Motor { a.product(b) == b.product(a) }
+  } by {
+    elimination.product_commutes(a, b)
+  }
+}
+
+pub proof fn product_of_sum(a: Motor, b: Motor, other: Motor) {
+  claim a.plus(b).product(other) == a.product(other).plus(b.product(other))
+
+  dot_of_sum(a.direction, b.direction, other.moment)
+  dot_of_sum(a.moment, b.moment, other.direction)
+  (p, q) = (scalar(a.direction.dot(other.moment)), scalar(a.moment.dot(other.direction)))
+  (r, s) = (scalar(b.direction.dot(other.moment)), scalar(b.moment.dot(other.direction)))
+  same_scalar(p.plus(r).plus(q.plus(s)), p.plus(q).plus(r.plus(s)))
+}
+
+proof fn dot_of_sum(a: Triple, b: Triple, c: Triple) {
+  claim a.plus(b).dot(c) == a.dot(c).plus(b.dot(c))
+
+  (u, v, w) = (vector(a), vector(b), vector(c))
+  same_scalar(u.plus(v).dot(w), u.dot(w).plus(v.dot(w)))
+}
+
+pub proof fn product_of_multiple(a: Motor, factor: Rational, other: Motor) {
+  claim a.times(factor).product(other) == a.product(other).times(factor)
+
+  dot_of_multiple(a.direction, factor, other.moment)
+  dot_of_multiple(a.moment, factor, other.direction)
+  (p, q) = (scalar(a.direction.dot(other.moment)), scalar(a.moment.dot(other.direction)))
+  k = scalar(factor)
+  same_scalar(p.times(k).plus(q.times(k)), p.plus(q).times(k))
+}
+
+proof fn dot_of_multiple(a: Triple, factor: Rational, b: Triple) {
+  claim a.times(factor).dot(b) == a.dot(b).times(factor)
+
+  (u, k, v) = (vector(a), scalar(factor), vector(b))
+  same_scalar(u.times(k).dot(v), u.dot(v).times(k))
+}
+
+pub proof fn product_of_reverse(a: Motor, other: Motor) {
+  claim a.negated().product(other) == a.product(other).negated()
+  claim a.negated().product(other).sign() == -a.product(other).sign()
+
+  product_of_multiple(a, ratio(-1, 1), other)
+  p = scalar(a.product(other))
+  same_scalar(p.times(RawScalar { top: -1, bottom: 1 }), p.negated())
+  signs.of_negated(a.product(other))
+}
+
+pub proof fn product_of_nothing(other: Motor) {
+  claim no_motor().product(other) == zero() and other.product(no_motor()) == zero()
+
+  elimination.products_with_units(other)
+  elimination.product_commutes(other, no_motor())
+}
+
+pub proof fn same_products(a: Motor, b: Motor) {
+  require every other: Motor { a.product(other) == b.product(other) }
+  claim a == b
+
+  prove every at in 0..6 { a.number(at) == b.number(at) } by {
+    elimination.picker_picks(at, a)
+    elimination.picker_picks(at, b)
+    products_commute()
+  }
+
+  elimination.same_numbers(a, b)
+}
+
+pub proof fn sums_regroup(a: Motor, b: Motor, c: Motor) {
+  claim a.plus(b).plus(c) == a.plus(c).plus(b) and a.plus(b).plus(c) == a.plus(b.plus(c))
+
+  triples_regroup(a.direction, b.direction, c.direction)
+  triples_regroup(a.moment, b.moment, c.moment)
+}
+
+proof fn triples_regroup(a: Triple, b: Triple, c: Triple) {
+  claim a.plus(b).plus(c) == a.plus(c).plus(b) and a.plus(b).plus(c) == a.plus(b.plus(c))
+
+  (u, v, w) = (vector(a), vector(b), vector(c))
+  same_vector(u.plus(v).plus(w), u.plus(w).plus(v))
+  same_vector(u.plus(v).plus(w), u.plus(v.plus(w)))
+}
+
+pub proof fn nothing_is_added(a: Motor) {
+  claim a.plus(no_motor()) == a and no_motor().plus(a) == a and a.times(zero()) == no_motor()
+
+  (d, m) = (vector(a.direction), vector(a.moment))
+  same_vector(d.plus(raw_zeros()), d)
+  same_vector(m.plus(raw_zeros()), m)
+  same_vector(raw_zeros().plus(d), d)
+  same_vector(raw_zeros().plus(m), m)
+  same_vector(d.times(raw_zero()), raw_zeros())
+  same_vector(m.times(raw_zero()), raw_zeros())
+}
+
+// If no part has negative power, the total doesn't, and it only has none if no part has any.
+pub proof fn power_of_total(parts: [Motor], motion: Motor) {
+  require every part in parts { part.product(motion).sign() >= 0 }
+  decreases parts.size
+  claim total(parts).product(motion).sign() >= 0
+  claim (total(parts).product(motion).sign() == 0)
+    == every part in parts { part.product(motion).sign() == 0 }
+
+  if parts.is_empty() {
+    product_of_nothing(motion)
+    signs.of_zero()
+    return
+  }
+
+  (rest, last) = (parts[..parts.size - 1], parts[parts.size - 1])
+  power_of_total(rest, motion)
+  product_of_sum(total(rest), last, motion)
+  signs.of_sum(total(rest).product(motion), last.product(motion))
+}

@@ -1,0 +1,71 @@
+// Two-by-two determinants of products, which compare two motions under two loads without dividing.
+import ../motor { Motor }
+import ../rational { Rational, zero }
+import ./algebra { raw_zero, same_scalar, scalar }
+import ./linear
+import ./signs
+
+pub spec fn minor(a: Motor, b: Motor, x: Motor, y: Motor) -> Rational {
+  opaque
+
+  a.product(x).times(b.product(y)).minus(a.product(y).times(b.product(x)))
+}
+
+// The mix of `x` and `y` whose product with `b` is zero.
+pub spec fn blend(b: Motor, x: Motor, y: Motor) -> Motor {
+  opaque
+
+  x.times(b.product(y)).plus(y.times(b.product(x)).negated())
+}
+
+pub proof fn product_of_blend(a: Motor, b: Motor, x: Motor, y: Motor) {
+  claim a.product(blend(b, x, y)) == minor(a, b, x, y)
+  claim blend(b, x, y).product(a) == minor(x, y, a, b)
+
+  linear.product_of_sum(x.times(b.product(y)), y.times(b.product(x)).negated(), a)
+  linear.product_of_reverse(y.times(b.product(x)), a)
+  linear.product_of_multiple(x, b.product(y), a)
+  linear.product_of_multiple(y, b.product(x), a)
+  linear.products_commute()
+  (p, q) = (scalar(a.product(y)), scalar(b.product(x)))
+  same_scalar(p.times(q), q.times(p))
+}
+
+spec fn sign_of_term(a: Rational, b: Rational) -> Int {
+  if b.sign() > 0 { a.sign() } else if b.sign() < 0 { -a.sign() } else { 0 }
+}
+
+// A minor's sign is known unless its two terms have the same one.
+pub proof fn sign(a: Motor, b: Motor, x: Motor, y: Motor) {
+  spec first = sign_of_term(a.product(x), b.product(y))
+  spec second = sign_of_term(a.product(y), b.product(x))
+
+  claim if first != second or first == 0 { minor(a, b, x, y).sign() == (first - second).sign() }
+
+  (left, right) = (a.product(x).times(b.product(y)), a.product(y).times(b.product(x)))
+  signs.of_product(a.product(x), b.product(y))
+  signs.of_product(a.product(y), b.product(x))
+  signs.of_negated(right)
+  signs.of_sum(left, right.negated())
+}
+
+pub proof fn swapped(a: Motor, b: Motor, x: Motor, y: Motor) {
+  claim minor(a, b, y, x) == minor(b, a, x, y)
+  claim minor(a, b, x, y).sign() == -minor(a, b, y, x).sign()
+
+  left = scalar(a.product(x).times(b.product(y)))
+  right = scalar(a.product(y).times(b.product(x)))
+  same_scalar(left.minus(right), right.minus(left).negated())
+  signs.of_negated(minor(a, b, y, x))
+  (ax, ay) = (scalar(a.product(x)), scalar(a.product(y)))
+  (bx, b_y) = (scalar(b.product(x)), scalar(b.product(y)))
+  same_scalar(ax.times(b_y), b_y.times(ax))
+  same_scalar(ay.times(bx), bx.times(ay))
+}
+
+pub proof fn repeated(b: Motor, x: Motor, y: Motor) {
+  claim minor(b, b, x, y) == zero()
+
+  (p, q) = (scalar(b.product(x)), scalar(b.product(y)))
+  same_scalar(p.times(q).minus(q.times(p)), raw_zero())
+}

@@ -1,0 +1,445 @@
+// Why the search's answers are right.
+part of search
+
+// The body can make this motion, and no stop blocks it.
+spec fn is_open(basis: [Screw], stops: [Stop], motion: Motor) -> Bool {
+  spans(basis, motion) and is_unblocked(stops, motion)
+}
+
+// As more of `extra` is added to `standing`, no open motion gets positive power before this does.
+spec fn goes_first(
+  basis: [Screw],
+  stops: [Stop],
+  standing: Motor,
+  extra: Motor,
+  motion: Motor,
+) -> Bool {
+  is_open(basis, stops, motion)
+    and if extra.product(motion).sign() == 0 {
+      standing.product(motion).sign() > 0
+    } else {
+      extra.product(motion).sign() > 0 and every other: Motor {
+        if is_open(basis, stops, other) { minor(extra, standing, other, motion).sign() >= 0 }
+      }
+    }
+}
+
+spec fn is_balance(basis: [Screw], stops: [Stop], load: Motor, balance: Balance) -> Bool {
+  balance.rest.value() == total(loads_of(balance.reactions)).plus(load)
+    and is_reciprocal(balance.rest.value(), basis)
+    and are_multiples(balance.reactions, stops)
+}
+
+// Between two motions there's one on which the load has no power.
+proof fn blend_is_narrowed(basis: [Screw], load: Motor, narrow: [Screw], x: Motor, y: Motor) {
+  require is_narrowed(basis, load, narrow), spans(basis, x), spans(basis, y)
+  claim spans(narrow, blend(load, x, y))
+
+  signs.of_zero()
+  minors.product_of_blend(load, load, x, y)
+  minors.repeated(load, x, y)
+  prove every other: Motor {
+    if is_reciprocal(other, basis) { other.product(blend(load, x, y)) == zero() }
+  } by {
+    minors.product_of_blend(other, load, x, y)
+    minors.sign(other, load, x, y)
+  }
+}
+
+proof fn first_motion(
+  basis: [Screw],
+  narrow: [Screw],
+  standing: Motor,
+  extra: Motor,
+  motion: Motor,
+) {
+  require is_narrowed(basis, extra, narrow)
+  require (spans(narrow, motion) and standing.product(motion).sign() > 0)
+    or (is_reciprocal(standing, narrow)
+      and spans(basis, motion)
+      and extra.product(motion).sign() > 0)
+  claim goes_first(basis, [], standing, extra, motion)
+
+  signs.of_zero()
+  if spans(narrow, motion) { return }
+  prove every other: Motor {
+    if spans(basis, other) { minor(extra, standing, other, motion).sign() >= 0 }
+  } by {
+    blend_is_narrowed(basis, extra, narrow, other, motion)
+    minors.product_of_blend(standing, extra, other, motion)
+    minors.swapped(standing, extra, other, motion)
+  }
+}
+
+// If a stop blocks the motion that went first, then one that slides along that stop goes first now.
+proof fn next_motion(
+  basis: [Screw],
+  narrow: [Screw],
+  met: [Stop],
+  stop: Stop,
+  standing: Motor,
+  extra: Motor,
+  blocked: Motor,
+  next: Motor,
+) {
+  spec wall = stop.load.value()
+
+  require is_narrowed(basis, wall, narrow), wall.product(blocked).sign() < 0
+  require goes_first(basis, met, standing, extra, blocked)
+  require goes_first(narrow, met, standing, extra, next)
+
+  claim goes_first(basis, [stop] + met, standing, extra, next)
+
+  signs.of_zero()
+  prove is_open(basis, met, next) and is_open(basis, [stop] + met, next)
+  if extra.product(next).sign() == 0 { return }
+
+  // This load has negative power on just those motions that go sooner than `next`.
+  margin = blend(next, extra, standing)
+  prove every motion: Motor {
+    margin.product(motion) == minor(extra, standing, motion, next)
+  } by {
+    minors.product_of_blend(motion, next, extra, standing)
+  }
+
+  minors.swapped(extra, standing, blocked, next)
+  minors.sign(extra, standing, blocked, next)
+  prove margin.product(blocked).sign() <= 0
+
+  prove every other: Motor {
+    if is_open(basis, [stop] + met, other) { minor(extra, standing, other, next).sign() >= 0 }
+  } by {
+    prove is_unblocked(met, other) and wall.product(other).sign() >= 0
+    between = blend(wall, blocked, other)
+    blend_is_narrowed(basis, wall, narrow, blocked, other)
+    blend_is_unblocked(met, wall, blocked, other)
+    prove is_open(narrow, met, between)
+    prove margin.product(between).sign() >= 0
+    minors.product_of_blend(margin, wall, blocked, other)
+    minors.sign(margin, wall, blocked, other)
+    prove margin.product(other).sign() >= 0
+  }
+}
+
+proof fn blend_is_unblocked(stops: [Stop], wall: Motor, x: Motor, y: Motor) {
+  require is_unblocked(stops, x), is_unblocked(stops, y)
+  require wall.product(x).sign() < 0, wall.product(y).sign() >= 0
+  claim is_unblocked(stops, blend(wall, x, y))
+
+  prove every stop in stops { stop.load.value().product(blend(wall, x, y)).sign() >= 0 } by {
+    minors.product_of_blend(stop.load.value(), wall, x, y)
+    minors.sign(stop.load.value(), wall, x, y)
+  }
+}
+
+proof fn more_stops_are_open(
+  basis: [Screw],
+  few: [Stop],
+  many: [Stop],
+  standing: Motor,
+  extra: Motor,
+  motion: Motor,
+) {
+  require goes_first(basis, few, standing, extra, motion)
+  require is_unblocked(many, motion), every stop in few { many.has(stop) }
+  claim goes_first(basis, many, standing, extra, motion)
+
+  prove every other: Motor {
+    if is_unblocked(many, other) { is_unblocked(few, other) }
+  }
+}
+
+// Reactions never take power from a motion that their stops don't block.
+proof fn reactions_add_power(reactions: [Stop], stops: [Stop], load: Motor, motion: Motor) {
+  spec sum = total(loads_of(reactions)).plus(load)
+
+  require are_multiples(reactions, stops), is_unblocked(stops, motion)
+
+  claim sum.product(motion).sign() >= load.product(motion).sign()
+
+  prove every reaction in reactions { reaction.load.value().product(motion).sign() >= 0 } by {
+    prove every stop in stops {
+      every share: Rational {
+        if share.sign() >= 0 { stop.load.value().times(share).product(motion).sign() >= 0 }
+      }
+    } by {
+      linear.product_of_multiple(stop.load.value(), share, motion)
+      signs.of_product(stop.load.value().product(motion), share)
+    }
+  }
+
+  linear.power_of_total(loads_of(reactions), motion)
+  linear.product_of_sum(total(loads_of(reactions)), load, motion)
+  signs.of_sum(total(loads_of(reactions)).product(motion), load.product(motion))
+}
+
+spec fn adds_reaction(before: Balance, stop: Stop, blocked: Motor, after: Balance) -> Bool {
+  after.reactions.size == before.reactions.size + 1
+    and after.reactions[..before.reactions.size] == before.reactions
+    and after.rest.value()
+      == before.rest.value().plus(after.reactions[before.reactions.size].load.value())
+    and after.rest.value().product(blocked) == zero()
+    and is_multiple(after.reactions[before.reactions.size], stop)
+}
+
+proof fn share_cancels(rest: Motor, wall: Motor, blocked: Motor, ratio: Rational) {
+  require ratio.times(wall.product(blocked)) == rest.product(blocked)
+  claim rest.plus(wall.times(ratio.negated())).product(blocked) == zero()
+
+  linear.product_of_sum(rest, wall.times(ratio.negated()), blocked)
+  linear.product_of_multiple(wall, ratio.negated(), blocked)
+  (k, w) = (scalar(ratio), scalar(wall.product(blocked)))
+  same_scalar(k.times(w).plus(w.times(k.negated())), raw_zero())
+}
+
+proof fn next_balance(
+  basis: [Screw],
+  narrow: [Screw],
+  met: [Stop],
+  stops: [Stop],
+  stop: Stop,
+  load: Motor,
+  blocked: Motor,
+  before: Balance,
+  after: Balance,
+) {
+  spec wall = stop.load.value()
+
+  require is_narrowed(basis, wall, narrow), spans(basis, blocked), wall.product(blocked).sign() < 0
+  require stops.has(stop), every earlier in met { stops.has(earlier) }
+  require is_balance(narrow, met, load, before), adds_reaction(before, stop, blocked, after)
+
+  claim is_balance(basis, stops, load, after)
+
+  (rest, added) = (after.rest.value(), after.reactions[before.reactions.size].load.value())
+  prove loads_of(after.reactions) == loads_of(before.reactions) + [added]
+  prove total(loads_of(after.reactions)) == total(loads_of(before.reactions)).plus(added)
+  linear.sums_regroup(total(loads_of(before.reactions)), load, added)
+  prove every i in 0..after.reactions.size {
+    any source in stops { is_multiple(after.reactions[i], source) }
+  } by {
+    if i < before.reactions.size { prove after.reactions[i] == before.reactions[i] }
+  }
+
+  signs.of_zero()
+  prove every row in basis { rest.product(row.value()) == zero() } by {
+    between = blend(wall, blocked, row.value())
+    blend_is_narrowed(basis, wall, narrow, blocked, row.value())
+    prove every share: Rational { wall.times(share).product(between).sign() == 0 } by {
+      linear.product_of_multiple(wall, share, between)
+      signs.of_product(wall.product(between), share)
+    }
+
+    linear.product_of_sum(before.rest.value(), added, between)
+    signs.of_sum(before.rest.value().product(between), added.product(between))
+    minors.product_of_blend(rest, wall, blocked, row.value())
+    minors.sign(rest, wall, blocked, row.value())
+  }
+}
+
+// The power that `standing` and `times` the extra have together rises or falls as the extra's does.
+proof fn power_is_monotonic(
+  standing: Motor,
+  extra: Motor,
+  low: Rational,
+  high: Rational,
+  motion: Motor,
+) {
+  spec at_low = standing.plus(extra.times(low)).product(motion).sign()
+  spec at_high = standing.plus(extra.times(high)).product(motion).sign()
+
+  require low.is_at_most(high)
+
+  claim if extra.product(motion).sign() >= 0 { at_low <= at_high }
+  claim if extra.product(motion).sign() <= 0 { at_low >= at_high }
+  claim if extra.product(motion).sign() > 0 and at_low == 0 and low != high { at_high > 0 }
+
+  power_is_linear(standing, extra, low, motion)
+  power_is_linear(standing, extra, high, motion)
+  (s, e) = (scalar(standing.product(motion)), scalar(extra.product(motion)))
+  (a, b) = (scalar(low), scalar(high))
+  same_scalar(s.plus(e.times(a)), s.plus(e.times(b)).plus(e.times(a.minus(b))))
+  signs.of_difference(low, high)
+  signs.of_product(e.value(), low.minus(high))
+  signs.of_sum(s.plus(e.times(b)).value(), e.value().times(low.minus(high)))
+}
+
+proof fn power_is_linear(standing: Motor, extra: Motor, multiple: Rational, motion: Motor) {
+  claim standing.plus(extra.times(multiple)).product(motion)
+    == standing.product(motion).plus(extra.product(motion).times(multiple))
+
+  linear.product_of_sum(standing, extra.times(multiple), motion)
+  linear.product_of_multiple(extra, multiple, motion)
+}
+
+// A motion that the extra doesn't work on has the same power at every multiple.
+proof fn held_somewhere(stops: [Stop], standing: Motor, extra: Motor, motion: Motor) {
+  require any multiple: Rational { can_hold(stops, standing.plus(extra.times(multiple))) }
+  require is_unblocked(stops, motion)
+  claim if extra.product(motion).sign() == 0 { standing.product(motion).sign() <= 0 }
+
+  prove every multiple: Rational {
+    if extra.product(motion).sign() == 0 {
+      standing.plus(extra.times(multiple)).product(motion).sign() == standing.product(motion).sign()
+    }
+  } by {
+    power_is_linear(standing, extra, multiple, motion)
+    signs.of_product(extra.product(motion), multiple)
+    signs.of_sum(standing.product(motion), extra.product(motion).times(multiple))
+  }
+}
+
+proof fn no_limit(stops: [Stop], standing: Motor, extra: Motor) {
+  require can_hold(stops, extra)
+  claim is_held_up_to(stops, standing, extra, none)
+
+  prove every start: Rational {
+    every multiple: Rational {
+      if can_hold(stops, standing.plus(extra.times(start))) and start.is_at_most(multiple) {
+        can_hold(stops, standing.plus(extra.times(multiple)))
+      }
+    }
+  } by {
+    prove every motion: Motor {
+      if is_unblocked(stops, motion) {
+        standing.plus(extra.times(multiple)).product(motion).sign() <= 0
+      }
+    } by {
+      power_is_monotonic(standing, extra, start, multiple, motion)
+    }
+  }
+}
+
+proof fn limit_is_held(
+  stops: [Stop],
+  standing: Motor,
+  extra: Motor,
+  first: Motor,
+  ratio: Rational,
+) {
+  spec load = standing.plus(extra.times(ratio.negated()))
+
+  require extra.product(first).sign() > 0,
+    ratio.times(extra.product(first)) == standing.product(first)
+  require every other: Motor {
+    if is_unblocked(stops, other) { minor(extra, standing, other, first).sign() >= 0 }
+  }
+
+  claim can_hold(stops, load) and load.product(first) == zero()
+
+  share_cancels(standing, extra, first, ratio)
+  prove every other: Motor {
+    if is_unblocked(stops, other) { load.product(other).sign() <= 0 }
+  } by {
+    power_is_linear(standing, extra, ratio.negated(), other)
+    (s, e) = (scalar(standing.product(other)), scalar(extra.product(other)))
+    (k, f) = (scalar(ratio), scalar(extra.product(first)))
+    same_scalar(
+      e.times(k.times(f)).minus(f.times(s)),
+      s.plus(e.times(k.negated())).times(f).negated(),
+    )
+    prove minor(extra, standing, other, first)
+      == load.product(other).times(extra.product(first)).negated()
+    signs.of_product(load.product(other), extra.product(first))
+    signs.of_negated(load.product(other).times(extra.product(first)))
+  }
+}
+
+proof fn limit_is_greatest(
+  stops: [Stop],
+  standing: Motor,
+  extra: Motor,
+  first: Motor,
+  limit: Rational,
+) {
+  spec load = standing.plus(extra.times(limit))
+
+  require is_unblocked(stops, first), extra.product(first).sign() > 0
+  require can_hold(stops, load), load.product(first) == zero()
+
+  claim is_held_up_to(stops, standing, extra, limit)
+
+  signs.of_zero()
+  prove every start: Rational {
+    every multiple: Rational {
+      if can_hold(stops, standing.plus(extra.times(start))) and start.is_at_most(multiple) {
+        can_hold(stops, standing.plus(extra.times(multiple))) == multiple.is_at_most(limit)
+      }
+    }
+  } by {
+    signs.of_difference(multiple, limit)
+    if multiple.is_at_most(limit) {
+      prove every motion: Motor {
+        if is_unblocked(stops, motion) {
+          standing.plus(extra.times(multiple)).product(motion).sign() <= 0
+        }
+      } by {
+        power_is_monotonic(standing, extra, start, multiple, motion)
+        power_is_monotonic(standing, extra, multiple, limit, motion)
+      }
+    } else {
+      power_is_monotonic(standing, extra, limit, multiple, first)
+    }
+  }
+}
+
+proof fn balance_holds(units: [Screw], stops: [Stop], load: Motor, balance: Balance) {
+  require is_balance(units, stops, load, balance), every motion: Motor { spans(units, motion) }
+  claim total(loads_of(balance.reactions)).plus(load) == no_motor() and can_hold(stops, load)
+
+  signs.of_zero()
+  prove every motion: Motor {
+    balance.rest.value().product(motion) == no_motor().product(motion)
+  } by {
+    prove spans(units, motion)
+    linear.product_of_nothing(motion)
+  }
+
+  linear.same_products(balance.rest.value(), no_motor())
+  prove every motion: Motor {
+    if is_unblocked(stops, motion) { load.product(motion).sign() <= 0 }
+  } by {
+    reactions_add_power(balance.reactions, stops, load, motion)
+    linear.product_of_nothing(motion)
+  }
+}
+
+proof fn only_slides_are_left(stops: [Stop], loads: [Screw], slides: [Screw]) {
+  require can_hold(stops, total(loads_of(stops)))
+  require loads.size == stops.size, every i in 0..stops.size { loads[i] == stops[i].load }
+  require screw.are_complements(loads, slides), screw.are_independent(slides)
+  claim if slides.is_empty() {
+    every motion: Motor {
+      if is_unblocked(stops, motion) { motion == no_motor() }
+    }
+  } else {
+    is_unblocked(stops, slides[0].value()) and slides[0].value() != no_motor()
+  }
+
+  signs.of_zero()
+  linear.products_commute()
+  prove every other: Motor { no_motor().product(other) == zero() } by {
+    linear.product_of_nothing(other)
+  }
+
+  if not slides.is_empty() {
+    prove every probe: Motor {
+      if screw.singles_out(probe, slides, 0) { slides[0].value() != no_motor() }
+    }
+
+    prove any probe: Motor { screw.singles_out(probe, slides, 0) }
+    return
+  }
+
+  prove every motion: Motor {
+    if is_unblocked(stops, motion) { motion == no_motor() }
+  } by {
+    linear.power_of_total(loads_of(stops), motion)
+    prove is_reciprocal(motion, loads)
+    prove every other: Motor { motion.product(other) == zero() } by {
+      prove is_reciprocal(other, slides)
+    }
+
+    linear.same_products(motion, no_motor())
+  }
+}

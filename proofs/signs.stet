@@ -1,0 +1,64 @@
+// The signs and the order of rationals.
+import ../rational { Rational, is_a_ratio, ratio, zero }
+import ./algebra { RawScalar, same_scalar, scalar }
+
+pub proof fn of_ratio(top: Int, bottom: Int) {
+  require bottom > 0
+  claim ratio(top, bottom).sign() == top.sign()
+}
+
+proof fn of_raw(raw: RawScalar) {
+  claim raw.value().sign() == raw.top.sign()
+
+  of_ratio(raw.top, raw.bottom)
+}
+
+pub proof fn of_zero() {
+  claim every number: Rational { (number.sign() == 0) == (number == zero()) } by {
+    is_a_ratio(number)
+    rational.cross_multiply(number.top, number.bottom, 0, 1)
+  }
+}
+
+pub proof fn of_negated(a: Rational) {
+  claim a.negated().sign() == -a.sign()
+
+  of_raw(scalar(a).negated())
+}
+
+pub proof fn of_product(a: Rational, b: Rational) {
+  claim a.times(b).sign()
+    == if b.sign() > 0 { a.sign() } else if b.sign() < 0 { -a.sign() } else { 0 }
+
+  of_raw(scalar(a).times(scalar(b)))
+}
+
+pub proof fn of_sum(a: Rational, b: Rational) {
+  claim if a.sign() + b.sign() != 0 or a.sign() == 0 {
+    a.plus(b).sign() == (a.sign() + b.sign()).sign()
+  }
+
+  of_raw(scalar(a).plus(scalar(b)))
+}
+
+pub proof fn of_difference(a: Rational, b: Rational) {
+  claim a.is_at_most(b) == (a.minus(b).sign() <= 0)
+  claim b.is_at_most(a) == (a.minus(b).sign() >= 0)
+  claim (a == b) == (a.minus(b).sign() == 0)
+
+  of_raw(scalar(a).minus(scalar(b)))
+  is_a_ratio(a)
+  is_a_ratio(b)
+  rational.cross_multiply(a.top, a.bottom, b.top, b.bottom)
+}
+
+pub proof fn order_is_transitive(a: Rational, b: Rational, c: Rational) {
+  claim if a.is_at_most(b) and b.is_at_most(c) { a.is_at_most(c) }
+
+  (x, y, z) = (scalar(a), scalar(b), scalar(c))
+  same_scalar(x.minus(y).plus(y.minus(z)), x.minus(z))
+  of_sum(a.minus(b), b.minus(c))
+  of_difference(a, b)
+  of_difference(b, c)
+  of_difference(a, c)
+}
