@@ -1,9 +1,18 @@
 // One rigid body on a list of supports: whether it stays put, and what each support bears.
+part proofs/body
+
 import ./fraction { Fraction }
-import ./freedom { Freedom, motion_of_screw, screw_of_load }
+import ./freedom { Freedom, loads_at, motion_of_screw, screw_of_load }
+import ./motor { Motor, no_motor, total }
+import ./proofs/linear
+import ./proofs/signs
+import ./rational { Rational, zero }
 import ./screw { Screw }
-import ./search { Stop, search, tipping_point, unblocked_motion }
+import ./search {
+  Stop, are_multiples, can_hold, is_unblocked, loads_of, search, tipping_point, unblocked_motion,
+}
 import ./support { Support }
+import ./triple { zeros }
 import ./twist { Twist }
 import ./vector { Vector }
 import ./wrench { Wrench }
@@ -36,24 +45,90 @@ pub ShareError is Shown {
   }
 }
 
+// The spec functions are for claims, and a Motor in them is the six numbers at the origin.
+pub spec fn Body.permits(self, motion: Motor) -> Bool {
+  every support in @supports { support.permits(motion) }
+}
+
+// What `holds` answers: the load has no escape.
+pub spec fn Body.withstands(self, load: Motor) -> Bool {
+  every motion: Motor {
+    if @permits(motion) { load.product(motion).sign() <= 0 }
+  }
+}
+
+pub spec fn Body.can_exert(self, reactions: [Motor]) -> Bool {
+  reactions.size == @supports.size
+    and every i in 0..reactions.size { @supports[i].can_exert(reactions[i]) }
+}
+
+// Each reaction is possible for its support, and with the load they add up to nothing.
+pub spec fn Body.balances(self, load: Motor, reactions: [Motor]) -> Bool {
+  @can_exert(reactions) and total(reactions).plus(load) == no_motor()
+}
+
+pub spec fn Body.is_escape_for(self, load: Wrench, motion: Twist) -> Bool {
+  motion.at == load.at
+    and @permits(motion.value_at(zeros()))
+    and load.value_at(zeros()).product(motion.value_at(zeros())).sign() > 0
+}
+
+// A load that any reactions cancel has no escape.
+pub proof fn Body.no_load_has_both(self, load: Motor, reactions: [Motor]) {
+  require @balances(load, reactions)
+  claim @withstands(load)
+
+  prove every motion: Motor {
+    if @permits(motion) { load.product(motion).sign() <= 0 }
+  } by {
+    @reactions_never_take_power(reactions, motion)
+    linear.product_of_sum(total(reactions), load, motion)
+    linear.product_of_nothing(motion)
+    signs.of_sum(total(reactions).product(motion), load.product(motion))
+    signs.of_zero()
+  }
+}
+
 // The supports may repeat, line up or oppose each other, and there may be none.
 pub fn Body.new(take supports: List<Support>) -> Body { Body { supports } }
 
 // Returns true if every joint allows the motion, and no one-way support's point moves against that
 // support's direction. Lifting off is allowed.
-pub fn Body.allows(self, motion: Twist) -> Bool { @supports.all(support => support.allows(motion)) }
+pub fn Body.allows(self, motion: Twist) -> Bool {
+  claim result == @permits(motion.value_at(zeros()))
+
+  @supports.all(support => support.allows(motion))
+}
 
 // Returns true if some reactions cancel the load, even on the very edge of tipping.
-pub fn Body.holds(self, load: Wrench) -> Bool { search(@stops(), screw_of_load(load)) is :held(_) }
+pub fn Body.holds(self, load: Wrench) -> Bool {
+  claim result == @withstands(load.value_at(zeros()))
+
+  search(@stops(), screw_of_load(load)) is :held(_)
+}
 
 // Returns reactions that cancel the load, or else an escape. A one-way support's reaction is
 // measured at its own point. A joint's, and an escape, are measured at the load's reference point.
 pub fn Body.response(self, load: Wrench) -> Response {
-  match search(@stops(), screw_of_load(load)) {
+  spec numbers = load.value_at(zeros())
+
+  claim (result is :escape(_)) == not @withstands(numbers)
+  claim match result {
+    :escape(motion) => @is_escape_for(load, motion)
+    :determinate(reactions) | :indeterminate(reactions) => @balances(
+      numbers,
+      loads_at(reactions, zeros()),
+    ) and every i in 0..reactions.size { reactions[i].at == @supports[i].point_for(load) }
+  }
+
+  stops = @stops()
+  match search(stops, screw_of_load(load)) {
     :moves(motion) => :escape(motion_of_screw(motion, load.at))
     :held(balance) => {
+      proof @exerts_multiples(stops, balance.reactions)
       reactions = @sum_by_support(balance.reactions)
       measured = List.filled_by(@supports.size, i => @supports[i].measured(reactions[i], load))
+      prove loads_at(measured, zeros()) == values_of(reactions)
       if @has_no_others(reactions) { :determinate(measured) } else { :indeterminate(measured) }
     }
   }
@@ -92,21 +167,54 @@ pub fn Body.limit(self, standing: Wrench, extra: Wrench) -> Limit {
 // Returns an allowed motion that isn't still, measured at the origin. There's none just when the
 // body is clamped, so that it holds every load.
 pub fn Body.free_motion(self) -> Twist? {
+  claim (result is none) == every load: Motor { @withstands(load) }
+  claim if result is some(motion) {
+    motion.at.value() == zeros()
+      and @permits(motion.value_at(zeros()))
+      and motion.value_at(zeros()) != no_motor()
+  }
+
+  proof @clamped_is_still()
   motion_of_screw(try unblocked_motion(@stops()), Vector.zero())
 }
 
 fn Body.stops(self) -> List<Stop> {
+  claim @exerts_each(result)
+  claim every motion: Motor { is_unblocked(result, motion) == @permits(motion) }
+  claim every load: Motor { can_hold(result, load) == @withstands(load) }
+
   var stops = List<Stop>()
   for at, support in @supports {
-    stops.append(support.stop_loads().map(load => Stop { support: at, load }))
+    invariant @exerts_each(stops)
+    invariant every motion: Motor {
+      is_unblocked(stops, motion) == every i in 0..at { @supports[i].permits(motion) }
+    }
+
+    added = support.stop_loads().map(load => Stop { support: at, load })
+    prove every motion: Motor { is_unblocked(added, motion) == support.permits(motion) }
+    proof stops_join(stops, added)
+    stops.append(added)
   }
 
   stops
 }
 
 fn Body.sum_by_support(self, parts: [Stop]) -> List<Screw> {
+  proved require @exerts_each(parts)
+  claim @can_exert(values_of(result)) and total(values_of(result)) == total(loads_of(parts))
+
   var sums = List.filled(@supports.size, Screw.zero())
-  for part in parts { sums[part.support] = sums[part.support].add(part.load) }
+  proof linear.total_of_nothing(values_of(sums))
+  prove every support in @supports { support.can_exert(no_motor()) } by { support.exerts_nothing() }
+  for at, part in parts {
+    invariant @can_exert(values_of(sums)) and total(values_of(sums)) == total(loads_of(parts)[..at])
+
+    spec before = values_of(sums)
+    sums[part.support] = sums[part.support].add(part.load)
+    proof @supports[part.support].exerts_sums(before[part.support], part.load.value())
+    proof linear.total_after_adding(before, part.support, part.load.value(), values_of(sums))
+  }
+
   sums
 }
 

@@ -3,9 +3,10 @@ part proofs/freedom
 
 import ./motor { Motor }
 import ./proofs/elimination
+import ./proofs/linear
 import ./proofs/shifts
 import ./proofs/spans { is_in_span, is_reciprocal_to }
-import ./rational { one, zero }
+import ./rational { Rational, one, zero }
 import ./screw {
   Screw, are_complements, are_independent, complement_twice, is_echelon, is_reciprocal,
   reciprocal_basis, singles_out,
@@ -278,9 +279,15 @@ internal fn screw_of_load(load: Wrench) -> Screw {
 }
 
 internal fn motion_of_screw(screw: Screw, at: Vector) -> Twist {
+  claim result.at == at and result.value_at(zeros()) == screw.value()
+
+  proof shifts.shift_any_nowhere(zeros())
   Twist { at: Vector.zero(), spin: screw.direction, velocity: screw.moment }.shifted_to(at)
 }
 
 internal fn load_of_screw(screw: Screw, at: Vector) -> Wrench {
+  claim result.at == at and result.value_at(zeros()) == screw.value()
+
+  proof shifts.shift_any_nowhere(zeros())
   Wrench { at: Vector.zero(), force: screw.direction, moment: screw.moment }.shifted_to(at)
 }

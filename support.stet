@@ -1,7 +1,16 @@
 // What a body can rest on or hang from: joints, and supports that act only one way.
+part proofs/support
+
 import ./freedom { Freedom, load_of_screw, screw_of_load }
 import ./joints { ZeroDirection }
+import ./motor { Motor, no_motor }
+import ./proofs/algebra { raw_zeros, same_scalar, same_vector, scalar }
+import ./proofs/linear
+import ./proofs/shifts
+import ./proofs/signs
+import ./rational { Rational, one, ratio, zero }
 import ./screw { Screw }
+import ./triple { Triple, zeros }
 import ./twist { Twist }
 import ./vector { Vector }
 import ./wrench { Wrench }
@@ -11,17 +20,76 @@ pub type Support { kind: Kind }
 // A one-way support is kept as its reaction at a share of 1, measured at its own point.
 type Kind = joint(Freedom) | one_way(Wrench)
 
+// The next five are for claims, and the numbers of a motion or a load in them are those at the
+// origin.
+pub spec fn Support.is_joint(self) -> Bool { @kind is :joint(_) }
+
+// A one-way support's reaction at this share.
+pub spec fn Support.reaction_at(self, share: Rational) -> Motor { @unit().times(share) }
+
+pub spec fn Support.permits(self, motion: Motor) -> Bool {
+  match @kind {
+    :joint(freedom) => freedom.permits(motion)
+    :one_way(_) => @unit().product(motion).sign() >= 0
+  }
+}
+
+pub spec fn Support.can_exert(self, load: Motor) -> Bool {
+  match @kind {
+    :joint(freedom) => freedom.withstands(load)
+    :one_way(_) => any share: Rational { share.sign() >= 0 and load == @reaction_at(share) }
+  }
+}
+
+// Where the support's reaction to `load` is measured.
+pub spec fn Support.point_for(self, load: Wrench) -> Vector {
+  if @kind is :one_way(unit) { unit.at } else { load.at }
+}
+
+internal spec fn Support.unit(self) -> Motor {
+  if @kind is :one_way(unit) { unit.value_at(zeros()) } else { no_motor() }
+}
+
 // A support whose reaction is any load that `freedom` resists.
-pub fn Support.joint(freedom: Freedom) -> Support { Support { kind: :joint(freedom) } }
+pub fn Support.joint(freedom: Freedom) -> Support {
+  claim result.is_joint() and every load: Wrench { result.point_for(load) == load.at }
+  claim every motion: Motor { result.permits(motion) == freedom.permits(motion) }
+  claim every load: Motor { result.can_exert(load) == freedom.withstands(load) }
+
+  Support { kind: :joint(freedom) }
+}
 
 // A frictionless pin that pushes, or a cable that pulls. Its reaction on the body is a force at
 // `at`, which is `direction` times a share of zero or more.
 pub fn Support.one_way(at: Vector, direction: Vector) -> Support fails ZeroDirection {
+  claim fails == (direction.value() == zeros())
+  claim if succeeds {
+    not result.is_joint() and every load: Wrench { result.point_for(load) == at }
+  }
+
+  claim if succeeds {
+    every share: Rational {
+      result.reaction_at(share).shifted(zeros(), at.value())
+        == Motor { direction: direction.value().times(share), moment: zeros() }
+    }
+  }
+
+  // Its point may not move against its direction.
+  claim if succeeds {
+    every motion: Motor {
+      result.permits(motion)
+        == (direction.value().dot(motion.shifted(zeros(), at.value()).moment).sign() >= 0)
+    }
+  }
+
   joints.check_direction(direction)
+  proof force_at_a_point(at.value(), direction.value())
   Support { kind: :one_way(Wrench.of_force(direction, at)) }
 }
 
 internal fn Support.allows(self, motion: Twist) -> Bool {
+  claim result == @permits(motion.value_at(zeros()))
+
   match @kind {
     :joint(freedom) => freedom.allows(motion)
     :one_way(unit) => unit.power(motion).sign() >= 0
@@ -30,12 +98,22 @@ internal fn Support.allows(self, motion: Twist) -> Bool {
 
 // The support's reactions are the sums of these loads, each taken zero or more times.
 internal fn Support.stop_loads(self) -> List<Screw> {
+  claim every load in result { @can_exert(load.value()) }
+  claim every motion: Motor {
+    @permits(motion) == every load in result { load.value().product(motion).sign() >= 0 }
+  }
+
   match @kind {
     :joint(freedom) => {
       loads = freedom.resisted_loads().map(load => screw_of_load(load))
-      loads + loads.map(load => load.neg())
+      opposites = loads.map(load => load.neg())
+      proof pairs_make_a_joint(freedom, loads, opposites)
+      loads + opposites
     }
-    :one_way(unit) => [screw_of_load(unit)]
+    :one_way(unit) => {
+      proof @exerts_its_unit()
+      [screw_of_load(unit)]
+    }
   }
 }
 
@@ -49,11 +127,15 @@ internal fn Support.closed(self) -> Freedom {
 
 // Returns a one-way support's reaction at a share of 1, or none for a joint.
 internal fn Support.unit_reaction(self) -> Screw? {
+  claim if result is some(unit) { not @is_joint() and unit.value() == @unit() } else { @is_joint() }
+
   if @kind is :one_way(unit) { screw_of_load(unit) } else { none }
 }
 
 // Measures a reaction to `load` at the point where it's reported.
 internal fn Support.measured(self, reaction: Screw, load: Wrench) -> Wrench {
+  claim result.at == @point_for(load) and result.value_at(zeros()) == reaction.value()
+
   match @kind {
     :joint(_) => load_of_screw(reaction, load.at)
     :one_way(unit) => load_of_screw(reaction, unit.at)

@@ -58,3 +58,23 @@ proof fn echelon_is_in_order(rows: [Screw], items: [Motor]) {
   require every i in 0..rows.size { items[i] == rows[i].value() }
   claim are_in_order(items)
 }
+
+internal proof fn Freedom.withstands_sums(self, a: Motor, b: Motor) {
+  require @withstands(a), @withstands(b)
+  claim @withstands(a.plus(b))
+
+  rational.zero_is_trivial(zero())
+  prove every row in @allowed { a.plus(b).product(row.value()) == zero() } by {
+    linear.product_of_sum(a, b, row.value())
+  }
+}
+
+internal proof fn Freedom.withstands_multiples(self, load: Motor, factor: Rational) {
+  require @withstands(load)
+  claim @withstands(load.times(factor))
+
+  rational.zero_is_trivial(factor)
+  prove every row in @allowed { load.times(factor).product(row.value()) == zero() } by {
+    linear.product_of_multiple(load, factor, row.value())
+  }
+}

@@ -1,8 +1,10 @@
 // Sums and multiples of motors, and their products with others.
 import ../motor { Motor, no_motor, total }
-import ../rational { Rational, ratio, zero }
+import ../rational { Rational, one, ratio, zero }
 import ../triple { Triple }
-import ./algebra { RawScalar, raw_zero, raw_zeros, same_scalar, same_vector, scalar, vector }
+import ./algebra {
+  RawScalar, raw_one, raw_zero, raw_zeros, same_scalar, same_vector, scalar, vector,
+}
 import ./elimination
 import ./signs
 
@@ -103,6 +105,56 @@ pub proof fn nothing_is_added(a: Motor) {
   same_vector(raw_zeros().plus(m), m)
   same_vector(d.times(raw_zero()), raw_zeros())
   same_vector(m.times(raw_zero()), raw_zeros())
+}
+
+pub proof fn one_changes_nothing(a: Motor) {
+  claim a.times(one()) == a
+
+  (d, m) = (vector(a.direction), vector(a.moment))
+  same_vector(d.times(raw_one()), d)
+  same_vector(m.times(raw_one()), m)
+}
+
+pub proof fn factors_combine(a: Motor, x: Rational, y: Rational) {
+  claim a.times(x).times(y) == a.times(x.times(y))
+  claim a.times(x).plus(a.times(y)) == a.times(x.plus(y))
+
+  triple_factors_combine(a.direction, x, y)
+  triple_factors_combine(a.moment, x, y)
+}
+
+proof fn triple_factors_combine(a: Triple, x: Rational, y: Rational) {
+  claim a.times(x).times(y) == a.times(x.times(y))
+  claim a.times(x).plus(a.times(y)) == a.times(x.plus(y))
+
+  (v, j, k) = (vector(a), scalar(x), scalar(y))
+  same_vector(v.times(j).times(k), v.times(j.times(k)))
+  same_vector(v.times(j).plus(v.times(k)), v.times(j.plus(k)))
+}
+
+pub proof fn total_of_nothing(parts: [Motor]) {
+  require every part in parts { part == no_motor() }
+  decreases parts.size
+  claim total(parts) == no_motor()
+
+  nothing_is_added(no_motor())
+  if not parts.is_empty() { total_of_nothing(parts[..parts.size - 1]) }
+}
+
+pub proof fn total_after_adding(before: [Motor], at: Int, added: Motor, after: [Motor]) {
+  require 0 <= at < before.size, after.size == before.size, after[at] == before[at].plus(added)
+  require every i in 0..before.size { i == at or after[i] == before[i] }
+  decreases before.size
+  claim total(after) == total(before).plus(added)
+
+  last = before.size - 1
+  if at == last {
+    prove after[..last] == before[..last]
+    sums_regroup(total(before[..last]), before[last], added)
+  } else {
+    total_after_adding(before[..last], at, added, after[..last])
+    sums_regroup(total(before[..last]), added, before[last])
+  }
 }
 
 // If no part has negative power, the total doesn't, and it only has none if no part has any.
