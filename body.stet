@@ -9,7 +9,8 @@ import ./proofs/signs
 import ./rational { Rational, zero }
 import ./screw { Screw }
 import ./search {
-  Stop, are_multiples, can_hold, is_unblocked, loads_of, search, tipping_point, unblocked_motion,
+  Stop, are_multiples, can_hold, is_held_up_to, is_unblocked, loads_of, search, tipping_point,
+  unblocked_motion,
 }
 import ./support { Support }
 import ./triple { zeros }
@@ -73,6 +74,26 @@ pub spec fn Body.is_escape_for(self, load: Wrench, motion: Twist) -> Bool {
     and load.value_at(zeros()).product(motion.value_at(zeros())).sign() > 0
 }
 
+// The other supports hold the load together with this one's reaction at this share.
+pub spec fn Body.admits_share(self, load: Motor, index: Int, share: Rational) -> Bool {
+  require 0 <= index < @supports.size
+
+  share.sign() >= 0 and every motion: Motor {
+    if @others_permit(index, motion) {
+      load.plus(@supports[index].reaction_at(share)).product(motion).sign() <= 0
+    }
+  }
+}
+
+pub spec fn Body.others_permit(self, index: Int, motion: Motor) -> Bool {
+  every i in 0..@supports.size { i == index or @supports[i].permits(motion) }
+}
+
+pub spec fn ShareRange.has(self, share: Rational) -> Bool {
+  @least.value().is_at_most(share)
+    and (@greatest is not some(most) or share.is_at_most(most.value()))
+}
+
 // A load that any reactions cancel has no escape.
 pub proof fn Body.no_load_has_both(self, load: Motor, reactions: [Motor]) {
   require @balances(load, reactions)
@@ -86,6 +107,38 @@ pub proof fn Body.no_load_has_both(self, load: Motor, reactions: [Motor]) {
     linear.product_of_nothing(motion)
     signs.of_sum(total(reactions).product(motion), load.product(motion))
     signs.of_zero()
+  }
+}
+
+// Whatever reactions cancel a load, the share that each one-way support has in them is admitted.
+pub proof fn Body.shares_are_admitted(
+  self,
+  load: Motor,
+  reactions: [Motor],
+  index: Int,
+  share: Rational,
+) {
+  require @balances(load, reactions), 0 <= index < @supports.size
+  require share.sign() >= 0, reactions[index] == @supports[index].reaction_at(share)
+  claim @admits_share(load, index, share)
+
+  others = reactions.with_item_at(index, no_motor())
+  linear.nothing_is_added(reactions[index])
+  linear.total_after_adding(others, index, reactions[index], reactions)
+  linear.sums_regroup(total(others), reactions[index], load)
+  linear.sums_regroup(total(others), load, reactions[index])
+  signs.of_zero()
+  prove every motion: Motor {
+    if @others_permit(index, motion) { load.plus(reactions[index]).product(motion).sign() <= 0 }
+  } by {
+    linear.product_of_nothing(motion)
+    prove every i in 0..others.size { others[i].product(motion).sign() >= 0 } by {
+      if i != index { @supports[i].never_takes_power(reactions[i], motion) }
+    }
+
+    linear.power_of_total(others, motion)
+    linear.product_of_sum(total(others), load.plus(reactions[index]), motion)
+    signs.of_sum(total(others).product(motion), load.plus(reactions[index]).product(motion))
   }
 }
 
@@ -121,12 +174,9 @@ pub fn Body.response(self, load: Wrench) -> Response {
     ) and every i in 0..reactions.size { reactions[i].at == @supports[i].point_for(load) }
   }
 
-  stops = @stops()
-  match search(stops, screw_of_load(load)) {
-    :moves(motion) => :escape(motion_of_screw(motion, load.at))
-    :held(balance) => {
-      proof @exerts_multiples(stops, balance.reactions)
-      reactions = @sum_by_support(balance.reactions)
+  match @solve(load) {
+    :escape(motion) => :escape(motion_of_screw(motion, load.at))
+    :reactions(reactions) => {
       measured = List.filled_by(@supports.size, i => @supports[i].measured(reactions[i], load))
       prove loads_at(measured, zeros()) == values_of(reactions)
       if @has_no_others(reactions) { :determinate(measured) } else { :indeterminate(measured) }
@@ -137,29 +187,78 @@ pub fn Body.response(self, load: Wrench) -> Response {
 // Returns the least and the greatest share of the one-way support at `index`, over all the
 // reactions that hold the load.
 pub fn Body.share_range(self, load: Wrench, index: Int) -> ShareRange fails ShareError {
+  spec numbers = load.value_at(zeros())
+
+  claim if not 0 <= index < @supports.size {
+    fails :no_such_support
+  } else if @supports[index].is_joint() {
+    fails :is_a_joint
+  } else if not @withstands(numbers) {
+    fails :not_held
+  } else {
+    succeeds
+      and result.has(result.least.value())
+      and every share: Rational { result.has(share) == @admits_share(numbers, index, share) }
+  }
+
   support = @supports.get(index) else fail :no_such_support
   unit = support.unit_reaction() else fail :is_a_joint
-  if not @holds(load) { fail :not_held }
+  :reactions(reactions) = @solve(load) else fail :not_held
 
   // To the other supports, this one's reaction is just an extra load.
-  var others = copy self
-  _ = others.supports.remove(index)
-  (stops, standing) = (others.stops(), screw_of_load(load))
-  lowest = tipping_point(stops, standing, unit.neg())?.multiple.neg() else Fraction(0)
-  ShareRange {
-    least: if lowest.sign() > 0 { lowest } else { Fraction(0) },
-    greatest: tipping_point(stops, standing, unit)?.multiple,
+  (stops, standing) = (@without(index).stops(), screw_of_load(load))
+  proof @some_share_is_held(stops, numbers, values_of(reactions), index)
+  (easing, pressing) =
+    (tipping_point(stops, standing, unit.neg()), tipping_point(stops, standing, unit))
+  range = ShareRange {
+    least: if easing is some(end) and end.multiple.sign() < 0 {
+      end.multiple.neg()
+    } else {
+      Fraction(0)
+    },
+    greatest: pressing?.multiple,
   }
+
+  proof shares_are_between(stops, numbers, unit.value(), easing?.multiple.value(), range)
+  range
 }
 
 // Returns how many times `extra` can be added to `standing`. The standing load has to be held by
 // itself, even if the extra would steady it. Motions are measured at its reference point.
 pub fn Body.limit(self, standing: Wrench, extra: Wrench) -> Limit {
+  spec base = standing.value_at(zeros())
+  spec step = extra.value_at(zeros())
+
+  claim (result is :not_held(_)) == not @withstands(base)
+  claim if result is :not_held(motion) { @is_escape_for(standing, motion) }
+
+  // The multiples that are held are just those up to the limit.
+  claim if @withstands(base) {
+    every times: Rational {
+      if times.sign() >= 0 {
+        @withstands(base.plus(step.times(times)))
+          == (result is not :limited(most, _) or times.is_at_most(most.value()))
+      }
+    }
+  }
+
+  claim if result is :limited(most, motion) {
+    most.value().sign() >= 0
+      and motion.at == standing.at
+      and @permits(motion.value_at(zeros()))
+      and base.plus(step.times(most.value())).product(motion.value_at(zeros())) == zero()
+      and step.product(motion.value_at(zeros())).sign() > 0
+  }
+
   (stops, load) = (@stops(), screw_of_load(standing))
   if search(stops, load) is :moves(escape) {
     return :not_held(motion_of_screw(escape, standing.at))
   }
 
+  proof linear.nothing_is_added(step)
+  proof linear.nothing_is_added(base)
+  proof signs.from_zero()
+  prove can_hold(stops, base.plus(step.times(zero())))
   tipping = tipping_point(stops, load, screw_of_load(extra)) else return :unlimited
   :limited(tipping.multiple, motion_of_screw(tipping.motion, standing.at))
 }
@@ -176,6 +275,40 @@ pub fn Body.free_motion(self) -> Twist? {
 
   proof @clamped_is_still()
   motion_of_screw(try unblocked_motion(@stops()), Vector.zero())
+}
+
+// A Screw for each support, or a motion.
+type Solution = reactions(List<Screw>) | escape(Screw)
+
+fn Body.solve(self, load: Wrench) -> Solution {
+  spec numbers = load.value_at(zeros())
+
+  claim match result {
+    :reactions(reactions) => @withstands(numbers) and @balances(numbers, values_of(reactions))
+    :escape(motion) => @permits(motion.value()) and numbers.product(motion.value()).sign() > 0
+  }
+
+  stops = @stops()
+  match search(stops, screw_of_load(load)) {
+    :moves(motion) => :escape(motion)
+    :held(balance) => {
+      proof @exerts_multiples(stops, balance.reactions)
+      :reactions(@sum_by_support(balance.reactions))
+    }
+  }
+}
+
+fn Body.without(self, index: Size) -> Body {
+  proved require index < @supports.size
+  claim every motion: Motor { result.permits(motion) == @others_permit(index, motion) }
+
+  var others = copy self
+  _ = others.supports.remove(index)
+  prove every i in 0..@supports.size {
+    i == index or @supports[i] == others.supports[if i < index { i } else { i - 1 }]
+  }
+
+  others
 }
 
 fn Body.stops(self) -> List<Stop> {

@@ -132,6 +132,14 @@ proof fn triple_factors_combine(a: Triple, x: Rational, y: Rational) {
   same_vector(v.times(j).plus(v.times(k)), v.times(j.plus(k)))
 }
 
+pub proof fn reverses_cancel(a: Motor, factor: Rational) {
+  claim a.negated().times(factor.negated()) == a.times(factor)
+
+  factors_combine(a, ratio(-1, 1), factor.negated())
+  k = scalar(factor)
+  same_scalar(RawScalar { top: -1, bottom: 1 }.times(k.negated()), k)
+}
+
 pub proof fn total_of_nothing(parts: [Motor]) {
   require every part in parts { part == no_motor() }
   decreases parts.size

@@ -62,3 +62,22 @@ pub proof fn order_is_transitive(a: Rational, b: Rational, c: Rational) {
   of_difference(b, c)
   of_difference(a, c)
 }
+
+pub proof fn from_zero() {
+  claim zero().sign() == 0
+  claim every a: Rational {
+    zero().is_at_most(a) == (a.sign() >= 0) and a.is_at_most(zero()) == (a.sign() <= 0)
+  }
+
+  of_zero()
+}
+
+pub proof fn negating_reverses(a: Rational, b: Rational) {
+  claim a.is_at_most(b) == b.negated().is_at_most(a.negated()) and a.negated().negated() == a
+
+  (x, y) = (scalar(a), scalar(b))
+  same_scalar(x.negated().negated(), x)
+  same_scalar(x.minus(y), y.negated().minus(x.negated()))
+  of_difference(a, b)
+  of_difference(b.negated(), a.negated())
+}
