@@ -1,12 +1,13 @@
 // One rigid body on a list of supports: whether it stays put, and what each support bears.
-part proofs/body
+part preload, proofs/body, proofs/preload
 
 import ./fraction { Fraction }
-import ./freedom { Freedom, loads_at, motion_of_screw, screw_of_load }
-import ./motor { Motor, no_motor, total }
+import ./freedom { Freedom, is_shared, loads_at, motion_of_screw, screw_of_load }
+import ./motor { Motor, Motors, no_motor, total }
 import ./proofs/linear
 import ./proofs/signs
-import ./rational { Rational, zero }
+import ./proofs/spans
+import ./rational { Rational, ratio, zero }
 import ./screw { Screw }
 import ./search {
   Stop, are_multiples, can_hold, is_held_up_to, is_unblocked, loads_of, search, tipping_point,
@@ -66,6 +67,12 @@ pub spec fn Body.can_exert(self, reactions: [Motor]) -> Bool {
 // Each reaction is possible for its support, and with the load they add up to nothing.
 pub spec fn Body.balances(self, load: Motor, reactions: [Motor]) -> Bool {
   @can_exert(reactions) and total(reactions).plus(load) == no_motor()
+}
+
+pub spec fn Body.has_only(self, load: Motor, reactions: [Motor]) -> Bool {
+  every other: Motors {
+    if @balances(load, other.items) { other.items == reactions }
+  }
 }
 
 pub spec fn Body.is_escape_for(self, load: Wrench, motion: Twist) -> Bool {
@@ -174,11 +181,22 @@ pub fn Body.response(self, load: Wrench) -> Response {
     ) and every i in 0..reactions.size { reactions[i].at == @supports[i].point_for(load) }
   }
 
-  match @solve(load) {
+  claim if result is :determinate(reactions) { @has_only(numbers, loads_at(reactions, zeros())) }
+  claim if result is :indeterminate(reactions) {
+    not @has_only(numbers, loads_at(reactions, zeros()))
+  }
+
+  match @solve(screw_of_load(load)) {
     :escape(motion) => :escape(motion_of_screw(motion, load.at))
     :reactions(reactions) => {
       measured = List.filled_by(@supports.size, i => @supports[i].measured(reactions[i], load))
       prove loads_at(measured, zeros()) == values_of(reactions)
+      prove every sum: Motor {
+        (sum.plus(numbers) == no_motor()) == (sum == numbers.negated())
+      } by {
+        linear.opposites_cancel(sum, numbers)
+      }
+
       if @has_no_others(reactions) { :determinate(measured) } else { :indeterminate(measured) }
     }
   }
@@ -203,7 +221,7 @@ pub fn Body.share_range(self, load: Wrench, index: Int) -> ShareRange fails Shar
 
   support = @supports.get(index) else fail :no_such_support
   unit = support.unit_reaction() else fail :is_a_joint
-  :reactions(reactions) = @solve(load) else fail :not_held
+  :reactions(reactions) = @solve(screw_of_load(load)) else fail :not_held
 
   // To the other supports, this one's reaction is just an extra load.
   (stops, standing) = (@without(index).stops(), screw_of_load(load))
@@ -280,8 +298,8 @@ pub fn Body.free_motion(self) -> Twist? {
 // A Screw for each support, or a motion.
 type Solution = reactions(List<Screw>) | escape(Screw)
 
-fn Body.solve(self, load: Wrench) -> Solution {
-  spec numbers = load.value_at(zeros())
+fn Body.solve(self, load: Screw) -> Solution {
+  spec numbers = load.value()
 
   claim match result {
     :reactions(reactions) => @withstands(numbers) and @balances(numbers, values_of(reactions))
@@ -289,7 +307,7 @@ fn Body.solve(self, load: Wrench) -> Solution {
   }
 
   stops = @stops()
-  match search(stops, screw_of_load(load)) {
+  match search(stops, load) {
     :moves(motion) => :escape(motion)
     :held(balance) => {
       proof @exerts_multiples(stops, balance.reactions)
@@ -349,39 +367,4 @@ fn Body.sum_by_support(self, parts: [Stop]) -> List<Screw> {
   }
 
   sums
-}
-
-// Returns true if no other reactions have the same sum. Any others would differ from these by
-// changes that cancel out. A one-way support with no reaction is *idle*, and can only take more,
-// while the rest can change either way.
-fn Body.has_no_others(self, reactions: [Screw]) -> Bool {
-  var changeable = copy self, idle = List<Screw>(), left_free = Freedom.resisting([])
-  for at, support in @supports {
-    if support.unit_reaction() is some(unit) and reactions[at].is_zero() {
-      idle.push(unit)
-      continue
-    }
-
-    // A load that this support and the earlier ones both resist could be passed between them.
-    closed = support.closed()
-    if Freedom.in_series([copy left_free, closed]).count() < 6 { return false }
-    left_free = Freedom.in_parallel([left_free, closed])
-    changeable.supports[at] = Support.joint(closed)
-  }
-
-  changeable.can_lift_off_each(idle)
-}
-
-// Returns true if each of these loads has positive power on some allowed motion. Each motion that's
-// found is independent of the earlier ones, so if they're the body's stops, there are at most six.
-fn Body.can_lift_off_each(self, loads: [Screw]) -> Bool {
-  stops = @stops()
-  var motions = List<Screw>()
-  for load in loads {
-    if motions.any(motion => load.product(motion).sign() > 0) { continue }
-    :moves(motion) = search(stops, load) else return false
-    motions.push(motion)
-  }
-
-  true
 }

@@ -1,7 +1,7 @@
 // The motions that a joint or a contact allows, and the loads that it resists.
 part proofs/freedom
 
-import ./motor { Motor }
+import ./motor { Amounts, Motor, no_motor, weighted_sum }
 import ./proofs/elimination
 import ./proofs/linear
 import ./proofs/shifts

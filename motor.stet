@@ -75,6 +75,8 @@ pub spec fn weighted_sum(parts: [Motor], amounts: [Rational]) -> Motor {
   weighted_sum(parts[..last], amounts[..last]).plus(parts[last].times(amounts[last]))
 }
 
+pub spec data Motors { items: List<Motor> }
+
 pub spec fn total(parts: [Motor]) -> Motor {
   decreases parts.size
 

@@ -1,10 +1,11 @@
 // What a body can rest on or hang from: joints, and supports that act only one way.
 part proofs/support
 
-import ./freedom { Freedom, load_of_screw, screw_of_load }
+import ./freedom { Freedom, load_of_screw, loads_at, screw_of_load }
 import ./joints { ZeroDirection }
 import ./motor { Motor, no_motor }
-import ./proofs/algebra { raw_zeros, same_scalar, same_vector, scalar }
+import ./proofs/algebra { RawScalar, raw_zero, raw_zeros, same_scalar, same_vector, scalar }
+import ./proofs/joints as lemmas
 import ./proofs/linear
 import ./proofs/shifts
 import ./proofs/signs
@@ -16,6 +17,7 @@ import ./vector { Vector }
 import ./wrench { Wrench }
 
 pub type Support { kind: Kind }
+  claim if @kind is :one_way(unit) { unit.force.value() != zeros() }
 
 // A one-way support is kept as its reaction at a share of 1, measured at its own point.
 type Kind = joint(Freedom) | one_way(Wrench)
@@ -119,6 +121,9 @@ internal fn Support.stop_loads(self) -> List<Screw> {
 
 // Returns the motions that are left if the support acts both ways.
 internal fn Support.closed(self) -> Freedom {
+  claim every load: Motor { result.withstands(load) == @can_exert_either_way(load) }
+
+  proof if @kind is :one_way(unit) { lemmas.one_part(loads_at([unit], zeros())) }
   match @kind {
     :joint(freedom) => freedom
     :one_way(unit) => Freedom.resisting([unit])

@@ -78,3 +78,113 @@ internal proof fn Freedom.withstands_multiples(self, load: Motor, factor: Ration
     linear.product_of_multiple(load, factor, row.value())
   }
 }
+
+internal proof fn Freedom.count_is_six(self) {
+  claim (@count() < 6) == any load: Motor { @withstands(load) and load != no_motor() }
+
+  prove every other: Motor {
+    no_motor().product(other) == zero() and other.product(no_motor()) == zero()
+  } by {
+    linear.product_of_nothing(other)
+  }
+
+  if not @resisted.is_empty() {
+    prove any probe: Motor { singles_out(probe, @resisted, 0) }
+    prove @withstands(@resisted[0].value()) and @resisted[0].value() != no_motor()
+    return
+  }
+
+  prove every load: Motor {
+    if @withstands(load) { load == no_motor() }
+  } by {
+    prove every other: Motor { load.product(other) == zero() } by { prove @permits(other) }
+    linear.same_products(load, no_motor())
+  }
+}
+
+// The load is the sum of one that each of the two resists.
+internal spec fn is_shared(load: Motor, first: Freedom, second: Freedom) -> Bool {
+  any a: Motor {
+    any b: Motor {
+      first.withstands(a) and second.withstands(b) and load == a.plus(b)
+    }
+  }
+}
+
+internal proof fn Freedom.parallel_loads_are_sums(self, other: Freedom, both: Freedom) {
+  require every motion: Motor {
+    both.permits(motion) == (@permits(motion) and other.permits(motion))
+  }
+
+  claim every load: Motor { both.withstands(load) == is_shared(load, self, other) }
+
+  parts = (@resisted + other.resisted).map(row => row.value())
+  prove every i in 0..@resisted.size { parts[i] == @resisted[i].value() }
+  prove every i in 0..other.resisted.size { parts[@resisted.size + i] == other.resisted[i].value() }
+  prove every motion: Motor { both.permits(motion) == is_reciprocal_to(motion, parts) }
+  prove every part in parts { @withstands(part) or other.withstands(part) }
+  prove every load: Motor {
+    if both.withstands(load) { is_shared(load, self, other) }
+  } by {
+    prove is_in_span(load, parts)
+    spans.span_is_combinations(load, parts)
+    prove every amounts: Amounts {
+      if amounts.items.size == parts.size {
+        is_shared(weighted_sum(parts, amounts.items), self, other)
+      }
+    } by {
+      combinations_are_shared(parts, amounts.items, self, other)
+    }
+  }
+
+  prove every a: Motor {
+    every b: Motor {
+      if @withstands(a) and other.withstands(b) { both.withstands(a.plus(b)) }
+    }
+  } by {
+    prove every row in both.allowed { both.permits(row.value()) }
+    both.withstands_sums(a, b)
+  }
+}
+
+proof fn combinations_are_shared(
+  parts: [Motor],
+  amounts: [Rational],
+  first: Freedom,
+  second: Freedom,
+) {
+  require amounts.size == parts.size,
+    every part in parts { first.withstands(part) or second.withstands(part) }
+  decreases parts.size
+  claim is_shared(weighted_sum(parts, amounts), first, second)
+
+  if parts.is_empty() {
+    prove every other: Motor { no_motor().product(other) == zero() } by {
+      linear.product_of_nothing(other)
+    }
+
+    linear.nothing_is_added(no_motor())
+    prove first.withstands(no_motor()) and second.withstands(no_motor())
+    return
+  }
+
+  last = parts.size - 1
+  added = parts[last].times(amounts[last])
+  combinations_are_shared(parts[..last], amounts[..last], first, second)
+  prove every a: Motor {
+    every b: Motor {
+      if first.withstands(a) and second.withstands(b) {
+        is_shared(a.plus(b).plus(added), first, second)
+      }
+    }
+  } by {
+    linear.sums_regroup(a, b, added)
+    if first.withstands(parts[last]) {
+      first.withstands_multiples(parts[last], amounts[last])
+      first.withstands_sums(a, added)
+    } else {
+      second.withstands_multiples(parts[last], amounts[last])
+      second.withstands_sums(b, added)
+    }
+  }
+}

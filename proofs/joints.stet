@@ -26,7 +26,7 @@ proof fn zeros_add_nothing() {
   }
 }
 
-proof fn one_part(parts: [Motor]) {
+pub proof fn one_part(parts: [Motor]) {
   require parts.size == 1
   claim every motion: Motor {
     motion.is_combination(parts) == any amount: Rational { motion == parts[0].times(amount) }

@@ -6,6 +6,7 @@ import ./algebra {
   RawScalar, raw_one, raw_zero, raw_zeros, same_scalar, same_vector, scalar, vector,
 }
 import ./elimination
+import ./shifts
 import ./signs
 
 pub proof fn products_commute() {
@@ -183,4 +184,91 @@ pub proof fn power_of_total(parts: [Motor], motion: Motor) {
   power_of_total(rest, motion)
   product_of_sum(total(rest), last, motion)
   signs.of_sum(total(rest).product(motion), last.product(motion))
+}
+
+pub proof fn sums_commute(a: Motor, b: Motor) {
+  claim a.plus(b) == b.plus(a)
+
+  sums_regroup(no_motor(), a, b)
+  nothing_is_added(a)
+  nothing_is_added(b)
+}
+
+pub proof fn differences(a: Motor, b: Motor) {
+  claim (a.plus(b.negated()) == no_motor()) == (a == b)
+
+  shifts.reverse_cancels(b)
+  sums_regroup(a, b, b.negated())
+  nothing_is_added(a)
+  nothing_is_added(b)
+}
+
+pub proof fn opposites_cancel(a: Motor, b: Motor) {
+  claim (a.plus(b) == no_motor()) == (a == b.negated()) and a.plus(b) == b.plus(a)
+
+  shifts.reverse_cancels(b)
+  sums_regroup(a, b, b.negated())
+  sums_commute(a, b)
+  nothing_is_added(a)
+  nothing_is_added(b.negated())
+}
+
+pub proof fn step_is_seen(a: Motor, b: Motor, step: Rational) {
+  require step.sign() != 0
+  claim (b.times(step) == no_motor()) == (b == no_motor())
+  claim (a.plus(b.times(step)) == a) == (b == no_motor())
+
+  signs.of_zero()
+  prove every other: Motor {
+    no_motor().product(other) == zero()
+      and (b.times(step).product(other) == zero()) == (b.product(other) == zero())
+  } by {
+    product_of_nothing(other)
+    product_of_multiple(b, step, other)
+    signs.of_product(b.product(other), step)
+  }
+
+  if b == no_motor() { same_products(b.times(step), no_motor()) }
+  if b.times(step) == no_motor() { same_products(b, no_motor()) }
+  shifts.reverse_cancels(a)
+  sums_regroup(a, b.times(step), a.negated())
+  nothing_is_added(a)
+  nothing_is_added(b.times(step))
+}
+
+// Each of the first list, plus a multiple of its partner in the second.
+pub spec fn mixed(first: [Motor], second: [Motor], factor: Rational) -> [Motor] {
+  opaque
+
+  require first.size == second.size
+  claim result.size == first.size
+  claim every i in 0..first.size { result[i] == first[i].plus(second[i].times(factor)) }
+
+  range_list(0, first.size).map(i => first[i].plus(second[i].times(factor)))
+}
+
+pub proof fn total_of_mix(first: [Motor], second: [Motor], factor: Rational) {
+  require first.size == second.size
+  decreases first.size
+  claim total(mixed(first, second, factor)) == total(first).plus(total(second).times(factor))
+
+  if first.is_empty() {
+    same_vector(raw_zeros().plus(raw_zeros().times(scalar(factor))), raw_zeros())
+    return
+  }
+
+  last = first.size - 1
+  total_of_mix(first[..last], second[..last], factor)
+  prove mixed(first, second, factor)[..last] == mixed(first[..last], second[..last], factor)
+  (a, b, c, d) = (total(first[..last]), total(second[..last]), first[last], second[last])
+  mixes_add(a.direction, b.direction, c.direction, d.direction, factor)
+  mixes_add(a.moment, b.moment, c.moment, d.moment, factor)
+}
+
+proof fn mixes_add(a: Triple, b: Triple, c: Triple, d: Triple, factor: Rational) {
+  claim a.plus(b.times(factor)).plus(c.plus(d.times(factor)))
+    == a.plus(c).plus(b.plus(d).times(factor))
+
+  (p, q, r, s, k) = (vector(a), vector(b), vector(c), vector(d), scalar(factor))
+  same_vector(p.plus(q.times(k)).plus(r.plus(s.times(k))), p.plus(r).plus(q.plus(s).times(k)))
 }

@@ -1,6 +1,6 @@
 // The signs and the order of rationals.
 import ../rational { Rational, is_a_ratio, ratio, zero }
-import ./algebra { RawScalar, same_scalar, scalar }
+import ./algebra { RawScalar, raw_one, same_scalar, scalar }
 
 pub proof fn of_ratio(top: Int, bottom: Int) {
   require bottom > 0
@@ -80,4 +80,25 @@ pub proof fn negating_reverses(a: Rational, b: Rational) {
   same_scalar(x.minus(y), y.negated().minus(x.negated()))
   of_difference(a, b)
   of_difference(b.negated(), a.negated())
+}
+
+pub proof fn falls_to_zero(start: Rational, rate: Rational, end: Rational) {
+  require start.sign() > 0, rate.sign() < 0, rate != zero()
+  require end == start.times(rate.inverse()).negated()
+  claim end.sign() > 0
+  claim every step: Rational {
+    if step.is_at_most(end) { start.plus(rate.times(step)).sign() >= 0 }
+  } by {
+    (r, e, t) = (scalar(rate), scalar(end), scalar(step))
+    same_scalar(r.times(e).negated().plus(r.times(t)), r.times(t.minus(e)))
+    of_difference(step, end)
+    of_product(rate, step.minus(end))
+  }
+
+  (a, b, k) = (scalar(start), scalar(rate), scalar(rate.inverse()))
+  same_scalar(b.times(a.times(k).negated()).negated(), a.times(k.times(b)))
+  same_scalar(a.times(raw_one()), a)
+  prove rate.times(end).negated() == start
+  of_product(rate, end)
+  of_negated(rate.times(end))
 }

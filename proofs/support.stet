@@ -128,3 +128,138 @@ internal proof fn Support.never_takes_power(self, load: Motor, motion: Motor) {
     signs.of_product(@unit().product(motion), share)
   }
 }
+
+proof fn Support.is_zero_at(self, share: Rational) {
+  require not @is_joint()
+  claim (@reaction_at(share) == no_motor()) == (share.sign() == 0)
+
+  signs.of_zero()
+  linear.nothing_is_added(@unit())
+  if share.sign() != 0 { linear.step_is_seen(no_motor(), @unit(), share) }
+}
+
+internal proof fn Support.lifted_bears_nothing(self, load: Motor, motion: Motor) {
+  require not @is_joint(), @can_exert(load)
+  require @unit().product(motion).sign() > 0, load.product(motion).sign() == 0
+  claim load == no_motor()
+
+  prove every share: Rational {
+    if load == @reaction_at(share) { load == no_motor() }
+  } by {
+    linear.product_of_multiple(@unit(), share, motion)
+    signs.of_product(@unit().product(motion), share)
+    @is_zero_at(share)
+  }
+}
+
+internal proof fn Support.exerts_more(self, load: Motor) {
+  require not @is_joint(), @can_exert(load)
+  claim @can_exert(load.plus(@unit())) and load.plus(@unit()) != no_motor()
+
+  @exerts_its_unit()
+  @exerts_sums(load, @unit())
+  prove every share: Rational {
+    if share.sign() >= 0 { @reaction_at(share).plus(@unit()) != no_motor() }
+  } by {
+    linear.one_changes_nothing(@unit())
+    linear.factors_combine(@unit(), share, one())
+    signs.of_ratio(1, 1)
+    signs.of_sum(share, one())
+    @is_zero_at(share.plus(one()))
+  }
+}
+
+internal spec fn Support.can_exert_either_way(self, load: Motor) -> Bool {
+  if @is_joint() {
+    @can_exert(load)
+  } else {
+    any share: Rational { load == @reaction_at(share) }
+  }
+}
+
+// The reaction can start to change by this load.
+internal spec fn Support.can_change(self, reaction: Motor, load: Motor) -> Bool {
+  if reaction == no_motor() { @can_exert(load) } else { @can_exert_either_way(load) }
+}
+
+// The reaction can change by any multiple of the load up to `most`.
+internal spec fn Support.has_room(self, reaction: Motor, load: Motor, most: Rational) -> Bool {
+  every step: Rational {
+    if step.sign() > 0 and step.is_at_most(most) { @can_exert(reaction.plus(load.times(step))) }
+  }
+}
+
+internal proof fn Support.changes_to(self, reaction: Motor, other: Motor) {
+  require @can_exert(reaction), @can_exert(other)
+  claim @can_change(reaction, other.plus(reaction.negated()))
+
+  if @kind is :joint(freedom) {
+    freedom.withstands_multiples(reaction, ratio(-1, 1))
+    freedom.withstands_sums(other, reaction.negated())
+    return
+  }
+
+  signs.of_ratio(-1, 1)
+  linear.step_is_seen(other, reaction, ratio(-1, 1))
+  prove every x: Rational {
+    every y: Rational {
+      if other == @reaction_at(x) and reaction == @reaction_at(y) {
+        other.plus(reaction.negated()) == @reaction_at(x.plus(y.times(ratio(-1, 1))))
+      }
+    }
+  } by {
+    @shares_add(x, y, ratio(-1, 1))
+  }
+}
+
+proof fn Support.shares_add(self, share: Rational, change: Rational, step: Rational) {
+  claim @reaction_at(share).plus(@reaction_at(change).times(step))
+    == @reaction_at(share.plus(change.times(step)))
+
+  linear.factors_combine(@unit(), change, step)
+  linear.factors_combine(@unit(), share, change.times(step))
+}
+
+internal proof fn Support.has_some_room(self, reaction: Motor, load: Motor) {
+  spec fits = any most: Rational { most.sign() > 0 and @has_room(reaction, load, most) }
+
+  require @can_exert(reaction), @can_change(reaction, load)
+
+  claim fits
+
+  if @can_exert(load) {
+    signs.of_ratio(1, 1)
+    prove every step: Rational {
+      if step.sign() > 0 { @can_exert(reaction.plus(load.times(step))) }
+    } by {
+      @exerts_multiples(load, step)
+      @exerts_sums(reaction, load.times(step))
+    }
+
+    prove @has_room(reaction, load, one())
+    return
+  }
+
+  // The share is falling, and there's room until it reaches zero.
+  prove every share: Rational {
+    every change: Rational {
+      if share.sign() >= 0 and reaction == @reaction_at(share) and load == @reaction_at(change) {
+        fits
+      }
+    }
+  } by {
+    @is_zero_at(share)
+    signs.of_zero()
+    prove share.sign() > 0 and change.sign() < 0
+    most = share.times(change.inverse()).negated()
+    signs.falls_to_zero(share, change, most)
+    prove every step: Rational {
+      if step.is_at_most(most) { @can_exert(reaction.plus(load.times(step))) }
+    } by {
+      @shares_add(share, change, step)
+      prove share.plus(change.times(step)).sign() >= 0
+    }
+
+    prove @has_room(reaction, load, most)
+  }
+}
