@@ -307,3 +307,51 @@ test "a body has no free motion just when it holds each force and turn, by the m
     expect body_on(props).is_loose()
   }
 }
+
+fn Body.verdict(self, load: Wrench) -> Text {
+  match @response(load) {
+    :determinate(_) => "determinate"
+    :indeterminate(_) => "indeterminate"
+    :escape(_) => "escape"
+  }
+}
+
+fn Body.most(self, standing: Wrench, extra: Wrench) -> Text {
+  match @limit(standing, extra) {
+    :unlimited => "unlimited"
+    :limited(multiple, _) => "{multiple}"
+    :not_held(_) => "not held"
+  }
+}
+
+test "answers don't depend on the supports' order, or on reference points" (
+  seed: u64,
+  p: Arrow,
+  q: Arrow,
+) {
+  Trial { props, load, extra } = samples.trial(seed)
+  (body, reversed, shifted) =
+    (body_on(props), body_on(props.reversed()), load.shifted_to(p.vector()))
+  expect reversed.verdict(shifted) == body.verdict(load)
+  expect reversed.most(shifted, extra.shifted_to(q.vector())) == body.most(load, extra)
+  expect reversed.is_loose() == body.is_loose()
+  for at, prop in props {
+    if prop is :joint(_) or not body.holds(load) { continue }
+    expect reversed.share_range(shifted, props.size - 1 - at) == body.share_range(load, at)
+  }
+}
+
+test "joints alone hold just what they resist in parallel" (seed: u64) {
+  Trial { props, load, .. } = samples.trial(seed)
+  freedoms = props.map(prop => Freedom.resisting(prop.unit_reactions()))
+  expect Body(freedoms.map(joint => Support.joint(joint))).holds(load)
+    == Freedom.in_parallel(freedoms).resists(load)
+}
+
+test "each refusal of a share says what's wrong" {
+  expect ShareError.all.map(error => "{error}") == [
+    "there's no support with that index",
+    "only a one-way support has a share, and that's a joint",
+    "the load isn't held",
+  ]
+}

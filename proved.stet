@@ -3,14 +3,18 @@
 must not panic
 
 import big { Integer }
+import ./freedom { loads_at }
 import ./joints
 import ./motor { Motor }
 import ./numeral
 import ./proofs/joints as lemmas
+import ./proofs/linear
+import ./proofs/orders
 import ./proofs/shifts
-import ./rational { zero }
+import ./proofs/signs
+import ./rational { Rational, zero }
 import ./triple { zeros }
-import ./twists { Fraction, Freedom, Twist, Vector, Wrench }
+import ./twists { Body, Fraction, Freedom, Limit, Support, Twist, Vector, Wrench }
 
 // A fraction that's been printed reads back as itself, however long it is.
 pub proof fn printed_fractions_read_back(fraction: Fraction) {
@@ -107,6 +111,113 @@ pub fn the_axes_are_right_handed() -> Bool {
   xy == z and yz == x and zx == y
 }
 
+// With joints alone, a load is held just when those joints in parallel resist it.
+pub fn joints_hold_what_they_resist(freedoms: [Freedom], load: Wrench) -> Bool {
+  claim result
+
+  (body, together) =
+    (Body(freedoms.map(joint => Support.joint(joint))), Freedom.in_parallel(freedoms))
+  prove every motion: Motor { body.permits(motion) == together.permits(motion) }
+  proof orders.joints_act_both_ways(body, together, load.value_at(zeros()))
+  body.holds(load) == together.resists(load)
+}
+
+// Whatever else holds the body, a pin only ever pushes along its own direction, at its own point.
+pub fn a_pin_never_pulls(
+  at: Vector,
+  direction: Vector,
+  others: [Support],
+  load: Wrench,
+) -> ProofOnly<Bool> {
+  claim result
+
+  pin = Support.one_way(at, direction) catch _ { return proof_only(direction.value() == zeros()) }
+  match Body([copy pin] + others).response(load) {
+    :escape(_) => proof_only(true)
+    :determinate(reactions) | :indeterminate(reactions) => {
+      proof shifts.shift_back(reactions[0].value(), at.value(), zeros())
+      prove pin.can_exert(loads_at(reactions, zeros())[0])
+      proof_only(
+        reactions[0].at == at and reactions[0].moment.value() == zeros() and any share: Rational {
+          share.sign() >= 0 and reactions[0].force.value() == direction.value().times(share)
+        }
+      )
+    }
+  }
+}
+
+// The next three swap two supports, which is enough to reach any order, and measure the loads at
+// other points. That changes no verdict, no range of shares and no limit.
+
+pub fn verdicts_stay(body: Body, i: Size, j: Size, load: Wrench, point: Vector) -> Bool {
+  claim result
+
+  other = swapped(body, i, j) else return true
+  (before, after) = (body.response(load), other.response(load.shifted_to(point)))
+  proof orders.swap_keeps_only(body, other, i, j, load.value_at(zeros()))
+  (before is :escape(_)) == (after is :escape(_))
+    and (before is :determinate(_)) == (after is :determinate(_))
+    and body.holds(load) == other.holds(load.shifted_to(point))
+    and (body.free_motion() is none) == (other.free_motion() is none)
+}
+
+pub fn shares_stay(body: Body, i: Size, j: Size, load: Wrench, point: Vector, index: Size) -> Bool {
+  claim result
+
+  other = swapped(body, i, j) else return true
+  moved = if index == i { j } else if index == j { i } else { index }
+  before = body.share_range(load, index) catch error {
+    _ = other.share_range(load.shifted_to(point), moved) catch again { return again == error }
+    return false
+  }
+
+  after = other.share_range(load.shifted_to(point), moved) catch _ { return false }
+  proof orders.swap_keeps_others(body, other, i, j, index)
+  proof orders.ranges_are_equal(before, after)
+  before == after
+}
+
+pub fn limits_stay(
+  body: Body,
+  i: Size,
+  j: Size,
+  standing: Wrench,
+  extra: Wrench,
+  p: Vector,
+  q: Vector,
+) -> Bool {
+  claim result
+
+  other = swapped(body, i, j) else return true
+  (before, after) =
+    (body.limit(standing, extra), other.limit(standing.shifted_to(p), extra.shifted_to(q)))
+  proof if before is :limited(most, _) { orders.something_is_greater(most.value()) }
+  proof if after is :limited(most, _) { orders.something_is_greater(most.value()) }
+  match (before, after) {
+    (:limited(a, _), :limited(b, _)) => {
+      proof signs.of_difference(a.value(), b.value())
+      a.compare(b) == 0
+    }
+    (:unlimited, :unlimited) | (:not_held(_), :not_held(_)) => true
+    else => false
+  }
+}
+
+fn swapped(body: Body, i: Size, j: Size) -> Body? {
+  claim if result is some(other) {
+    orders.is_swap(body, other, i, j)
+      and (every motion: Motor { other.permits(motion) == body.permits(motion) })
+      and every load: Motor { other.withstands(load) == body.withstands(load) }
+  } else {
+    max(i, j) >= body.supports.size
+  }
+
+  if max(i, j) >= body.supports.size { return none }
+  var other = copy body
+  other.supports.swap(i, j)
+  other
+}
+
 // A public function could turn away some input with a `require`, and its claims would then skip
 // that input. So these make each public call with any arguments at all, under this file's
 // `must not panic`. Add a new public function here too.
@@ -155,4 +266,20 @@ pub fn any_joints_are_taken(at: Vector, axis: Vector, pitch: Fraction) {
   _ = joints.planar(axis) catch _ {}
   _ = joints.smooth_contact(at, axis) catch _ {}
   _ = joints.soft_contact(at, axis) catch _ {}
+}
+
+pub fn any_supports_are_taken(
+  supports: [Support],
+  freedom: Freedom,
+  at: Vector,
+  direction: Vector,
+) {
+  _ = (Body(supports), Support.joint(freedom))
+  _ = Support.one_way(at, direction) catch _ {}
+}
+
+pub fn any_body_is_taken(body: Body, motion: Twist, load: Wrench, extra: Wrench, index: Int) {
+  _ = (body.allows(motion), body.holds(load), body.response(load))
+  _ = (body.limit(load, extra), body.free_motion())
+  _ = body.share_range(load, index) catch error { _ = error.text() }
 }

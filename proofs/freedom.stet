@@ -188,3 +188,13 @@ proof fn combinations_are_shared(
     }
   }
 }
+
+internal proof fn Freedom.permits_multiples(self, motion: Motor, factor: Rational) {
+  require @permits(motion)
+  claim @permits(motion.times(factor))
+
+  rational.zero_is_trivial(factor)
+  prove every row in @resisted { motion.times(factor).product(row.value()) == zero() } by {
+    linear.product_of_multiple(motion, factor, row.value())
+  }
+}
