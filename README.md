@@ -1,5 +1,5 @@
 # twists
-A Stet package for rigid motions (*twists*) and loads (*wrenches*), in exact fractions of any size. It adds them, shifts their reference points, finds their central axes, and works out which motions a set of joints or contacts leaves free and which loads it resists.
+A Stet package for rigid motions (*twists*) and loads (*wrenches*), in exact fractions of any size. It adds them, shifts their reference points, finds their central axes, and works out which motions a set of joints or contacts leaves free and which loads it resists. For a body on pins, cables and joints, it says whether a load is held, and what each support bears.
 
 Add it to your program with `stet add PATH/TO/THIS/FOLDER local/twists`, and then:
 
@@ -40,8 +40,55 @@ Everything is given on one set of right-handed axes, in any consistent units. A 
 - `==` on twists and wrenches compares their reference points too. `is_same_motion` and `is_same_load` don't.
 - `twists/joints` makes the usual Freedoms: `fixed`, `free`, `hinge`, `slider`, `screw`, `cylinder`, `ball`, `planar`, `smooth_contact`, `rough_contact` and `soft_contact`. They fail with `ZeroDirection` if an axis or a normal is zero.
 - In a long sum, write `total.add(load)`. The other way round shifts the whole total each time, which is much slower once its numbers are long.
-- A contact stays closed, so it holds against a pull as well as a push.
+- A contact stays closed, so it holds against a pull as well as a push. For one that can lift off, use a one-way support.
 - A Freedom describes one instant. A linkage that has moved needs a new one, made from its joints' new positions.
+
+## Supports that only push
+A `Body` rests on a list of supports, of two kinds:
+- `Support.joint(freedom)` reacts with any load that the Freedom resists.
+- `Support.one_way(at, direction)` is a pin that pushes or a cable that pulls. It reacts with a force at its point, which is the direction times a *share* of zero or more. The direction isn't scaled to length 1, and a zero one fails with `ZeroDirection`.
+
+**Friction and flexing aren't modelled.** So the least sideways push slides a table across the floor. And where several sets of reactions would do, which one a real structure takes depends on how it flexes, so design for the whole range.
+
+```stet
+import local/twists { Body, Support, Vector, Wrench }
+
+fn main() {
+  feet = [Vector(0, 0, 0), Vector(4, 0, 0), Vector(4, 2, 0), Vector(0, 2, 0)]
+  stand = Body(feet.map(at => Support.one_way(at, Vector(0, 0, 1))))
+  weight = Wrench.of_force(Vector(0, 0, -100), at: Vector(3, 1, 1))
+
+  match stand.response(weight) {
+    :determinate(reactions) => Console.print("only {reactions.map(each => each.force.z)}")
+    :indeterminate(reactions) => Console.print("perhaps {reactions.map(each => each.force.z)}")
+    :escape(motion) => Console.print("it goes with {motion}")
+  }  // perhaps [25, 25, 50, 0]
+
+  shares = stand.share_range(weight, 1)
+  if shares.greatest is some(most) { Console.print("{shares.least} to {most}") }  // 25 to 50
+
+  overhang = Wrench.of_force(Vector(0, 0, -1), at: Vector(7, 1, 1))
+  if stand.limit(weight, overhang) is :limited(multiple, motion) {
+    Console.print("tips at {multiple}, about {motion.spin}")  // tips at 100/3, about (0, 1, 0)
+  }
+
+  Console.print("{stand.free_motion() is none}")  // false, since it isn't clamped
+}
+```
+
+| Question | Call | Answer |
+|-|-|-|
+| Is this motion allowed? | `allows(motion)` | True if every joint allows it, and no one-way support's point moves against its direction |
+| Is this load held? | `holds(load)` | True if some reactions cancel it, even on the very edge of tipping |
+| By what reactions, and are they the only ones? | `response(load)` | `:determinate(reactions)` if they are, `:indeterminate(reactions)` if they're one possibility, or `:escape(motion)` |
+| What shares can one support have? | `share_range(load, index)` | Its `least`, and its `greatest` or none. Fails with `:no_such_support`, `:is_a_joint` or `:not_held` |
+| How much more can it take? | `limit(standing, extra)` | `:limited(multiple, motion)`, `:unlimited`, or `:not_held(escape)` if the standing load alone isn't held |
+| Does it hold every load? | `free_motion()` | None if it does, or else an allowed motion that isn't still |
+
+- There's one reaction for each support, in your order. A one-way support's is measured at its own point, and a joint's at the load's reference point.
+- An *escape* is an allowed motion on which the load has positive power. It's measured at the load's reference point.
+- A limit's motion is the way the body starts to go. The total at the limit has zero power on it, and the extra has positive power.
+- Where several answers are right, the same input always gives the same one.
 
 ## What's proved
 These hold for numbers of any size.
@@ -82,17 +129,28 @@ These hold for numbers of any size.
 | `smooth_contact` | any | square to the normal |
 | `soft_contact` | square to the normal | zero |
 
-**No call panics,** except that `Fraction(1, 0)` does. That a denominator passed to it isn't zero is **checked at run time**, while `div`, `parse` and `of_integers` return none. The search for a common divisor, which is the package's only open-ended loop, is proved to end.
+**Bodies on supports**
+- `allows` is true just when every joint allows the motion and no one-way support's point moves against its direction. `one_way` fails just when the direction is zero.
+- Every load gets either reactions that cancel it exactly, each one possible for its support, or a true escape. No load has both, and `holds` says which it has. Each is measured where it's said to be above.
+- Reactions are `determinate` just when no others hold the load.
+- A share is in its support's range just when the other supports hold the load together with that share's reaction. So every set of reactions keeps within the ranges, and the ends are reached. `share_range` fails just in the three cases above.
+- If the standing load is held, a multiple of the extra from zero up is held with it just when it's within the limit, and the limit's motion is as described. Otherwise the answer is the standing load's escape.
+- `free_motion` is none just when every load is held, and otherwise is allowed and isn't still.
+- Verdicts, ranges of shares and limits don't change if supports are swapped, or if loads are measured at other points.
+- With joints alone, a load is held just when those joints in parallel resist it.
+
+**No call panics,** except that `Fraction(1, 0)` does. That a denominator passed to it isn't zero is **checked at run time**, while `div`, `parse` and `of_integers` return none. The package's only open-ended loops, the searches for a common divisor and for reactions, are proved to end.
 
 ### Where the proofs stop
 - They rely on the claims of Stet's `big` and of `Int.gcd`. They don't use the gcd in `big`, which isn't proved.
 - They say nothing about time, or about running out of memory or stack. Exact numbers can grow very long.
-- The claims are stated in the terms of rational.stet, numeral.stet, triple.stet and motor.stet, so a wrong definition there could hide the same slip in the code. Tests of doors, wheels and textbook linkages guard against that.
+- The claims are stated in the terms of rational.stet, numeral.stet, triple.stet and motor.stet, and of the spec functions in support.stet and body.stet, so a wrong definition there could hide the same slip in the code. Tests of doors, wheels, tables and textbook linkages guard against that.
 
 The claims stand beside the code and in proved.stet, and their lemmas are in proofs/.
 
 ## What's only tested
-- What `to_float` gives, and how vectors, loads, motions and axes print.
+- What `to_float` gives, and how vectors, loads, motions, axes and errors print.
 - That arithmetic on a long fraction and a short one, as in a running total, is quick even at a million digits.
+- That each question about 200 supports with three-decimal coordinates takes under a second. test/two_hundred_supports.stet times seven layouts.
 
-As a check on the claims, Freedoms are also compared with a plain Gaussian elimination in model.tests, and the gcd with the one in `big`.
+As a check on the claims, Freedoms are also compared with a plain Gaussian elimination in model.tests, bodies with a Fourier-Motzkin elimination in statics.tests, and the gcd with the one in `big`.
