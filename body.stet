@@ -113,7 +113,6 @@ pub proof fn Body.no_load_has_both(self, load: Motor, reactions: [Motor]) {
     linear.product_of_sum(total(reactions), load, motion)
     linear.product_of_nothing(motion)
     signs.of_sum(total(reactions).product(motion), load.product(motion))
-    signs.of_zero()
   }
 }
 
@@ -132,9 +131,7 @@ pub proof fn Body.shares_are_admitted(
   others = reactions.with_item_at(index, no_motor())
   linear.nothing_is_added(reactions[index])
   linear.total_after_adding(others, index, reactions[index], reactions)
-  linear.sums_regroup(total(others), reactions[index], load)
   linear.sums_regroup(total(others), load, reactions[index])
-  signs.of_zero()
   prove every motion: Motor {
     if @others_permit(index, motion) { load.plus(reactions[index]).product(motion).sign() <= 0 }
   } by {
@@ -175,10 +172,10 @@ pub fn Body.response(self, load: Wrench) -> Response {
   claim (result is :escape(_)) == not @withstands(numbers)
   claim match result {
     :escape(motion) => @is_escape_for(load, motion)
-    :determinate(reactions) | :indeterminate(reactions) => @balances(
-      numbers,
-      loads_at(reactions, zeros()),
-    ) and every i in 0..reactions.size { reactions[i].at == @supports[i].point_for(load) }
+    :determinate(reactions) | :indeterminate(reactions) => {
+      @balances(numbers, loads_at(reactions, zeros()))
+        and every i in 0..reactions.size { reactions[i].at == @supports[i].point_for(load) }
+    }
   }
 
   claim if result is :determinate(reactions) { @has_only(numbers, loads_at(reactions, zeros())) }
@@ -316,15 +313,13 @@ fn Body.solve(self, load: Screw) -> Solution {
   }
 }
 
+// Returns the body on all its supports but one.
 fn Body.without(self, index: Size) -> Body {
   proved require index < @supports.size
   claim every motion: Motor { result.permits(motion) == @others_permit(index, motion) }
 
   var others = copy self
   _ = others.supports.remove(index)
-  prove every i in 0..@supports.size {
-    i == index or @supports[i] == others.supports[if i < index { i } else { i - 1 }]
-  }
 
   others
 }
@@ -336,14 +331,11 @@ fn Body.stops(self) -> List<Stop> {
 
   var stops = List<Stop>()
   for at, support in @supports {
-    invariant @exerts_each(stops)
     invariant every motion: Motor {
       is_unblocked(stops, motion) == every i in 0..at { @supports[i].permits(motion) }
     }
 
     added = support.stop_loads().map(load => Stop { support: at, load })
-    prove every motion: Motor { is_unblocked(added, motion) == support.permits(motion) }
-    proof stops_join(stops, added)
     stops.append(added)
   }
 

@@ -117,7 +117,6 @@ pub fn joints_hold_what_they_resist(freedoms: [Freedom], load: Wrench) -> Bool {
 
   (body, together) =
     (Body(freedoms.map(joint => Support.joint(joint))), Freedom.in_parallel(freedoms))
-  prove every motion: Motor { body.permits(motion) == together.permits(motion) }
   proof orders.joints_act_both_ways(body, together, load.value_at(zeros()))
   body.holds(load) == together.resists(load)
 }

@@ -151,7 +151,6 @@ internal fn unblocked_motion(stops: [Stop]) -> Screw? {
     sum = sum.add(stop.load)
   }
 
-  proof signs.of_zero()
   proof linear.product_of_nothing(sum.value())
   if search(stops, sum) is :moves(motion) { return motion }
 
@@ -191,7 +190,6 @@ fn search_within(basis: [Screw], stops: [Stop], standing: Screw, extra: Screw) -
   while next_blocker(unmet, motion, is_outermost: basis.size == 6) is some(at) {
     invariant goes_first(basis, met, base, step, motion.value())
     invariant every stop in stops { met.has(stop) or unmet.has(stop) }
-    invariant (every stop in met { stops.has(stop) }) and every stop in unmet { stops.has(stop) }
     decreases unmet.size
 
     stop = unmet.remove(at)
@@ -199,7 +197,8 @@ fn search_within(basis: [Screw], stops: [Stop], standing: Screw, extra: Screw) -
     if along.size >= basis.size { panic("a stop that blocks a motion takes a freedom away") }
 
     spec blocked = motion.value()
-    proof signs.of_zero()
+
+    // `along` spans just the motions that slide along the stop.
     proof screw.narrowing_narrows(basis, stop.load, along)
     match take search_within(along, met, standing, extra) {
       :held(balance) => {
@@ -247,7 +246,6 @@ fn Balance.with_reaction(self, stop: Stop, blocked: Screw) -> Balance {
   proved require @rest.value().product(blocked.value()).sign() >= 0
   claim adds_reaction(self, stop, blocked.value(), result)
 
-  proof signs.of_zero()
   ratio = @rest.product(blocked).div(stop.load.product(blocked)) else panic("it blocks the motion")
   reaction = Stop { support: stop.support, load: stop.load.scale(ratio.neg()) }
   proof share_cancels(@rest.value(), stop.load.value(), blocked.value(), ratio.value())
@@ -268,12 +266,6 @@ fn next_blocker(stops: [Stop], motion: Screw, is_outermost: Bool) -> Size? {
 
   var hardest: Size? = none, lowest = Fraction(0)
   for at, stop in stops {
-    invariant if hardest is some(i) {
-      i < stops.size and stops[i].load.value().product(motion.value()).sign() < 0
-    } else {
-      is_unblocked(stops[..at], motion.value())
-    }
-
     power = stop.load.product(motion)
     if power.sign() >= 0 { continue }
     if not is_outermost { return at }

@@ -16,13 +16,6 @@ spec fn Body.exerts_each(self, stops: [Stop]) -> Bool {
   }
 }
 
-proof fn stops_join(first: [Stop], second: [Stop]) {
-  claim every motion: Motor {
-    is_unblocked(first + second, motion)
-      == (is_unblocked(first, motion) and is_unblocked(second, motion))
-  }
-}
-
 proof fn Body.exerts_multiples(self, stops: [Stop], reactions: [Stop]) {
   require @exerts_each(stops), are_multiples(reactions, stops)
   claim @exerts_each(reactions)
@@ -69,9 +62,7 @@ proof fn Body.clamped_is_still(self) {
     if holds_all and @permits(motion) { motion == no_motor() }
   } by {
     prove every load: Motor { motion.product(load) == no_motor().product(load) } by {
-      prove @withstands(load) and @withstands(load.negated())
       linear.product_of_reverse(load, motion)
-      linear.products_commute()
     }
 
     linear.same_products(motion, no_motor())
@@ -130,19 +121,12 @@ proof fn shares_are_between(
     prove every share: Rational {
       range.has(share) == (share.sign() >= 0 and can_hold(stops, load.plus(unit.times(share))))
     } by {
-      signs.of_difference(start, start)
       signs.of_difference(start, share)
       least_is_eased(stops, load, unit, eased, least, start, start)
       least_is_eased(stops, load, unit, eased, least, start, share)
       signs.from_zero()
-      signs.order_is_transitive(least, start, share)
       signs.order_is_transitive(zero(), start, share)
-      if range.greatest is some(most) { signs.order_is_transitive(share, start, most.value()) }
     }
-
-    prove range.has(start)
-    signs.of_difference(least, least)
-    if range.greatest is some(most) { signs.order_is_transitive(least, start, most.value()) }
   }
 }
 
@@ -163,7 +147,6 @@ proof fn least_is_eased(
   }
 
   linear.reverses_cancel(unit, start)
-  linear.reverses_cancel(unit, share)
   signs.negating_reverses(share, start)
   signs.from_zero()
   if eased is some(end) {

@@ -97,7 +97,6 @@ internal proof fn Freedom.count_is_six(self) {
   prove every load: Motor {
     if @withstands(load) { load == no_motor() }
   } by {
-    prove every other: Motor { load.product(other) == zero() } by { prove @permits(other) }
     linear.same_products(load, no_motor())
   }
 }
@@ -119,14 +118,11 @@ internal proof fn Freedom.parallel_loads_are_sums(self, other: Freedom, both: Fr
   claim every load: Motor { both.withstands(load) == is_shared(load, self, other) }
 
   parts = (@resisted + other.resisted).map(row => row.value())
-  prove every i in 0..@resisted.size { parts[i] == @resisted[i].value() }
-  prove every i in 0..other.resisted.size { parts[@resisted.size + i] == other.resisted[i].value() }
   prove every motion: Motor { both.permits(motion) == is_reciprocal_to(motion, parts) }
   prove every part in parts { @withstands(part) or other.withstands(part) }
   prove every load: Motor {
     if both.withstands(load) { is_shared(load, self, other) }
   } by {
-    prove is_in_span(load, parts)
     spans.span_is_combinations(load, parts)
     prove every amounts: Amounts {
       if amounts.items.size == parts.size {
@@ -164,7 +160,6 @@ proof fn combinations_are_shared(
     }
 
     linear.nothing_is_added(no_motor())
-    prove first.withstands(no_motor()) and second.withstands(no_motor())
     return
   }
 
@@ -179,6 +174,8 @@ proof fn combinations_are_shared(
     }
   } by {
     linear.sums_regroup(a, b, added)
+
+    // The last part goes to whichever of the two resists it.
     if first.withstands(parts[last]) {
       first.withstands_multiples(parts[last], amounts[last])
       first.withstands_sums(a, added)

@@ -12,8 +12,6 @@ import ./signs
 pub proof fn products_commute() {
   claim every a: Motor {
     every b: Motor { a.product(b) == b.product(a) }
-  } by {
-    elimination.product_commutes(a, b)
   }
 }
 
@@ -56,8 +54,6 @@ pub proof fn product_of_reverse(a: Motor, other: Motor) {
   claim a.negated().product(other).sign() == -a.product(other).sign()
 
   product_of_multiple(a, ratio(-1, 1), other)
-  p = scalar(a.product(other))
-  same_scalar(p.times(RawScalar { top: -1, bottom: 1 }), p.negated())
   signs.of_negated(a.product(other))
 }
 
@@ -74,11 +70,8 @@ pub proof fn same_products(a: Motor, b: Motor) {
 
   prove every at in 0..6 { a.number(at) == b.number(at) } by {
     elimination.picker_picks(at, a)
-    elimination.picker_picks(at, b)
     products_commute()
   }
-
-  elimination.same_numbers(a, b)
 }
 
 pub proof fn sums_regroup(a: Motor, b: Motor, c: Motor) {
@@ -102,19 +95,11 @@ pub proof fn nothing_is_added(a: Motor) {
   (d, m) = (vector(a.direction), vector(a.moment))
   same_vector(d.plus(raw_zeros()), d)
   same_vector(m.plus(raw_zeros()), m)
-  same_vector(raw_zeros().plus(d), d)
-  same_vector(raw_zeros().plus(m), m)
   same_vector(d.times(raw_zero()), raw_zeros())
   same_vector(m.times(raw_zero()), raw_zeros())
 }
 
-pub proof fn one_changes_nothing(a: Motor) {
-  claim a.times(one()) == a
-
-  (d, m) = (vector(a.direction), vector(a.moment))
-  same_vector(d.times(raw_one()), d)
-  same_vector(m.times(raw_one()), m)
-}
+pub proof fn one_changes_nothing(a: Motor) { claim a.times(one()) == a }
 
 pub proof fn factors_combine(a: Motor, x: Rational, y: Rational) {
   claim a.times(x).times(y) == a.times(x.times(y))
@@ -146,7 +131,6 @@ pub proof fn total_of_nothing(parts: [Motor]) {
   decreases parts.size
   claim total(parts) == no_motor()
 
-  nothing_is_added(no_motor())
   if not parts.is_empty() { total_of_nothing(parts[..parts.size - 1]) }
 }
 
@@ -158,7 +142,6 @@ pub proof fn total_after_adding(before: [Motor], at: Int, added: Motor, after: [
 
   last = before.size - 1
   if at == last {
-    prove after[..last] == before[..last]
     sums_regroup(total(before[..last]), before[last], added)
   } else {
     total_after_adding(before[..last], at, added, after[..last])
@@ -176,7 +159,6 @@ pub proof fn power_of_total(parts: [Motor], motion: Motor) {
 
   if parts.is_empty() {
     product_of_nothing(motion)
-    signs.of_zero()
     return
   }
 
@@ -186,13 +168,7 @@ pub proof fn power_of_total(parts: [Motor], motion: Motor) {
   signs.of_sum(total(rest).product(motion), last.product(motion))
 }
 
-pub proof fn sums_commute(a: Motor, b: Motor) {
-  claim a.plus(b) == b.plus(a)
-
-  sums_regroup(no_motor(), a, b)
-  nothing_is_added(a)
-  nothing_is_added(b)
-}
+pub proof fn sums_commute(a: Motor, b: Motor) { claim a.plus(b) == b.plus(a) }
 
 pub proof fn differences(a: Motor, b: Motor) {
   claim (a.plus(b.negated()) == no_motor()) == (a == b)
@@ -228,8 +204,6 @@ pub proof fn step_is_seen(a: Motor, b: Motor, step: Rational) {
     signs.of_product(b.product(other), step)
   }
 
-  if b == no_motor() { same_products(b.times(step), no_motor()) }
-  if b.times(step) == no_motor() { same_products(b, no_motor()) }
   shifts.reverse_cancels(a)
   sums_regroup(a, b.times(step), a.negated())
   nothing_is_added(a)

@@ -27,8 +27,6 @@ pub proof fn product_of_blend(a: Motor, b: Motor, x: Motor, y: Motor) {
   linear.product_of_multiple(x, b.product(y), a)
   linear.product_of_multiple(y, b.product(x), a)
   linear.products_commute()
-  (p, q) = (scalar(a.product(y)), scalar(b.product(x)))
-  same_scalar(p.times(q), q.times(p))
 }
 
 spec fn sign_of_term(a: Rational, b: Rational) -> Int {
@@ -44,7 +42,6 @@ pub proof fn sign(a: Motor, b: Motor, x: Motor, y: Motor) {
 
   (left, right) = (a.product(x).times(b.product(y)), a.product(y).times(b.product(x)))
   signs.of_product(a.product(x), b.product(y))
-  signs.of_product(a.product(y), b.product(x))
   signs.of_negated(right)
   signs.of_sum(left, right.negated())
 }

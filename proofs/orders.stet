@@ -18,7 +18,6 @@ pub proof fn joints_act_both_ways(body: Body, freedom: Freedom, load: Motor) {
     if body.withstands(load) and freedom.permits(motion) { load.product(motion) == zero() }
   } by {
     freedom.permits_multiples(motion, ratio(-1, 1))
-    prove body.permits(motion) and body.permits(motion.negated())
     linear.product_of_reverse(motion, load)
     linear.products_commute()
   }
@@ -71,10 +70,7 @@ proof fn swap_keeps_balance(
   claim other.balances(load, swapped(reactions, i, j).items)
 
   after = swapped(reactions, i, j).items
-  if i == j {
-    prove after == reactions
-    return
-  }
+  if i == j { return }
 
   // Both lists are what's left without the two, with those added back.
   (a, b) = (reactions[i], reactions[j])
@@ -97,7 +93,6 @@ pub proof fn swap_keeps_only(body: Body, other: Body, i: Int, j: Int, load: Moto
       }
     }
   } by {
-    prove is_swap(other, body, i, j)
     only_one_is_left(body, other, i, j, load, first.items, second.items)
     only_one_is_left(other, body, i, j, load, second.items, first.items)
   }
@@ -121,11 +116,6 @@ proof fn only_one_is_left(
     if other.balances(load, third.items) { third.items == second }
   } by {
     swap_keeps_balance(other, body, i, j, load, third.items)
-    prove swapped(third.items, i, j).items == first and swapped(second, i, j).items == first
-    prove every at in 0..second.size { third.items[at] == second[at] } by {
-      prove swapped(third.items, i, j).items[moved(at, i, j)]
-        == swapped(second, i, j).items[moved(at, i, j)]
-    }
   }
 }
 
@@ -135,12 +125,7 @@ pub proof fn something_is_greater(number: Rational) {
   claim number.is_at_most(number) and number.is_at_most(greater) and not greater.is_at_most(number)
   claim if number.sign() >= 0 { greater.sign() >= 0 }
 
-  n = scalar(number)
-  same_scalar(n.plus(raw_one()).minus(n), raw_one())
-  signs.of_ratio(1, 1)
-  signs.of_sum(number, one())
   signs.of_difference(greater, number)
-  signs.of_difference(number, number)
 }
 
 pub proof fn ranges_are_equal(a: ShareRange, b: ShareRange) {
@@ -148,8 +133,6 @@ pub proof fn ranges_are_equal(a: ShareRange, b: ShareRange) {
     b.has(b.least.value()),
     every share: Rational { a.has(share) == b.has(share) }
   claim a == b
-
-  prove b.has(a.least.value()) and a.has(b.least.value())
 
   signs.of_difference(a.least.value(), b.least.value())
   a.least.equals_by_value(b.least)
@@ -171,6 +154,5 @@ proof fn greatest_is_shared(a: ShareRange, b: ShareRange) {
     greater = most.value().plus(one())
     something_is_greater(most.value())
     signs.order_is_transitive(a.least.value(), most.value(), greater)
-    prove b.has(most.value()) and not b.has(greater)
   }
 }

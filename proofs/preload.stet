@@ -119,8 +119,6 @@ proof fn Body.next_joint_is_added(self, at: Int, before: Freedom, joint: Freedom
     if @first_joints_exert(at + 1, loads.items) { is_shared(total(loads.items), before, joint) }
   } by {
     @drop_joint(at, loads.items)
-    prove before.withstands(total(loads.items.with_item_at(at, no_motor())))
-      and joint.withstands(loads.items[at])
   }
 
   prove every earlier: Motors {
@@ -155,17 +153,13 @@ proof fn Body.next_joint_is_independent(self, at: Int, before: Freedom, both: Fr
     }
   } by {
     before.withstands_multiples(load, ratio(-1, 1))
-    prove @first_joints_reach(at, load.negated())
     prove every earlier: Motors {
       if @first_joints_exert(at, earlier.items) and total(earlier.items) == load.negated() {
         not @first_joints_are_independent(@supports.size) and not @has_no_preload()
       }
     } by {
-      loads = Motors { items: earlier.items.with_item_at(at, load) }
       @add_joint(at, earlier.items, load)
       linear.opposites_cancel(load.negated(), load)
-      prove @first_joints_exert(@supports.size, loads.items) and @cancels_out(loads.items)
-      prove loads.items[at] == load and not are_nothing(loads.items)
     }
   }
 
@@ -177,12 +171,7 @@ proof fn Body.next_joint_is_independent(self, at: Int, before: Freedom, both: Fr
   } by {
     (earlier, load) = (Motors { items: loads.items.with_item_at(at, no_motor()) }, loads.items[at])
     @drop_joint(at, loads.items)
-    linear.opposites_cancel(load, total(earlier.items))
     before.withstands_multiples(total(earlier.items), ratio(-1, 1))
-    prove both.withstands(load)
-    linear.nothing_is_added(total(earlier.items))
-    prove are_nothing(earlier.items)
-    prove earlier.items == loads.items
   }
 }
 
@@ -199,7 +188,6 @@ proof fn Body.lifting_unloads(self, at: Int) {
     } by {
       @reactions_never_take_power(loads.items, motion)
       linear.product_of_nothing(motion)
-      signs.of_zero()
       @supports[at].lifted_bears_nothing(loads.items[at], motion)
     }
   }
@@ -214,8 +202,6 @@ proof fn Body.held_unit_is_a_preload(self, at: Int, reactions: [Motor]) {
   loads = Motors { items: reactions.with_item_at(at, reactions[at].plus(unit)) }
   @supports[at].exerts_more(reactions[at])
   linear.total_after_adding(reactions, at, unit, loads.items)
-  prove @cancels_out(loads.items)
-  prove loads.items[at] != no_motor() and not are_nothing(loads.items)
 }
 
 spec fn Body.has_changes(self, reactions: [Motor], changes: Body) -> Bool {
@@ -263,9 +249,7 @@ proof fn Body.difference_is_a_preload(self, reactions: [Motor], changes: Body, o
     @supports[i].changes_to(reactions[i], other[i])
   }
 
-  prove changes.cancels_out(difference.items)
   prove every i in 0..other.size { other[i] == reactions[i] } by {
-    prove difference.items[i] == no_motor()
     linear.differences(other[i], reactions[i])
   }
 }
@@ -290,8 +274,6 @@ proof fn Body.preload_gives_others(self, reactions: [Motor], changes: Body, load
     } by {
       linear.step_is_seen(reactions[i], loads[i], step)
     }
-
-    prove total(other.items) == total(reactions) and other.items != reactions
   }
 }
 
@@ -318,7 +300,6 @@ proof fn Body.some_step_fits(self, reactions: [Motor], loads: [Motor], count: In
 
   if count == 0 {
     signs.of_ratio(1, 1)
-    prove @first_have_room(reactions, loads, 0, ratio(1, 1))
     return
   }
 
@@ -335,14 +316,10 @@ proof fn Body.some_step_fits(self, reactions: [Motor], loads: [Motor], count: In
     }
   } by {
     smaller = if a.is_at_most(b) { a } else { b }
-    signs.of_difference(a, b)
     prove every step: Rational {
       if step.is_at_most(smaller) { step.is_at_most(a) and step.is_at_most(b) }
     } by {
       signs.order_is_transitive(step, a, b)
-      signs.order_is_transitive(step, b, a)
     }
-
-    prove @first_have_room(reactions, loads, count, smaller)
   }
 }

@@ -191,8 +191,6 @@ internal proof fn units_span_each(rows: [Screw]) {
     prove every other: Motor { motor.product(other) == other.product(motor) } by {
       elimination.product_commutes(motor, other)
     }
-
-    prove is_reciprocal(motor, [])
   }
 
   units_span_all(rows)

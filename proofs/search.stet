@@ -60,7 +60,6 @@ proof fn first_motion(
       and extra.product(motion).sign() > 0)
   claim goes_first(basis, [], standing, extra, motion)
 
-  signs.of_zero()
   if spans(narrow, motion) { return }
   prove every other: Motor {
     if spans(basis, other) { minor(extra, standing, other, motion).sign() >= 0 }
@@ -90,7 +89,6 @@ proof fn next_motion(
 
   claim goes_first(basis, [stop] + met, standing, extra, next)
 
-  signs.of_zero()
   prove is_open(basis, met, next) and is_open(basis, [stop] + met, next)
   if extra.product(next).sign() == 0 { return }
 
@@ -104,20 +102,19 @@ proof fn next_motion(
 
   minors.swapped(extra, standing, blocked, next)
   minors.sign(extra, standing, blocked, next)
+
+  // The blocked motion went no later, so one that goes sooner would have a blend that does too.
   prove margin.product(blocked).sign() <= 0
 
   prove every other: Motor {
     if is_open(basis, [stop] + met, other) { minor(extra, standing, other, next).sign() >= 0 }
   } by {
-    prove is_unblocked(met, other) and wall.product(other).sign() >= 0
     between = blend(wall, blocked, other)
     blend_is_narrowed(basis, wall, narrow, blocked, other)
     blend_is_unblocked(met, wall, blocked, other)
     prove is_open(narrow, met, between)
-    prove margin.product(between).sign() >= 0
     minors.product_of_blend(margin, wall, blocked, other)
     minors.sign(margin, wall, blocked, other)
-    prove margin.product(other).sign() >= 0
   }
 }
 
@@ -213,7 +210,6 @@ proof fn next_balance(
 
   (rest, added) = (after.rest.value(), after.reactions[before.reactions.size].load.value())
   prove loads_of(after.reactions) == loads_of(before.reactions) + [added]
-  prove total(loads_of(after.reactions)) == total(loads_of(before.reactions)).plus(added)
   linear.sums_regroup(total(loads_of(before.reactions)), load, added)
   prove every i in 0..after.reactions.size {
     any source in stops { is_multiple(after.reactions[i], source) }
@@ -367,7 +363,6 @@ proof fn limit_is_greatest(
       }
     }
   } by {
-    signs.of_difference(multiple, limit)
     if multiple.is_at_most(limit) {
       prove every motion: Motor {
         if is_unblocked(stops, motion) {
@@ -391,7 +386,6 @@ proof fn balance_holds(units: [Screw], stops: [Stop], load: Motor, balance: Bala
   prove every motion: Motor {
     balance.rest.value().product(motion) == no_motor().product(motion)
   } by {
-    prove spans(units, motion)
     linear.product_of_nothing(motion)
   }
 
@@ -400,7 +394,6 @@ proof fn balance_holds(units: [Screw], stops: [Stop], load: Motor, balance: Bala
     if is_unblocked(stops, motion) { load.product(motion).sign() <= 0 }
   } by {
     reactions_add_power(balance.reactions, stops, load, motion)
-    linear.product_of_nothing(motion)
   }
 }
 
@@ -417,7 +410,6 @@ proof fn only_slides_are_left(stops: [Stop], loads: [Screw], slides: [Screw]) {
   }
 
   signs.of_zero()
-  linear.products_commute()
   prove every other: Motor { no_motor().product(other) == zero() } by {
     linear.product_of_nothing(other)
   }
@@ -427,7 +419,6 @@ proof fn only_slides_are_left(stops: [Stop], loads: [Screw], slides: [Screw]) {
       if screw.singles_out(probe, slides, 0) { slides[0].value() != no_motor() }
     }
 
-    prove any probe: Motor { screw.singles_out(probe, slides, 0) }
     return
   }
 
@@ -436,9 +427,6 @@ proof fn only_slides_are_left(stops: [Stop], loads: [Screw], slides: [Screw]) {
   } by {
     linear.power_of_total(loads_of(stops), motion)
     prove is_reciprocal(motion, loads)
-    prove every other: Motor { motion.product(other) == zero() } by {
-      prove is_reciprocal(other, slides)
-    }
 
     linear.same_products(motion, no_motor())
   }

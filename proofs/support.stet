@@ -17,7 +17,6 @@ proof fn force_at_a_point(at: Triple, direction: Triple) {
     force.shifted(at, zeros()).product(motion) == direction.dot(motion.shifted(zeros(), at).moment)
   } by {
     shifts.shift_product(force.shifted(at, zeros()), motion, zeros(), at)
-    shifts.shift_back(force, at, zeros())
     power = scalar(direction.dot(motion.shifted(zeros(), at).moment))
     same_scalar(power.plus(raw_zeros().dot(algebra.vector(motion.direction))), power)
   }
@@ -27,9 +26,7 @@ proof fn Support.exerts_its_unit(self) {
   require not @is_joint()
   claim @can_exert(@unit())
 
-  signs.of_ratio(1, 1)
   linear.one_changes_nothing(@unit())
-  prove @reaction_at(one()) == @unit()
 }
 
 proof fn pairs_make_a_joint(freedom: Freedom, loads: [Screw], opposites: [Screw]) {
@@ -65,9 +62,7 @@ proof fn pairs_make_a_joint(freedom: Freedom, loads: [Screw], opposites: [Screw]
 internal proof fn Support.exerts_nothing(self) {
   claim @can_exert(no_motor())
 
-  signs.of_zero()
   linear.nothing_is_added(@unit())
-  prove @reaction_at(zero()) == no_motor()
   prove every other: Motor { no_motor().product(other) == zero() } by {
     linear.product_of_nothing(other)
   }
@@ -87,7 +82,6 @@ internal proof fn Support.exerts_multiples(self, load: Motor, factor: Rational) 
   } by {
     linear.factors_combine(@unit(), share, factor)
     signs.of_product(share, factor)
-    prove load.times(factor) == @reaction_at(share.times(factor))
   }
 }
 
@@ -109,7 +103,6 @@ internal proof fn Support.exerts_sums(self, a: Motor, b: Motor) {
   } by {
     linear.factors_combine(@unit(), x, y)
     signs.of_sum(x, y)
-    prove a.plus(b) == @reaction_at(x.plus(y))
   }
 }
 
@@ -134,7 +127,6 @@ proof fn Support.is_zero_at(self, share: Rational) {
   claim (@reaction_at(share) == no_motor()) == (share.sign() == 0)
 
   signs.of_zero()
-  linear.nothing_is_added(@unit())
   if share.sign() != 0 { linear.step_is_seen(no_motor(), @unit(), share) }
 }
 
@@ -163,7 +155,6 @@ internal proof fn Support.exerts_more(self, load: Motor) {
   } by {
     linear.one_changes_nothing(@unit())
     linear.factors_combine(@unit(), share, one())
-    signs.of_ratio(1, 1)
     signs.of_sum(share, one())
     @is_zero_at(share.plus(one()))
   }
@@ -199,7 +190,6 @@ internal proof fn Support.changes_to(self, reaction: Motor, other: Motor) {
     return
   }
 
-  signs.of_ratio(-1, 1)
   linear.step_is_seen(other, reaction, ratio(-1, 1))
   prove every x: Rational {
     every y: Rational {
@@ -236,7 +226,6 @@ internal proof fn Support.has_some_room(self, reaction: Motor, load: Motor) {
       @exerts_sums(reaction, load.times(step))
     }
 
-    prove @has_room(reaction, load, one())
     return
   }
 
@@ -249,17 +238,12 @@ internal proof fn Support.has_some_room(self, reaction: Motor, load: Motor) {
     }
   } by {
     @is_zero_at(share)
-    signs.of_zero()
-    prove share.sign() > 0 and change.sign() < 0
     most = share.times(change.inverse()).negated()
     signs.falls_to_zero(share, change, most)
     prove every step: Rational {
       if step.is_at_most(most) { @can_exert(reaction.plus(load.times(step))) }
     } by {
       @shares_add(share, change, step)
-      prove share.plus(change.times(step)).sign() >= 0
     }
-
-    prove @has_room(reaction, load, most)
   }
 }
