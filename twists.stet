@@ -10,6 +10,7 @@ import ./body
 import ./fraction
 import ./freedom
 import ./motor
+import ./placement
 import ./rational
 import ./support
 import ./triple
@@ -31,6 +32,9 @@ pub type Response = body.Response
 pub type ShareRange = body.ShareRange
 pub type ShareError = body.ShareError
 pub type Limit = body.Limit
+pub type Placement = placement.Placement
+pub type PlacementError = placement.PlacementError
+pub type AxisName = placement.AxisName
 
 // The claims are stated in these types, which only proofs can use.
 pub type Rational = rational.Rational

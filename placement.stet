@@ -1,0 +1,46 @@
+// Where a part sits in its assembly: turned and moved, but never stretched or mirrored.
+import ./fraction { Fraction }
+import ./vector { Vector }
+
+// The part's origin and axes, as they're given on the assembly's axes.
+pub type Placement { origin: Vector, x_axis: Vector, y_axis: Vector, z_axis: Vector }
+
+pub type AxisName = x | y | z
+
+pub type PlacementError = not_of_length_one(AxisName) | not_square(AxisName, AxisName) | left_handed
+
+pub PlacementError is Shown {
+  fn text(self) -> Text {
+    match self {
+      :not_of_length_one(axis) => "the {axis.name} axis isn't exactly of length 1"
+      :not_square(a, b) => "the {a.name} and {b.name} axes aren't square to each other"
+      :left_handed => "the axes are left-handed, so they would mirror the part"
+    }
+  }
+}
+
+// The axes have to be exactly of length 1, square to each other and right-handed.
+pub fn Placement.new(origin: Vector, x_axis: Vector, y_axis: Vector, z_axis: Vector) -> Placement
+    fails PlacementError {
+  if not has_length_one(x_axis) { fail :not_of_length_one(:x) }
+  if not has_length_one(y_axis) { fail :not_of_length_one(:y) }
+  if not has_length_one(z_axis) { fail :not_of_length_one(:z) }
+  if not x_axis.dot(y_axis).is_zero() { fail :not_square(:x, :y) }
+  if not x_axis.dot(z_axis).is_zero() { fail :not_square(:x, :z) }
+  if not y_axis.dot(z_axis).is_zero() { fail :not_square(:y, :z) }
+
+  // A mirror reverses cross products. So one load, measured at two points, would be placed as two
+  // different loads.
+  if x_axis.cross(y_axis) != z_axis { fail :left_handed }
+
+  Placement { origin, x_axis, y_axis, z_axis }
+}
+
+// Returns where a point of the part is in the assembly.
+pub fn Placement.place_point(self, point: Vector) -> Vector { @origin.add(@turn(point)) }
+
+fn Placement.turn(self, vector: Vector) -> Vector {
+  @x_axis.scale(vector.x).add(@y_axis.scale(vector.y)).add(@z_axis.scale(vector.z))
+}
+
+fn has_length_one(axis: Vector) -> Bool { axis.dot(axis).compare(Fraction(1)) == 0 }

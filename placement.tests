@@ -1,0 +1,95 @@
+import ./samples { Arrow }
+
+fn over(denominator: Int, x: Int, y: Int, z: Int) -> Vector {
+  Vector(x, y, z).scale(Fraction(1, denominator))
+}
+
+fn axes() -> [Vector; 3] { [Vector(1, 0, 0), Vector(0, 1, 0), Vector(0, 0, 1)] }
+fn in_place() -> Placement { Placement(Vector.zero(), axes()[0], axes()[1], axes()[2]) }
+
+// The ticket's placements P, Q and R.
+fn quarter_turn() -> Placement {
+  Placement(Vector(10, 0, 0), Vector(0, 1, 0), Vector(-1, 0, 0), Vector(0, 0, 1))
+}
+
+fn slanted() -> Placement {
+  Placement(Vector(1, 2, 3), over(5, 3, 4, 0), over(5, -4, 3, 0), Vector(0, 0, 1))
+}
+
+fn tilted() -> Placement {
+  Placement(Vector(0, 0, 1), over(3, 2, 2, -1), over(3, -1, 2, 2), over(3, 2, -1, 2))
+}
+
+// Every exact rotation comes from a quaternion of whole numbers, by the formula of Euler and
+// Rodrigues.
+type Coefficient = Int where -4 <= it <= 4
+data Pose { origin: Arrow, a: Coefficient, b: Coefficient, c: Coefficient, d: Coefficient }
+
+fn Pose.axes(self) -> [Vector; 3] {
+  (a, b, c, d) = (@a, @b, @c, @d)
+  norm = a * a + b * b + c * c + d * d
+  if norm == 0 { return axes() }
+  [
+    over(norm, a * a + b * b - c * c - d * d, 2 * (b * c + a * d), 2 * (b * d - a * c)),
+    over(norm, 2 * (b * c - a * d), a * a - b * b + c * c - d * d, 2 * (c * d + a * b)),
+    over(norm, 2 * (b * d + a * c), 2 * (c * d - a * b), a * a - b * b - c * c + d * d),
+  ]
+}
+
+fn Pose.placement(self) -> Placement {
+  [x, y, z] = @axes()
+  Placement(@origin.vector(), x, y, z)
+}
+
+test "rounded, scaled, skewed and missing axes are refused at any origin" (origin: Arrow) {
+  (at, [x, y, z]) = (origin.vector(), axes())
+  expect Placement(
+    at,
+    over(1000, 707, 707, 0),
+    over(1000, -707, 707, 0),
+    z,
+  ) fails :not_of_length_one(:x)
+  expect Placement(at, Vector(2, 0, 0), Vector(0, 2, 0), Vector(0, 0, 2)) fails :not_of_length_one(
+    :x
+  )
+  expect Placement(at, x, over(5, 3, 4, 0), z) fails :not_square(:x, :y)
+  expect Placement(at, x, y, Vector.zero()) fails :not_of_length_one(:z)
+}
+
+test "the error names the axes that are at fault" {
+  (at, [x, y, z]) = (Vector.zero(), axes())
+  nearly_y = over(1_000_000_000_000_000_000, 1, 1_000_000_000_000_000_000, 0)
+  expect Placement(at, x, nearly_y, z) fails :not_of_length_one(:y)
+  expect Placement(at, x, y, x.neg()) fails :not_square(:x, :z)
+  expect Placement(at, x, y, over(5, 0, 3, 4)) fails :not_square(:y, :z)
+
+  expect "{PlacementError.not_of_length_one(:y)}" == "the y axis isn't exactly of length 1"
+  expect "{PlacementError.not_square(:x, :z)}" == "the x and z axes aren't square to each other"
+  expect "{PlacementError.left_handed}" == "the axes are left-handed, so they would mirror the part"
+}
+
+test "reversing one axis or swapping two mirrors the part, and doing both doesn't" (pose: Pose) {
+  (at, [x, y, z]) = (pose.origin.vector(), pose.axes())
+  expect Placement(at, x, y, z.neg()) fails :left_handed
+  expect Placement(at, y, x, z) fails :left_handed
+  expect Placement(at, x.neg(), y.neg(), z.neg()) fails :left_handed
+  expect Placement(at, y, x, z.neg()).place_point(Vector(1, 0, 0)) == at.add(y)
+}
+
+test "a point is placed, and can be placed again" {
+  expect quarter_turn().place_point(Vector(1, 2, 3)) == Vector(8, 1, 3)
+  expect quarter_turn().place_point(Vector(8, 1, 3)) == Vector(9, 8, 3)
+  expect slanted().place_point(Vector(5, 0, 0)) == Vector(4, 6, 3)
+  expect tilted().place_point(Vector(0, 3, 0)) == Vector(-1, 2, 3)
+}
+
+test "placed points stay as far apart" (pose: Pose, a: Arrow, b: Arrow) {
+  placement = pose.placement()
+  before = a.vector().sub(b.vector())
+  after = placement.place_point(a.vector()).sub(placement.place_point(b.vector()))
+  expect after.dot(after) == before.dot(before)
+}
+
+test "the assembly's own origin and axes leave a point alone" (point: Arrow) {
+  expect in_place().place_point(point.vector()) == point.vector()
+}
