@@ -1,6 +1,8 @@
 // Where a part sits in its assembly: turned and moved, but never stretched or mirrored.
 import ./fraction { Fraction }
+import ./twist { Twist }
 import ./vector { Vector }
+import ./wrench { Wrench }
 
 // The part's origin and axes, as they're given on the assembly's axes.
 pub type Placement { origin: Vector, x_axis: Vector, y_axis: Vector, z_axis: Vector }
@@ -38,6 +40,16 @@ pub fn Placement.new(origin: Vector, x_axis: Vector, y_axis: Vector, z_axis: Vec
 
 // Returns where a point of the part is in the assembly.
 pub fn Placement.place_point(self, point: Vector) -> Vector { @origin.add(@turn(point)) }
+
+// Places the load's reference point, and turns its force and its moment.
+pub fn Placement.place_load(self, load: Wrench) -> Wrench {
+  Wrench { at: @place_point(load.at), force: @turn(load.force), moment: @turn(load.moment) }
+}
+
+// Places the motion's reference point, and turns its spin and its velocity.
+pub fn Placement.place_motion(self, motion: Twist) -> Twist {
+  Twist { at: @place_point(motion.at), spin: @turn(motion.spin), velocity: @turn(motion.velocity) }
+}
 
 fn Placement.turn(self, vector: Vector) -> Vector {
   @x_axis.scale(vector.x).add(@y_axis.scale(vector.y)).add(@z_axis.scale(vector.z))

@@ -1,4 +1,4 @@
-import ./samples { Arrow }
+import ./samples { Arrow, SixParts }
 
 fn over(denominator: Int, x: Int, y: Int, z: Int) -> Vector {
   Vector(x, y, z).scale(Fraction(1, denominator))
@@ -92,4 +92,46 @@ test "placed points stay as far apart" (pose: Pose, a: Arrow, b: Arrow) {
 
 test "the assembly's own origin and axes leave a point alone" (point: Arrow) {
   expect in_place().place_point(point.vector()) == point.vector()
+}
+
+test "a load's point is placed, and its force and moment are turned" {
+  expect quarter_turn().place_load(Wrench.of_force(Vector(5, 0, 0), at: Vector(1, 2, 3)))
+    == Wrench.of_force(Vector(0, 5, 0), at: Vector(8, 1, 3))
+
+  load = Wrench { at: Vector(5, 0, 0), force: Vector(5, 0, 0), moment: Vector(10, 5, 1) }
+  expect slanted().place_load(load)
+    == Wrench { at: Vector(4, 6, 3), force: Vector(3, 4, 0), moment: Vector(2, 11, 1) }
+  expect slanted().place_load(Wrench.of_turn(Vector(0, 5, 0)))
+    == Wrench { at: Vector(1, 2, 3), force: Vector.zero(), moment: Vector(-4, 3, 0) }
+}
+
+test "a motion's point is placed, and its spin and velocity are turned" {
+  motion = Twist { at: Vector(0, 3, 0), spin: Vector(3, 0, 0), velocity: Vector(0, 0, 6) }
+  expect tilted().place_motion(motion)
+    == Twist { at: Vector(-1, 2, 3), spin: Vector(2, 2, -1), velocity: Vector(4, -2, 4) }
+}
+
+test "a load or a motion is placed alike wherever it's measured" (
+  pose: Pose,
+  parts: SixParts,
+  point: Arrow,
+) {
+  (placement, load, motion, at) = (pose.placement(), parts.wrench(), parts.twist(), point.vector())
+  expect placement.place_load(load.shifted_to(at)).is_same_load(placement.place_load(load))
+  expect placement.place_motion(motion.shifted_to(at))
+    .is_same_motion(placement.place_motion(motion))
+}
+
+test "placing keeps the power, the kinds and the pitch" (pose: Pose, a: SixParts, b: SixParts) {
+  (load, motion) =
+    (pose.placement().place_load(a.wrench()), pose.placement().place_motion(b.twist()))
+  expect load.power(motion) == a.wrench().power(b.twist())
+  expect load.kind() == a.wrench().kind() and motion.kind() == b.twist().kind()
+  expect load.central_axis()?.pitch == a.wrench().central_axis()?.pitch
+  expect motion.central_axis()?.pitch == b.twist().central_axis()?.pitch
+}
+
+test "the assembly's own origin and axes leave a load and a motion alone" (parts: SixParts) {
+  expect in_place().place_load(parts.wrench()) == parts.wrench()
+  expect in_place().place_motion(parts.twist()) == parts.twist()
 }
