@@ -1,5 +1,6 @@
 // Where a part sits in its assembly: turned and moved, but never stretched or mirrored.
 import ./fraction { Fraction }
+import ./freedom { Freedom }
 import ./twist { Twist }
 import ./vector { Vector }
 import ./wrench { Wrench }
@@ -49,6 +50,11 @@ pub fn Placement.place_load(self, load: Wrench) -> Wrench {
 // Places the motion's reference point, and turns its spin and its velocity.
 pub fn Placement.place_motion(self, motion: Twist) -> Twist {
   Twist { at: @place_point(motion.at), spin: @turn(motion.spin), velocity: @turn(motion.velocity) }
+}
+
+// Returns the set that allows just the motions that this one does, each one placed.
+pub fn Placement.place_freedom(self, freedom: Freedom) -> Freedom {
+  Freedom.allowing(freedom.motions().map(motion => @place_motion(motion)))
 }
 
 fn Placement.turn(self, vector: Vector) -> Vector {

@@ -1,4 +1,6 @@
-import ./samples { Arrow, SixParts }
+import ./joints
+import ./model
+import ./samples { Arrow, Several, SixParts }
 
 fn over(denominator: Int, x: Int, y: Int, z: Int) -> Vector {
   Vector(x, y, z).scale(Fraction(1, denominator))
@@ -134,4 +136,35 @@ test "placing keeps the power, the kinds and the pitch" (pose: Pose, a: SixParts
 test "the assembly's own origin and axes leave a load and a motion alone" (parts: SixParts) {
   expect in_place().place_load(parts.wrench()) == parts.wrench()
   expect in_place().place_motion(parts.twist()) == parts.twist()
+}
+
+test "a hinge and a screw are placed on their new line, with the same thread" {
+  (at, axis) = (Vector(0, 2, 0), Vector(1, 0, 0))
+  (new_at, new_axis) = (Vector(8, 0, 0), Vector(0, 1, 0))
+  expect quarter_turn().place_freedom(joints.hinge(at, axis)) == joints.hinge(new_at, new_axis)
+  expect quarter_turn().place_freedom(joints.screw(at, axis, Fraction(2)))
+    == joints.screw(new_at, new_axis, Fraction(2))
+}
+
+test "a fixed joint stays fixed, and a free one stays free" {
+  expect tilted().place_freedom(joints.fixed()) == joints.fixed()
+  expect tilted().place_freedom(joints.free()) == joints.free()
+}
+
+test "a placed set spans the placed motions, by the model" (pose: Pose, parts: Several) {
+  (placement, motions) = (pose.placement(), parts.map(part => part.twist()))
+  placed = placement.place_freedom(Freedom.allowing(motions))
+  expect model.span_alike(placed.motions(), motions.map(motion => placement.place_motion(motion)))
+  expect placed.count() == model.rank(motions)
+}
+
+test "a placed set resists just the placed loads" (pose: Pose, parts: Several) {
+  (placement, loads) = (pose.placement(), parts.map(part => part.wrench()))
+  expect placement.place_freedom(Freedom.resisting(loads))
+    == Freedom.resisting(loads.map(load => placement.place_load(load)))
+}
+
+test "the assembly's own origin and axes leave a set alone" (parts: Several) {
+  freedom = Freedom.allowing(parts.map(part => part.twist()))
+  expect in_place().place_freedom(freedom) == freedom
 }
