@@ -1,6 +1,7 @@
 // Where a part sits in its assembly: turned and moved, but never stretched or mirrored.
 import ./fraction { Fraction }
 import ./freedom { Freedom }
+import ./support { Support }
 import ./twist { Twist }
 import ./vector { Vector }
 import ./wrench { Wrench }
@@ -56,6 +57,10 @@ pub fn Placement.place_motion(self, motion: Twist) -> Twist {
 pub fn Placement.place_freedom(self, freedom: Freedom) -> Freedom {
   Freedom.allowing(freedom.motions().map(motion => @place_motion(motion)))
 }
+
+// Places a joint's freedoms. For a one-way support, places its point and turns its direction, so a
+// share means what it did.
+pub fn Placement.place_support(self, support: Support) -> Support { support.placed_by(self) }
 
 fn Placement.turn(self, vector: Vector) -> Vector {
   @x_axis.scale(vector.x).add(@y_axis.scale(vector.y)).add(@z_axis.scale(vector.z))

@@ -1,6 +1,7 @@
+import ./body { Body }
 import ./joints
 import ./model
-import ./samples { Arrow, Several, SixParts }
+import ./samples { Arrow, Several, SixParts, body_on }
 
 fn over(denominator: Int, x: Int, y: Int, z: Int) -> Vector {
   Vector(x, y, z).scale(Fraction(1, denominator))
@@ -167,4 +168,60 @@ test "a placed set resists just the placed loads" (pose: Pose, parts: Several) {
 test "the assembly's own origin and axes leave a set alone" (parts: Several) {
   freedom = Freedom.allowing(parts.map(part => part.twist()))
   expect in_place().place_freedom(freedom) == freedom
+}
+
+fn Placement.place_body(self, body: Body) -> Body {
+  Body(body.supports.map(support => @place_support(support)))
+}
+
+test "a placed flap hangs on its placed hinge and cable" {
+  hinge = Support.joint(joints.hinge(Vector.zero(), Vector(0, 1, 0)))
+  cable = Support.one_way(Vector(4, 0, 0), Vector(-4, 0, 3))
+  flap = quarter_turn().place_body(Body([hinge, cable]))
+  load = quarter_turn().place_load(Wrench.of_force(Vector(0, 0, -30), at: Vector(2, 1, 0)))
+
+  :determinate(reactions) = flap.response(load) else panic("only one set of reactions holds it")
+  expect reactions == [
+    Wrench { at: Vector(9, 2, 0), force: Vector(0, 20, 15), moment: Vector(-30, 15, 20) },
+    Wrench.of_force(Vector(0, -20, 15), at: Vector(10, 4, 0)),
+  ]
+
+  shares = flap.share_range(load, 1)
+  expect shares.least == Fraction(5) and shares.greatest == Fraction(5)
+}
+
+test "a one-way support's point is placed, and its direction is only turned" {
+  expect slanted().place_support(Support.one_way(Vector(5, 0, 0), Vector(0, 10, 0)))
+    == Support.one_way(Vector(4, 6, 3), Vector(-8, 6, 0))
+}
+
+test "a body that's placed with its loads gives the same answers" (pose: Pose, seed: u64) {
+  (placement, trial) = (pose.placement(), samples.trial(seed))
+  body = body_on(trial.props)
+  placed = placement.place_body(body)
+  (load, extra) = (placement.place_load(trial.load), placement.place_load(trial.extra))
+
+  expect match (body.response(trial.load), placed.response(load)) {
+    (:determinate(before), :determinate(after)) =>
+      after == before.map(reaction => placement.place_load(reaction))
+    (:indeterminate(_), :indeterminate(_)) => true
+    (:escape(motion), :escape(_)) => placed.allows(placement.place_motion(motion))
+    else => false
+  }
+
+  expect match (body.limit(trial.load, trial.extra), placed.limit(load, extra)) {
+    (:limited(before, _), :limited(after, _)) => after == before
+    (:unlimited, :unlimited) | (:not_held(_), :not_held(_)) => true
+    else => false
+  }
+
+  expect (placed.free_motion() is none) == (body.free_motion() is none)
+  if body.holds(trial.load) and trial.props.find_where(prop => prop is :one_way(_)) is some(pin) {
+    expect placed.share_range(load, pin) == body.share_range(trial.load, pin)
+  }
+}
+
+test "the assembly's own origin and axes leave a support alone" (seed: u64) {
+  body = body_on(samples.trial(seed).props)
+  expect in_place().place_body(body) == body
 }

@@ -4,6 +4,7 @@ part proofs/support
 import ./freedom { Freedom, load_of_screw, loads_at, screw_of_load }
 import ./joints { ZeroDirection }
 import ./motor { Motor, no_motor }
+import ./placement { Placement }
 import ./proofs/algebra { RawScalar, raw_zero, raw_zeros, same_scalar, same_vector, scalar }
 import ./proofs/joints as lemmas
 import ./proofs/linear
@@ -87,6 +88,13 @@ pub fn Support.one_way(at: Vector, direction: Vector) -> Support fails ZeroDirec
   joints.check_direction(direction)
   proof force_at_a_point(at.value(), direction.value())
   Support { kind: :one_way(Wrench.of_force(direction, at)) }
+}
+
+internal fn Support.placed_by(self, placement: Placement) -> Support {
+  match @kind {
+    :joint(freedom) => Support { kind: :joint(placement.place_freedom(freedom)) }
+    :one_way(unit) => Support { kind: :one_way(placement.place_load(unit)) }
+  }
 }
 
 internal fn Support.allows(self, motion: Twist) -> Bool {
