@@ -1,13 +1,23 @@
 // Where a part sits in its assembly: turned and moved, but never stretched or mirrored.
 import ./fraction { Fraction }
+import ./frame { Frame }
 import ./freedom { Freedom }
+import ./proofs/frames
+import ./rational { one, zero }
 import ./support { Support }
+import ./triple { Triple, zeros }
 import ./twist { Twist }
 import ./vector { Vector }
 import ./wrench { Wrench }
 
 // The part's origin and axes, as they're given on the assembly's axes.
 pub type Placement { origin: Vector, x_axis: Vector, y_axis: Vector, z_axis: Vector }
+  claim @value().is_rigid()
+
+// The origin and the axes that this stands for, for use in claims.
+pub spec fn Placement.value(self) -> Frame {
+  Frame { origin: @origin.value(), x: @x_axis.value(), y: @y_axis.value(), z: @z_axis.value() }
+}
 
 pub type AxisName = x | y | z
 
@@ -26,6 +36,28 @@ pub PlacementError is Shown {
 // The axes have to be exactly of length 1, square to each other and right-handed.
 pub fn Placement.new(origin: Vector, x_axis: Vector, y_axis: Vector, z_axis: Vector) -> Placement
     fails PlacementError {
+  spec x = x_axis.value()
+  spec y = y_axis.value()
+  spec z = z_axis.value()
+
+  claim if x.dot(x) != one() {
+    fails :not_of_length_one(:x)
+  } else if y.dot(y) != one() {
+    fails :not_of_length_one(:y)
+  } else if z.dot(z) != one() {
+    fails :not_of_length_one(:z)
+  } else if x.dot(y) != zero() {
+    fails :not_square(:x, :y)
+  } else if x.dot(z) != zero() {
+    fails :not_square(:x, :z)
+  } else if y.dot(z) != zero() {
+    fails :not_square(:y, :z)
+  } else if x.cross(y) != z {
+    fails :left_handed
+  } else {
+    succeeds and result.value() == Frame { origin: origin.value(), x, y, z }
+  }
+
   if not has_length_one(x_axis) { fail :not_of_length_one(:x) }
   if not has_length_one(y_axis) { fail :not_of_length_one(:y) }
   if not has_length_one(z_axis) { fail :not_of_length_one(:z) }
@@ -35,21 +67,59 @@ pub fn Placement.new(origin: Vector, x_axis: Vector, y_axis: Vector, z_axis: Vec
 
   // A mirror reverses cross products. So one load, measured at two points, would be placed as two
   // different loads.
-  if x_axis.cross(y_axis) != z_axis { fail :left_handed }
+  third = x_axis.cross(y_axis)
+  proof third.equals_by_value(z_axis)
+  if third != z_axis { fail :left_handed }
 
   Placement { origin, x_axis, y_axis, z_axis }
 }
 
 // Returns where a point of the part is in the assembly.
-pub fn Placement.place_point(self, point: Vector) -> Vector { @origin.add(@turn(point)) }
+pub fn Placement.place_point(self, point: Vector) -> Vector {
+  claim result.value() == @value().placed(point.value())
+
+  @origin.add(@turn(point))
+}
 
 // Places the load's reference point, and turns its force and its moment.
 pub fn Placement.place_load(self, load: Wrench) -> Wrench {
+  spec frame = @value()
+
+  claim result.at.value() == frame.placed(load.at.value())
+  claim result.value() == frame.turned_motor(load.value())
+
+  // It doesn't matter where the load was measured.
+  claim every p: Triple {
+    result.value_at(frame.placed(p)) == frame.turned_motor(load.value_at(p))
+  } by {
+    frames.shift_is_placed(frame, load.value(), load.at.value(), p)
+  }
+
+  claim result.value_at(zeros()) == frame.placed_motor(load.value_at(zeros())) by {
+    frames.placed_at_origin(frame, load.value(), load.at.value())
+  }
+
   Wrench { at: @place_point(load.at), force: @turn(load.force), moment: @turn(load.moment) }
 }
 
 // Places the motion's reference point, and turns its spin and its velocity.
 pub fn Placement.place_motion(self, motion: Twist) -> Twist {
+  spec frame = @value()
+
+  claim result.at.value() == frame.placed(motion.at.value())
+  claim result.value() == frame.turned_motor(motion.value())
+
+  // It doesn't matter where the motion was measured.
+  claim every p: Triple {
+    result.value_at(frame.placed(p)) == frame.turned_motor(motion.value_at(p))
+  } by {
+    frames.shift_is_placed(frame, motion.value(), motion.at.value(), p)
+  }
+
+  claim result.value_at(zeros()) == frame.placed_motor(motion.value_at(zeros())) by {
+    frames.placed_at_origin(frame, motion.value(), motion.at.value())
+  }
+
   Twist { at: @place_point(motion.at), spin: @turn(motion.spin), velocity: @turn(motion.velocity) }
 }
 
@@ -63,6 +133,8 @@ pub fn Placement.place_freedom(self, freedom: Freedom) -> Freedom {
 pub fn Placement.place_support(self, support: Support) -> Support { support.placed_by(self) }
 
 fn Placement.turn(self, vector: Vector) -> Vector {
+  claim result.value() == @value().turned(vector.value())
+
   @x_axis.scale(vector.x).add(@y_axis.scale(vector.y)).add(@z_axis.scale(vector.z))
 }
 

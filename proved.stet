@@ -7,6 +7,7 @@ import ./freedom { loads_at }
 import ./joints
 import ./motor { Motor }
 import ./numeral
+import ./proofs/frames
 import ./proofs/joints as lemmas
 import ./proofs/linear
 import ./proofs/orders
@@ -14,7 +15,7 @@ import ./proofs/shifts
 import ./proofs/signs
 import ./rational { Rational, zero }
 import ./triple { zeros }
-import ./twists { Body, Fraction, Freedom, Limit, Support, Twist, Vector, Wrench }
+import ./twists { Body, Fraction, Freedom, Limit, Placement, Support, Twist, Vector, Wrench }
 
 // A fraction that's been printed reads back as itself, however long it is.
 pub proof fn printed_fractions_read_back(fraction: Fraction) {
@@ -217,6 +218,23 @@ fn swapped(body: Body, i: Size, j: Size) -> Body? {
   other
 }
 
+// Placing never stretches a part.
+pub fn placed_points_stay_as_far_apart(placement: Placement, a: Vector, b: Vector) -> Bool {
+  claim result
+
+  (before, after) = (a.sub(b), placement.place_point(a).sub(placement.place_point(b)))
+  proof frames.distances_stay(placement.value(), a.value(), b.value())
+  after.dot(after).compare(before.dot(before)) == 0
+}
+
+// A load and a motion that are placed together keep their power, wherever each is measured.
+pub fn placing_keeps_power(placement: Placement, load: Wrench, motion: Twist) -> Bool {
+  claim result
+
+  proof frames.products_stay(placement.value(), load.value_at(zeros()), motion.value_at(zeros()))
+  placement.place_load(load).power(placement.place_motion(motion)).compare(load.power(motion)) == 0
+}
+
 // A public function could turn away some input with a `require`, and its claims would then skip
 // that input. So these make each public call with any arguments at all, under this file's
 // `must not panic`. Add a new public function here too.
@@ -281,4 +299,20 @@ pub fn any_body_is_taken(body: Body, motion: Twist, load: Wrench, extra: Wrench,
   _ = (body.allows(motion), body.holds(load), body.response(load))
   _ = (body.limit(load, extra), body.free_motion())
   _ = body.share_range(load, index) catch error { _ = error.text() }
+}
+
+pub fn any_axes_are_taken(origin: Vector, x: Vector, y: Vector, z: Vector) {
+  _ = Placement(origin, x, y, z) catch error { _ = error.text() }
+}
+
+pub fn anything_is_placed(
+  placement: Placement,
+  load: Wrench,
+  motion: Twist,
+  freedom: Freedom,
+  support: Support,
+  point: Vector,
+) {
+  _ = (placement.place_point(point), placement.place_load(load), placement.place_motion(motion))
+  _ = (placement.place_freedom(freedom), placement.place_support(support))
 }

@@ -6,6 +6,7 @@ import ./joints { ZeroDirection }
 import ./motor { Motor, no_motor }
 import ./placement { Placement }
 import ./proofs/algebra { RawScalar, raw_zero, raw_zeros, same_scalar, same_vector, scalar }
+import ./proofs/frames
 import ./proofs/joints as lemmas
 import ./proofs/linear
 import ./proofs/shifts
@@ -91,6 +92,10 @@ pub fn Support.one_way(at: Vector, direction: Vector) -> Support fails ZeroDirec
 }
 
 internal fn Support.placed_by(self, placement: Placement) -> Support {
+  proof if @kind is :one_way(unit) {
+    frames.directions_stay(placement.value(), unit.force.value())
+  }
+
   match @kind {
     :joint(freedom) => Support { kind: :joint(placement.place_freedom(freedom)) }
     :one_way(unit) => Support { kind: :one_way(placement.place_load(unit)) }

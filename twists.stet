@@ -8,6 +8,7 @@ must not panic
 import ./axis
 import ./body
 import ./fraction
+import ./frame
 import ./freedom
 import ./motor
 import ./placement
@@ -40,3 +41,4 @@ pub type AxisName = placement.AxisName
 pub type Rational = rational.Rational
 pub type Triple = triple.Triple
 pub type Motor = motor.Motor
+pub type Frame = frame.Frame

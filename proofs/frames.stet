@@ -1,0 +1,161 @@
+// What turning and moving leave alone.
+import ../frame { Frame }
+import ../motor { Motor }
+import ../rational { Rational, one, zero }
+import ../triple { Triple, zeros }
+import ./algebra {
+  RawScalar, RawVector, raw_one, raw_zero, raw_zeros, same_scalar, same_vector, scalar, vector,
+}
+import ./axes
+import ./shifts
+
+// The sum of each axis times one part of `v`.
+inline spec fn raw_turned(x: RawVector, y: RawVector, z: RawVector, v: RawVector) -> RawVector {
+  claim result.value() == x.value()
+    .times(v.value().x)
+    .plus(y.value().times(v.value().y))
+    .plus(z.value().times(v.value().z))
+
+  (a, b, c) = v.parts()
+  x.times(a).plus(y.times(b)).plus(z.times(c))
+}
+
+proof fn turn_of_sum(frame: Frame, a: Triple, b: Triple) {
+  claim frame.turned(a.plus(b)) == frame.turned(a).plus(frame.turned(b))
+
+  (x, y, z, u, v) = (vector(frame.x), vector(frame.y), vector(frame.z), vector(a), vector(b))
+  same_vector(raw_turned(x, y, z, u.plus(v)), raw_turned(x, y, z, u).plus(raw_turned(x, y, z, v)))
+}
+
+proof fn arms_are_turned(frame: Frame, from: Triple, to: Triple) {
+  claim frame.placed(to).minus(frame.placed(from)) == frame.turned(to.minus(from))
+
+  (a, b) = (vector(from), vector(to))
+  same_vector(a.plus(b.minus(a)), b)
+  turn_of_sum(frame, from, to.minus(from))
+  (o, start, arm) =
+    (vector(frame.origin), vector(frame.turned(from)), vector(frame.turned(to.minus(from))))
+  same_vector(o.plus(start.plus(arm)).minus(o.plus(start)), arm)
+}
+
+// This is the rule that a × (b × c) = b (a · c) - c (a · b).
+proof fn axes_cycle(frame: Frame) {
+  require frame.is_rigid()
+  claim frame.y.cross(frame.z) == frame.x and frame.z.cross(frame.x) == frame.y
+
+  (x, y) = (vector(frame.x), vector(frame.y))
+  same_vector(y.cross(x.cross(y)), x.times(y.dot(y)).minus(y.times(x.dot(y))))
+  same_vector(x.times(raw_one()).minus(y.times(raw_zero())), x)
+  same_vector(x.cross(y).cross(x), y.times(x.dot(x)).minus(x.times(x.dot(y))))
+  same_vector(y.times(raw_one()).minus(x.times(raw_zero())), y)
+}
+
+// This is what left-handed axes would break.
+proof fn turn_of_cross(frame: Frame, a: Triple, b: Triple) {
+  require frame.is_rigid()
+  claim frame.turned(a.cross(b)) == frame.turned(a).cross(frame.turned(b))
+
+  axes_cycle(frame)
+  (x, y, z, u, v) = (vector(frame.x), vector(frame.y), vector(frame.z), vector(a), vector(b))
+  same_vector(
+    raw_turned(y.cross(z), z.cross(x), x.cross(y), u.cross(v)),
+    raw_turned(x, y, z, u).cross(raw_turned(x, y, z, v)),
+  )
+}
+
+// Shifting and then placing is the same as placing and then shifting.
+pub proof fn shift_is_placed(frame: Frame, motor: Motor, from: Triple, to: Triple) {
+  require frame.is_rigid()
+  claim frame.turned_motor(motor).shifted(frame.placed(from), frame.placed(to))
+    == frame.turned_motor(motor.shifted(from, to))
+
+  arms_are_turned(frame, from, to)
+  turn_of_cross(frame, motor.direction, to.minus(from))
+  turn_of_sum(frame, motor.moment, motor.direction.cross(to.minus(from)))
+}
+
+proof fn origin_is_placed(frame: Frame) {
+  claim frame.placed(zeros()) == frame.origin
+
+  (x, y, z, o) = (vector(frame.x), vector(frame.y), vector(frame.z), vector(frame.origin))
+  same_vector(o.plus(raw_turned(x, y, z, raw_zeros())), o)
+}
+
+pub proof fn placed_at_origin(frame: Frame, motor: Motor, at: Triple) {
+  require frame.is_rigid()
+  claim frame.turned_motor(motor).shifted(frame.placed(at), zeros())
+    == frame.placed_motor(motor.shifted(at, zeros()))
+
+  origin_is_placed(frame)
+  shift_is_placed(frame, motor, at, zeros())
+  shifts.shift_twice(frame.turned_motor(motor), frame.placed(at), frame.origin, zeros())
+}
+
+// The part's vector that's turned to this one.
+spec fn unturned(frame: Frame, triple: Triple) -> Triple {
+  Triple { x: frame.x.dot(triple), y: frame.y.dot(triple), z: frame.z.dot(triple) }
+}
+
+proof fn dot_of_turned(frame: Frame, a: Triple, other: Triple) {
+  claim other.dot(frame.turned(a)) == unturned(frame, other).dot(a)
+
+  (x, y, z, u, w) = (vector(frame.x), vector(frame.y), vector(frame.z), vector(a), vector(other))
+  (i, j, k) = u.parts()
+  same_scalar(
+    w.dot(raw_turned(x, y, z, u)),
+    x.dot(w).times(i).plus(y.dot(w).times(j)).plus(z.dot(w).times(k)),
+  )
+}
+
+proof fn dots_commute(a: Triple, b: Triple) {
+  claim a.dot(b) == b.dot(a)
+
+  same_scalar(vector(a).dot(vector(b)), vector(b).dot(vector(a)))
+}
+
+proof fn turn_of_dot(frame: Frame, a: Triple, b: Triple) {
+  require frame.is_rigid()
+  claim frame.turned(a).dot(frame.turned(b)) == a.dot(b)
+
+  dots_commute(frame.x, frame.y)
+  dots_commute(frame.x, frame.z)
+  dots_commute(frame.y, frame.z)
+  dot_of_turned(frame, a, frame.x)
+  dot_of_turned(frame, a, frame.y)
+  dot_of_turned(frame, a, frame.z)
+  (i, j, k) = (scalar(a.x), scalar(a.y), scalar(a.z))
+  same_scalar(raw_one().times(i).plus(raw_zero().times(j)).plus(raw_zero().times(k)), i)
+  same_scalar(raw_zero().times(i).plus(raw_one().times(j)).plus(raw_zero().times(k)), j)
+  same_scalar(raw_zero().times(i).plus(raw_zero().times(j)).plus(raw_one().times(k)), k)
+  prove unturned(frame, frame.turned(a)) == a
+  dot_of_turned(frame, b, frame.turned(a))
+}
+
+pub proof fn products_stay(frame: Frame, a: Motor, b: Motor) {
+  require frame.is_rigid()
+  claim frame.placed_motor(a).product(frame.placed_motor(b)) == a.product(b)
+
+  shifts.shift_product(frame.turned_motor(a), frame.turned_motor(b), frame.origin, zeros())
+  turn_of_dot(frame, a.direction, b.moment)
+  turn_of_dot(frame, a.moment, b.direction)
+}
+
+pub proof fn distances_stay(frame: Frame, a: Triple, b: Triple) {
+  spec (before, after) = (a.minus(b), frame.placed(a).minus(frame.placed(b)))
+
+  require frame.is_rigid()
+
+  claim after.dot(after) == before.dot(before)
+
+  arms_are_turned(frame, b, a)
+  turn_of_dot(frame, before, before)
+}
+
+pub proof fn directions_stay(frame: Frame, direction: Triple) {
+  require frame.is_rigid()
+  claim (frame.turned(direction) == zeros()) == (direction == zeros())
+
+  turn_of_dot(frame, direction, direction)
+  axes.only_zero_has_no_length(direction)
+  axes.only_zero_has_no_length(frame.turned(direction))
+}
