@@ -2,6 +2,7 @@
 import ./fraction { Fraction }
 import ./frame { Frame }
 import ./freedom { Freedom }
+import ./motor { Motor }
 import ./proofs/frames
 import ./rational { one, zero }
 import ./support { Support }
@@ -125,12 +126,34 @@ pub fn Placement.place_motion(self, motion: Twist) -> Twist {
 
 // Returns the set that allows just the motions that this one does, each one placed.
 pub fn Placement.place_freedom(self, freedom: Freedom) -> Freedom {
-  Freedom.allowing(freedom.motions().map(motion => @place_motion(motion)))
+  spec frame = @value()
+
+  claim every load: Motor {
+    result.withstands(frame.placed_motor(load)) == freedom.withstands(load)
+  }
+
+  claim every motion: Motor {
+    result.permits(frame.placed_motor(motion)) == freedom.permits(motion)
+  } by {
+    frames.motions_follow_loads(frame, freedom, result, motion)
+  }
+
+  motions = freedom.motions()
+  placed = motions.map(motion => @place_motion(motion))
+  proof frames.work_stays(frame, motions, placed)
+  Freedom.allowing(placed)
 }
 
 // Places a joint's freedoms. For a one-way support, places its point and turns its direction, so a
 // share means what it did.
-pub fn Placement.place_support(self, support: Support) -> Support { support.placed_by(self) }
+pub fn Placement.place_support(self, support: Support) -> Support {
+  claim support.is_placed_as(result, @value())
+  claim support.is_joint() or every load: Wrench {
+    result.point_for(load).value() == @value().placed(support.point_for(load).value())
+  }
+
+  support.placed_by(self)
+}
 
 fn Placement.turn(self, vector: Vector) -> Vector {
   claim result.value() == @value().turned(vector.value())

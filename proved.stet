@@ -235,6 +235,14 @@ pub fn placing_keeps_power(placement: Placement, load: Wrench, motion: Twist) ->
   placement.place_load(load).power(placement.place_motion(motion)).compare(load.power(motion)) == 0
 }
 
+// Every load or motion in the assembly is one of the part's, placed. So the claims about placed
+// ones leave none out, and a placed set or support allows nothing else.
+pub proof fn everything_is_something_placed(placement: Placement, motor: Motor) {
+  claim any original: Motor { motor == placement.value().placed_motor(original) }
+
+  frames.placing_is_onto(placement.value(), motor)
+}
+
 // A public function could turn away some input with a `require`, and its claims would then skip
 // that input. So these make each public call with any arguments at all, under this file's
 // `must not panic`. Add a new public function here too.

@@ -1,6 +1,7 @@
 // What a body can rest on or hang from: joints, and supports that act only one way.
 part proofs/support
 
+import ./frame { Frame }
 import ./freedom { Freedom, load_of_screw, loads_at, screw_of_load }
 import ./joints { ZeroDirection }
 import ./motor { Motor, no_motor }
@@ -24,7 +25,7 @@ pub type Support { kind: Kind }
 // A one-way support is kept as its reaction at a share of 1, measured at its own point.
 type Kind = joint(Freedom) | one_way(Wrench)
 
-// The next five are for claims, and the numbers of a motion or a load in them are those at the
+// The next six are for claims, and the numbers of a motion or a load in them are those at the
 // origin.
 pub spec fn Support.is_joint(self) -> Bool { @kind is :joint(_) }
 
@@ -48,6 +49,20 @@ pub spec fn Support.can_exert(self, load: Motor) -> Bool {
 // Where the support's reaction to `load` is measured.
 pub spec fn Support.point_for(self, load: Wrench) -> Vector {
   if @kind is :one_way(unit) { unit.at } else { load.at }
+}
+
+// The other support has just this one's motions and reactions, each one placed.
+pub spec fn Support.is_placed_as(self, other: Support, frame: Frame) -> Bool {
+  other.is_joint() == @is_joint()
+    and (every motion: Motor {
+      other.permits(frame.placed_motor(motion)) == @permits(motion)
+    })
+    and (every load: Motor {
+      other.can_exert(frame.placed_motor(load)) == @can_exert(load)
+    })
+    and (@is_joint() or every share: Rational {
+      other.reaction_at(share) == frame.placed_motor(@reaction_at(share))
+    })
 }
 
 internal spec fn Support.unit(self) -> Motor {
@@ -92,13 +107,21 @@ pub fn Support.one_way(at: Vector, direction: Vector) -> Support fails ZeroDirec
 }
 
 internal fn Support.placed_by(self, placement: Placement) -> Support {
-  proof if @kind is :one_way(unit) {
-    frames.directions_stay(placement.value(), unit.force.value())
+  spec frame = placement.value()
+
+  claim @is_placed_as(result, frame)
+  claim @is_joint() or every load: Wrench {
+    result.point_for(load).value() == frame.placed(@point_for(load).value())
   }
 
   match @kind {
     :joint(freedom) => Support { kind: :joint(placement.place_freedom(freedom)) }
-    :one_way(unit) => Support { kind: :one_way(placement.place_load(unit)) }
+    :one_way(unit) => {
+      proof frames.directions_stay(frame, unit.force.value())
+      placed = Support { kind: :one_way(placement.place_load(unit)) }
+      proof @follows_its_unit(frame, placed)
+      placed
+    }
   }
 }
 

@@ -1,12 +1,15 @@
 // What turning and moving leave alone.
 import ../frame { Frame }
+import ../freedom { Freedom, works_on_none }
 import ../motor { Motor }
 import ../rational { Rational, one, zero }
 import ../triple { Triple, zeros }
+import ../twist { Twist }
 import ./algebra {
   RawScalar, RawVector, raw_one, raw_zero, raw_zeros, same_scalar, same_vector, scalar, vector,
 }
 import ./axes
+import ./linear
 import ./shifts
 
 // The sum of each axis times one part of `v`.
@@ -158,4 +161,108 @@ pub proof fn directions_stay(frame: Frame, direction: Triple) {
   turn_of_dot(frame, direction, direction)
   axes.only_zero_has_no_length(direction)
   axes.only_zero_has_no_length(frame.turned(direction))
+}
+
+// This is Cramer's rule, for axes whose determinant is 1.
+proof fn turn_is_onto(frame: Frame, triple: Triple) {
+  require frame.is_rigid()
+  claim frame.turned(unturned(frame, triple)) == triple
+
+  axes_cycle(frame)
+  (x, y, z, w) = (vector(frame.x), vector(frame.y), vector(frame.z), vector(triple))
+  same_vector(
+    y.cross(z).times(x.dot(w)).plus(z.cross(x).times(y.dot(w))).plus(x.cross(y).times(z.dot(w))),
+    w.times(x.cross(y).dot(z)),
+  )
+  same_vector(w.times(raw_one()), w)
+}
+
+// The part's load or motion that's placed as this one.
+pub spec fn unplaced(frame: Frame, motor: Motor) -> Motor {
+  opaque
+
+  there = motor.shifted(zeros(), frame.origin)
+  Motor { direction: unturned(frame, there.direction), moment: unturned(frame, there.moment) }
+}
+
+pub proof fn placing_is_onto(frame: Frame, motor: Motor) {
+  require frame.is_rigid()
+  claim frame.placed_motor(unplaced(frame, motor)) == motor
+
+  there = motor.shifted(zeros(), frame.origin)
+  turn_is_onto(frame, there.direction)
+  turn_is_onto(frame, there.moment)
+  shifts.shift_back(motor, zeros(), frame.origin)
+}
+
+pub proof fn placing_is_one_to_one(frame: Frame, a: Motor, b: Motor) {
+  require frame.is_rigid()
+  claim (frame.placed_motor(a) == frame.placed_motor(b)) == (a == b)
+
+  if frame.placed_motor(a) != frame.placed_motor(b) { return }
+  prove every other: Motor { a.product(other) == b.product(other) } by {
+    products_stay(frame, a, other)
+    products_stay(frame, b, other)
+  }
+
+  linear.same_products(a, b)
+}
+
+proof fn turn_of_multiple(frame: Frame, a: Triple, factor: Rational) {
+  claim frame.turned(a.times(factor)) == frame.turned(a).times(factor)
+
+  (x, y, z, u, k) = (vector(frame.x), vector(frame.y), vector(frame.z), vector(a), scalar(factor))
+  same_vector(raw_turned(x, y, z, u.times(k)), raw_turned(x, y, z, u).times(k))
+}
+
+pub proof fn multiples_stay(frame: Frame, motor: Motor, factor: Rational) {
+  claim frame.placed_motor(motor.times(factor)) == frame.placed_motor(motor).times(factor)
+
+  turn_of_multiple(frame, motor.direction, factor)
+  turn_of_multiple(frame, motor.moment, factor)
+  shifts.shift_multiple(frame.turned_motor(motor), factor, frame.origin, zeros())
+}
+
+pub proof fn work_stays(frame: Frame, before: [Twist], after: [Twist]) {
+  require frame.is_rigid(), after.size == before.size
+  require every i in 0..before.size {
+    after[i].value_at(zeros()) == frame.placed_motor(before[i].value_at(zeros()))
+  }
+
+  claim every load: Motor {
+    works_on_none(frame.placed_motor(load), after) == works_on_none(load, before)
+  } by {
+    prove every i in 0..before.size {
+      frame.placed_motor(load).product(after[i].value_at(zeros()))
+        == load.product(before[i].value_at(zeros()))
+    } by {
+      products_stay(frame, load, before[i].value_at(zeros()))
+    }
+  }
+}
+
+// A set that resists just the placed loads allows just the placed motions.
+pub proof fn motions_follow_loads(frame: Frame, before: Freedom, after: Freedom, motion: Motor) {
+  require frame.is_rigid()
+  require every load: Motor {
+    after.withstands(frame.placed_motor(load)) == before.withstands(load)
+  }
+
+  claim after.permits(frame.placed_motor(motion)) == before.permits(motion)
+
+  placed = frame.placed_motor(motion)
+  before.permits_what_is_unresisted(motion)
+  after.permits_what_is_unresisted(placed)
+  prove every load: Motor {
+    if after.permits(placed) and before.withstands(load) { motion.product(load) == zero() }
+  } by {
+    products_stay(frame, motion, load)
+  }
+
+  prove every load: Motor {
+    if before.permits(motion) and after.withstands(load) { placed.product(load) == zero() }
+  } by {
+    placing_is_onto(frame, load)
+    products_stay(frame, motion, unplaced(frame, load))
+  }
 }

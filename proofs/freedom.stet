@@ -195,3 +195,9 @@ internal proof fn Freedom.permits_multiples(self, motion: Motor, factor: Rationa
     linear.product_of_multiple(motion, factor, row.value())
   }
 }
+
+internal proof fn Freedom.permits_what_is_unresisted(self, motion: Motor) {
+  claim @permits(motion) == every load: Motor {
+    if @withstands(load) { motion.product(load) == zero() }
+  }
+}
