@@ -243,6 +243,75 @@ pub proof fn everything_is_something_placed(placement: Placement, motor: Motor) 
   frames.placing_is_onto(placement.value(), motor)
 }
 
+// A body that's placed together with its load neither falls if it stood, nor stands if it fell.
+pub fn placing_keeps_verdicts(
+  placement: Placement,
+  body: Body,
+  load: Wrench,
+  motion: Twist,
+) -> Bool {
+  claim result
+
+  placed = Body(body.supports.map(support => placement.place_support(support)))
+  proof frames.verdicts_are_placed(placement.value(), body, placed, load.value_at(zeros()))
+  placed.holds(placement.place_load(load)) == body.holds(load)
+    and placed.allows(placement.place_motion(motion)) == body.allows(motion)
+}
+
+// The next four place things on the assembly's own origin and axes, which changes nothing.
+
+pub fn points_stay_at_home(point: Vector) -> Bool {
+  claim result
+
+  placed = home().place_point(point)
+  proof frames.home_changes_nothing()
+  proof placed.equals_by_value(point)
+  placed == point
+}
+
+pub fn loads_stay_at_home(load: Wrench) -> Bool {
+  claim result
+
+  placed = home().place_load(load)
+  proof frames.home_changes_nothing()
+  prove placed.at.value() == load.at.value() and placed.value() == load.value()
+  proof placed.at.equals_by_value(load.at)
+  proof placed.force.equals_by_value(load.force)
+  proof placed.moment.equals_by_value(load.moment)
+  placed == load
+}
+
+pub fn motions_stay_at_home(motion: Twist) -> Bool {
+  claim result
+
+  placed = home().place_motion(motion)
+  proof frames.home_changes_nothing()
+  prove placed.at.value() == motion.at.value() and placed.value() == motion.value()
+  proof placed.at.equals_by_value(motion.at)
+  proof placed.spin.equals_by_value(motion.spin)
+  proof placed.velocity.equals_by_value(motion.velocity)
+  placed == motion
+}
+
+pub fn sets_and_supports_stay_at_home(freedom: Freedom, support: Support) -> Bool {
+  claim result
+
+  (placed_freedom, placed_support) = (home().place_freedom(freedom), home().place_support(support))
+  proof frames.home_changes_nothing()
+  proof freedom.equals_by_value(placed_freedom)
+  proof support.equals_by_value(placed_support, Wrench.of_turn(Vector.zero()))
+  placed_freedom == freedom and placed_support == support
+}
+
+fn home() -> Placement {
+  claim result.value() == frames.home()
+
+  proof frames.home_changes_nothing()
+  Placement(Vector(0, 0, 0), Vector(1, 0, 0), Vector(0, 1, 0), Vector(0, 0, 1)) catch _ {
+    panic("the assembly's own axes are taken")
+  }
+}
+
 // A public function could turn away some input with a `require`, and its claims would then skip
 // that input. So these make each public call with any arguments at all, under this file's
 // `must not panic`. Add a new public function here too.

@@ -1,4 +1,5 @@
 // What turning and moving leave alone.
+import ../body { Body }
 import ../frame { Frame }
 import ../freedom { Freedom, works_on_none }
 import ../motor { Motor }
@@ -9,6 +10,7 @@ import ./algebra {
   RawScalar, RawVector, raw_one, raw_zero, raw_zeros, same_scalar, same_vector, scalar, vector,
 }
 import ./axes
+import ./joints { x_axis, y_axis, z_axis }
 import ./linear
 import ./shifts
 
@@ -264,5 +266,65 @@ pub proof fn motions_follow_loads(frame: Frame, before: Freedom, after: Freedom,
   } by {
     placing_is_onto(frame, load)
     products_stay(frame, motion, unplaced(frame, load))
+  }
+}
+
+pub spec fn home() -> Frame {
+  Frame { origin: zeros(), x: x_axis(), y: y_axis(), z: z_axis() }
+}
+
+pub proof fn home_changes_nothing() {
+  claim home().is_rigid()
+  claim every triple: Triple {
+    home().turned(triple) == triple and home().placed(triple) == triple
+  } by {
+    home_turns_nothing(triple)
+  }
+
+  claim every motor: Motor { home().placed_motor(motor) == motor } by {
+    home_turns_nothing(motor.direction)
+    home_turns_nothing(motor.moment)
+    shifts.shift_any_nowhere(zeros())
+  }
+
+  joints.axes_are_right_handed()
+}
+
+proof fn home_turns_nothing(triple: Triple) {
+  claim home().turned(triple) == triple and zeros().plus(triple) == triple
+
+  joints.along_the_axes(triple, zeros())
+  same_vector(raw_zeros().plus(vector(triple)), vector(triple))
+}
+
+// The two bodies' supports are the same, but for being placed.
+pub proof fn verdicts_are_placed(frame: Frame, before: Body, after: Body, load: Motor) {
+  require frame.is_rigid(), after.supports.size == before.supports.size
+  require every i in 0..before.supports.size {
+    before.supports[i].is_placed_as(after.supports[i], frame)
+  }
+
+  claim every motion: Motor {
+    after.permits(frame.placed_motor(motion)) == before.permits(motion)
+  }
+
+  claim after.withstands(frame.placed_motor(load)) == before.withstands(load)
+
+  placed = frame.placed_motor(load)
+  prove every motion: Motor {
+    after.permits(frame.placed_motor(motion)) == before.permits(motion)
+  }
+
+  prove every motion: Motor {
+    if after.withstands(placed) and before.permits(motion) { load.product(motion).sign() <= 0 }
+  } by {
+    products_stay(frame, load, motion)
+  }
+
+  prove every motion: Motor {
+    if before.withstands(load) and after.permits(motion) { placed.product(motion).sign() <= 0 }
+  } by {
+    placing_is_onto(frame, motion)
+    products_stay(frame, load, unplaced(frame, motion))
   }
 }

@@ -122,7 +122,7 @@ pub proof fn axes_are_right_handed() {
 
 // Any vector is a sum of multiples of the axes, and a cross product can be taken one axis at a
 // time.
-proof fn along_the_axes(triple: Triple, other: Triple) {
+pub proof fn along_the_axes(triple: Triple, other: Triple) {
   claim x_axis().times(triple.x).plus(y_axis().times(triple.y)).plus(z_axis().times(triple.z))
     == triple
   claim x_axis()

@@ -276,3 +276,23 @@ proof fn Support.follows_its_unit(self, frame: Frame, placed: Support) {
     }
   }
 }
+
+// Two supports are `==` if they allow the same motions, and react alike at the same point.
+internal proof fn Support.equals_by_value(self, other: Support, load: Wrench) {
+  require other.is_joint() == @is_joint()
+  require every motion: Motor { other.permits(motion) == @permits(motion) }
+  require @is_joint() or other.reaction_at(one()) == @reaction_at(one())
+  require @is_joint() or other.point_for(load).value() == @point_for(load).value()
+  claim self == other
+
+  if @kind is :joint(a) and other.kind is :joint(b) { a.equals_by_value(b) }
+  if @kind is :one_way(a) and other.kind is :one_way(b) {
+    linear.one_changes_nothing(@unit())
+    linear.one_changes_nothing(other.unit())
+    shifts.shift_back(a.value(), a.at.value(), zeros())
+    shifts.shift_back(b.value(), b.at.value(), zeros())
+    a.at.equals_by_value(b.at)
+    a.force.equals_by_value(b.force)
+    a.moment.equals_by_value(b.moment)
+  }
+}
