@@ -1,5 +1,5 @@
 # twists
-A Stet package for rigid motions (*twists*) and loads (*wrenches*), in exact fractions of any size. It adds them, shifts their reference points, finds their central axes, and works out which motions a set of joints or contacts leaves free and which loads it resists. For a body on pins, cables and joints, it says whether a load is held, and what each support bears.
+A Stet package for rigid motions (*twists*) and loads (*wrenches*), in exact fractions of any size. It adds them, shifts their reference points, finds their central axes, and works out which motions a set of joints or contacts leaves free and which loads it resists. For a body on pins, cables and joints, it says whether a load is held, and what each support bears. A part that's described on its own axes can be placed in its assembly.
 
 Add it to your program with `stet add PATH/TO/THIS/FOLDER local/twists`, and then:
 
@@ -90,6 +90,42 @@ fn main() {
 - A limit's motion is the way the body starts to go. The total at the limit has zero power on it, and the extra has positive power.
 - Where several answers are right, the same input always gives the same one.
 
+## Placing a part in its assembly
+`Placement(origin, x_axis, y_axis, z_axis)` takes the part's origin O and its axes X, Y and Z, as the assembly drawing gives them. The part's vector (a, b, c) is *turned* to aX + bY + cZ, and its point (a, b, c) is *placed* at O + aX + bY + cZ.
+
+**The axes have to be exact.** Axes such as (0.707, 0.707, 0) are refused, since that one isn't quite of length 1, and no fractions give a turn of exactly 45°. Slanted ones such as (3/5, 4/5, 0), (-4/5, 3/5, 0) and (0, 0, 1) are taken, and so are (2/3, 2/3, -1/3), (-1/3, 2/3, 2/3) and (2/3, -1/3, 2/3).
+
+```stet
+import local/twists { Fraction, Placement, Vector, Wrench }
+
+fn main() {
+  (origin, up) = (Vector(1, 2, 3), Vector(0, 0, 1))
+  (x, y) = (Vector(3, 4, 0).scale(Fraction(1, 5)), Vector(-4, 3, 0).scale(Fraction(1, 5)))
+  bracket = Placement(origin, x, y, up)
+
+  push = Wrench.of_force(Vector(5, 0, 0), at: Vector(5, 0, 0))
+  Console.print("{bracket.place_load(push)}")  // force (3, 4, 0), moment (0, 0, 0) about (4, 6, 3)
+
+  rounded = Fraction(707, 1000)
+  (rough_x, rough_y) = (Vector(1, 1, 0).scale(rounded), Vector(-1, 1, 0).scale(rounded))
+  _ = Placement(origin, rough_x, rough_y, up) catch e {
+    Console.print("{e}")  // the x axis isn't exactly of length 1
+  }
+}
+```
+
+| Call | What comes back |
+|-|-|
+| `place_point(point)` | The point, placed. Don't use it for a direction, since it adds the origin |
+| `place_load(wrench)` | Its reference point is placed, and its force and moment are turned |
+| `place_motion(twist)` | Its reference point is placed, and its spin and velocity are turned |
+| `place_freedom(freedom)` | It allows just the motions that it did, each one placed |
+| `place_support(support)` | A joint's freedoms are placed. A one-way support's point is placed, and its direction is turned |
+
+- What comes back is an ordinary value, which you can use with everything else, or place again.
+- Making a placement fails with a `PlacementError`: `:not_of_length_one(axis)`, `:not_square(axis, axis)` or `:left_handed`. An axis is `:x`, `:y` or `:z`.
+- Left-handed axes, such as (1, 0, 0), (0, 1, 0) and (0, 0, -1), are refused because they would mirror the part. Z has to be X × Y.
+
 ## What's proved
 These hold for numbers of any size.
 
@@ -139,18 +175,26 @@ These hold for numbers of any size.
 - Verdicts, ranges of shares and limits don't change if supports are swapped, or if loads are measured at other points.
 - With joints alone, a load is held just when those joints in parallel resist it.
 
+**Placements**
+- Making one fails just when an axis isn't of length 1, two aren't square to each other, or Z isn't X × Y. The error names a fault that the axes have.
+- Points, loads and motions are placed by the formulas above, and it doesn't matter where a load or a motion was measured.
+- A placed set allows just the placed motions, and resists just the placed loads. A placed support allows just the placed motions, and has just the placed reactions. A one-way support's are at its placed point, and at the same shares.
+- Placing keeps the distance between two points, and the power of a load on a motion. On placed supports, a placed load is held, or a placed motion allowed, just if it was before.
+- Placing at the origin, on the axes (1, 0, 0), (0, 1, 0) and (0, 0, 1), changes nothing.
+
 **No call panics,** except that `Fraction(1, 0)` does. That a denominator passed to it isn't zero is **checked at run time**, while `div`, `parse` and `of_integers` return none. The package's only open-ended loops, the searches for a common divisor and for reactions, are proved to end.
 
 ### Where the proofs stop
 - They rely on the claims of Stet's `big` and of `Int.gcd`. They don't use the gcd in `big`, which isn't proved.
 - They say nothing about time, or about running out of memory or stack. Exact numbers can grow very long.
-- The claims are stated in the terms of rational.stet, numeral.stet, triple.stet and motor.stet, and of the spec functions in support.stet and body.stet, so a wrong definition there could hide the same slip in the code. Tests of doors, wheels, tables and textbook linkages guard against that.
+- The claims are stated in the terms of rational.stet, numeral.stet, triple.stet, motor.stet and frame.stet, and of the spec functions in support.stet and body.stet, so a wrong definition there could hide the same slip in the code. Tests of doors, wheels, tables and textbook linkages guard against that.
 
 The claims stand beside the code and in proved.stet, and their lemmas are in proofs/.
 
 ## What's only tested
 - What `to_float` gives, and how vectors, loads, motions, axes and errors print.
 - That arithmetic on a long fraction and a short one, as in a running total, is quick even at a million digits.
+- That placing keeps kinds, pitches and the count of freedoms, and a body's ranges of shares, its limits and whether its reactions are the only ones.
 - That each question about 200 supports with three-decimal coordinates takes under a second. test/two_hundred_supports.stet times seven layouts.
 
 As a check on the claims, Freedoms are also compared with a plain Gaussian elimination in model.tests, bodies with a Fourier-Motzkin elimination in statics.tests, and the gcd with the one in `big`.
