@@ -112,11 +112,7 @@ proof fn dot_of_turned(frame: Frame, a: Triple, other: Triple) {
   )
 }
 
-proof fn dots_commute(a: Triple, b: Triple) {
-  claim a.dot(b) == b.dot(a)
-
-  same_scalar(vector(a).dot(vector(b)), vector(b).dot(vector(a)))
-}
+proof fn dots_commute(a: Triple, b: Triple) { claim a.dot(b) == b.dot(a) }
 
 proof fn turn_of_dot(frame: Frame, a: Triple, b: Triple) {
   require frame.is_rigid()
@@ -133,6 +129,8 @@ proof fn turn_of_dot(frame: Frame, a: Triple, b: Triple) {
   same_scalar(raw_zero().times(i).plus(raw_one().times(j)).plus(raw_zero().times(k)), j)
   same_scalar(raw_zero().times(i).plus(raw_zero().times(j)).plus(raw_one().times(k)), k)
   prove unturned(frame, frame.turned(a)) == a
+
+  // Turning b is the same to the product as turning the other side back, which gives a.
   dot_of_turned(frame, b, frame.turned(a))
 }
 
@@ -192,6 +190,8 @@ pub proof fn placing_is_onto(frame: Frame, motor: Motor) {
   claim frame.placed_motor(unplaced(frame, motor)) == motor
 
   there = motor.shifted(zeros(), frame.origin)
+
+  // Each half is some vector, turned.
   turn_is_onto(frame, there.direction)
   turn_is_onto(frame, there.moment)
   shifts.shift_back(motor, zeros(), frame.origin)
@@ -253,6 +253,8 @@ pub proof fn motions_follow_loads(frame: Frame, before: Freedom, after: Freedom,
   claim after.permits(frame.placed_motor(motion)) == before.permits(motion)
 
   placed = frame.placed_motor(motion)
+
+  // Each set allows what its resisted loads do no work on, and placing keeps that work.
   before.permits_what_is_unresisted(motion)
   after.permits_what_is_unresisted(placed)
   prove every load: Motor {
@@ -269,6 +271,7 @@ pub proof fn motions_follow_loads(frame: Frame, before: Freedom, after: Freedom,
   }
 }
 
+// The assembly's own origin and axes.
 pub spec fn home() -> Frame {
   Frame { origin: zeros(), x: x_axis(), y: y_axis(), z: z_axis() }
 }
@@ -282,8 +285,6 @@ pub proof fn home_changes_nothing() {
   }
 
   claim every motor: Motor { home().placed_motor(motor) == motor } by {
-    home_turns_nothing(motor.direction)
-    home_turns_nothing(motor.moment)
     shifts.shift_any_nowhere(zeros())
   }
 
@@ -294,10 +295,9 @@ proof fn home_turns_nothing(triple: Triple) {
   claim home().turned(triple) == triple and zeros().plus(triple) == triple
 
   joints.along_the_axes(triple, zeros())
-  same_vector(raw_zeros().plus(vector(triple)), vector(triple))
 }
 
-// The two bodies' supports are the same, but for being placed.
+// A body on placed supports allows the placed motions, and holds the placed loads.
 pub proof fn verdicts_are_placed(frame: Frame, before: Body, after: Body, load: Motor) {
   require frame.is_rigid(), after.supports.size == before.supports.size
   require every i in 0..before.supports.size {
@@ -318,6 +318,7 @@ pub proof fn verdicts_are_placed(frame: Frame, before: Body, after: Body, load: 
   prove every motion: Motor {
     if after.withstands(placed) and before.permits(motion) { load.product(motion).sign() <= 0 }
   } by {
+    // An escape, once placed, would still be one.
     products_stay(frame, load, motion)
   }
 
