@@ -88,7 +88,7 @@ fn main() {
 - There's one reaction for each support, in your order. A one-way support's is measured at its own point, and a joint's at the load's reference point.
 - An *escape* is an allowed motion on which the load has positive power. It's measured at the load's reference point.
 - A limit's motion is the way the body starts to go. The total at the limit has zero power on it, and the extra has positive power.
-- Where several answers are right, the same input always gives the same one.
+- Where several answers are right, the same input always gives the same one. Reordering the supports, or placing the body, may give another.
 
 ## Placing a part in its assembly
 `Placement(origin, x_axis, y_axis, z_axis)` takes the part's origin O and its axes X, Y and Z, as the assembly drawing gives them. The part's vector (a, b, c) is *turned* to aX + bY + cZ, and its point (a, b, c) is *placed* at O + aX + bY + cZ.
@@ -130,7 +130,7 @@ fn main() {
 These hold for numbers of any size.
 
 **Fractions and vectors**
-- Adding, subtracting, multiplying, dividing and comparing fractions is exact, and so is vector arithmetic. The axes are right-handed.
+- Adding, subtracting, multiplying, dividing and comparing fractions is exact, and so is vector arithmetic. Cross products follow the right-hand rule.
 - A fraction is always in lowest terms, and `==` on fractions and vectors is true just when they're the same number or vector.
 - `parse` takes just an optional sign and then a whole number, a fraction whose denominator isn't zero, or a decimal with digits after its point. It reads every digit exactly.
 - A fraction prints as its numerator and, unless it's whole, a slash and its denominator. That text reads back as the same fraction.
@@ -150,7 +150,7 @@ These hold for numbers of any size.
 - `motions()` lists `count()` motions and `resisted_loads()` lists `6 - count()` loads, with none missing or counted twice. They're measured at the origin, each one's first nonzero number is 1, and those with a spin or a force come first.
 - Two Freedoms are `==` just when they allow the same motions, however each was made.
 
-**Joints and contacts.** Each fails just when its axis, direction or normal is zero, and otherwise allows exactly these motions. Zero counts as along any line, and as square to it.
+**Joints and contacts.** Each fails just when its axis, direction or normal is zero, and otherwise allows exactly these motions. A spin or a velocity of zero counts as both "along" and "square to" any line.
 
 | Joint | Its spin | Its velocity, at the joint's point |
 |-|-|-|
@@ -167,27 +167,30 @@ These hold for numbers of any size.
 
 **Bodies on supports**
 - `allows` is true just when every joint allows the motion and no one-way support's point moves against its direction. `one_way` fails just when the direction is zero.
-- Every load gets either reactions that cancel it exactly, each one possible for its support, or a true escape. No load has both, and `holds` says which it has. Each is measured where it's said to be above.
+- Every load gets either reactions that cancel it exactly, each one possible for its support, or an escape. No load has both, and `holds` says which it has.
+- A one-way support's reaction is measured at its own point. A joint's reaction, and an escape, are measured at the load's reference point.
 - Reactions are `determinate` just when no others hold the load.
-- A share is in its support's range just when the other supports hold the load together with that share's reaction. So every set of reactions keeps within the ranges, and the ends are reached. `share_range` fails just in the three cases above.
-- If the standing load is held, a multiple of the extra from zero up is held with it just when it's within the limit, and the limit's motion is as described. Otherwise the answer is the standing load's escape.
+- `share_range` covers exactly the shares that a support can have while the load is held, including the least and any greatest. It fails just when there's no such support, it's a joint, or the load isn't held.
+- `limit` is exact: the body holds the standing load plus any multiple of the extra from zero up to the limit, and no more. The limit's motion is allowed, the total at the limit has zero power on it, and the extra has positive power. If the standing load alone isn't held, the answer is its escape.
 - `free_motion` is none just when every load is held, and otherwise is allowed and isn't still.
-- Verdicts, ranges of shares and limits don't change if supports are swapped, or if loads are measured at other points.
+- Reordering the supports, or measuring a load at another point, doesn't change whether it's held, whether its reactions are the only ones, or any range of shares or limit. Nor does it change whether the body holds every load.
 - With joints alone, a load is held just when those joints in parallel resist it.
 
 **Placements**
 - Making one fails just when an axis isn't of length 1, two aren't square to each other, or Z isn't X × Y. The error names a fault that the axes have.
 - Points, loads and motions are placed by the formulas above, and it doesn't matter where a load or a motion was measured.
-- A placed set allows just the placed motions, and resists just the placed loads. A placed support allows just the placed motions, and has just the placed reactions. A one-way support's are at its placed point, and at the same shares.
-- Placing keeps the distance between two points, and the power of a load on a motion. On placed supports, a placed load is held, or a placed motion allowed, just if it was before.
+- A placed set allows just the placed motions, and resists just the placed loads.
+- A placed support allows just the placed motions, and its possible reactions are just the placed ones. A one-way support reacts at its placed point, and a share means what it did.
+- Placing keeps the distance between two points, and the power of a load on a motion. A body that's placed together with a load or a motion holds that load, or allows that motion, just if it did before.
 - Placing at the origin, on the axes (1, 0, 0), (0, 1, 0) and (0, 0, 1), changes nothing.
 
-**No call panics,** except that `Fraction(1, 0)` does. That a denominator passed to it isn't zero is **checked at run time**, while `div`, `parse` and `of_integers` return none. The package's only open-ended loops, the searches for a common divisor and for reactions, are proved to end.
+**No call panics,** except `Fraction(n, 0)`, whose denominator is **checked at run time**. `div`, `parse` and `of_integers` return none instead of dividing by zero. The package's only open-ended loops, the searches for a common divisor and for reactions, are proved to end.
 
 ### Where the proofs stop
 - They rely on the claims of Stet's `big` and of `Int.gcd`. They don't use the gcd in `big`, which isn't proved.
+- Where several reactions or motions are right, they don't say which you get. So a placed body's `:indeterminate` reactions needn't be the earlier ones, placed.
 - They say nothing about time, or about running out of memory or stack. Exact numbers can grow very long.
-- The claims are stated in the terms of rational.stet, numeral.stet, triple.stet, motor.stet and frame.stet, and of the spec functions in support.stet and body.stet, so a wrong definition there could hide the same slip in the code. Tests of doors, wheels, tables and textbook linkages guard against that.
+- The claims are stated in the terms of rational.stet, numeral.stet, triple.stet, motor.stet and frame.stet, and of the spec functions beside the code, so a wrong definition there could hide the same slip in the code. Tests of doors, wheels, tables and textbook linkages guard against that.
 
 The claims stand beside the code and in proved.stet, and their lemmas are in proofs/.
 
