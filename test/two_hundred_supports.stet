@@ -4,6 +4,7 @@ import math { pi }
 import random
 import twists { Body, Fraction, Support, Vector, Wrench }
 import twists/joints
+import ./checks { cancels, ensure, timed }
 
 // The rings and the curve come in order, which tempts a search to creep along them.
 type Layout = scattered | leaning | ring | twisted_ring | curve | repeated | hinges
@@ -36,25 +37,11 @@ fn unit_reaction(layout: Layout, i: Int, edit rng: random.Rng) -> Wrench {
   Wrench.of_force(direction, at)
 }
 
-fn ensure(is_right: Bool, what: Str) {
-  if not is_right { panic("wrong answer: {what}") }
-}
-
-fn timed(what: Str, question: fn()) {
-  start = Clock.monotonic()
-  question()
-  elapsed = Clock.monotonic() - start
-  if elapsed > 1s { panic("{what} took {elapsed}") }
-}
-
 // The load is one that support 0 holds with a share of 1, together with some others.
 fn ask(body: Body, load: Wrench, extra: Wrench, name: Str) {
   timed("the response on {name}", () => match body.response(load) {
-    :determinate(reactions) | :indeterminate(reactions) => {
-      var total = copy load
-      for reaction in reactions { total = total.add(reaction) }
-      ensure(total.kind() == :nothing, "reactions on {name}")
-    }
+    :determinate(reactions) | :indeterminate(reactions) =>
+      ensure(cancels(reactions, load), "reactions on {name}")
     :escape(_) => ensure(false, "an escape on {name}")
   })
 
