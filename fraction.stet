@@ -211,6 +211,23 @@ pub fn Fraction.compare(self, other: Fraction) -> Int {
 // Returns the nearest float, for drawing or display, or none if that would be infinite.
 pub fn Fraction.to_float(self) -> F64? { @numerator.divide_to_float(@denominator) }
 
+// Returns the numerator that the fraction has over a multiple of its denominator.
+internal fn Fraction.numerator_over(self, denominator: Integer) -> Integer {
+  proved require divisors.divides(@denominator.value(), denominator.value())
+  claim result.value() * @denominator.value() == @numerator.value() * denominator.value()
+
+  @numerator.mul(divide_exactly(denominator, @denominator))
+}
+
+// Returns the least common multiple.
+internal fn common_multiple(x: Integer, y: Integer) -> Integer {
+  proved require x.value() > 0 and y.value() > 0
+  claim result.value() > 0
+  claim divisors.divides(x.value(), result.value()) and divisors.divides(y.value(), result.value())
+
+  x.mul(divide_exactly(y, common_factor(x, y)))
+}
+
 fn in_lowest_terms(take numerator: Integer, take denominator: Integer) -> Fraction {
   proved require denominator.value() != 0
   claim result.value() == quotient(numerator.value(), denominator.value())
