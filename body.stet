@@ -2,13 +2,12 @@
 part preload, proofs/body, proofs/preload
 
 import ./fraction { Fraction }
-import ./freedom { Freedom, is_shared, loads_at, motion_of_screw, screw_of_load }
+import ./freedom { Freedom, is_shared, loads_at }
 import ./motor { Motor, Motors, no_motor, total }
 import ./proofs/linear
 import ./proofs/signs
 import ./proofs/spans
 import ./rational { Rational, ratio, zero }
-import ./screw { Screw }
 import ./search {
   Stop, are_multiples, can_hold, is_held_up_to, is_unblocked, loads_of, search, tipping_point,
   unblocked_motion,
@@ -16,6 +15,7 @@ import ./search {
 import ./support { Support }
 import ./triple { zeros }
 import ./twist { Twist }
+import ./unreduced { Unreduced }
 import ./vector { Vector }
 import ./wrench { Wrench }
 
@@ -154,14 +154,15 @@ pub fn Body.new(take supports: List<Support>) -> Body { Body { supports } }
 pub fn Body.allows(self, motion: Twist) -> Bool {
   claim result == @permits(motion.value_at(zeros()))
 
-  @supports.all(support => support.allows(motion))
+  numbers = Unreduced.of_motion(motion)
+  @supports.all(support => support.allows(numbers))
 }
 
 // Returns true if some reactions cancel the load, even on the very edge of tipping.
 pub fn Body.holds(self, load: Wrench) -> Bool {
   claim result == @withstands(load.value_at(zeros()))
 
-  search(@stops(), screw_of_load(load)) is :held(_)
+  search(@stops(), Unreduced.of_load(load)) is :held(_)
 }
 
 // Returns reactions that cancel the load, or else an escape. A one-way support's reaction is
@@ -183,8 +184,8 @@ pub fn Body.response(self, load: Wrench) -> Response {
     not @has_only(numbers, loads_at(reactions, zeros()))
   }
 
-  match @solve(screw_of_load(load)) {
-    :escape(motion) => :escape(motion_of_screw(motion, load.at))
+  match @solve(Unreduced.of_load(load)) {
+    :escape(motion) => :escape(motion.motion_at(load.at))
     :reactions(reactions) => {
       measured = List.filled_by(@supports.size, i => @supports[i].measured(reactions[i], load))
       prove loads_at(measured, zeros()) == values_of(reactions)
@@ -218,10 +219,10 @@ pub fn Body.share_range(self, load: Wrench, index: Int) -> ShareRange fails Shar
 
   support = @supports.get(index) else fail :no_such_support
   unit = support.unit_reaction() else fail :is_a_joint
-  :reactions(reactions) = @solve(screw_of_load(load)) else fail :not_held
+  :reactions(reactions) = @solve(Unreduced.of_load(load)) else fail :not_held
 
   // To the other supports, this one's reaction is just an extra load.
-  (stops, standing) = (@without(index).stops(), screw_of_load(load))
+  (stops, standing) = (@without(index).stops(), Unreduced.of_load(load))
   proof @some_share_is_held(stops, numbers, values_of(reactions), index)
   (easing, pressing) =
     (tipping_point(stops, standing, unit.neg()), tipping_point(stops, standing, unit))
@@ -265,17 +266,15 @@ pub fn Body.limit(self, standing: Wrench, extra: Wrench) -> Limit {
       and step.product(motion.value_at(zeros())).sign() > 0
   }
 
-  (stops, load) = (@stops(), screw_of_load(standing))
-  if search(stops, load) is :moves(escape) {
-    return :not_held(motion_of_screw(escape, standing.at))
-  }
+  (stops, load) = (@stops(), Unreduced.of_load(standing))
+  if search(stops, load) is :moves(escape) { return :not_held(escape.motion_at(standing.at)) }
 
   proof linear.nothing_is_added(step)
   proof linear.nothing_is_added(base)
   proof signs.from_zero()
   prove can_hold(stops, base.plus(step.times(zero())))
-  tipping = tipping_point(stops, load, screw_of_load(extra)) else return :unlimited
-  :limited(tipping.multiple, motion_of_screw(tipping.motion, standing.at))
+  tipping = tipping_point(stops, load, Unreduced.of_load(extra)) else return :unlimited
+  :limited(tipping.multiple, tipping.motion.motion_at(standing.at))
 }
 
 // Returns an allowed motion that isn't still, measured at the origin. There's none just when the
@@ -289,13 +288,13 @@ pub fn Body.free_motion(self) -> Twist? {
   }
 
   proof @clamped_is_still()
-  motion_of_screw(try unblocked_motion(@stops()), Vector.zero())
+  unblocked_motion(@stops())?.motion_at(Vector.zero())
 }
 
-// A Screw for each support, or a motion.
-type Solution = reactions(List<Screw>) | escape(Screw)
+// A load for each support, or a motion.
+type Solution = reactions(List<Unreduced>) | escape(Unreduced)
 
-fn Body.solve(self, load: Screw) -> Solution {
+fn Body.solve(self, load: Unreduced) -> Solution {
   spec numbers = load.value()
 
   claim match result {
@@ -342,11 +341,11 @@ fn Body.stops(self) -> List<Stop> {
   stops
 }
 
-fn Body.sum_by_support(self, parts: [Stop]) -> List<Screw> {
+fn Body.sum_by_support(self, parts: [Stop]) -> List<Unreduced> {
   proved require @exerts_each(parts)
   claim @can_exert(values_of(result)) and total(values_of(result)) == total(loads_of(parts))
 
-  var sums = List.filled(@supports.size, Screw.zero())
+  var sums = List.filled(@supports.size, Unreduced.zero())
   proof linear.total_of_nothing(values_of(sums))
   prove every support in @supports { support.can_exert(no_motor()) } by { support.exerts_nothing() }
   for at, part in parts {

@@ -216,6 +216,7 @@ internal fn Fraction.numerator_over(self, denominator: Integer) -> Integer {
   proved require divisors.divides(@denominator.value(), denominator.value())
   claim result.value() * @denominator.value() == @numerator.value() * denominator.value()
 
+  if @is_zero() or @denominator == denominator { return @numerator }
   @numerator.mul(divide_exactly(denominator, @denominator))
 }
 
@@ -225,6 +226,7 @@ internal fn common_multiple(x: Integer, y: Integer) -> Integer {
   claim result.value() > 0
   claim divisors.divides(x.value(), result.value()) and divisors.divides(y.value(), result.value())
 
+  if x == y { return x }
   x.mul(divide_exactly(y, common_factor(x, y)))
 }
 
@@ -260,7 +262,7 @@ fn common_factor(x: Integer, y: Integer) -> Integer {
   gcd(x.magnitude, y.magnitude).to_integer()
 }
 
-fn divide_exactly(number: Integer, factor: Integer) -> Integer {
+internal fn divide_exactly(number: Integer, factor: Integer) -> Integer {
   proved require factor.value() != 0 and divisors.divides(factor.value(), number.value())
   claim result.value() * factor.value() == number.value()
 

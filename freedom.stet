@@ -13,6 +13,7 @@ import ./screw {
 }
 import ./triple { Triple, zeros }
 import ./twist { Twist }
+import ./unreduced { Unreduced }
 import ./vector { Vector }
 import ./wrench { Wrench }
 
@@ -172,6 +173,12 @@ pub fn Freedom.allows(self, motion: Twist) -> Bool {
   screw_of_motion(motion).is_reciprocal_to_all(@resisted)
 }
 
+internal fn Freedom.allows_unreduced(self, motion: Unreduced) -> Bool {
+  claim result == @permits(motion.value())
+
+  @resisted.all(load => motion.product_sign(Unreduced(load)) == 0)
+}
+
 // Returns true if the load is held in full, so that it does no work on any allowed motion.
 pub fn Freedom.resists(self, load: Wrench) -> Bool {
   spec numbers = load.value_at(zeros())
@@ -272,22 +279,8 @@ fn screw_of_motion(motion: Twist) -> Screw {
   Screw { direction: motion.spin, moment: motion.shifted_to(Vector.zero()).velocity }
 }
 
-internal fn screw_of_load(load: Wrench) -> Screw {
+fn screw_of_load(load: Wrench) -> Screw {
   claim result.value() == load.value_at(zeros())
 
   Screw { direction: load.force, moment: load.shifted_to(Vector.zero()).moment }
-}
-
-internal fn motion_of_screw(screw: Screw, at: Vector) -> Twist {
-  claim result.at == at and result.value_at(zeros()) == screw.value()
-
-  proof shifts.shift_any_nowhere(zeros())
-  Twist { at: Vector.zero(), spin: screw.direction, velocity: screw.moment }.shifted_to(at)
-}
-
-internal fn load_of_screw(screw: Screw, at: Vector) -> Wrench {
-  claim result.at == at and result.value_at(zeros()) == screw.value()
-
-  proof shifts.shift_any_nowhere(zeros())
-  Wrench { at: Vector.zero(), force: screw.direction, moment: screw.moment }.shifted_to(at)
 }

@@ -3,7 +3,7 @@
 part of body
 
 // Returns true if no other reactions cancel the load.
-fn Body.has_no_others(self, reactions: [Screw]) -> Bool {
+fn Body.has_no_others(self, reactions: [Unreduced]) -> Bool {
   proved require @can_exert(values_of(reactions))
   claim result == @is_alone(values_of(reactions))
 
@@ -49,13 +49,13 @@ fn Body.has_independent_joints(self) -> Bool {
 fn Body.can_lift_off_each(self) -> Bool {
   claim if result { @first_are_unloaded(@supports.size) } else { not @has_no_preload() }
 
-  var motions = List<Screw>()
+  var motions = List<Unreduced>()
   for at, support in @supports {
     invariant @first_are_unloaded(at) and every motion in motions { @permits(motion.value()) }
 
     unit = support.unit_reaction() else continue
     proof @lifting_unloads(at)
-    if motions.any(motion => unit.product(motion).sign() > 0) { continue }
+    if motions.any(motion => unit.product_sign(motion) > 0) { continue }
     match take @solve(unit) {
       :escape(motion) => motions.push(motion)
       :reactions(reactions) => {

@@ -63,36 +63,6 @@ internal spec fn is_echelon(rows: [Screw]) -> Bool {
   }
 }
 
-internal fn Screw.zero() -> Screw {
-  claim result.value() == no_motor()
-
-  Screw { direction: Vector.zero(), moment: Vector.zero() }
-}
-
-internal fn Screw.is_zero(self) -> Bool {
-  claim result == (@value() == no_motor())
-
-  @direction.is_zero() and @moment.is_zero()
-}
-
-internal fn Screw.add(self, other: Screw) -> Screw {
-  claim result.value() == @value().plus(other.value())
-
-  Screw { direction: @direction.add(other.direction), moment: @moment.add(other.moment) }
-}
-
-internal fn Screw.scale(self, factor: Fraction) -> Screw {
-  claim result.value() == @value().times(factor.value())
-
-  Screw { direction: @direction.scale(factor), moment: @moment.scale(factor) }
-}
-
-internal fn Screw.neg(self) -> Screw {
-  claim result.value() == @value().negated()
-
-  @scale(Fraction(-1))
-}
-
 // The reciprocal product, which for a wrench and a twist is the power.
 internal fn Screw.product(self, other: Screw) -> Fraction {
   claim result.value() == @value().product(other.value())
@@ -154,7 +124,7 @@ internal fn narrowed(take basis: List<Screw>, screw: Screw) -> List<Screw> {
 }
 
 // Finds a row that isn't reciprocal to `screw`. Taking the last is what keeps the echelon form.
-internal fn last_pivot(basis: [Screw], screw: Screw) -> Size? {
+fn last_pivot(basis: [Screw], screw: Screw) -> Size? {
   claim if result is some(at) {
     at < basis.size
       and screw.value().product(basis[at].value()) != zero()

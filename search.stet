@@ -4,6 +4,9 @@
 // along that stop, which is the same problem with one freedom fewer. So the recursion is at most
 // six deep, and no tie between stops can make it go round in circles. This is Seidel's method for
 // linear programs with few unknowns.
+//
+// A load's numbers may be very long, and the search takes thousands of products. So all that a load
+// touches is Unreduced. The basis comes only from the stops, and is reduced so that it stays short.
 part proofs/search
 
 import ./fraction { Fraction }
@@ -13,21 +16,20 @@ import ./proofs/linear
 import ./proofs/minors { blend, minor }
 import ./proofs/signs
 import ./rational { Rational, zero }
-import ./screw {
-  Screw, is_narrowed, is_reciprocal, last_pivot, narrowed, reciprocal_basis, spans, unit_screws,
-}
+import ./screw { Screw, is_narrowed, is_reciprocal, narrowed, reciprocal_basis, spans, unit_screws }
+import ./unreduced { Unreduced, minor_sign }
 
 // A load that a support can put on the body, as it can any multiple of it from zero up. It blocks
 // the motions on which it has negative power. A joint is pairs of opposite stops.
-internal data Stop { support: Size, load: Screw }
+internal data Stop { support: Size, load: Unreduced }
 
 // The reactions are multiples of stops, and `rest` is their sum with the load.
-internal data Balance { reactions: List<Stop>, rest: Screw }
+internal data Balance { reactions: List<Stop>, rest: Unreduced }
 
-internal type Outcome = held(Balance) | moves(Screw)
+internal type Outcome = held(Balance) | moves(Unreduced)
 
 // The most of an extra load that's held, and the way that the body then starts to go.
-internal data Tipping { multiple: Fraction, motion: Screw }
+internal data Tipping { multiple: Fraction, motion: Unreduced }
 
 internal spec fn is_unblocked(stops: [Stop], motion: Motor) -> Bool {
   every stop in stops { stop.load.value().product(motion).sign() >= 0 }
@@ -80,7 +82,7 @@ internal spec fn loads_of(stops: [Stop]) -> [Motor] {
 
 // Finds reactions that leave no rest, or else a motion that no stop blocks and on which the load
 // has positive power.
-internal fn search(stops: [Stop], load: Screw) -> Outcome {
+internal fn search(stops: [Stop], load: Unreduced) -> Outcome {
   claim (result is :held(_)) == can_hold(stops, load.value())
   claim match result {
     :held(balance) => are_multiples(balance.reactions, stops)
@@ -90,7 +92,7 @@ internal fn search(stops: [Stop], load: Screw) -> Outcome {
   }
 
   units = unit_screws()
-  outcome = search_within(units, stops, Screw.zero(), load)
+  outcome = search_within(units, stops, Unreduced.zero(), load)
   proof screw.units_span_each(units)
   proof signs.of_zero()
   proof if outcome is :held(balance) { balance_holds(units, stops, load.value(), balance) }
@@ -101,7 +103,7 @@ internal fn search(stops: [Stop], load: Screw) -> Outcome {
 
 // Returns the greatest multiple of `extra` that's held together with `standing`, or none if there's
 // no greatest. Some multiple has to be held, though it may be negative.
-internal fn tipping_point(stops: [Stop], standing: Screw, extra: Screw) -> Tipping? {
+internal fn tipping_point(stops: [Stop], standing: Unreduced, extra: Unreduced) -> Tipping? {
   spec base = standing.value()
   spec step = extra.value()
 
@@ -134,7 +136,7 @@ internal fn tipping_point(stops: [Stop], standing: Screw, extra: Screw) -> Tippi
 }
 
 // Returns a motion that isn't still and that no stop blocks, if there is one.
-internal fn unblocked_motion(stops: [Stop]) -> Screw? {
+internal fn unblocked_motion(stops: [Stop]) -> Unreduced? {
   claim if result is some(motion) {
     is_unblocked(stops, motion.value()) and motion.value() != no_motor()
   } else {
@@ -144,7 +146,7 @@ internal fn unblocked_motion(stops: [Stop]) -> Screw? {
   }
 
   // If such a motion lifts off any stop, then their sum has positive power on it.
-  var sum = Screw.zero()
+  var sum = Unreduced.zero()
   for at, stop in stops {
     invariant sum.value() == total(loads_of(stops)[..at])
 
@@ -155,16 +157,16 @@ internal fn unblocked_motion(stops: [Stop]) -> Screw? {
   if search(stops, sum) is :moves(motion) { return motion }
 
   // Otherwise it has to slide along them all.
-  loads = stops.map(stop => stop.load)
+  loads = stops.map(stop => stop.load.reduced())
   slides = reciprocal_basis(loads)
   proof only_slides_are_left(stops, loads, slides)
-  slides.first()
+  Unreduced(try slides.first())
 }
 
 // Finds reactions that hold `extra`, or else the motion that goes first as more and more of it is
 // added to `standing`. The body can only make combinations of the motions in `basis`, so the rest
 // only has to do no work on those.
-fn search_within(basis: [Screw], stops: [Stop], standing: Screw, extra: Screw) -> Outcome {
+fn search_within(basis: [Screw], stops: [Stop], standing: Unreduced, extra: Unreduced) -> Outcome {
   spec base = standing.value()
   spec step = extra.value()
 
@@ -177,14 +179,9 @@ fn search_within(basis: [Screw], stops: [Stop], standing: Screw, extra: Screw) -
   }
 
   proof linear.nothing_is_added(step)
-  driven =
-    driven_motion(basis, extra) else return :held(Balance { reactions: [], rest: copy extra })
-
-  // Nothing goes sooner than a motion that the standing load drives whatever the extra is.
-  unworked = narrowed(copy basis, extra)
-  var motion = driven_motion(unworked, standing) else driven
-  proof screw.narrowing_narrows(basis, extra, unworked)
-  proof first_motion(basis, unworked, base, step, motion.value())
+  rows = basis.map(row => Unreduced(row))
+  var motion = first_motion(rows, standing, extra)
+    else return :held(Balance { reactions: [], rest: copy extra })
 
   var unmet = copy stops, met = List<Stop>()
   while next_blocker(unmet, motion, is_outermost: basis.size == 6) is some(at) {
@@ -193,17 +190,17 @@ fn search_within(basis: [Screw], stops: [Stop], standing: Screw, extra: Screw) -
     decreases unmet.size
 
     stop = unmet.remove(at)
-    along = narrowed(copy basis, stop.load)
+    along = narrowed(copy basis, stop.load.reduced())
     if along.size >= basis.size { panic("a stop that blocks a motion takes a freedom away") }
 
     spec blocked = motion.value()
 
     // `along` spans just the motions that slide along the stop.
-    proof screw.narrowing_narrows(basis, stop.load, along)
+    proof screw.narrowing_narrows(basis, stop.load.reduced(), along)
     match take search_within(along, met, standing, extra) {
       :held(balance) => {
         proof reactions_add_power(balance.reactions, met, step, blocked)
-        widened = balance.with_reaction(stop, motion)
+        widened = balance.with_reaction(stop, rows)
         proof next_balance(basis, along, met, stops, stop, step, blocked, balance, widened)
         return :held(widened)
       }
@@ -220,44 +217,49 @@ fn search_within(basis: [Screw], stops: [Stop], standing: Screw, extra: Screw) -
   :moves(motion)
 }
 
-// Returns a combination of `basis` on which the load has positive power, if there is one.
-fn driven_motion(basis: [Screw], load: Screw) -> Screw? {
-  claim if result is some(motion) {
-    spans(basis, motion.value()) and load.value().product(motion.value()).sign() > 0
-  } else {
-    is_reciprocal(load.value(), basis)
+// Returns the combination of `rows` that goes first when there are no stops, or none if `extra`
+// does no work on any.
+fn first_motion(rows: [Unreduced], standing: Unreduced, extra: Unreduced) -> Unreduced? {
+  (pivot, driven) = try driven_row(rows, extra)
+
+  // Nothing goes sooner than a motion that the standing load drives whatever the extra is. The
+  // minor has the sign of its power, and is far quicker to find if both loads are long.
+  for at, row in reverse rows {
+    if at == pivot { continue }
+    sign = minor_sign(standing, extra, row, driven)
+    if sign == 0 { continue }
+    unworked = row.add(driven.cancelling(row, extra))
+    return if sign > 0 { unworked } else { unworked.neg() }
   }
 
-  motion = basis[try last_pivot(basis, load)]
-  proof signs.of_zero()
-  prove every other: Motor {
-    other.product(motion.value().negated()).sign() == -other.product(motion.value()).sign()
-  } by {
-    linear.product_of_reverse(motion.value(), other)
-    linear.products_commute()
-  }
-
-  if load.product(motion).sign() > 0 { motion } else { motion.neg() }
+  driven
 }
 
-// Adds as much of a stop as leaves the rest with no power on a motion that the stop blocks.
-fn Balance.with_reaction(self, stop: Stop, blocked: Screw) -> Balance {
-  proved require stop.load.value().product(blocked.value()).sign() < 0
-  proved require @rest.value().product(blocked.value()).sign() >= 0
-  claim adds_reaction(self, stop, blocked.value(), result)
+// Finds a row that the load works on, and points it the way in which that power is positive.
+fn driven_row(rows: [Unreduced], load: Unreduced) -> (Size, Unreduced)? {
+  for at, row in reverse rows {
+    sign = load.product_sign(row)
+    if sign != 0 {
+      return (at, if sign > 0 { row } else { row.neg() })
+    }
+  }
 
-  ratio = @rest.product(blocked).div(stop.load.product(blocked)) else panic("it blocks the motion")
-  reaction = Stop { support: stop.support, load: stop.load.scale(ratio.neg()) }
-  proof share_cancels(@rest.value(), stop.load.value(), blocked.value(), ratio.value())
-  proof signs.of_product(ratio.value(), stop.load.value().product(blocked.value()))
-  proof signs.of_negated(ratio.value())
+  none
+}
+
+// Adds as much of a stop as leaves the rest with no power on `rows`, where it already has none on
+// those of their combinations that slide along the stop.
+fn Balance.with_reaction(self, stop: Stop, rows: [Unreduced]) -> Balance {
+  // The motion that the stop blocked would give the same share, but it may be long.
+  (_, lifting) = driven_row(rows, stop.load) else panic("it blocks one of their combinations")
+  reaction = Stop { support: stop.support, load: stop.load.cancelling(@rest, lifting) }
   Balance { reactions: @reactions + [reaction], rest: @rest.add(reaction.load) }
 }
 
 // Finds a stop that blocks the motion. Any would give a right answer, but the choice decides the
 // speed. The user's order may creep round a curve, so the outermost search takes the stop that's
 // hit hardest. The others take the first, since `touching_first` has sorted theirs.
-fn next_blocker(stops: [Stop], motion: Screw, is_outermost: Bool) -> Size? {
+fn next_blocker(stops: [Stop], motion: Unreduced, is_outermost: Bool) -> Size? {
   claim if result is some(at) {
     at < stops.size and stops[at].load.value().product(motion.value()).sign() < 0
   } else {
@@ -266,9 +268,9 @@ fn next_blocker(stops: [Stop], motion: Screw, is_outermost: Bool) -> Size? {
 
   var hardest: Size? = none, lowest = Fraction(0)
   for at, stop in stops {
-    power = stop.load.product(motion)
-    if power.sign() >= 0 { continue }
+    if stop.load.product_sign(motion) >= 0 { continue }
     if not is_outermost { return at }
+    power = stop.load.scaled_product(motion)
     if hardest is none or power.compare(lowest) < 0 { (hardest, lowest) = (at, power) }
   }
 
@@ -276,12 +278,12 @@ fn next_blocker(stops: [Stop], motion: Screw, is_outermost: Bool) -> Size? {
 }
 
 // The stops that one motion slides along are the likeliest to block the next.
-fn touching_first(take stops: List<Stop>, motion: Screw) -> List<Stop> {
+fn touching_first(take stops: List<Stop>, motion: Unreduced) -> List<Stop> {
   claim (every stop in stops { result.has(stop) }) and every stop in result { stops.has(stop) }
 
   var touching = List<Stop>(), clear = List<Stop>()
   for stop in take stops {
-    if stop.load.product(motion).is_zero() { touching.push(stop) } else { clear.push(stop) }
+    if stop.load.product_sign(motion) == 0 { touching.push(stop) } else { clear.push(stop) }
   }
 
   touching + clear

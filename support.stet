@@ -2,7 +2,7 @@
 part proofs/support
 
 import ./frame { Frame }
-import ./freedom { Freedom, load_of_screw, loads_at, screw_of_load }
+import ./freedom { Freedom, loads_at }
 import ./joints { ZeroDirection }
 import ./motor { Motor, no_motor }
 import ./placement { Placement }
@@ -13,9 +13,8 @@ import ./proofs/linear
 import ./proofs/shifts
 import ./proofs/signs
 import ./rational { Rational, one, ratio, zero }
-import ./screw { Screw }
 import ./triple { Triple, zeros }
-import ./twist { Twist }
+import ./unreduced { Unreduced }
 import ./vector { Vector }
 import ./wrench { Wrench }
 
@@ -125,17 +124,17 @@ internal fn Support.placed_by(self, placement: Placement) -> Support {
   }
 }
 
-internal fn Support.allows(self, motion: Twist) -> Bool {
-  claim result == @permits(motion.value_at(zeros()))
+internal fn Support.allows(self, motion: Unreduced) -> Bool {
+  claim result == @permits(motion.value())
 
   match @kind {
-    :joint(freedom) => freedom.allows(motion)
-    :one_way(unit) => unit.power(motion).sign() >= 0
+    :joint(freedom) => freedom.allows_unreduced(motion)
+    :one_way(unit) => Unreduced.of_load(unit).product_sign(motion) >= 0
   }
 }
 
 // The support's reactions are the sums of these loads, each taken zero or more times.
-internal fn Support.stop_loads(self) -> List<Screw> {
+internal fn Support.stop_loads(self) -> List<Unreduced> {
   claim every load in result { @can_exert(load.value()) }
   claim every motion: Motor {
     @permits(motion) == every load in result { load.value().product(motion).sign() >= 0 }
@@ -143,14 +142,14 @@ internal fn Support.stop_loads(self) -> List<Screw> {
 
   match @kind {
     :joint(freedom) => {
-      loads = freedom.resisted_loads().map(load => screw_of_load(load))
+      loads = freedom.resisted_loads().map(load => Unreduced.of_load(load))
       opposites = loads.map(load => load.neg())
       proof pairs_make_a_joint(freedom, loads, opposites)
       loads + opposites
     }
     :one_way(unit) => {
       proof @exerts_its_unit()
-      [screw_of_load(unit)]
+      [Unreduced.of_load(unit)]
     }
   }
 }
@@ -167,18 +166,18 @@ internal fn Support.closed(self) -> Freedom {
 }
 
 // Returns a one-way support's reaction at a share of 1, or none for a joint.
-internal fn Support.unit_reaction(self) -> Screw? {
+internal fn Support.unit_reaction(self) -> Unreduced? {
   claim if result is some(unit) { not @is_joint() and unit.value() == @unit() } else { @is_joint() }
 
-  if @kind is :one_way(unit) { screw_of_load(unit) } else { none }
+  if @kind is :one_way(unit) { Unreduced.of_load(unit) } else { none }
 }
 
 // Measures a reaction to `load` at the point where it's reported.
-internal fn Support.measured(self, reaction: Screw, load: Wrench) -> Wrench {
+internal fn Support.measured(self, reaction: Unreduced, load: Wrench) -> Wrench {
   claim result.at == @point_for(load) and result.value_at(zeros()) == reaction.value()
 
   match @kind {
-    :joint(_) => load_of_screw(reaction, load.at)
-    :one_way(unit) => load_of_screw(reaction, unit.at)
+    :joint(_) => reaction.load_at(load.at)
+    :one_way(unit) => reaction.load_at(unit.at)
   }
 }

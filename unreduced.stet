@@ -1,18 +1,18 @@
-// A screw's six numbers over one denominator, for work that's repeated on numbers that may be long.
+// A screw's six numbers over one denominator, for a body's work on loads that may be very long.
 //
 // A sum of two long Fractions has to search for a common divisor, which takes thousands of times as
-// long as multiplying one by a short number. Here nothing is cancelled, so only a function that
-// returns Fractions makes that search. But each `eliminated` lengthens the numbers.
+// long as multiplying one by a short number. Here nothing is cancelled until it's made into
+// Fractions again, so keep the functions that do that out of loops.
 import big { Integer }
-import ./fraction { Fraction, common_multiple }
-import ./motor { Motor }
+import ./fraction { Fraction, common_multiple, divide_exactly }
+import ./motor { Motor, no_motor }
 import ./proofs/algebra { RawVector }
-import ./proofs/divisors { divides }
-import ./proofs/elimination
-import ./proofs/minors { minor }
-import ./rational { zero }
+import ./proofs/minors { cancelling_share, minor }
 import ./screw { Screw }
+import ./triple { zeros }
+import ./twist { Twist }
 import ./vector { Vector }
+import ./wrench { Wrench }
 
 internal type Unreduced { direction: Numerators, moment: Numerators, denominator: Integer }
   where denominator.sign() > 0
@@ -32,16 +32,28 @@ inline spec fn Numerators.over(self, bottom: Int) -> RawVector {
   RawVector { x: @x.value(), y: @y.value(), z: @z.value(), bottom }
 }
 
-// The denominator is the least that will do.
 internal fn Unreduced.new(screw: Screw) -> Unreduced {
   claim result.value() == screw.value()
 
-  denominator = common_multiple(denominator_of(screw.direction), denominator_of(screw.moment))
-  Unreduced {
-    direction: Numerators.of(screw.direction, denominator),
-    moment: Numerators.of(screw.moment, denominator),
-    denominator,
-  }
+  of_vectors(screw.direction, screw.moment)
+}
+
+internal fn Unreduced.zero() -> Unreduced {
+  claim result.value() == no_motor()
+
+  of_vectors(Vector.zero(), Vector.zero())
+}
+
+internal fn Unreduced.of_load(load: Wrench) -> Unreduced {
+  claim result.value() == load.value_at(zeros())
+
+  of_vectors(load.force, load.moment).shifted_by(load.at.neg())
+}
+
+internal fn Unreduced.of_motion(motion: Twist) -> Unreduced {
+  claim result.value() == motion.value_at(zeros())
+
+  of_vectors(motion.spin, motion.velocity).shifted_by(motion.at.neg())
 }
 
 internal fn Unreduced.reduced(self) -> Screw {
@@ -50,13 +62,61 @@ internal fn Unreduced.reduced(self) -> Screw {
   Screw { direction: @direction.divided_by(@denominator), moment: @moment.divided_by(@denominator) }
 }
 
+internal fn Unreduced.load_at(self, at: Vector) -> Wrench {
+  claim result.at == at and result.value_at(zeros()) == @value()
+
+  Screw { direction, moment } = @shifted_by(at).reduced()
+  Wrench { at, force: direction, moment }
+}
+
+internal fn Unreduced.motion_at(self, at: Vector) -> Twist {
+  claim result.at == at and result.value_at(zeros()) == @value()
+
+  Screw { direction, moment } = @shifted_by(at).reduced()
+  Twist { at, spin: direction, velocity: moment }
+}
+
+internal fn Unreduced.is_zero(self) -> Bool {
+  claim result == (@value() == no_motor())
+
+  @direction.is_zero() and @moment.is_zero()
+}
+
 internal fn Unreduced.neg(self) -> Unreduced {
   claim result.value() == @value().negated()
 
   Unreduced { direction: @direction.neg(), moment: @moment.neg(), denominator: @denominator }
 }
 
-// The reciprocal product. It's slow if either screw is long, so keep it out of loops.
+// This is quick if the denominators differ only by short factors, as they do when both come from
+// one long load.
+internal fn Unreduced.add(self, other: Unreduced) -> Unreduced {
+  claim result.value() == @value().plus(other.value())
+
+  denominator = common_multiple(@denominator, other.denominator)
+  mine = divide_exactly(denominator, @denominator)
+  theirs = divide_exactly(denominator, other.denominator)
+  Unreduced {
+    direction: @direction.scale(mine).add(other.direction.scale(theirs)),
+    moment: @moment.scale(mine).add(other.moment.scale(theirs)),
+    denominator,
+  }
+}
+
+// Returns as much of this as, added to `other`, makes it reciprocal to `screw`.
+internal fn Unreduced.cancelling(self, other: Unreduced, screw: Unreduced) -> Unreduced {
+  proved require @value().product(screw.value()).sign() > 0
+  claim result.value() == @value().times(cancelling_share(@value(), other.value(), screw.value()))
+
+  factor = other.product_numerator(screw).neg()
+  Unreduced {
+    direction: @direction.scale(factor),
+    moment: @moment.scale(factor),
+    denominator: other.denominator.mul(@product_numerator(screw)),
+  }
+}
+
+// The reciprocal product, which for a wrench and a twist is the power.
 internal fn Unreduced.product(self, other: Unreduced) -> Fraction {
   claim result.value() == @value().product(other.value())
 
@@ -69,23 +129,10 @@ internal fn Unreduced.product_sign(self, other: Unreduced) -> Int {
   @product_numerator(other).sign()
 }
 
-// The product, times a positive number that depends only on `other`. It's for ranking screws by
-// their products with a long one.
+// The product, times a positive number that depends only on `other`. It's quick if this screw is
+// short, so it suits ranking short screws by their products with a long one.
 internal fn Unreduced.scaled_product(self, other: Unreduced) -> Fraction {
   fraction_of(@product_numerator(other), @denominator)
-}
-
-// Subtracts as much of `pivot` as makes this reciprocal to `screw`.
-internal fn Unreduced.eliminated(self, pivot: Unreduced, screw: Unreduced) -> Unreduced {
-  proved require pivot.value().product(screw.value()).sign() > 0
-  claim result.value() == elimination.eliminated(@value(), pivot.value(), screw.value())
-
-  (kept, taken) = (pivot.product_numerator(screw), @product_numerator(screw))
-  Unreduced {
-    direction: @direction.scale(kept).sub(pivot.direction.scale(taken)),
-    moment: @moment.scale(kept).sub(pivot.moment.scale(taken)),
-    denominator: @denominator.mul(kept),
-  }
 }
 
 // Returns the sign of (a · x)(b · y) - (a · y)(b · x). If `a` and `b` are long, that's only two
@@ -100,6 +147,27 @@ internal fn minor_sign(a: Unreduced, b: Unreduced, x: Unreduced, y: Unreduced) -
 // The product, times both denominators.
 fn Unreduced.product_numerator(self, other: Unreduced) -> Integer {
   @direction.dot(other.moment).add(@moment.dot(other.direction))
+}
+
+// Moves the reference point.
+fn Unreduced.shifted_by(take self, offset: Vector) -> Unreduced {
+  if offset.is_zero() { return self }
+  factor = denominator_of(offset)
+  Unreduced {
+    direction: @direction.scale(factor),
+    moment: @moment.scale(factor).add(@direction.cross(Numerators.of(offset, factor))),
+    denominator: @denominator.mul(factor),
+  }
+}
+
+// The denominator is the least that will do.
+fn of_vectors(direction: Vector, moment: Vector) -> Unreduced {
+  denominator = common_multiple(denominator_of(direction), denominator_of(moment))
+  Unreduced {
+    direction: Numerators.of(direction, denominator),
+    moment: Numerators.of(moment, denominator),
+    denominator,
+  }
 }
 
 fn denominator_of(vector: Vector) -> Integer {
@@ -126,10 +194,11 @@ fn Numerators.divided_by(self, denominator: Integer) -> Vector {
   }
 }
 
+fn Numerators.is_zero(self) -> Bool { @x.is_zero() and @y.is_zero() and @z.is_zero() }
 fn Numerators.neg(self) -> Numerators { Numerators { x: @x.neg(), y: @y.neg(), z: @z.neg() } }
 
-fn Numerators.sub(self, other: Numerators) -> Numerators {
-  Numerators { x: @x.sub(other.x), y: @y.sub(other.y), z: @z.sub(other.z) }
+fn Numerators.add(self, other: Numerators) -> Numerators {
+  Numerators { x: @x.add(other.x), y: @y.add(other.y), z: @z.add(other.z) }
 }
 
 fn Numerators.scale(self, factor: Integer) -> Numerators {
@@ -138,4 +207,12 @@ fn Numerators.scale(self, factor: Integer) -> Numerators {
 
 fn Numerators.dot(self, other: Numerators) -> Integer {
   @x.mul(other.x).add(@y.mul(other.y)).add(@z.mul(other.z))
+}
+
+fn Numerators.cross(self, other: Numerators) -> Numerators {
+  Numerators {
+    x: @y.mul(other.z).sub(@z.mul(other.y)),
+    y: @z.mul(other.x).sub(@x.mul(other.z)),
+    z: @x.mul(other.y).sub(@y.mul(other.x)),
+  }
 }

@@ -1,7 +1,7 @@
 // Why the answers about a body's stops are answers about its supports.
 part of body
 
-spec fn values_of(screws: [Screw]) -> [Motor] {
+spec fn values_of(screws: [Unreduced]) -> [Motor] {
   opaque
 
   claim result.size == screws.size

@@ -18,6 +18,14 @@ pub spec fn blend(b: Motor, x: Motor, y: Motor) -> Motor {
   x.times(b.product(y)).plus(y.times(b.product(x)).negated())
 }
 
+// How much of `part` has to be added to `other` to make its product with `screw` zero.
+pub spec fn cancelling_share(part: Motor, other: Motor, screw: Motor) -> Rational {
+  opaque
+
+  if part.product(screw) == zero() { return zero() }
+  other.product(screw).times(part.product(screw).inverse()).negated()
+}
+
 pub proof fn product_of_blend(a: Motor, b: Motor, x: Motor, y: Motor) {
   claim a.product(blend(b, x, y)) == minor(a, b, x, y)
   claim blend(b, x, y).product(a) == minor(x, y, a, b)

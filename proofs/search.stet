@@ -46,30 +46,6 @@ proof fn blend_is_narrowed(basis: [Screw], load: Motor, narrow: [Screw], x: Moto
   }
 }
 
-proof fn first_motion(
-  basis: [Screw],
-  narrow: [Screw],
-  standing: Motor,
-  extra: Motor,
-  motion: Motor,
-) {
-  require is_narrowed(basis, extra, narrow)
-  require (spans(narrow, motion) and standing.product(motion).sign() > 0)
-    or (is_reciprocal(standing, narrow)
-      and spans(basis, motion)
-      and extra.product(motion).sign() > 0)
-  claim goes_first(basis, [], standing, extra, motion)
-
-  if spans(narrow, motion) { return }
-  prove every other: Motor {
-    if spans(basis, other) { minor(extra, standing, other, motion).sign() >= 0 }
-  } by {
-    blend_is_narrowed(basis, extra, narrow, other, motion)
-    minors.product_of_blend(standing, extra, other, motion)
-    minors.swapped(standing, extra, other, motion)
-  }
-}
-
 // If a stop blocks the motion that went first, then one that slides along that stop goes first now.
 proof fn next_motion(
   basis: [Screw],
@@ -399,7 +375,8 @@ proof fn balance_holds(units: [Screw], stops: [Stop], load: Motor, balance: Bala
 
 proof fn only_slides_are_left(stops: [Stop], loads: [Screw], slides: [Screw]) {
   require can_hold(stops, total(loads_of(stops)))
-  require loads.size == stops.size, every i in 0..stops.size { loads[i] == stops[i].load }
+  require loads.size == stops.size,
+    every i in 0..stops.size { loads[i].value() == stops[i].load.value() }
   require screw.are_complements(loads, slides), screw.are_independent(slides)
   claim if slides.is_empty() {
     every motion: Motor {

@@ -29,12 +29,12 @@ proof fn Support.exerts_its_unit(self) {
   linear.one_changes_nothing(@unit())
 }
 
-proof fn pairs_make_a_joint(freedom: Freedom, loads: [Screw], opposites: [Screw]) {
+proof fn pairs_make_a_joint(freedom: Freedom, loads: [Unreduced], opposites: [Unreduced]) {
   require opposites.size == loads.size
   require every i in 0..loads.size { opposites[i].value() == loads[i].value().negated() }
   require every load in loads { freedom.withstands(load.value()) }
   require every motion: Motor {
-    freedom.permits(motion) == screw.is_reciprocal(motion, loads)
+    freedom.permits(motion) == every load in loads { motion.product(load.value()) == zero() }
   }
 
   claim every load in loads + opposites { freedom.withstands(load.value()) }
