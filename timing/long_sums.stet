@@ -1,7 +1,7 @@
 // Asks a body on 200 supports about sums of 5,000 loads, whose denominators have up to 28,000
 // digits. Each answer has to be right, and to come within a second.
 import twists { Body, Fraction, Placement, Support, Vector, Wrench }
-import ./checks { cancels, ensure, timed }
+import ../test/checks { cancels, ensure, timed }
 
 fn point(i: Int) -> Vector {
   (x, y, z) = (7919 * i * i % 20011, 6007 * i * i % 20021, 4001 * i * i % 20023)
