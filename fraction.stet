@@ -214,7 +214,15 @@ pub fn Fraction.to_float(self) -> F64? { @numerator.divide_to_float(@denominator
 // Returns the numerator that the fraction has over a multiple of its denominator.
 internal fn Fraction.numerator_over(self, denominator: Integer) -> Integer {
   proved require divisors.divides(@denominator.value(), denominator.value())
-  claim result.value() * @denominator.value() == @numerator.value() * denominator.value()
+  proved require denominator.value() > 0
+  claim ratio(result.value(), denominator.value()) == @value() by {
+    rational.cross_multiply(
+      result.value(),
+      denominator.value(),
+      @numerator.value(),
+      @denominator.value(),
+    )
+  }
 
   if @is_zero() or @denominator == denominator { return @numerator }
   @numerator.mul(divide_exactly(denominator, @denominator))
@@ -226,8 +234,14 @@ internal fn common_multiple(x: Integer, y: Integer) -> Integer {
   claim result.value() > 0
   claim divisors.divides(x.value(), result.value()) and divisors.divides(y.value(), result.value())
 
+  proof divisors.divides_product(x.value(), 1)
   if x == y { return x }
-  x.mul(divide_exactly(y, common_factor(x, y)))
+
+  common = common_factor(x, y)
+  missing = divide_exactly(y, common)
+  proof divisors.divides_product(x.value(), missing.value())
+  proof divisors.divides_scaled(common.value(), x.value(), missing.value())
+  x.mul(missing)
 }
 
 fn in_lowest_terms(take numerator: Integer, take denominator: Integer) -> Fraction {

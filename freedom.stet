@@ -255,6 +255,16 @@ pub fn Freedom.resisted_loads(self) -> List<Wrench> {
   @resisted.map(row => Wrench { at: Vector.zero(), force: row.direction, moment: row.moment })
 }
 
+// The same loads as `resisted_loads` lists.
+internal fn Freedom.unreduced_loads(self) -> List<Unreduced> {
+  claim every load in result { @withstands(load.value()) }
+  claim every motion: Motor {
+    @permits(motion) == every load in result { motion.product(load.value()) == zero() }
+  }
+
+  @resisted.map(row => Unreduced(row))
+}
+
 fn spanned_by(motions: [Screw]) -> Freedom {
   claim every load: Motor { result.withstands(load) == is_reciprocal(load, motions) }
 

@@ -13,7 +13,7 @@ import ./fraction { Fraction }
 import ./motor { Motor, no_motor, total }
 import ./proofs/algebra { raw_zero, same_scalar, scalar }
 import ./proofs/linear
-import ./proofs/minors { blend, minor }
+import ./proofs/minors { blend, cancelling_share, minor }
 import ./proofs/signs
 import ./rational { Rational, zero }
 import ./screw { Screw, is_narrowed, is_reciprocal, narrowed, reciprocal_basis, spans, unit_screws }
@@ -180,8 +180,10 @@ fn search_within(basis: [Screw], stops: [Stop], standing: Unreduced, extra: Unre
 
   proof linear.nothing_is_added(step)
   rows = basis.map(row => Unreduced(row))
+  proof same_rows_span_alike(basis, rows)
   var motion = first_motion(rows, standing, extra)
     else return :held(Balance { reactions: [], rest: copy extra })
+  proof first_of_all(basis, rows, base, step, motion.value())
 
   var unmet = copy stops, met = List<Stop>()
   while next_blocker(unmet, motion, is_outermost: basis.size == 6) is some(at) {
@@ -200,8 +202,9 @@ fn search_within(basis: [Screw], stops: [Stop], standing: Unreduced, extra: Unre
     match take search_within(along, met, standing, extra) {
       :held(balance) => {
         proof reactions_add_power(balance.reactions, met, step, blocked)
+        proof rest_presses(basis, along, stop.load.value(), balance.rest.value(), blocked)
         widened = balance.with_reaction(stop, rows)
-        proof next_balance(basis, along, met, stops, stop, step, blocked, balance, widened)
+        proof balance_widens(basis, rows, along, met, stops, stop, step, balance, widened)
         return :held(widened)
       }
       :moves(next) => motion = next
@@ -220,14 +223,29 @@ fn search_within(basis: [Screw], stops: [Stop], standing: Unreduced, extra: Unre
 // Returns the combination of `rows` that goes first when there are no stops, or none if `extra`
 // does no work on any.
 fn first_motion(rows: [Unreduced], standing: Unreduced, extra: Unreduced) -> Unreduced? {
+  spec base = standing.value()
+  spec step = extra.value()
+
+  claim if result is some(motion) {
+    starts(rows, base, step, motion.value())
+  } else {
+    is_idle(step, rows)
+  }
+
   (pivot, driven) = try driven_row(rows, extra)
+  proof pivot_ties(base, step, rows[pivot].value(), driven.value())
 
   // Nothing goes sooner than a motion that the standing load drives whatever the extra is. The
   // minor has the sign of its power, and is far quicker to find if both loads are long.
   for at, row in reverse rows {
+    invariant every i in at..rows.size {
+      minor(base, step, rows[i].value(), driven.value()).sign() == 0
+    }
+
     if at == pivot { continue }
     sign = minor_sign(standing, extra, row, driven)
     if sign == 0 { continue }
+    proof unworked_starts(rows, at, base, step, driven.value())
     unworked = row.add(driven.cancelling(row, extra))
     return if sign > 0 { unworked } else { unworked.neg() }
   }
@@ -237,7 +255,21 @@ fn first_motion(rows: [Unreduced], standing: Unreduced, extra: Unreduced) -> Unr
 
 // Finds a row that the load works on, and points it the way in which that power is positive.
 fn driven_row(rows: [Unreduced], load: Unreduced) -> (Size, Unreduced)? {
+  claim if result is some((at, motion)) {
+    at < rows.size
+      and (motion.value() == rows[at].value() or motion.value() == rows[at].value().negated())
+      and combines(rows, motion.value())
+      and load.value().product(motion.value()).sign() > 0
+      and motion.value().product(load.value()).sign() > 0
+  } else {
+    is_idle(load.value(), rows)
+  }
+
+  proof signs.of_zero()
   for at, row in reverse rows {
+    invariant every i in at..rows.size { load.value().product(rows[i].value()) == zero() }
+
+    proof reverse_has_opposite_powers(row.value())
     sign = load.product_sign(row)
     if sign != 0 {
       return (at, if sign > 0 { row } else { row.neg() })
@@ -250,10 +282,20 @@ fn driven_row(rows: [Unreduced], load: Unreduced) -> (Size, Unreduced)? {
 // Adds as much of a stop as leaves the rest with no power on `rows`, where it already has none on
 // those of their combinations that slide along the stop.
 fn Balance.with_reaction(self, stop: Stop, rows: [Unreduced]) -> Balance {
+  proved require presses_on(rows, stop.load.value(), @rest.value())
+  claim any motion: Motor {
+    combines(rows, motion)
+      and stop.load.value().product(motion).sign() > 0
+      and adds_reaction(self, stop, motion, result)
+  }
+
   // The motion that the stop blocked would give the same share, but it may be long.
   (_, lifting) = driven_row(rows, stop.load) else panic("it blocks one of their combinations")
   reaction = Stop { support: stop.support, load: stop.load.cancelling(@rest, lifting) }
-  Balance { reactions: @reactions + [reaction], rest: @rest.add(reaction.load) }
+  proof minors.share_cancels_product(stop.load.value(), @rest.value(), lifting.value())
+  widened = Balance { reactions: @reactions + [reaction], rest: @rest.add(reaction.load) }
+  prove adds_reaction(self, stop, lifting.value(), widened)
+  widened
 }
 
 // Finds a stop that blocks the motion. Any would give a right answer, but the choice decides the

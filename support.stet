@@ -142,7 +142,7 @@ internal fn Support.stop_loads(self) -> List<Unreduced> {
 
   match @kind {
     :joint(freedom) => {
-      loads = freedom.resisted_loads().map(load => Unreduced.of_load(load))
+      loads = freedom.unreduced_loads()
       opposites = loads.map(load => load.neg())
       proof pairs_make_a_joint(freedom, loads, opposites)
       loads + opposites

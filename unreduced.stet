@@ -3,13 +3,19 @@
 // A sum of two long Fractions has to search for a common divisor, which takes thousands of times as
 // long as multiplying one by a short number. Here nothing is cancelled until it's made into
 // Fractions again, so keep the functions that do that out of loops.
+part proofs/unreduced
+
 import big { Integer }
 import ./fraction { Fraction, common_multiple, divide_exactly }
 import ./motor { Motor, no_motor }
-import ./proofs/algebra { RawVector }
+import ./proofs/algebra { RawScalar, RawVector, raw_zeros, same_scalar, same_vector, scalar }
+import ./proofs/divisors { divides }
+import ./proofs/shifts
+import ./proofs/signs
 import ./proofs/minors { cancelling_share, minor }
+import ./rational { ratio, zero }
 import ./screw { Screw }
-import ./triple { zeros }
+import ./triple { Triple, zeros }
 import ./twist { Twist }
 import ./vector { Vector }
 import ./wrench { Wrench }
@@ -47,12 +53,14 @@ internal fn Unreduced.zero() -> Unreduced {
 internal fn Unreduced.of_load(load: Wrench) -> Unreduced {
   claim result.value() == load.value_at(zeros())
 
+  proof offsets_from_the_origin(load.at.value())
   of_vectors(load.force, load.moment).shifted_by(load.at.neg())
 }
 
 internal fn Unreduced.of_motion(motion: Twist) -> Unreduced {
   claim result.value() == motion.value_at(zeros())
 
+  proof offsets_from_the_origin(motion.at.value())
   of_vectors(motion.spin, motion.velocity).shifted_by(motion.at.neg())
 }
 
@@ -65,6 +73,8 @@ internal fn Unreduced.reduced(self) -> Screw {
 internal fn Unreduced.load_at(self, at: Vector) -> Wrench {
   claim result.at == at and result.value_at(zeros()) == @value()
 
+  proof offsets_from_the_origin(at.value())
+  proof shifts.shift_back(@value(), zeros(), at.value())
   Screw { direction, moment } = @shifted_by(at).reduced()
   Wrench { at, force: direction, moment }
 }
@@ -72,6 +82,8 @@ internal fn Unreduced.load_at(self, at: Vector) -> Wrench {
 internal fn Unreduced.motion_at(self, at: Vector) -> Twist {
   claim result.at == at and result.value_at(zeros()) == @value()
 
+  proof offsets_from_the_origin(at.value())
+  proof shifts.shift_back(@value(), zeros(), at.value())
   Screw { direction, moment } = @shifted_by(at).reduced()
   Twist { at, spin: direction, velocity: moment }
 }
@@ -79,12 +91,16 @@ internal fn Unreduced.motion_at(self, at: Vector) -> Twist {
 internal fn Unreduced.is_zero(self) -> Bool {
   claim result == (@value() == no_motor())
 
+  proof is_zero_on_top(@direction.over(@denominator.value()))
+  proof is_zero_on_top(@moment.over(@denominator.value()))
   @direction.is_zero() and @moment.is_zero()
 }
 
 internal fn Unreduced.neg(self) -> Unreduced {
   claim result.value() == @value().negated()
 
+  proof negating_tops(@direction.over(@denominator.value()))
+  proof negating_tops(@moment.over(@denominator.value()))
   Unreduced { direction: @direction.neg(), moment: @moment.neg(), denominator: @denominator }
 }
 
@@ -96,6 +112,10 @@ internal fn Unreduced.add(self, other: Unreduced) -> Unreduced {
   denominator = common_multiple(@denominator, other.denominator)
   mine = divide_exactly(denominator, @denominator)
   theirs = divide_exactly(denominator, other.denominator)
+  spec (m, n, j, k) =
+    (@denominator.value(), other.denominator.value(), mine.value(), theirs.value())
+  proof adding_tops(@direction.over(m), other.direction.over(n), j, k, denominator.value())
+  proof adding_tops(@moment.over(m), other.moment.over(n), j, k, denominator.value())
   Unreduced {
     direction: @direction.scale(mine).add(other.direction.scale(theirs)),
     moment: @moment.scale(mine).add(other.moment.scale(theirs)),
@@ -108,12 +128,24 @@ internal fn Unreduced.cancelling(self, other: Unreduced, screw: Unreduced) -> Un
   proved require @value().product(screw.value()).sign() > 0
   claim result.value() == @value().times(cancelling_share(@value(), other.value(), screw.value()))
 
-  factor = other.product_numerator(screw).neg()
-  Unreduced {
-    direction: @direction.scale(factor),
-    moment: @moment.scale(factor),
-    denominator: other.denominator.mul(@product_numerator(screw)),
-  }
+  (factor, own) = (other.product_numerator(screw).neg(), @product_numerator(screw))
+  denominator = other.denominator.mul(own)
+
+  spec (m, n, s) = (@denominator.value(), other.denominator.value(), screw.denominator.value())
+  proof signs.of_ratio(own.value(), m * s)
+  proof share_from_tops(
+    @value(),
+    other.value(),
+    screw.value(),
+    own.value(),
+    -factor.value(),
+    m,
+    n,
+    s,
+  )
+  proof scaling_tops(@direction.over(m), factor.value(), denominator.value())
+  proof scaling_tops(@moment.over(m), factor.value(), denominator.value())
+  Unreduced { direction: @direction.scale(factor), moment: @moment.scale(factor), denominator }
 }
 
 // The reciprocal product, which for a wrench and a twist is the power.
@@ -126,7 +158,9 @@ internal fn Unreduced.product(self, other: Unreduced) -> Fraction {
 internal fn Unreduced.product_sign(self, other: Unreduced) -> Int {
   claim result == @value().product(other.value()).sign()
 
-  @product_numerator(other).sign()
+  numerator = @product_numerator(other)
+  proof signs.of_ratio(numerator.value(), @denominator.value() * other.denominator.value())
+  numerator.sign()
 }
 
 // The product, times a positive number that depends only on `other`. It's quick if this screw is
@@ -140,29 +174,58 @@ internal fn Unreduced.scaled_product(self, other: Unreduced) -> Fraction {
 internal fn minor_sign(a: Unreduced, b: Unreduced, x: Unreduced, y: Unreduced) -> Int {
   claim result == minor(a.value(), b.value(), x.value(), y.value()).sign()
 
-  first = a.product_numerator(x).mul(b.product_numerator(y))
-  first.compare(a.product_numerator(y).mul(b.product_numerator(x)))
+  (ax, ay) = (a.product_numerator(x), a.product_numerator(y))
+  (bx, b_y) = (b.product_numerator(x), b.product_numerator(y))
+  proof minor_from_tops(a, b, x, y, ax.value(), ay.value(), bx.value(), b_y.value())
+  ax.mul(b_y).compare(ay.mul(bx))
 }
 
 // The product, times both denominators.
 fn Unreduced.product_numerator(self, other: Unreduced) -> Integer {
+  claim @has_product(other, result.value())
+
+  spec (m, n) = (@denominator.value(), other.denominator.value())
+  proof multiplying_tops(
+    @direction.over(m),
+    @moment.over(m),
+    other.direction.over(n),
+    other.moment.over(n),
+  )
   @direction.dot(other.moment).add(@moment.dot(other.direction))
 }
 
 // Moves the reference point.
 fn Unreduced.shifted_by(take self, offset: Vector) -> Unreduced {
+  claim result.value() == Motor {
+    direction: @value().direction,
+    moment: @value().moment.plus(@value().direction.cross(offset.value())),
+  }
+
+  proof no_offset(@value().direction, @value().moment)
   if offset.is_zero() { return self }
+
   factor = denominator_of(offset)
+  arm = Numerators.of(offset, factor)
+  proof shifting_tops(
+    @direction.over(@denominator.value()),
+    @moment.over(@denominator.value()),
+    arm.over(factor.value()),
+  )
   Unreduced {
     direction: @direction.scale(factor),
-    moment: @moment.scale(factor).add(@direction.cross(Numerators.of(offset, factor))),
+    moment: @moment.scale(factor).add(@direction.cross(arm)),
     denominator: @denominator.mul(factor),
   }
 }
 
 // The denominator is the least that will do.
 fn of_vectors(direction: Vector, moment: Vector) -> Unreduced {
-  denominator = common_multiple(denominator_of(direction), denominator_of(moment))
+  claim result.value() == Motor { direction: direction.value(), moment: moment.value() }
+
+  (first, second) = (denominator_of(direction), denominator_of(moment))
+  denominator = common_multiple(first, second)
+  proof multiples_clear(first.value(), denominator.value(), direction)
+  proof multiples_clear(second.value(), denominator.value(), moment)
   Unreduced {
     direction: Numerators.of(direction, denominator),
     moment: Numerators.of(moment, denominator),
@@ -171,14 +234,26 @@ fn of_vectors(direction: Vector, moment: Vector) -> Unreduced {
 }
 
 fn denominator_of(vector: Vector) -> Integer {
-  common_multiple(common_multiple(vector.x.denominator, vector.y.denominator), vector.z.denominator)
+  claim clears(result.value(), vector)
+
+  partial = common_multiple(vector.x.denominator, vector.y.denominator)
+  multiple = common_multiple(partial, vector.z.denominator)
+  proof divisors.divides_in_turn(vector.x.denominator.value(), partial.value(), multiple.value())
+  proof divisors.divides_in_turn(vector.y.denominator.value(), partial.value(), multiple.value())
+  multiple
 }
 
 fn fraction_of(numerator: Integer, denominator: Integer) -> Fraction {
+  proved require denominator.value() > 0
+  claim result.value() == ratio(numerator.value(), denominator.value())
+
   Fraction.of_integers(numerator, denominator) else panic("a denominator is positive")
 }
 
 fn Numerators.of(vector: Vector, denominator: Integer) -> Numerators {
+  proved require clears(denominator.value(), vector)
+  claim result.over(denominator.value()).value() == vector.value()
+
   Numerators {
     x: vector.x.numerator_over(denominator),
     y: vector.y.numerator_over(denominator),
@@ -187,6 +262,9 @@ fn Numerators.of(vector: Vector, denominator: Integer) -> Numerators {
 }
 
 fn Numerators.divided_by(self, denominator: Integer) -> Vector {
+  proved require denominator.value() > 0
+  claim result.value() == @over(denominator.value()).value()
+
   Vector {
     x: fraction_of(@x, denominator),
     y: fraction_of(@y, denominator),

@@ -1,7 +1,7 @@
 // Two-by-two determinants of products, which compare two motions under two loads without dividing.
 import ../motor { Motor }
 import ../rational { Rational, zero }
-import ./algebra { raw_zero, same_scalar, scalar }
+import ./algebra { raw_one, raw_zero, same_scalar, scalar }
 import ./linear
 import ./signs
 
@@ -24,6 +24,54 @@ pub spec fn cancelling_share(part: Motor, other: Motor, screw: Motor) -> Rationa
 
   if part.product(screw) == zero() { return zero() }
   other.product(screw).times(part.product(screw).inverse()).negated()
+}
+
+pub proof fn share_cancels_product(part: Motor, other: Motor, screw: Motor) {
+  spec share = cancelling_share(part, other, screw)
+
+  require part.product(screw).sign() > 0
+
+  claim other.plus(part.times(share)).product(screw) == zero()
+  claim share.sign() == -other.product(screw).sign()
+  claim share.times(part.product(screw)) == other.product(screw).negated()
+
+  signs.of_zero()
+  linear.product_of_sum(other, part.times(share), screw)
+  linear.product_of_multiple(part, share, screw)
+  (o, p, k) = (
+    scalar(other.product(screw)),
+    scalar(part.product(screw)),
+    scalar(part.product(screw).inverse()),
+  )
+  same_scalar(o.times(k).negated().times(p), o.times(k.times(p)).negated())
+  same_scalar(o.times(raw_one()), o)
+  same_scalar(p.times(scalar(share)), scalar(share).times(p))
+  same_scalar(o.plus(o.negated()), raw_zero())
+  signs.of_product(share, part.product(screw))
+  signs.of_negated(other.product(screw))
+}
+
+// `x`, with as much of `y` as leaves its product with `b` zero, is a positive multiple of their
+// blend.
+pub proof fn cancelled_is_a_blend(a: Motor, b: Motor, x: Motor, y: Motor) {
+  spec share = cancelling_share(y, x, b)
+  spec cancelled = x.plus(y.times(share))
+
+  require b.product(y).sign() > 0
+
+  claim a.product(cancelled).sign() == minor(a, b, x, y).sign()
+
+  linear.products_commute()
+  share_cancels_product(y, x, b)
+  linear.product_of_sum(x, y.times(share), a)
+  linear.product_of_multiple(y, share, a)
+  (ax, ay, bx, b_y) =
+    (scalar(a.product(x)), scalar(a.product(y)), scalar(b.product(x)), scalar(b.product(y)))
+  k = scalar(share)
+  same_scalar(ax.plus(ay.times(k)).times(b_y), ax.times(b_y).plus(ay.times(k.times(b_y))))
+  same_scalar(ay.times(bx.negated()), ay.times(bx).negated())
+  prove a.product(cancelled).times(b.product(y)) == minor(a, b, x, y)
+  signs.of_product(a.product(cancelled), b.product(y))
 }
 
 pub proof fn product_of_blend(a: Motor, b: Motor, x: Motor, y: Motor) {

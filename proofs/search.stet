@@ -46,6 +46,139 @@ proof fn blend_is_narrowed(basis: [Screw], load: Motor, narrow: [Screw], x: Moto
   }
 }
 
+// These two are `is_reciprocal` and `spans`, for a basis that's been made Unreduced.
+spec fn is_idle(load: Motor, rows: [Unreduced]) -> Bool {
+  every row in rows { load.product(row.value()) == zero() }
+}
+
+spec fn combines(rows: [Unreduced], motion: Motor) -> Bool {
+  every load: Motor {
+    if is_idle(load, rows) { load.product(motion) == zero() }
+  }
+}
+
+spec fn span_alike(basis: [Screw], rows: [Unreduced]) -> Bool {
+  (every load: Motor { is_idle(load, rows) == is_reciprocal(load, basis) })
+    and every motion: Motor { combines(rows, motion) == spans(basis, motion) }
+}
+
+proof fn same_rows_span_alike(basis: [Screw], rows: [Unreduced]) {
+  require rows.size == basis.size, every i in 0..rows.size { rows[i].value() == basis[i].value() }
+  claim span_alike(basis, rows)
+
+  prove every load: Motor { is_idle(load, rows) == is_reciprocal(load, basis) }
+}
+
+proof fn reverse_has_opposite_powers(motion: Motor) {
+  claim every load: Motor {
+    load.product(motion.negated()).sign() == -load.product(motion).sign()
+      and motion.negated().product(load) == load.product(motion.negated())
+      and motion.product(load) == load.product(motion)
+  } by {
+    linear.product_of_reverse(motion, load)
+    linear.products_commute()
+  }
+}
+
+// The standing load drives the motion whatever the extra is, or else the motion ties with every
+// row.
+spec fn starts(rows: [Unreduced], standing: Motor, extra: Motor, motion: Motor) -> Bool {
+  combines(rows, motion)
+    and if extra.product(motion).sign() == 0 {
+      standing.product(motion).sign() > 0
+    } else {
+      extra.product(motion).sign() > 0
+        and every row in rows { minor(standing, extra, row.value(), motion).sign() == 0 }
+    }
+}
+
+proof fn pivot_ties(standing: Motor, extra: Motor, row: Motor, driven: Motor) {
+  require driven == row or driven == row.negated()
+  claim minor(standing, extra, row, driven).sign() == 0
+
+  (s, e) = (scalar(standing.product(row)), scalar(extra.product(row)))
+  linear.products_commute()
+  linear.product_of_reverse(row, standing)
+  linear.product_of_reverse(row, extra)
+  same_scalar(s.times(e).minus(s.times(e)), raw_zero())
+  same_scalar(s.times(e.negated()).minus(s.negated().times(e)), raw_zero())
+  signs.of_zero()
+}
+
+proof fn unworked_starts(rows: [Unreduced], at: Int, standing: Motor, extra: Motor, driven: Motor) {
+  require 0 <= at < rows.size, combines(rows, driven), extra.product(driven).sign() > 0
+
+  spec row = rows[at].value()
+  spec unworked = row.plus(driven.times(cancelling_share(driven, row, extra)))
+  spec sign = minor(standing, extra, row, driven).sign()
+
+  claim if sign > 0 { starts(rows, standing, extra, unworked) }
+  claim if sign < 0 { starts(rows, standing, extra, unworked.negated()) }
+
+  signs.of_zero()
+  reverse_has_opposite_powers(unworked)
+  minors.cancelled_is_a_blend(standing, extra, row, driven)
+  minors.cancelled_is_a_blend(extra, extra, row, driven)
+  minors.repeated(extra, row, driven)
+  prove every load: Motor {
+    if is_idle(load, rows) { load.product(unworked).sign() == 0 }
+  } by {
+    minors.cancelled_is_a_blend(load, extra, row, driven)
+    minors.sign(load, extra, row, driven)
+  }
+}
+
+proof fn first_of_all(
+  basis: [Screw],
+  rows: [Unreduced],
+  standing: Motor,
+  extra: Motor,
+  motion: Motor,
+) {
+  require span_alike(basis, rows), starts(rows, standing, extra, motion)
+  claim goes_first(basis, [], standing, extra, motion)
+
+  if extra.product(motion).sign() == 0 { return }
+
+  // This load has power on just those motions that don't tie with this one.
+  margin = blend(motion, extra, standing)
+  signs.of_zero()
+  prove every other: Motor {
+    margin.product(other) == minor(extra, standing, other, motion)
+      and margin.product(other).sign() == -minor(standing, extra, other, motion).sign()
+  } by {
+    minors.product_of_blend(other, motion, extra, standing)
+    minors.swapped(extra, standing, other, motion)
+  }
+
+  prove is_idle(margin, rows)
+}
+
+// Some combination of the rows lifts off the wall, and the rest has no positive power on any that
+// does.
+spec fn presses_on(rows: [Unreduced], wall: Motor, rest: Motor) -> Bool {
+  not is_idle(wall, rows) and every motion: Motor {
+    if combines(rows, motion) and wall.product(motion).sign() > 0 {
+      rest.product(motion).sign() <= 0
+    }
+  }
+}
+
+proof fn rest_presses(basis: [Screw], narrow: [Screw], wall: Motor, rest: Motor, blocked: Motor) {
+  require is_narrowed(basis, wall, narrow), is_reciprocal(rest, narrow)
+  require spans(basis, blocked), wall.product(blocked).sign() < 0, rest.product(blocked).sign() >= 0
+  claim not is_reciprocal(wall, basis)
+  claim every motion: Motor {
+    if spans(basis, motion) and wall.product(motion).sign() > 0 { rest.product(motion).sign() <= 0 }
+  } by {
+    blend_is_narrowed(basis, wall, narrow, blocked, motion)
+    minors.product_of_blend(rest, wall, blocked, motion)
+    minors.sign(rest, wall, blocked, motion)
+  }
+
+  signs.of_zero()
+}
+
 // If a stop blocks the motion that went first, then one that slides along that stop goes first now.
 proof fn next_motion(
   basis: [Screw],
@@ -146,12 +279,12 @@ proof fn reactions_add_power(reactions: [Stop], stops: [Stop], load: Motor, moti
   signs.of_sum(total(loads_of(reactions)).product(motion), load.product(motion))
 }
 
-spec fn adds_reaction(before: Balance, stop: Stop, blocked: Motor, after: Balance) -> Bool {
+spec fn adds_reaction(before: Balance, stop: Stop, lifting: Motor, after: Balance) -> Bool {
   after.reactions.size == before.reactions.size + 1
     and after.reactions[..before.reactions.size] == before.reactions
     and after.rest.value()
       == before.rest.value().plus(after.reactions[before.reactions.size].load.value())
-    and after.rest.value().product(blocked) == zero()
+    and after.rest.value().product(lifting) == zero()
     and is_multiple(after.reactions[before.reactions.size], stop)
 }
 
@@ -172,15 +305,15 @@ proof fn next_balance(
   stops: [Stop],
   stop: Stop,
   load: Motor,
-  blocked: Motor,
+  lifting: Motor,
   before: Balance,
   after: Balance,
 ) {
   spec wall = stop.load.value()
 
-  require is_narrowed(basis, wall, narrow), spans(basis, blocked), wall.product(blocked).sign() < 0
+  require is_narrowed(basis, wall, narrow), spans(basis, lifting), wall.product(lifting).sign() > 0
   require stops.has(stop), every earlier in met { stops.has(earlier) }
-  require is_balance(narrow, met, load, before), adds_reaction(before, stop, blocked, after)
+  require is_balance(narrow, met, load, before), adds_reaction(before, stop, lifting, after)
 
   claim is_balance(basis, stops, load, after)
 
@@ -195,8 +328,8 @@ proof fn next_balance(
 
   signs.of_zero()
   prove every row in basis { rest.product(row.value()) == zero() } by {
-    between = blend(wall, blocked, row.value())
-    blend_is_narrowed(basis, wall, narrow, blocked, row.value())
+    between = blend(wall, lifting, row.value())
+    blend_is_narrowed(basis, wall, narrow, lifting, row.value())
     prove every share: Rational { wall.times(share).product(between).sign() == 0 } by {
       linear.product_of_multiple(wall, share, between)
       signs.of_product(wall.product(between), share)
@@ -204,8 +337,44 @@ proof fn next_balance(
 
     linear.product_of_sum(before.rest.value(), added, between)
     signs.of_sum(before.rest.value().product(between), added.product(between))
-    minors.product_of_blend(rest, wall, blocked, row.value())
-    minors.sign(rest, wall, blocked, row.value())
+    minors.product_of_blend(rest, wall, lifting, row.value())
+    minors.sign(rest, wall, lifting, row.value())
+  }
+}
+
+// It doesn't matter which motion the reaction was worked out from.
+proof fn balance_widens(
+  basis: [Screw],
+  rows: [Unreduced],
+  narrow: [Screw],
+  met: [Stop],
+  stops: [Stop],
+  stop: Stop,
+  load: Motor,
+  before: Balance,
+  after: Balance,
+) {
+  spec wall = stop.load.value()
+
+  require is_narrowed(basis, wall, narrow), span_alike(basis, rows)
+  require stops.has(stop), every earlier in met { stops.has(earlier) }
+  require is_balance(narrow, met, load, before)
+  require any lifting: Motor {
+    combines(rows, lifting)
+      and wall.product(lifting).sign() > 0
+      and adds_reaction(before, stop, lifting, after)
+  }
+
+  claim is_balance(basis, stops, load, after)
+
+  prove every lifting: Motor {
+    if combines(rows, lifting)
+        and wall.product(lifting).sign() > 0
+        and adds_reaction(before, stop, lifting, after) {
+      is_balance(basis, stops, load, after)
+    }
+  } by {
+    next_balance(basis, narrow, met, stops, stop, load, lifting, before, after)
   }
 }
 
