@@ -234,14 +234,7 @@ internal fn common_multiple(x: Integer, y: Integer) -> Integer {
   claim result.value() > 0
   claim divisors.divides(x.value(), result.value()) and divisors.divides(y.value(), result.value())
 
-  proof divisors.divides_product(x.value(), 1)
-  if x == y { return x }
-
-  common = common_factor(x, y)
-  missing = divide_exactly(y, common)
-  proof divisors.divides_product(x.value(), missing.value())
-  proof divisors.divides_scaled(common.value(), x.value(), missing.value())
-  x.mul(missing)
+  if x == y { x } else { x.mul(divide_exactly(y, common_factor(x, y))) }
 }
 
 fn in_lowest_terms(take numerator: Integer, take denominator: Integer) -> Fraction {

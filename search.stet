@@ -267,8 +267,6 @@ fn driven_row(rows: [Unreduced], load: Unreduced) -> (Size, Unreduced)? {
 
   proof signs.of_zero()
   for at, row in reverse rows {
-    invariant every i in at..rows.size { load.value().product(rows[i].value()) == zero() }
-
     proof reverse_has_opposite_powers(row.value())
     sign = load.product_sign(row)
     if sign != 0 {

@@ -30,24 +30,8 @@ spec fn share(number: Int, divisor: Int) -> Int {
 
 proof fn divides_multiple(divisor: Int, times: Int) { claim divides(divisor, times * divisor) }
 
-pub proof fn divides_product(x: Int, y: Int) {
-  claim divides(x, x * y) and divides(y, x * y)
-
-  divides_multiple(x, y)
-  divides_multiple(y, x)
-}
-
 pub proof fn divides_in_turn(x: Int, y: Int, z: Int) {
   claim if divides(x, y) and divides(y, z) { divides(x, z) }
-
-  if divides(x, y) and divides(y, z) { divides_multiple(x, share(y, x) * share(z, y)) }
-}
-
-pub proof fn divides_scaled(x: Int, y: Int, factor: Int) {
-  require divides(x, y)
-  claim divides(factor * x, y * factor)
-
-  divides_multiple(factor * x, share(y, x))
 }
 
 proof fn divides_combination(divisor: Int, x: Int, y: Int, a: Int, b: Int) {

@@ -65,8 +65,6 @@ spec fn span_alike(basis: [Screw], rows: [Unreduced]) -> Bool {
 proof fn same_rows_span_alike(basis: [Screw], rows: [Unreduced]) {
   require rows.size == basis.size, every i in 0..rows.size { rows[i].value() == basis[i].value() }
   claim span_alike(basis, rows)
-
-  prove every load: Motor { is_idle(load, rows) == is_reciprocal(load, basis) }
 }
 
 proof fn reverse_has_opposite_powers(motion: Motor) {
@@ -151,6 +149,7 @@ proof fn first_of_all(
     minors.swapped(extra, standing, other, motion)
   }
 
+  // It has none on any row, and so none on their combinations.
   prove is_idle(margin, rows)
 }
 
@@ -175,8 +174,6 @@ proof fn rest_presses(basis: [Screw], narrow: [Screw], wall: Motor, rest: Motor,
     minors.product_of_blend(rest, wall, blocked, motion)
     minors.sign(rest, wall, blocked, motion)
   }
-
-  signs.of_zero()
 }
 
 // If a stop blocks the motion that went first, then one that slides along that stop goes first now.
@@ -527,7 +524,6 @@ proof fn balance_holds(units: [Screw], stops: [Stop], load: Motor, balance: Bala
   require is_balance(units, stops, load, balance), every motion: Motor { spans(units, motion) }
   claim total(loads_of(balance.reactions)).plus(load) == no_motor() and can_hold(stops, load)
 
-  signs.of_zero()
   prove every motion: Motor {
     balance.rest.value().product(motion) == no_motor().product(motion)
   } by {

@@ -12,10 +12,6 @@ spec fn clears(bottom: Int, vector: Vector) -> Bool {
 proof fn multiples_clear(bottom: Int, multiple: Int, vector: Vector) {
   require clears(bottom, vector), divides(bottom, multiple), multiple > 0
   claim clears(multiple, vector)
-
-  divisors.divides_in_turn(vector.x.denominator.value(), bottom, multiple)
-  divisors.divides_in_turn(vector.y.denominator.value(), bottom, multiple)
-  divisors.divides_in_turn(vector.z.denominator.value(), bottom, multiple)
 }
 
 proof fn offsets_from_the_origin(at: Triple) {
@@ -36,6 +32,7 @@ proof fn no_offset(direction: Triple, moment: Triple) {
 proof fn is_zero_on_top(v: RawVector) {
   claim (v.value() == zeros()) == (v.x == 0 and v.y == 0 and v.z == 0)
 
+  // Each part is zero just when its numerator is.
   rational.cross_multiply(v.x, v.bottom, 0, 1)
   rational.cross_multiply(v.y, v.bottom, 0, 1)
   rational.cross_multiply(v.z, v.bottom, 0, 1)
@@ -116,7 +113,6 @@ proof fn share_from_tops(
   require part.product(screw) == ratio(own, m * s), other.product(screw) == ratio(top, n * s)
   claim cancelling_share(part, other, screw) == ratio(-top * m, n * own)
 
-  signs.of_ratio(own, m * s)
   minors.share_cancels_product(part, other, screw)
   (k, p, o) = (
     scalar(cancelling_share(part, other, screw)),
