@@ -228,6 +228,35 @@ internal fn Fraction.numerator_over(self, denominator: Integer) -> Integer {
   @numerator.mul(divide_exactly(denominator, @denominator))
 }
 
+// Returns each numerator over the denominator. Only a factor that their product shares with it can
+// cancel, and that's usually short, so there's just one search among long numbers.
+internal fn fractions_over(numerators: [Integer], denominator: Integer) -> List<Fraction> {
+  proved require denominator.value() > 0
+  claim result.size == numerators.size
+  claim every i in 0..result.size {
+    result[i].value() == ratio(numerators[i].value(), denominator.value())
+  }
+
+  var product = Integer.from_int(1)
+  for at, numerator in numerators {
+    invariant every i in 0..at {
+      numerators[i].value() == 0 or divisors.divides(numerators[i].value(), product.value())
+    }
+
+    if numerator.is_zero() { continue }
+    proof divisors.divisors_of_a_product(product.value(), numerator.value())
+    product = product.mul(numerator)
+  }
+
+  shared = common_factor(product, denominator)
+  numerators.map(numerator => {
+    proof rational.cross_multiply(0, denominator.value(), 0, 1)
+    if numerator.is_zero() { return Fraction(0) }
+    proof divisors.only_the_shared_cancels(numerator.value(), product.value(), denominator.value())
+    cancelled(numerator, denominator, common_factor(numerator, shared))
+  })
+}
+
 // Returns the least common multiple.
 internal fn common_multiple(x: Integer, y: Integer) -> Integer {
   proved require x.value() > 0 and y.value() > 0
@@ -244,6 +273,17 @@ fn in_lowest_terms(take numerator: Integer, take denominator: Integer) -> Fracti
   claim divisors.divides(result.denominator.value(), denominator.value())
 
   divisor = common_factor(numerator, denominator)
+  cancelled(numerator, denominator, divisor)
+}
+
+fn cancelled(take numerator: Integer, take denominator: Integer, divisor: Integer) -> Fraction {
+  proved require denominator.value() != 0
+  proved require divisor.value() == greatest_divisor(numerator.value(), denominator.value())
+  claim result.value() == quotient(numerator.value(), denominator.value())
+  claim divisors.divides(result.numerator.value(), numerator.value())
+  claim divisors.divides(result.denominator.value(), denominator.value())
+
+  proof divisors.divides_both(numerator.value(), denominator.value())
   if divisor.to_int() == 1 and not denominator.negative {
     return Fraction { numerator, denominator }
   }

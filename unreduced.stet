@@ -6,13 +6,13 @@
 part proofs/unreduced
 
 import big { Integer }
-import ./fraction { Fraction, common_multiple, divide_exactly }
+import ./fraction { Fraction, common_multiple, divide_exactly, fractions_over }
 import ./motor { Motor, no_motor }
 import ./proofs/algebra { RawScalar, RawVector, raw_zeros, same_scalar, same_vector, scalar }
 import ./proofs/divisors { divides }
+import ./proofs/minors { cancelling_share, minor }
 import ./proofs/shifts
 import ./proofs/signs
-import ./proofs/minors { cancelling_share, minor }
 import ./rational { ratio, zero }
 import ./screw { Screw }
 import ./triple { Triple, zeros }
@@ -67,7 +67,12 @@ internal fn Unreduced.of_motion(motion: Twist) -> Unreduced {
 internal fn Unreduced.reduced(self) -> Screw {
   claim result.value() == @value()
 
-  Screw { direction: @direction.divided_by(@denominator), moment: @moment.divided_by(@denominator) }
+  numerators = [@direction.x, @direction.y, @direction.z, @moment.x, @moment.y, @moment.z]
+  parts = fractions_over(numerators, @denominator)
+  Screw {
+    direction: Vector { x: parts[0], y: parts[1], z: parts[2] },
+    moment: Vector { x: parts[3], y: parts[4], z: parts[5] },
+  }
 }
 
 internal fn Unreduced.load_at(self, at: Vector) -> Wrench {
@@ -258,17 +263,6 @@ fn Numerators.of(vector: Vector, denominator: Integer) -> Numerators {
     x: vector.x.numerator_over(denominator),
     y: vector.y.numerator_over(denominator),
     z: vector.z.numerator_over(denominator),
-  }
-}
-
-fn Numerators.divided_by(self, denominator: Integer) -> Vector {
-  proved require denominator.value() > 0
-  claim result.value() == @over(denominator.value()).value()
-
-  Vector {
-    x: fraction_of(@x, denominator),
-    y: fraction_of(@y, denominator),
-    z: fraction_of(@z, denominator),
   }
 }
 

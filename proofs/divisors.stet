@@ -34,6 +34,15 @@ pub proof fn divides_in_turn(x: Int, y: Int, z: Int) {
   claim if divides(x, y) and divides(y, z) { divides(x, z) }
 }
 
+pub proof fn divisors_of_a_product(x: Int, y: Int) {
+  claim divides(y, x * y)
+  claim every divisor: Int {
+    if divides(divisor, x) { divides(divisor, x * y) }
+  } by {
+    divides_in_turn(divisor, x, x * y)
+  }
+}
+
 proof fn divides_combination(divisor: Int, x: Int, y: Int, a: Int, b: Int) {
   require divides(divisor, x), divides(divisor, y)
   claim divides(divisor, a * x + b * y)
@@ -119,6 +128,27 @@ pub proof fn signs_are_ignored(x: Int, y: Int) {
   claim greatest_divisor(-x, -y) == greatest_divisor(x, y)
 
   steps_keep_divisor(x, y, -1, 0, 0, 1)
+}
+
+// What `x` has in common with `y` is part of what any multiple of it does.
+pub proof fn only_the_shared_cancels(x: Int, multiple: Int, y: Int) {
+  spec shared = greatest_divisor(multiple, y)
+
+  require divides(x, multiple), y != 0
+
+  claim greatest_divisor(x, shared) == greatest_divisor(x, y)
+
+  (part, whole) = (greatest_divisor(x, shared), greatest_divisor(x, y))
+  divides_both(multiple, y)
+  divides_both(x, shared)
+  divides_both(x, y)
+
+  // Each of the two divides the other.
+  divides_in_turn(part, shared, y)
+  common_divisors(part, x, y)
+  divides_in_turn(whole, x, multiple)
+  common_divisors(whole, multiple, y)
+  common_divisors(whole, x, shared)
 }
 
 // Once the greatest divisor has been cancelled, there's no other.
