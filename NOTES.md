@@ -1,7 +1,7 @@
 # Notes
 
 ## Open questions about the spec
-**Should a placement take left-handed axes?** Axes such as (1, 0, 0), (0, 1, 0) and (0, 0, -1) are of length 1 and square to each other, so the ticket doesn't refuse them. But they mirror the part, which no turning and moving can do, and the ticket's formulas then contradict each other. On those axes, the force (0, 0, 1) at (1, 0, 0) would get the moment (0, 1, 0) about the origin, but (0, -1, 0) if it had been measured at the origin first. That breaks rules 2 and 9. So they're refused, with `:left_handed`. If mirror-image parts are wanted, moments and spins have to be reversed as well as turned, and a right-handed thread becomes a left-handed one.
+None.
 
 ## Rules that must always hold
 1. No number is ever rounded, and none overflows.
@@ -17,7 +17,7 @@
 11. Verdicts, least and greatest shares, and limits don't depend on reference points or on the supports' order.
 12. With joints alone, a load is held just when those joints in parallel resist it.
 13. Reactions are called the only ones just when no others hold the load.
-14. Every question about supports is answered, even if they repeat, line up or oppose each other, or there are none. On 200 supports with three-decimal coordinates, each takes about a second at most.
+14. Every question about supports is answered, even if they repeat, line up or oppose each other, or there are none. On 200 supports with three-decimal coordinates, each takes about a second at most, for loads and motions of up to 30,000 digits as README.md counts them.
 15. A placement's axes are exactly of length 1, square to each other and right-handed.
 16. Placing at the origin, on the axes (1, 0, 0), (0, 1, 0) and (0, 0, 1), changes nothing.
 17. Placing is rigid. A load or a motion is placed alike wherever it's measured, and things that are placed together keep their power, and stay allowed, resisted or held just if they were.

@@ -40,6 +40,7 @@ Everything is given on one set of right-handed axes, in any consistent units. A 
 - `==` on twists and wrenches compares their reference points too. `is_same_motion` and `is_same_load` don't.
 - `twists/joints` makes the usual Freedoms: `fixed`, `free`, `hinge`, `slider`, `screw`, `cylinder`, `ball`, `planar`, `smooth_contact`, `rough_contact` and `soft_contact`. They fail with `ZeroDirection` if an axis or a normal is zero.
 - In a long sum, write `total.add(load)`. The other way round shifts the whole total each time, which is much slower once its numbers are long.
+- **Reading a very long number is slow:** `parse` took 13 s on a decimal of a million digits. It takes any number of digits, so limit the size of text that you don't trust.
 - A contact stays closed, so it holds against a pull as well as a push. For one that can lift off, use a one-way support.
 - A Freedom describes one instant. A linkage that has moved needs a new one, made from its joints' new positions.
 
@@ -89,6 +90,14 @@ fn main() {
 - An *escape* is an allowed motion on which the load has positive power. It's measured at the load's reference point.
 - A limit's motion is the way the body starts to go. The total at the limit has zero power on it, and the extra has positive power.
 - Where several answers are right, the same input always gives the same one. Reordering the supports, or placing the body, may give another.
+
+### How long a question takes
+On 200 supports with three-decimal coordinates, each question takes about a second at most, for loads of up to **30,000 digits**. Nothing is rounded.
+- To count a load's digits, write the six numbers of its force and moment over their least common denominator. That denominator, and each numerator, may have up to 30,000 digits. The reference point should be short, like the supports' own.
+- That covers the load, the standing load, the extra or both, and the motion that you give to `allows`.
+- A sum grows with each new denominator. 5,000 pulls that weaken with distance come to about 28,000 digits, and one force from each of 5,000 parts at different angles to about 26,000.
+- Longer loads are still answered exactly, but twice the digits can take four times as long.
+- The times are for an optimized build, as from `stet build` or `stet release`.
 
 ## Placing a part in its assembly
 `Placement(origin, x_axis, y_axis, z_axis)` takes the part's origin O and its axes X, Y and Z, as the assembly drawing gives them. The part's vector (a, b, c) is *turned* to aX + bY + cZ, and its point (a, b, c) is *placed* at O + aX + bY + cZ.
@@ -198,6 +207,6 @@ The claims stand beside the code and in proved.stet, and their lemmas are in pro
 - What `to_float` gives, and how vectors, loads, motions, axes and errors print.
 - That arithmetic on a long fraction and a short one, as in a running total, is quick even at a million digits.
 - That placing keeps kinds, pitches and the count of freedoms, and a body's ranges of shares, its limits and whether its reactions are the only ones.
-- That each question about 200 supports with three-decimal coordinates takes under a second. test/two_hundred_supports.stet times seven layouts.
+- That each question about 200 supports with three-decimal coordinates takes about a second at most. test/two_hundred_supports.stet times eight layouts under short loads. test/long_loads.sh runs the programs in timing/, which time those layouts under loads of 30,000 digits, and one more under sums of 5,000 loads.
 
 As a check on the claims, Freedoms are also compared with a plain Gaussian elimination in model.tests, bodies with a Fourier-Motzkin elimination in statics.tests, and the gcd with the one in `big`.

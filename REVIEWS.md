@@ -55,3 +55,6 @@ Placing parts leads to such sums too. With one load from each of 5,000 parts, ea
 - In a caller's project, `stet prove deps` and `stet release` pass, and a Fraction can't be built out of lowest terms.
 
 The last review's four points for the owner are still open, and this one adds none.
+
+## Since those reviews
+The bug of speed is fixed. The owner has settled the first three points as they stand. For the fourth, README.md now says how long a load the promise of a second covers, and warns that `parse` is slow on very long numbers.
