@@ -38,8 +38,6 @@ pub proof fn divisors_of_a_product(x: Int, y: Int) {
   claim divides(y, x * y)
   claim every divisor: Int {
     if divides(divisor, x) { divides(divisor, x * y) }
-  } by {
-    divides_in_turn(divisor, x, x * y)
   }
 }
 
