@@ -1,7 +1,7 @@
 import ./freedom { Freedom }
 import ./joints { ZeroDirection }
 import ./samples { Arrow, Prop, SixParts, Trial, body_on }
-import ./statics
+import ./body_model
 
 fn up() -> Vector { Vector(0, 0, 1) }
 fn pins(points: [Vector]) -> List<Support> { points.map(at => Support.one_way(at, up())) }
@@ -134,14 +134,14 @@ test "with no supports, only the zero load is held" (parts: SixParts) {
 test "a load gets possible reactions that cancel it, or else a true escape" (seed: u64) {
   Trial { props, load, .. } = samples.trial(seed)
   body = body_on(props)
-  expect body.holds(load) == statics.is_held(props, load)
+  expect body.holds(load) == body_model.is_held(props, load)
   if body.has_escape(load) { return }
 
   reactions = body.reactions(load)
   expect reactions.size == props.size
   var total = load
   for at, reaction in reactions {
-    expect statics.is_possible(props[at], reaction)
+    expect body_model.is_possible(props[at], reaction)
     expect reaction.at == if props[at] is :one_way(unit) { unit.at } else { load.at }
     total = total.add(reaction)
   }
@@ -180,9 +180,9 @@ test "a limit is the model's, and its motion is the way the body goes" (seed: u6
   match body.limit(standing, extra) {
     :not_held(motion) => expect body.is_escape(motion, standing)
     :unlimited =>
-      expect body.holds(standing) and statics.held_multiples(props, standing, extra).1 is none
+      expect body.holds(standing) and body_model.held_multiples(props, standing, extra).1 is none
     :limited(multiple, motion) => {
-      expect statics.held_multiples(props, standing, extra) == (Fraction(0), multiple)
+      expect body_model.held_multiples(props, standing, extra) == (Fraction(0), multiple)
       expect body.is_escape(motion, extra.shifted_to(standing.at))
       expect standing.add(extra.scale(multiple)).power(motion).is_zero()
     }
@@ -229,7 +229,7 @@ test "the least and the greatest shares are the model's" (seed: u64) {
   if not body.holds(load) { return }
   for at, prop in props {
     :one_way(unit) = prop else continue
-    (least, greatest) = statics.held_multiples(props[..at] + props[at + 1..], load, unit)
+    (least, greatest) = body_model.held_multiples(props[..at] + props[at + 1..], load, unit)
     expect body.share_range(load, at) == ShareRange { least, greatest }
   }
 }
@@ -268,9 +268,9 @@ test "a fourth closed contact leaves a choice, even on the edge" {
 test "reactions are the only ones just when the model says so" (seed: u64) {
   Trial { props, load, .. } = samples.trial(seed)
   match body_on(props).response(load) {
-    :determinate(_) => expect statics.is_determinate(props, load)
-    :indeterminate(_) => expect not statics.is_determinate(props, load)
-    :escape(_) => expect not statics.is_held(props, load)
+    :determinate(_) => expect body_model.is_determinate(props, load)
+    :indeterminate(_) => expect not body_model.is_determinate(props, load)
+    :escape(_) => expect not body_model.is_held(props, load)
   }
 }
 
@@ -301,7 +301,7 @@ test "a body that can't lift off anything may still slide or swing" {
 test "a body has no free motion just when it holds each force and turn, by the model" (seed: u64) {
   props = samples.trial(seed).props
   units = joints.fixed().resisted_loads()
-  if units.all(unit => statics.is_held(props, unit) and statics.is_held(props, unit.neg())) {
+  if units.all(unit => body_model.is_held(props, unit) and body_model.is_held(props, unit.neg())) {
     expect body_on(props).free_motion() is none
   } else {
     expect body_on(props).is_loose()

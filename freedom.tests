@@ -1,5 +1,5 @@
 import ./fraction { Fraction }
-import ./model
+import ./freedom_model
 import ./samples { Number, Several, SixParts }
 
 test "a door swings on its hinge, and resists all that doesn't swing it" {
@@ -49,15 +49,16 @@ test "two sets are equal only if they allow the same motions" (parts: Several, o
   motions = parts.map(part => part.twist())
   changed = motions.last_items(max(0, motions.size - 1)) + [other.twist()]
   expect (Freedom.allowing(motions) == Freedom.allowing(changed))
-    == model.span_alike(motions, changed)
+    == freedom_model.span_alike(motions, changed)
 }
 
 test "a set allows what its motions span, by the model" (parts: Several, other: SixParts) {
   motions = parts.map(part => part.twist())
   freedom = Freedom.allowing(motions)
-  expect freedom.count() == model.rank(motions)
-  expect model.span_alike(freedom.motions(), motions)
-  expect freedom.allows(other.twist()) == model.span_alike(motions + [other.twist()], motions)
+  expect freedom.count() == freedom_model.rank(motions)
+  expect freedom_model.span_alike(freedom.motions(), motions)
+  expect freedom.allows(other.twist())
+    == freedom_model.span_alike(motions + [other.twist()], motions)
   expect freedom.resists(other.wrench()) == motions.all(m => other.wrench().power(m).is_zero())
 }
 
@@ -70,7 +71,7 @@ test "the resisted loads do no work, and make up the rest of the six" (parts: Se
   }
 
   expect freedom.resisted_loads().size == 6 - freedom.count()
-  expect freedom.count() == 6 - model.rank(parts.map(part => part.twist()))
+  expect freedom.count() == 6 - freedom_model.rank(parts.map(part => part.twist()))
 }
 
 fn allowing(parts: [SixParts]) -> Freedom { Freedom.allowing(parts.map(part => part.twist())) }
@@ -92,8 +93,8 @@ type Few = List<SixParts> where it.size <= 3
 test "joints in series span all their motions, by the model" (a: Few, b: Few, common: Few) {
   chain = Freedom.in_series([allowing(a + common), allowing(common + b)])
   motions = (a + b + common).map(part => part.twist())
-  expect model.span_alike(chain.motions(), motions)
-  expect chain.count() == model.rank(motions)
+  expect freedom_model.span_alike(chain.motions(), motions)
+  expect chain.count() == freedom_model.rank(motions)
 }
 
 test "joints in parallel keep the motions that they share, by the model" (
@@ -103,10 +104,12 @@ test "joints in parallel keep the motions that they share, by the model" (
 ) {
   (left, right) = ((a + common).map(part => part.twist()), (common + b).map(part => part.twist()))
   shared_motions = Freedom.in_parallel([Freedom.allowing(left), Freedom.allowing(right)]).motions()
-  expect model.span_alike(left + shared_motions, left)
-  expect model.span_alike(right + shared_motions, right)
+  expect freedom_model.span_alike(left + shared_motions, left)
+  expect freedom_model.span_alike(right + shared_motions, right)
 
   // This is Grassmann's formula for the dimension of an intersection.
-  expected_count = model.rank(left) + model.rank(right) - model.rank(left + right)
-  expect shared_motions.size == expected_count and model.rank(shared_motions) == expected_count
+  expected_count =
+    freedom_model.rank(left) + freedom_model.rank(right) - freedom_model.rank(left + right)
+  expect shared_motions.size == expected_count
+    and freedom_model.rank(shared_motions) == expected_count
 }

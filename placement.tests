@@ -1,6 +1,6 @@
 import ./body { Body }
 import ./joints
-import ./model
+import ./freedom_model
 import ./samples { Arrow, Several, SixParts, body_on }
 
 fn over(denominator: Int, x: Int, y: Int, z: Int) -> Vector {
@@ -155,8 +155,11 @@ test "a fixed joint stays fixed, and a free one stays free" {
 test "a placed set spans the placed motions, by the model" (pose: Pose, parts: Several) {
   (placement, motions) = (pose.placement(), parts.map(part => part.twist()))
   placed = placement.place_freedom(Freedom.allowing(motions))
-  expect model.span_alike(placed.motions(), motions.map(motion => placement.place_motion(motion)))
-  expect placed.count() == model.rank(motions)
+  expect freedom_model.span_alike(
+    placed.motions(),
+    motions.map(motion => placement.place_motion(motion)),
+  )
+  expect placed.count() == freedom_model.rank(motions)
 }
 
 test "a placed set resists just the placed loads" (pose: Pose, parts: Several) {
