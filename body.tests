@@ -1,17 +1,13 @@
+import ./body_model
 import ./freedom { Freedom }
+import ./furniture { flap, weight }
 import ./joints { ZeroDirection }
 import ./samples { Arrow, Prop, SixParts, Trial, body_on }
-import ./body_model
+import ./test/vectors { up }
 
-fn up() -> Vector { Vector(0, 0, 1) }
 fn pins(points: [Vector]) -> List<Support> { points.map(at => Support.one_way(at, up())) }
 fn three_points() -> List<Vector> { [Vector(1, 1, 0), Vector(3, 1, 0), Vector(2, 3, 0)] }
 fn three_pins() -> Body { Body(pins(three_points())) }
-
-fn flap() -> Body {
-  hinge = joints.hinge(Vector.zero(), Vector(0, 1, 0))
-  Body([Support.joint(hinge), Support.one_way(Vector(4, 0, 0), Vector(-4, 0, 3))])
-}
 
 fn flap_with_stop() -> Body { flap().with_pin(Vector(4, 0, 0), up().neg()) }
 
@@ -23,9 +19,11 @@ fn long_third_pin() -> Body {
   Body(pins(three_points()[..2])).with_pin(Vector(2, 3, 0), Vector(0, 0, 2))
 }
 
-fn table_on_legs() -> Body {
-  Body(pins([Vector(0, 0, 0), Vector(4, 0, 0), Vector(4, 2, 0), Vector(0, 2, 0)]))
+fn table_legs() -> List<Vector> {
+  [Vector(0, 0, 0), Vector(4, 0, 0), Vector(4, 2, 0), Vector(0, 2, 0)]
 }
+
+fn table_on_legs() -> Body { Body(pins(table_legs())) }
 
 fn fixture() -> Body {
   wall = [Vector(1, 0, 1), Vector(3, 0, 1)].map(at => Support.one_way(at, Vector(0, 1, 0)))
@@ -36,7 +34,6 @@ fn door() -> Body {
   Body([Vector(0, 0, 0), Vector(0, 0, 2)].map(at => Support.joint(joints.hinge(at, up()))))
 }
 
-fn weight(size: Int, at: Vector) -> Wrench { Wrench.of_force(Vector(0, 0, -size), at) }
 fn no_load() -> Wrench { Wrench.of_turn(Vector.zero()) }
 fn upward(sizes: [Int]) -> List<Vector> { sizes.map(size => Vector(0, 0, size)) }
 
@@ -153,9 +150,7 @@ test "a table tips over the edge that's nearest to an extra weight" {
   limit = table_on_legs().limit(weight(100, Vector(2, 1, 1)), weight(1, Vector(7, 1, 1)))
   :limited(multiple, motion) = limit else panic("the weight is outside the legs")
   expect multiple == Fraction(200, 3)
-
-  legs = [Vector(0, 0, 0), Vector(4, 0, 0), Vector(4, 2, 0), Vector(0, 2, 0)]
-  expect legs.map(leg => motion.shifted_to(leg).velocity.z.sign()) == [1, 0, 0, 1]
+  expect table_legs().map(leg => motion.shifted_to(leg).velocity.z.sign()) == [1, 0, 0, 1]
 }
 
 test "a table takes any weight between its legs, and no sideways push" {

@@ -1,6 +1,5 @@
 import ./samples { Arrow, Number }
-
-fn up() -> Vector { Vector(0, 0, 1) }
+import ./test/vectors { up }
 
 test "each joint has the textbook's freedoms" (point: Arrow, direction: Arrow, pitch: Number) {
   (at, axis) = (point.vector(), direction.vector())

@@ -1,24 +1,24 @@
 import ./body { Body }
-import ./joints
 import ./freedom_model
+import ./furniture { flap, weight }
+import ./joints
 import ./samples { Arrow, Several, SixParts, body_on }
-
-fn over(denominator: Int, x: Int, y: Int, z: Int) -> Vector {
-  Vector(x, y, z).scale(Fraction(1, denominator))
-}
+import ./test/vectors { over }
 
 fn axes() -> [Vector; 3] { [Vector(1, 0, 0), Vector(0, 1, 0), Vector(0, 0, 1)] }
 fn in_place() -> Placement { Placement(Vector.zero(), axes()[0], axes()[1], axes()[2]) }
 
-// The ticket's placements P, Q and R.
+// Turned a right angle about the z axis.
 fn quarter_turn() -> Placement {
   Placement(Vector(10, 0, 0), Vector(0, 1, 0), Vector(-1, 0, 0), Vector(0, 0, 1))
 }
 
+// Turned about the z axis, by an angle of a 3-4-5 triangle.
 fn slanted() -> Placement {
   Placement(Vector(1, 2, 3), over(5, 3, 4, 0), over(5, -4, 3, 0), Vector(0, 0, 1))
 }
 
+// Turned about (1, 1, 1), so that no axis stays parallel to one of the assembly's.
 fn tilted() -> Placement {
   Placement(Vector(0, 0, 1), over(3, 2, 2, -1), over(3, -1, 2, 2), over(3, 2, -1, 2))
 }
@@ -178,18 +178,16 @@ fn Placement.place_body(self, body: Body) -> Body {
 }
 
 test "a placed flap hangs on its placed hinge and cable" {
-  hinge = Support.joint(joints.hinge(Vector.zero(), Vector(0, 1, 0)))
-  cable = Support.one_way(Vector(4, 0, 0), Vector(-4, 0, 3))
-  flap = quarter_turn().place_body(Body([hinge, cable]))
-  load = quarter_turn().place_load(Wrench.of_force(Vector(0, 0, -30), at: Vector(2, 1, 0)))
+  placed = quarter_turn().place_body(flap())
+  load = quarter_turn().place_load(weight(30, Vector(2, 1, 0)))
 
-  :determinate(reactions) = flap.response(load) else panic("only one set of reactions holds it")
+  :determinate(reactions) = placed.response(load) else panic("only one set of reactions holds it")
   expect reactions == [
     Wrench { at: Vector(9, 2, 0), force: Vector(0, 20, 15), moment: Vector(-30, 15, 20) },
     Wrench.of_force(Vector(0, -20, 15), at: Vector(10, 4, 0)),
   ]
 
-  shares = flap.share_range(load, 1)
+  shares = placed.share_range(load, 1)
   expect shares.least == Fraction(5) and shares.greatest == Fraction(5)
 }
 

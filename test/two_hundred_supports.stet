@@ -5,21 +5,20 @@ import random
 import twists { Body, Fraction, Support, Vector, Wrench }
 import twists/joints
 import ./checks { cancels, ensure, timed }
+import ./vectors { over }
 
 // The rings and the curve come in order, which tempts a search to creep along them.
 pub type Layout = scattered | leaning | ring | twisted_ring | curve | repeated | hinges | contacts
 
-fn thousandths(x: Int, y: Int, z: Int) -> Vector { Vector(x, y, z).scale(Fraction(1, 1000)) }
-
 pub fn scattered(edit rng: random.Rng, reach: Int) -> Vector {
   [x, y, z] = List.filled_by(3, _ => rng.below(2 * reach + 1) - reach) else panic("there are three")
-  thousandths(x, y, z)
+  over(1000, x, y, z)
 }
 
 fn on_ring(angle: F64, height: F64) -> Vector {
   [x, y, z] = [angle.cos(), angle.sin(), height].map(n => (n * 1e4).to_int() else panic("finite"))
     else panic("there are three")
-  thousandths(x, y, z)
+  over(1000, x, y, z)
 }
 
 // Returns the reaction of support `i` at a share of 1.
@@ -30,8 +29,8 @@ fn unit_reaction(layout: Layout, i: Int, edit rng: random.Rng) -> Wrench {
     :leaning => (scattered(edit rng, 100_000), scattered(edit rng, 3000).add(up))
     :ring => (on_ring(angle, 0.0), up)
     :twisted_ring => (on_ring(2.0 * angle, (3.0 * angle).sin()), on_ring(angle, 1.0))
-    :curve => (thousandths(i * i * i, 0, i * i), thousandths(1, i, i * i))
-    :repeated => (scattered(edit rng, 1), thousandths(rng.below(3) - 1, rng.below(3) - 1, 1))
+    :curve => (over(1000, i * i * i, 0, i * i), over(1000, 1, i, i * i))
+    :repeated => (scattered(edit rng, 1), over(1000, rng.below(3) - 1, rng.below(3) - 1, 1))
   }
 
   Wrench.of_force(direction, at)

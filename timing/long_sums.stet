@@ -2,10 +2,11 @@
 // digits. Each answer has to be right, and to come within a second.
 import twists { Body, Fraction, Placement, Support, Vector, Wrench }
 import ../test/checks { cancels, ensure, timed }
+import ../test/vectors { over }
 
 fn point(i: Int) -> Vector {
   (x, y, z) = (7919 * i * i % 20011, 6007 * i * i % 20021, 4001 * i * i % 20023)
-  Vector(x - 10_000, y - 10_000, z - 10_000).scale(Fraction(1, 1000))
+  over(1000, x - 10_000, y - 10_000, z - 10_000)
 }
 
 // A force toward (30, 0, 0), which weakens with distance.
@@ -19,8 +20,8 @@ fn pull(k: Int) -> Wrench {
 fn push(k: Int) -> Wrench {
   (top, bottom) = (k + 1, 10_007)
   (c, s) = (bottom * bottom - top * top, 2 * top * bottom)
-  unit = Fraction(1, bottom * bottom + top * top)
-  (x, y) = (Vector(c, s, 0).scale(unit), Vector(-s, c, 0).scale(unit))
+  length = bottom * bottom + top * top
+  (x, y) = (over(length, c, s, 0), over(length, -s, c, 0))
   placement = Placement(point(k + 400), x, y, Vector(0, 0, 1)) catch e { panic("{e}") }
   placement.place_load(Wrench.of_force(Vector(1, 0, 0), at: Vector.zero()))
 }
