@@ -1,6 +1,6 @@
 import ./body_model
 import ./freedom { Freedom }
-import ./furniture { flap, weight }
+import ./furniture { flap, goes_like, weight }
 import ./joints { ZeroDirection }
 import ./samples { Arrow, Prop, SixParts, Trial, body_on }
 import ./test/vectors { up }
@@ -349,4 +349,66 @@ test "each refusal of a share says what's wrong" {
     "only a one-way support has a share, and that's a joint",
     "the load isn't held",
   ]
+}
+
+fn guyed_mast() -> Body {
+  guys = [Vector(3, 0, -4), Vector(-3, 3, -4), Vector(-3, -3, -4)].map(
+    direction => Support.one_way(Vector(0, 0, 4), direction)
+  )
+  Body([Support.joint(joints.ball(Vector.zero()))] + guys)
+}
+
+test "a mast's guys hold it against a wind, and can be tightened without limit" {
+  wind = Wrench.of_force(Vector(-6, 0, 0), at: Vector(0, 0, 4))
+  expect guyed_mast().response(wind) is :indeterminate(_)
+  expect [1, 2, 3].map(guy => guyed_mast().share_range(wind, guy))
+    == [between(2, none), between(0, none), between(0, none)]
+}
+
+test "a mast's guys don't stop it from spinning" {
+  expect guyed_mast().response(Wrench.of_turn(up())) is :escape(motion)
+    and goes_like(motion, Twist.of_spin(up(), at: Vector.zero()))
+}
+
+fn screw_jack(pitch: Fraction) -> Body {
+  thread = Support.joint(joints.screw(Vector.zero(), up(), pitch))
+  Body([thread, Support.one_way(Vector(2, 0, 0), Vector(0, 1, 0))])
+}
+
+test "a pin at a jack's handle stops it from unwinding, unless the thread runs the other way" {
+  load = weight(12, Vector.zero())
+  expect screw_jack(Fraction(1, 2)).response(load) == :determinate([
+    Wrench { at: Vector.zero(), force: Vector(0, -3, 12), moment: Vector(0, 0, -6) },
+    Wrench.of_force(Vector(0, 3, 0), at: Vector(2, 0, 0)),
+  ])
+
+  unwinding = Twist { at: Vector.zero(), spin: up(), velocity: up().scale(Fraction(-1, 2)) }
+  expect screw_jack(Fraction(-1, 2)).response(load) is :escape(motion)
+    and goes_like(motion, unwinding)
+}
+
+fn hair() -> Fraction {
+  Fraction.parse("1/1{"0".repeat(1000)}") else panic("it's a fraction")
+}
+
+test "a weight is held a hair inside an edge, and tips a hair outside it" {
+  (edge, inward) = (Vector(2, 1, 5), Vector(0, 1, 0).scale(hair()))
+  (near, far) = (Fraction(6).sub(Fraction(3).mul(hair())), Fraction(6).mul(hair()))
+  expect three_pins().response(weight(12, edge.add(inward))) is :determinate(_)
+  expect three_pins().forces(weight(12, edge.add(inward)))
+    == [near, near, far].map(share => up().scale(share))
+  expect three_pins().has_escape(weight(12, edge.sub(inward)))
+}
+
+test "a block may slide a hair upward, but not a hair downward" {
+  (level, rise) = (Vector(1, 0, 0), up().scale(hair()))
+  expect three_pins().allows(Twist.of_slide(level.add(rise)))
+  expect not three_pins().allows(Twist.of_slide(level.sub(rise)))
+}
+
+test "a flap's cable goes slack when the flap is lifted hard enough" {
+  (standing, lift) = (weight(30, Vector(2, 1, 0)), Wrench.of_force(up(), at: Vector(4, 0, 0)))
+  rising = Twist { at: Vector(2, 1, 0), spin: Vector(0, -1, 0), velocity: Vector(0, 0, 2) }
+  :limited(multiple, motion) = flap().limit(standing, lift) else panic("a cable can't push")
+  expect multiple == Fraction(15) and goes_like(motion, rising)
 }

@@ -136,6 +136,12 @@ test "whole numbers, fractions and decimals are read exactly" {
   expect Fraction.parse("-0") == Fraction(0)
 }
 
+test "a plus sign and leading zeros are taken, but no spelling of a zero denominator is" {
+  expect Fraction.parse(each("+.5", "007/014")) == Fraction(1, 2)
+  expect Fraction.parse("-0/5") == Fraction(0)
+  expect Fraction.parse(each("0/0", "1/00")) is none
+}
+
 test "every digit of a long decimal counts" (whole: Int, places: u32) {
   text = "{whole}.{"0".repeat(390)}{Int(places).zero_pad(10)}"
   rest = Fraction(if whole < 0 { -Int(places) } else { Int(places) })

@@ -1,9 +1,9 @@
 import ./body { Body }
 import ./freedom_model
-import ./furniture { flap, weight }
+import ./furniture { flap, goes_like, weight }
 import ./joints
 import ./samples { Arrow, Several, SixParts, body_on }
-import ./test/vectors { over }
+import ./test/vectors { over, up }
 
 fn axes() -> [Vector; 3] { [Vector(1, 0, 0), Vector(0, 1, 0), Vector(0, 0, 1)] }
 fn in_place() -> Placement { Placement(Vector.zero(), axes()[0], axes()[1], axes()[2]) }
@@ -69,6 +69,13 @@ test "the error names the axes that are at fault" {
   expect "{PlacementError.not_of_length_one(:y)}" == "the y axis isn't exactly of length 1"
   expect "{PlacementError.not_square(:x, :z)}" == "the x and z axes aren't square to each other"
   expect "{PlacementError.left_handed}" == "the axes are left-handed, so they would mirror the part"
+}
+
+test "of several faults, the error names the first" {
+  (at, [x, y, _]) = (Vector.zero(), axes())
+  expect Placement(at, x, x, Vector(0, 0, 2)) fails :not_of_length_one(:z)
+  expect Placement(at, x, x, x) fails :not_square(:x, :y)
+  expect Placement(at, x, y, over(5, 3, 4, 0)) fails :not_square(:x, :z)
 }
 
 test "reversing one axis or swapping two mirrors the part, and doing both doesn't" (pose: Pose) {
@@ -189,6 +196,16 @@ test "a placed flap hangs on its placed hinge and cable" {
 
   shares = placed.share_range(load, 1)
   expect shares.least == Fraction(5) and shares.greatest == Fraction(5)
+}
+
+test "a placed flap's cable goes slack at the same limit, and the flap rises the placed way" {
+  (placement, lift) = (quarter_turn(), Wrench.of_force(up(), at: Vector(4, 0, 0)))
+  (placed, standing) =
+    (placement.place_body(flap()), placement.place_load(weight(30, Vector(2, 1, 0))))
+  rising = Twist { at: Vector(9, 2, 0), spin: Vector(1, 0, 0), velocity: Vector(0, 0, 2) }
+  limit = placed.limit(standing, placement.place_load(lift))
+  :limited(multiple, motion) = limit else panic("a cable can't push")
+  expect multiple == Fraction(15) and goes_like(motion, rising)
 }
 
 test "a one-way support's point is placed, and its direction is only turned" {
