@@ -207,6 +207,6 @@ The claims stand beside the code and in proved.stet, and their lemmas are in pro
 - What `to_float` gives, and how vectors, loads, motions, axes and errors print.
 - That arithmetic on a long fraction and a short one, as in a running total, is quick even at a million digits.
 - That placing keeps kinds, pitches and the count of freedoms, and a body's ranges of shares, its limits and whether its reactions are the only ones.
-- That each question about 200 supports with three-decimal coordinates takes about a second at most. test/two_hundred_supports.stet times eight layouts under short loads. test/long_loads.sh runs the programs in timing/, which time those layouts under loads of 30,000 digits, and one more under sums of 5,000 loads.
+- That each question about 200 supports with three-decimal coordinates takes about a second at most. test/timing.sh times eight layouts under short loads and loads of 30,000 digits, and one more under sums of 5,000 loads.
 
 As a check on the claims, Freedoms are also compared with a plain Gaussian elimination in freedom_model.tests, bodies with a Fourier-Motzkin elimination in body_model.tests, and the gcd with the one in `big`.
