@@ -9,22 +9,21 @@ pub module
 
 must not panic
 
+import ./directions { check_direction }
+import ./freedom { motions_at }
 import ./motor { Motor, no_motor }
 import ./proofs/joints as lemmas
 import ./proofs/shifts
 import ./proofs/spans
-import ./freedom { motions_at }
 import ./rational { zero }
 import ./triple { zeros }
+
+// A `pub module` has to get the types in its signatures from another, or else list them all again.
+// So this module stands on top of the rest of the package, and none of that may import it.
 import ./twists { Fraction, Freedom, Twist, Vector, Wrench }
 
-// An axis or a normal was the zero vector. Accepting one would quietly turn a hinge into a weld,
-// or leave a contact out.
-pub data ZeroDirection {}
-
-pub ZeroDirection is Shown {
-  fn text(self) -> Text { "an axis or a normal can't be the zero vector" }
-}
+// An axis, a direction or a normal was the zero vector.
+pub type ZeroDirection = directions.ZeroDirection
 
 // Allows no motion, as a weld does.
 pub fn fixed() -> Freedom {
@@ -178,10 +177,6 @@ pub fn soft_contact(at: Vector, normal: Vector) -> Freedom fails ZeroDirection {
   check_direction(normal)
   proof lemmas.work_at_a_contact(at.value(), normal.value())
   Freedom.in_parallel([rough_contact(at), Freedom.resisting([Wrench.of_turn(normal)])])
-}
-
-internal fn check_direction(direction: Vector) {
-  if direction.is_zero() { fail ZeroDirection {} }
 }
 
 fn axes() -> [Vector; 3] { [Vector(1, 0, 0), Vector(0, 1, 0), Vector(0, 0, 1)] }

@@ -1,10 +1,12 @@
 // Where a part sits in its assembly: turned and moved, but never stretched or mirrored.
+part proofs/placement
+
 import ./fraction { Fraction }
 import ./frame { Frame }
 import ./freedom { Freedom }
 import ./motor { Motor }
 import ./proofs/frames
-import ./rational { one, zero }
+import ./rational { Rational, one, zero }
 import ./support { Support }
 import ./triple { Triple, zeros }
 import ./twist { Twist }
@@ -152,7 +154,15 @@ pub fn Placement.place_support(self, support: Support) -> Support {
     result.point_for(load).value() == @value().placed(support.point_for(load).value())
   }
 
-  support.placed_by(self)
+  match support.kind {
+    :joint(freedom) => Support.joint(@place_freedom(freedom))
+    :one_way(unit) => {
+      proof frames.directions_stay(@value(), unit.force.value())
+      placed = Support.of_unit(@place_load(unit))
+      proof support_follows_its_unit(support, @value(), placed)
+      placed
+    }
+  }
 }
 
 fn Placement.turn(self, vector: Vector) -> Vector {

@@ -26,7 +26,7 @@ fn Body.has_independent_joints(self) -> Bool {
   for at, support in @supports {
     invariant @first_joints_come_to(at, left_free) and @first_joints_are_independent(at)
 
-    if support.unit_reaction() is not none { continue }
+    if support.is_one_way() { continue }
 
     // A load that this joint and the earlier ones both resist could be passed between them.
     joint = support.closed()

@@ -1,13 +1,11 @@
 // What a body can rest on or hang from: joints, and supports that act only one way.
 part proofs/support
 
+import ./directions { ZeroDirection, check_direction }
 import ./frame { Frame }
 import ./freedom { Freedom, loads_at }
-import ./joints { ZeroDirection }
 import ./motor { Motor, no_motor }
-import ./placement { Placement }
 import ./proofs/algebra { RawScalar, raw_zero, raw_zeros, same_scalar, same_vector, scalar }
-import ./proofs/frames
 import ./proofs/joints as lemmas
 import ./proofs/linear
 import ./proofs/shifts
@@ -18,11 +16,11 @@ import ./unreduced { Unreduced }
 import ./vector { Vector }
 import ./wrench { Wrench }
 
-pub type Support { kind: Kind }
+pub type Support { internal readonly kind: Kind }
   claim if @kind is :one_way(unit) { unit.force.value() != zeros() }
 
 // A one-way support is kept as its reaction at a share of 1, measured at its own point.
-type Kind = joint(Freedom) | one_way(Wrench)
+internal type Kind = joint(Freedom) | one_way(Wrench)
 
 // The next six are for claims, and the numbers of a motion or a load in them are those at the
 // origin.
@@ -100,28 +98,24 @@ pub fn Support.one_way(at: Vector, direction: Vector) -> Support fails ZeroDirec
     }
   }
 
-  joints.check_direction(direction)
+  check_direction(direction)
   proof force_at_a_point(at.value(), direction.value())
   Support { kind: :one_way(Wrench.of_force(direction, at)) }
 }
 
-internal fn Support.placed_by(self, placement: Placement) -> Support {
-  spec frame = placement.value()
+// Makes a one-way support from its reaction at a share of 1.
+internal fn Support.of_unit(take unit: Wrench) -> Support {
+  proved require unit.force.value() != zeros()
+  claim not result.is_joint() and result.unit() == unit.value_at(zeros())
+  claim every load: Wrench { result.point_for(load) == unit.at }
 
-  claim @is_placed_as(result, frame)
-  claim @is_joint() or every load: Wrench {
-    result.point_for(load).value() == frame.placed(@point_for(load).value())
-  }
+  Support { kind: :one_way(unit) }
+}
 
-  match @kind {
-    :joint(freedom) => Support { kind: :joint(placement.place_freedom(freedom)) }
-    :one_way(unit) => {
-      proof frames.directions_stay(frame, unit.force.value())
-      placed = Support { kind: :one_way(placement.place_load(unit)) }
-      proof @follows_its_unit(frame, placed)
-      placed
-    }
-  }
+internal fn Support.is_one_way(self) -> Bool {
+  claim result == not @is_joint()
+
+  @kind is :one_way(_)
 }
 
 internal fn Support.allows(self, motion: Unreduced) -> Bool {

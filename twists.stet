@@ -7,6 +7,7 @@ must not panic
 
 import ./axis
 import ./body
+import ./directions
 import ./fraction
 import ./frame
 import ./freedom
@@ -27,6 +28,7 @@ pub type Wrench = wrench.Wrench
 pub type LoadKind = wrench.LoadKind
 pub type Axis = axis.Axis
 pub type Freedom = freedom.Freedom
+pub type ZeroDirection = directions.ZeroDirection
 pub type Support = support.Support
 pub type Body = body.Body
 pub type Response = body.Response

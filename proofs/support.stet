@@ -248,35 +248,6 @@ internal proof fn Support.has_some_room(self, reaction: Motor, load: Motor) {
   }
 }
 
-// A one-way support whose unit reaction is placed has all its reactions and motions placed.
-proof fn Support.follows_its_unit(self, frame: Frame, placed: Support) {
-  require frame.is_rigid(), not @is_joint(), not placed.is_joint()
-  require placed.unit() == frame.placed_motor(@unit())
-  claim @is_placed_as(placed, frame)
-
-  prove every share: Rational {
-    placed.reaction_at(share) == frame.placed_motor(@reaction_at(share))
-  } by {
-    frames.multiples_stay(frame, @unit(), share)
-  }
-
-  prove every motion: Motor {
-    placed.permits(frame.placed_motor(motion)) == @permits(motion)
-  } by {
-    frames.products_stay(frame, @unit(), motion)
-  }
-
-  prove every load: Motor {
-    placed.can_exert(frame.placed_motor(load)) == @can_exert(load)
-  } by {
-    prove every share: Rational {
-      (frame.placed_motor(load) == placed.reaction_at(share)) == (load == @reaction_at(share))
-    } by {
-      frames.placing_is_one_to_one(frame, load, @reaction_at(share))
-    }
-  }
-}
-
 // Two supports are `==` if they allow the same motions, and react alike at the same point.
 internal proof fn Support.equals_by_value(self, other: Support, load: Wrench) {
   require other.is_joint() == @is_joint()
