@@ -1,7 +1,9 @@
 // Exact fractions of any size.
+part parsing
+
 import big { Integer, Nat }
 import system
-import ./gcd { gcd }
+import ./factors { common_factor, divide_exactly }
 import ./numeral { are_digits, signed_value, spells, unsigned }
 import ./proofs/divisors { greatest_divisor }
 import ./proofs/signs
@@ -53,43 +55,6 @@ pub fn Fraction.of_integers(numerator: Integer, denominator: Integer) -> Fractio
   }
 
   if denominator.is_zero() { none } else { in_lowest_terms(numerator, denominator) }
-}
-
-// Reads a whole number, a fraction or a decimal, such as "7", "-3/4" or "0.125". Returns none for
-// anything else. There may be any number of digits, so limit the size of text that you don't trust.
-pub fn Fraction.parse(text: Str) -> Fraction? {
-  claim if result is some(fraction) { spells(text, fraction.value()) }
-  claim every number: Rational {
-    if spells(text, number) { result is some(fraction) and fraction.value() == number }
-  }
-
-  proof numeral.first_mark_decides(text)
-  if text.cut('/') is (numerator, some(denominator)) {
-    return Fraction.of_integers(try parse_signed(numerator), try parse_digits(denominator))
-  }
-
-  if text.cut('.') is (whole, some(places)) {
-    if parse_digits(places) is none { return none }
-    proof numeral.point_is_dropped(whole, places)
-    scale = Integer.from_int(10).pow(places.size)
-    return Fraction.of_integers(try parse_signed("{whole}{places}"), scale)
-  }
-
-  Fraction.of_integers(try parse_signed(text), Integer.from_int(1))
-}
-
-fn parse_signed(text: Str) -> Integer? {
-  claim (result is not none) == are_digits(unsigned(text))
-  claim if result is some(n) { n.value() == signed_value(text) }
-
-  Integer.parse_decimal(text, system.no_limit)
-}
-
-fn parse_digits(text: Str) -> Integer? {
-  claim (result is not none) == are_digits(text)
-  claim if result is some(n) { n.value() == value_of_digits(text, 10) }
-
-  (try Nat.parse_decimal(text, system.no_limit)).to_integer()
 }
 
 pub fn Fraction.is_zero(self) -> Bool {
@@ -211,62 +176,7 @@ pub fn Fraction.compare(self, other: Fraction) -> Int {
 // Returns the nearest float, for drawing or display, or none if that would be infinite.
 pub fn Fraction.to_float(self) -> F64? { @numerator.divide_to_float(@denominator) }
 
-// Returns the numerator that the fraction has over a multiple of its denominator.
-internal fn Fraction.numerator_over(self, denominator: Integer) -> Integer {
-  proved require divisors.divides(@denominator.value(), denominator.value())
-  proved require denominator.value() > 0
-  claim ratio(result.value(), denominator.value()) == @value() by {
-    rational.cross_multiply(
-      result.value(),
-      denominator.value(),
-      @numerator.value(),
-      @denominator.value(),
-    )
-  }
-
-  if @is_zero() or @denominator == denominator { return @numerator }
-  @numerator.mul(divide_exactly(denominator, @denominator))
-}
-
-// Returns each numerator over the denominator. Only a factor that their product shares with it can
-// cancel, and that's usually short, so there's just one search among long numbers.
-internal fn fractions_over(numerators: [Integer], denominator: Integer) -> List<Fraction> {
-  proved require denominator.value() > 0
-  claim result.size == numerators.size
-  claim every i in 0..result.size {
-    result[i].value() == ratio(numerators[i].value(), denominator.value())
-  }
-
-  var product = Integer.from_int(1)
-  for at, numerator in numerators {
-    invariant every i in 0..at {
-      numerators[i].value() == 0 or divisors.divides(numerators[i].value(), product.value())
-    }
-
-    if numerator.is_zero() { continue }
-    proof divisors.divisors_of_a_product(product.value(), numerator.value())
-    product = product.mul(numerator)
-  }
-
-  shared = common_factor(product, denominator)
-  numerators.map(numerator => {
-    proof rational.cross_multiply(0, denominator.value(), 0, 1)
-    if numerator.is_zero() { return Fraction(0) }
-    proof divisors.only_the_shared_cancels(numerator.value(), product.value(), denominator.value())
-    cancelled(numerator, denominator, common_factor(numerator, shared))
-  })
-}
-
-// Returns the least common multiple.
-internal fn common_multiple(x: Integer, y: Integer) -> Integer {
-  proved require x.value() > 0 and y.value() > 0
-  claim result.value() > 0
-  claim divisors.divides(x.value(), result.value()) and divisors.divides(y.value(), result.value())
-
-  if x == y { x } else { x.mul(divide_exactly(y, common_factor(x, y))) }
-}
-
-fn in_lowest_terms(take numerator: Integer, take denominator: Integer) -> Fraction {
+internal fn in_lowest_terms(take numerator: Integer, take denominator: Integer) -> Fraction {
   proved require denominator.value() != 0
   claim result.value() == quotient(numerator.value(), denominator.value())
   claim divisors.divides(result.numerator.value(), numerator.value())
@@ -276,7 +186,12 @@ fn in_lowest_terms(take numerator: Integer, take denominator: Integer) -> Fracti
   cancelled(numerator, denominator, divisor)
 }
 
-fn cancelled(take numerator: Integer, take denominator: Integer, divisor: Integer) -> Fraction {
+// The same, for a caller that already has the greatest common divisor.
+internal fn cancelled(
+  take numerator: Integer,
+  take denominator: Integer,
+  divisor: Integer,
+) -> Fraction {
   proved require denominator.value() != 0
   proved require divisor.value() == greatest_divisor(numerator.value(), denominator.value())
   claim result.value() == quotient(numerator.value(), denominator.value())
@@ -295,25 +210,4 @@ fn cancelled(take numerator: Integer, take denominator: Integer, divisor: Intege
   proof rational.cancel_factor(top.value(), bottom.value(), factor.value())
   proof divisors.nothing_is_left(top.value(), bottom.value(), factor.value())
   Fraction { numerator: top, denominator: bottom }
-}
-
-// This takes time in proportion to the product of the two lengths. So the arithmetic cancels before
-// it multiplies, while one of the two may still be short.
-fn common_factor(x: Integer, y: Integer) -> Integer {
-  claim result.value() == greatest_divisor(x.value(), y.value())
-  claim divisors.divides(result.value(), x.value()) and divisors.divides(result.value(), y.value())
-  claim if y.value() != 0 { result.value() > 0 }
-
-  proof divisors.signs_are_ignored(x.value(), y.value())
-  proof divisors.divides_both(x.value(), y.value())
-  gcd(x.magnitude, y.magnitude).to_integer()
-}
-
-internal fn divide_exactly(number: Integer, factor: Integer) -> Integer {
-  proved require factor.value() != 0 and divisors.divides(factor.value(), number.value())
-  claim result.value() * factor.value() == number.value()
-
-  if factor.to_int() == 1 { return number }
-  division = number.div_rem_truncated(factor) else panic("a common divisor isn't zero")
-  take division.quotient
 }

@@ -34,13 +34,6 @@ test "nothing overflows or rounds" {
   expect Fraction(1).add(tiny.mul(tiny)).sub(Fraction(1)).div(tiny) == tiny
 }
 
-test "numerators over one denominator each cancel as they would alone" (tops: [i8], bottom: u8) {
-  if bottom == 0 { return }
-  scale = Integer.from_int(3).pow(each(0, 100))
-  expect fractions_over(tops.map(top => scale.mul_int(top)), scale.mul_int(bottom))
-    == tops.map(top => Fraction(top, bottom))
-}
-
 // An odd number over a power of two, with more than a million digits in each.
 fn long_fraction() -> Fraction {
   var rng = random.new(1)

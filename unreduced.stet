@@ -3,10 +3,11 @@
 // A sum of two long Fractions has to search for a common divisor, which takes thousands of times as
 // long as multiplying one by a short number. Here nothing is cancelled until it's made into
 // Fractions again, so keep the functions that do that out of loops.
-part proofs/unreduced
+part numerators, proofs/unreduced
 
 import big { Integer }
-import ./fraction { Fraction, common_multiple, divide_exactly, fractions_over }
+import ./factors { common_factor, common_multiple, divide_exactly }
+import ./fraction { Fraction, cancelled, in_lowest_terms }
 import ./motor { Motor, no_motor }
 import ./proofs/algebra { RawScalar, RawVector, raw_zeros, same_scalar, same_vector, scalar }
 import ./proofs/divisors { divides }
@@ -23,19 +24,11 @@ import ./wrench { Wrench }
 internal type Unreduced { direction: Numerators, moment: Numerators, denominator: Integer }
   where denominator.sign() > 0
 
-data Numerators { x: Integer, y: Integer, z: Integer }
-
 internal spec fn Unreduced.value(self) -> Motor {
   Motor {
     direction: @direction.over(@denominator.value()).value(),
     moment: @moment.over(@denominator.value()).value(),
   }
-}
-
-inline spec fn Numerators.over(self, bottom: Int) -> RawVector {
-  require bottom > 0
-
-  RawVector { x: @x.value(), y: @y.value(), z: @z.value(), bottom }
 }
 
 internal fn Unreduced.new(screw: Screw) -> Unreduced {
@@ -157,7 +150,7 @@ internal fn Unreduced.cancelling(self, other: Unreduced, screw: Unreduced) -> Un
 internal fn Unreduced.product(self, other: Unreduced) -> Fraction {
   claim result.value() == @value().product(other.value())
 
-  fraction_of(@product_numerator(other), @denominator.mul(other.denominator))
+  in_lowest_terms(@product_numerator(other), @denominator.mul(other.denominator))
 }
 
 internal fn Unreduced.product_sign(self, other: Unreduced) -> Int {
@@ -171,7 +164,7 @@ internal fn Unreduced.product_sign(self, other: Unreduced) -> Int {
 // The product, times a positive number that depends only on `other`. It's quick if this screw is
 // short, so it suits ranking short screws by their products with a long one.
 internal fn Unreduced.scaled_product(self, other: Unreduced) -> Fraction {
-  fraction_of(@product_numerator(other), @denominator)
+  in_lowest_terms(@product_numerator(other), @denominator)
 }
 
 // Returns the sign of (a · x)(b · y) - (a · y)(b · x). If `a` and `b` are long, that's only two
@@ -235,56 +228,5 @@ fn of_vectors(direction: Vector, moment: Vector) -> Unreduced {
     direction: Numerators.of(direction, denominator),
     moment: Numerators.of(moment, denominator),
     denominator,
-  }
-}
-
-fn denominator_of(vector: Vector) -> Integer {
-  claim clears(result.value(), vector)
-
-  partial = common_multiple(vector.x.denominator, vector.y.denominator)
-  multiple = common_multiple(partial, vector.z.denominator)
-  proof divisors.divides_in_turn(vector.x.denominator.value(), partial.value(), multiple.value())
-  proof divisors.divides_in_turn(vector.y.denominator.value(), partial.value(), multiple.value())
-  multiple
-}
-
-fn fraction_of(numerator: Integer, denominator: Integer) -> Fraction {
-  proved require denominator.value() > 0
-  claim result.value() == ratio(numerator.value(), denominator.value())
-
-  Fraction.of_integers(numerator, denominator) else panic("a denominator is positive")
-}
-
-fn Numerators.of(vector: Vector, denominator: Integer) -> Numerators {
-  proved require clears(denominator.value(), vector)
-  claim result.over(denominator.value()).value() == vector.value()
-
-  Numerators {
-    x: vector.x.numerator_over(denominator),
-    y: vector.y.numerator_over(denominator),
-    z: vector.z.numerator_over(denominator),
-  }
-}
-
-fn Numerators.is_zero(self) -> Bool { @x.is_zero() and @y.is_zero() and @z.is_zero() }
-fn Numerators.neg(self) -> Numerators { Numerators { x: @x.neg(), y: @y.neg(), z: @z.neg() } }
-
-fn Numerators.add(self, other: Numerators) -> Numerators {
-  Numerators { x: @x.add(other.x), y: @y.add(other.y), z: @z.add(other.z) }
-}
-
-fn Numerators.scale(self, factor: Integer) -> Numerators {
-  Numerators { x: @x.mul(factor), y: @y.mul(factor), z: @z.mul(factor) }
-}
-
-fn Numerators.dot(self, other: Numerators) -> Integer {
-  @x.mul(other.x).add(@y.mul(other.y)).add(@z.mul(other.z))
-}
-
-fn Numerators.cross(self, other: Numerators) -> Numerators {
-  Numerators {
-    x: @y.mul(other.z).sub(@z.mul(other.y)),
-    y: @z.mul(other.x).sub(@x.mul(other.z)),
-    z: @x.mul(other.y).sub(@y.mul(other.x)),
   }
 }

@@ -11,6 +11,13 @@ test "the denominator is the least that the six numbers share" {
   expect Unreduced.zero().denominator.to_int() == 1
 }
 
+test "numerators over one denominator each cancel as they would alone" (tops: [i8], bottom: u8) {
+  if bottom == 0 { return }
+  scale = Integer.from_int(3).pow(each(0, 100))
+  expect fractions_over(tops.map(top => scale.mul_int(top)), scale.mul_int(bottom))
+    == tops.map(top => Fraction(top, bottom))
+}
+
 test "a screw and its reverse come back as they were" (direction: Arrow, moment: Arrow) {
   screw = Screw { direction: direction.vector(), moment: moment.vector() }
   expect Unreduced(screw).reduced() == screw
