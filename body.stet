@@ -1,6 +1,7 @@
 // One rigid body on a list of supports: whether it stays put, and what each support bears.
 part preload, proofs/body, proofs/preload
 
+import ./basis { values_of }
 import ./fraction { Fraction }
 import ./freedom { Freedom, is_shared, loads_at }
 import ./motor { Motor, Motors, no_motor, total }

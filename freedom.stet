@@ -1,16 +1,17 @@
 // The motions that a joint or a contact allows, and the loads that it resists.
 part proofs/freedom
 
-import ./motor { Amounts, Motor, no_motor, weighted_sum }
+import ./basis {
+  are_complements, are_independent, complement_twice, is_echelon, reciprocal_basis, singles_out,
+  values_of,
+}
+import ./motor { Amounts, Motor, is_in_span, is_reciprocal, no_motor, weighted_sum }
 import ./proofs/elimination
 import ./proofs/linear
 import ./proofs/shifts
-import ./proofs/spans { is_in_span, is_reciprocal_to }
+import ./proofs/spans
 import ./rational { Rational, one, zero }
-import ./screw {
-  Screw, are_complements, are_independent, complement_twice, is_echelon, is_reciprocal,
-  reciprocal_basis, singles_out,
-}
+import ./screw { Screw }
 import ./triple { Triple, zeros }
 import ./twist { Twist }
 import ./unreduced { Unreduced }
@@ -20,16 +21,22 @@ import ./wrench { Wrench }
 // A set of allowed motions, which has every sum and multiple of its members. Each set has just one
 // form, so `==` says whether two allow the same motions.
 pub type Freedom { allowed: List<Screw>, resisted: List<Screw> }
-  claim are_complements(@allowed, @resisted) and are_complements(@resisted, @allowed)
-  claim are_independent(@allowed) and are_independent(@resisted)
+  claim are_complements(values_of(@allowed), values_of(@resisted))
+    and are_complements(values_of(@resisted), values_of(@allowed))
+  claim are_independent(values_of(@allowed)) and are_independent(values_of(@resisted))
   claim @allowed.size + @resisted.size == 6
-  claim is_echelon(@allowed) and is_echelon(@resisted)
+  claim is_echelon(values_of(@allowed)) and is_echelon(values_of(@resisted))
 
 pub Freedom is Equal
 
 // What `allows` and `resists` answer, for any six numbers at the origin. These are for claims.
-pub spec fn Freedom.permits(self, motion: Motor) -> Bool { is_reciprocal(motion, @resisted) }
-pub spec fn Freedom.withstands(self, load: Motor) -> Bool { is_reciprocal(load, @allowed) }
+pub spec fn Freedom.permits(self, motion: Motor) -> Bool {
+  is_reciprocal(motion, values_of(@resisted))
+}
+
+pub spec fn Freedom.withstands(self, load: Motor) -> Bool {
+  is_reciprocal(load, values_of(@allowed))
+}
 
 // What `allows` answers, for the six numbers at any point.
 pub spec fn Freedom.permits_at(self, motion: Motor, point: Triple) -> Bool {
@@ -45,10 +52,13 @@ pub proof fn Freedom.equals_by_value(self, other: Freedom) {
   claim (self == other) == allow_alike
   claim (self == other) == resist_alike
 
-  screw.complements_span_alike(@allowed, @resisted, other.allowed, other.resisted)
+  (motions, loads) = (values_of(@allowed), values_of(@resisted))
+  basis.complements_span_alike(motions, loads, values_of(other.allowed), values_of(other.resisted))
   if allow_alike or resist_alike {
-    screw.echelon_is_unique(@allowed, other.allowed)
-    screw.echelon_is_unique(@resisted, other.resisted)
+    basis.echelon_is_unique(motions, values_of(other.allowed))
+    basis.echelon_is_unique(loads, values_of(other.resisted))
+    screw.are_equal_by_value(@allowed, other.allowed)
+    screw.are_equal_by_value(@resisted, other.resisted)
   }
 }
 
@@ -148,7 +158,12 @@ pub fn Freedom.in_parallel(joints: [Freedom]) -> Freedom {
     result.permits(motion) == every joint in joints { joint.permits(motion) }
   }
 
-  constrained_by(joints.flat_map(joint => joint.resisted))
+  loads = joints.flat_map(joint => joint.resisted)
+  prove every load in values_of(loads) {
+    any joint in joints { values_of(joint.resisted).has(load) }
+  }
+
+  constrained_by(loads)
 }
 
 // Returns the number of degrees of freedom, from 0 to 6.
@@ -197,7 +212,7 @@ pub fn Freedom.motions(self) -> List<Twist> {
   claim result.size == @count()
   claim every motion in result { motion.at.value() == zeros() }
   claim are_in_order(result.map(motion => motion.value())) by {
-    echelon_is_in_order(@allowed, result.map(motion => motion.value()))
+    echelon_is_in_order(values_of(@allowed), result.map(motion => motion.value()))
   }
 
   claim every motion in result { @permits(motion.value_at(zeros())) }
@@ -215,13 +230,16 @@ pub fn Freedom.motions(self) -> List<Twist> {
     any load: Motor { works_only_on(load, result, at) }
   } by {
     prove every load: Motor {
-      if singles_out(load, @allowed, at) { works_only_on(load, result, at) }
+      if singles_out(load, values_of(@allowed), at) { works_only_on(load, result, at) }
     }
   }
 
   proof shifts.shift_any_nowhere(zeros())
 
-  @allowed.map(row => Twist { at: Vector.zero(), spin: row.direction, velocity: row.moment })
+  motions =
+    @allowed.map(row => Twist { at: Vector.zero(), spin: row.direction, velocity: row.moment })
+  prove motions_at(motions, zeros()) == values_of(@allowed)
+  motions
 }
 
 // Returns `6 - count()` loads, measured at the origin. The resisted loads are their sums and
@@ -230,7 +248,7 @@ pub fn Freedom.resisted_loads(self) -> List<Wrench> {
   claim result.size == 6 - @count()
   claim every load in result { load.at.value() == zeros() }
   claim are_in_order(result.map(load => load.value())) by {
-    echelon_is_in_order(@resisted, result.map(load => load.value()))
+    echelon_is_in_order(values_of(@resisted), result.map(load => load.value()))
   }
 
   claim every load in result { @withstands(load.value_at(zeros())) }
@@ -246,13 +264,16 @@ pub fn Freedom.resisted_loads(self) -> List<Wrench> {
     any motion: Motor { is_worked_only_by(motion, result, at) }
   } by {
     prove every motion: Motor {
-      if singles_out(motion, @resisted, at) { is_worked_only_by(motion, result, at) }
+      if singles_out(motion, values_of(@resisted), at) { is_worked_only_by(motion, result, at) }
     }
   }
 
   proof shifts.shift_any_nowhere(zeros())
 
-  @resisted.map(row => Wrench { at: Vector.zero(), force: row.direction, moment: row.moment })
+  loads =
+    @resisted.map(row => Wrench { at: Vector.zero(), force: row.direction, moment: row.moment })
+  prove loads_at(loads, zeros()) == values_of(@resisted)
+  loads
 }
 
 // The same loads as `resisted_loads` lists.
@@ -266,20 +287,24 @@ internal fn Freedom.unreduced_loads(self) -> List<Unreduced> {
 }
 
 fn spanned_by(motions: [Screw]) -> Freedom {
-  claim every load: Motor { result.withstands(load) == is_reciprocal(load, motions) }
+  claim every load: Motor {
+    result.withstands(load) == is_reciprocal(load, values_of(motions))
+  }
 
   resisted = reciprocal_basis(motions)
   allowed = reciprocal_basis(resisted)
-  proof complement_twice(motions, resisted, allowed)
+  proof complement_twice(values_of(motions), values_of(resisted), values_of(allowed))
   Freedom { allowed, resisted }
 }
 
 fn constrained_by(loads: [Screw]) -> Freedom {
-  claim every motion: Motor { result.permits(motion) == is_reciprocal(motion, loads) }
+  claim every motion: Motor {
+    result.permits(motion) == is_reciprocal(motion, values_of(loads))
+  }
 
   allowed = reciprocal_basis(loads)
   resisted = reciprocal_basis(allowed)
-  proof complement_twice(loads, allowed, resisted)
+  proof complement_twice(values_of(loads), values_of(allowed), values_of(resisted))
   Freedom { allowed, resisted }
 }
 

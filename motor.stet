@@ -54,6 +54,19 @@ pub spec fn Motor.product(self, other: Motor) -> Rational {
   @direction.dot(other.moment).plus(@moment.dot(other.direction))
 }
 
+// Two motors are *reciprocal* if their product is zero. This says that `motor` is to all of these.
+internal spec fn is_reciprocal(motor: Motor, parts: [Motor]) -> Bool {
+  every part in parts { motor.product(part) == zero() }
+}
+
+// Whatever is reciprocal to the parts is so to the motor. proofs/spans.stet shows that this is the
+// same as `is_combination`, and it's easier to reason with.
+internal spec fn is_in_span(motor: Motor, parts: [Motor]) -> Bool {
+  every other: Motor {
+    if is_reciprocal(other, parts) { other.product(motor) == zero() }
+  }
+}
+
 // Says that this is a sum of multiples of the parts.
 pub spec fn Motor.is_combination(self, parts: [Motor]) -> Bool {
   opaque

@@ -9,14 +9,18 @@
 // touches is Unreduced. The basis comes only from the stops, and is reduced so that it stays short.
 part proofs/search
 
+import ./basis {
+  are_complements, are_independent, is_narrowed, narrowed, narrowing_narrows, reciprocal_basis,
+  singles_out, units_span_each, values_of,
+}
 import ./fraction { Fraction }
-import ./motor { Motor, no_motor, total }
+import ./motor { Motor, is_in_span, is_reciprocal, no_motor, total }
 import ./proofs/algebra { raw_zero, same_scalar, scalar }
 import ./proofs/linear
 import ./proofs/minors { blend, cancelling_share, minor }
 import ./proofs/signs
 import ./rational { Rational, zero }
-import ./screw { Screw, is_narrowed, is_reciprocal, narrowed, reciprocal_basis, spans, unit_screws }
+import ./screw { Screw }
 import ./unreduced { Unreduced, minor_sign }
 
 // A load that a support can put on the body, as it can any multiple of it from zero up. It blocks
@@ -91,11 +95,14 @@ internal fn search(stops: [Stop], load: Unreduced) -> Outcome {
       is_unblocked(stops, motion.value()) and load.value().product(motion.value()).sign() > 0
   }
 
-  units = unit_screws()
+  units = Screw.units()
   outcome = search_within(units, stops, Unreduced.zero(), load)
-  proof screw.units_span_each(units)
+  proof units_span_each(values_of(units))
   proof signs.of_zero()
-  proof if outcome is :held(balance) { balance_holds(units, stops, load.value(), balance) }
+  proof if outcome is :held(balance) {
+    balance_holds(values_of(units), stops, load.value(), balance)
+  }
+
   proof if outcome is :moves(motion) { linear.product_of_nothing(motion.value()) }
 
   outcome
@@ -115,12 +122,12 @@ internal fn tipping_point(stops: [Stop], standing: Unreduced, extra: Unreduced) 
       and base.plus(step.times(multiple.value())).product(motion.value()) == zero()
   }
 
-  units = unit_screws()
-  proof screw.units_span_each(units)
+  units = Screw.units()
+  proof units_span_each(values_of(units))
   proof signs.of_zero()
   match search_within(units, stops, standing, extra) {
     :held(balance) => {
-      proof balance_holds(units, stops, step, balance)
+      proof balance_holds(values_of(units), stops, step, balance)
       proof no_limit(stops, base, step)
       none
     }
@@ -158,8 +165,9 @@ internal fn unblocked_motion(stops: [Stop]) -> Unreduced? {
 
   // Otherwise it has to slide along them all.
   loads = stops.map(stop => stop.load.reduced())
+  prove values_of(loads) == loads_of(stops)
   slides = reciprocal_basis(loads)
-  proof only_slides_are_left(stops, loads, slides)
+  proof only_slides_are_left(stops, values_of(slides))
   Unreduced(try slides.first())
 }
 
@@ -169,25 +177,26 @@ internal fn unblocked_motion(stops: [Stop]) -> Unreduced? {
 fn search_within(basis: [Screw], stops: [Stop], standing: Unreduced, extra: Unreduced) -> Outcome {
   spec base = standing.value()
   spec step = extra.value()
+  spec free = values_of(basis)
 
   require basis.size <= 6
   decreases basis.size
   claim terminates
   claim match result {
-    :held(balance) => is_balance(basis, stops, step, balance)
-    :moves(motion) => goes_first(basis, stops, base, step, motion.value())
+    :held(balance) => is_balance(free, stops, step, balance)
+    :moves(motion) => goes_first(free, stops, base, step, motion.value())
   }
 
   proof linear.nothing_is_added(step)
   rows = basis.map(row => Unreduced(row))
-  proof same_rows_span_alike(basis, rows)
+  prove values_of(rows) == free
   var motion = first_motion(rows, standing, extra)
     else return :held(Balance { reactions: [], rest: copy extra })
-  proof first_of_all(basis, rows, base, step, motion.value())
+  proof first_of_all(free, base, step, motion.value())
 
   var unmet = copy stops, met = List<Stop>()
   while next_blocker(unmet, motion, is_outermost: basis.size == 6) is some(at) {
-    invariant goes_first(basis, met, base, step, motion.value())
+    invariant goes_first(free, met, base, step, motion.value())
     invariant every stop in stops { met.has(stop) or unmet.has(stop) }
     decreases unmet.size
 
@@ -198,25 +207,25 @@ fn search_within(basis: [Screw], stops: [Stop], standing: Unreduced, extra: Unre
     spec blocked = motion.value()
 
     // `along` spans just the motions that slide along the stop.
-    proof screw.narrowing_narrows(basis, stop.load.reduced(), along)
+    proof narrowing_narrows(free, stop.load.value(), values_of(along))
     match take search_within(along, met, standing, extra) {
       :held(balance) => {
         proof reactions_add_power(balance.reactions, met, step, blocked)
-        proof rest_presses(basis, along, stop.load.value(), balance.rest.value(), blocked)
+        proof rest_presses(free, values_of(along), stop.load.value(), balance.rest.value(), blocked)
         widened = balance.with_reaction(stop, rows)
-        proof balance_widens(basis, rows, along, met, stops, stop, step, balance, widened)
+        proof balance_widens(free, values_of(along), met, stops, stop, step, balance, widened)
         return :held(widened)
       }
       :moves(next) => motion = next
     }
 
-    proof next_motion(basis, along, met, stop, base, step, blocked, motion.value())
+    proof next_motion(free, values_of(along), met, stop, base, step, blocked, motion.value())
     spec unsorted = [stop] + met
     met = touching_first([stop] + met, motion)
-    proof more_stops_are_open(basis, unsorted, met, base, step, motion.value())
+    proof more_stops_are_open(free, unsorted, met, base, step, motion.value())
   }
 
-  proof more_stops_are_open(basis, met, stops, base, step, motion.value())
+  proof more_stops_are_open(free, met, stops, base, step, motion.value())
   :moves(motion)
 }
 
@@ -227,9 +236,9 @@ fn first_motion(rows: [Unreduced], standing: Unreduced, extra: Unreduced) -> Unr
   spec step = extra.value()
 
   claim if result is some(motion) {
-    starts(rows, base, step, motion.value())
+    starts(values_of(rows), base, step, motion.value())
   } else {
-    is_idle(step, rows)
+    is_reciprocal(step, values_of(rows))
   }
 
   (pivot, driven) = try driven_row(rows, extra)
@@ -245,7 +254,7 @@ fn first_motion(rows: [Unreduced], standing: Unreduced, extra: Unreduced) -> Unr
     if at == pivot { continue }
     sign = minor_sign(standing, extra, row, driven)
     if sign == 0 { continue }
-    proof unworked_starts(rows, at, base, step, driven.value())
+    proof unworked_starts(values_of(rows), at, base, step, driven.value())
     unworked = row.add(driven.cancelling(row, extra))
     return if sign > 0 { unworked } else { unworked.neg() }
   }
@@ -258,11 +267,11 @@ fn driven_row(rows: [Unreduced], load: Unreduced) -> (Size, Unreduced)? {
   claim if result is some((at, motion)) {
     at < rows.size
       and (motion.value() == rows[at].value() or motion.value() == rows[at].value().negated())
-      and combines(rows, motion.value())
+      and is_in_span(motion.value(), values_of(rows))
       and load.value().product(motion.value()).sign() > 0
       and motion.value().product(load.value()).sign() > 0
   } else {
-    is_idle(load.value(), rows)
+    is_reciprocal(load.value(), values_of(rows))
   }
 
   proof signs.of_zero()
@@ -280,9 +289,9 @@ fn driven_row(rows: [Unreduced], load: Unreduced) -> (Size, Unreduced)? {
 // Adds as much of a stop as leaves the rest with no power on `rows`, where it already has none on
 // those of their combinations that slide along the stop.
 fn Balance.with_reaction(self, stop: Stop, rows: [Unreduced]) -> Balance {
-  proved require presses_on(rows, stop.load.value(), @rest.value())
+  proved require presses_on(values_of(rows), stop.load.value(), @rest.value())
   claim any motion: Motor {
-    combines(rows, motion)
+    is_in_span(motion, values_of(rows))
       and stop.load.value().product(motion).sign() > 0
       and adds_reaction(self, stop, motion, result)
   }

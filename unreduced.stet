@@ -6,6 +6,7 @@
 part numerators, proofs/unreduced
 
 import big { Integer }
+import ./basis { Row }
 import ./factors { common_factor, common_multiple, divide_exactly }
 import ./fraction { Fraction, cancelled, in_lowest_terms }
 import ./motor { Motor, no_motor }
@@ -24,10 +25,19 @@ import ./wrench { Wrench }
 internal type Unreduced { direction: Numerators, moment: Numerators, denominator: Integer }
   where denominator.sign() > 0
 
-internal spec fn Unreduced.value(self) -> Motor {
-  Motor {
-    direction: @direction.over(@denominator.value()).value(),
-    moment: @moment.over(@denominator.value()).value(),
+pub Unreduced is Row {
+  spec fn value(self) -> Motor {
+    Motor {
+      direction: @direction.over(@denominator.value()).value(),
+      moment: @moment.over(@denominator.value()).value(),
+    }
+  }
+
+  fn units() -> List<Unreduced> { Screw.units().map(unit => Unreduced(unit)) }
+  fn is_reciprocal_to(self, other: Unreduced) -> Bool { @product_sign(other) == 0 }
+
+  fn eliminated(self, pivot: Unreduced, screw: Unreduced) -> Unreduced {
+    Unreduced(@reduced().eliminated(pivot.reduced(), screw.reduced()))
   }
 }
 

@@ -1,15 +1,6 @@
 // Why the answers about a body's stops are answers about its supports.
 part of body
 
-spec fn values_of(screws: [Unreduced]) -> [Motor] {
-  opaque
-
-  claim result.size == screws.size
-  claim every i in 0..screws.size { result[i] == screws[i].value() }
-
-  screws.map(screw => screw.value())
-}
-
 spec fn Body.exerts_each(self, stops: [Stop]) -> Bool {
   every stop in stops {
     stop.support < @supports.size and @supports[stop.support].can_exert(stop.load.value())

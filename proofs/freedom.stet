@@ -11,7 +11,7 @@ proof fn permits_combinations(freedom: Freedom, motions: [Twist], motion: Motor,
 
   (at_origin, numbers) = (motions_at(motions, zeros()), motion.shifted(point, zeros()))
 
-  reciprocal_is_in_span(freedom.resisted, freedom.allowed, at_origin, numbers)
+  reciprocal_is_in_span(values_of(freedom.resisted), values_of(freedom.allowed), at_origin, numbers)
 
   prove every i in 0..motions.size {
     at_point[i] == at_origin[i].shifted(zeros(), point)
@@ -36,26 +36,24 @@ proof fn withstands_combinations(freedom: Freedom, loads: [Wrench], load: Motor)
   claim freedom.withstands(load) == load.is_combination(parts)
 
   prove every motion: Motor {
-    is_reciprocal(motion, freedom.resisted) == is_reciprocal_to(motion, parts)
+    is_reciprocal(motion, values_of(freedom.resisted)) == is_reciprocal(motion, parts)
   }
 
   spans.span_is_combinations(load, parts)
 }
 
-proof fn reciprocal_is_in_span(left: [Screw], right: [Screw], parts: [Motor], motor: Motor) {
+proof fn reciprocal_is_in_span(left: [Motor], right: [Motor], parts: [Motor], motor: Motor) {
   require are_complements(left, right), are_complements(right, left)
-  require every other: Motor {
-    is_reciprocal(other, right) == is_reciprocal_to(other, parts)
-  }
+  require every other: Motor { is_reciprocal(other, right) == is_reciprocal(other, parts) }
 
   claim is_reciprocal(motor, left) == is_in_span(motor, parts)
 
-  prove every row in left { motor.product(row.value()) == row.value().product(motor) }
+  prove every row in left { motor.product(row) == row.product(motor) }
 }
 
-proof fn echelon_is_in_order(rows: [Screw], items: [Motor]) {
+proof fn echelon_is_in_order(rows: [Motor], items: [Motor]) {
   require is_echelon(rows), items.size == rows.size
-  require every i in 0..rows.size { items[i] == rows[i].value() }
+  require every i in 0..rows.size { items[i] == rows[i] }
   claim are_in_order(items)
 }
 
@@ -64,8 +62,8 @@ internal proof fn Freedom.withstands_sums(self, a: Motor, b: Motor) {
   claim @withstands(a.plus(b))
 
   rational.zero_is_trivial(zero())
-  prove every row in @allowed { a.plus(b).product(row.value()) == zero() } by {
-    linear.product_of_sum(a, b, row.value())
+  prove every row in values_of(@allowed) { a.plus(b).product(row) == zero() } by {
+    linear.product_of_sum(a, b, row)
   }
 }
 
@@ -74,8 +72,8 @@ internal proof fn Freedom.withstands_multiples(self, load: Motor, factor: Ration
   claim @withstands(load.times(factor))
 
   rational.zero_is_trivial(factor)
-  prove every row in @allowed { load.times(factor).product(row.value()) == zero() } by {
-    linear.product_of_multiple(load, factor, row.value())
+  prove every row in values_of(@allowed) { load.times(factor).product(row) == zero() } by {
+    linear.product_of_multiple(load, factor, row)
   }
 }
 
@@ -89,7 +87,7 @@ internal proof fn Freedom.count_is_six(self) {
   }
 
   if not @resisted.is_empty() {
-    prove any probe: Motor { singles_out(probe, @resisted, 0) }
+    prove any probe: Motor { singles_out(probe, values_of(@resisted), 0) }
     prove @withstands(@resisted[0].value()) and @resisted[0].value() != no_motor()
     return
   }
@@ -117,8 +115,8 @@ internal proof fn Freedom.parallel_loads_are_sums(self, other: Freedom, both: Fr
 
   claim every load: Motor { both.withstands(load) == is_shared(load, self, other) }
 
-  parts = (@resisted + other.resisted).map(row => row.value())
-  prove every motion: Motor { both.permits(motion) == is_reciprocal_to(motion, parts) }
+  parts = values_of(@resisted) + values_of(other.resisted)
+  prove every motion: Motor { both.permits(motion) == is_reciprocal(motion, parts) }
   prove every part in parts { @withstands(part) or other.withstands(part) }
   prove every load: Motor {
     if both.withstands(load) { is_shared(load, self, other) }
@@ -138,7 +136,7 @@ internal proof fn Freedom.parallel_loads_are_sums(self, other: Freedom, both: Fr
       if @withstands(a) and other.withstands(b) { both.withstands(a.plus(b)) }
     }
   } by {
-    prove every row in both.allowed { both.permits(row.value()) }
+    prove every row in values_of(both.allowed) { both.permits(row) }
     both.withstands_sums(a, b)
   }
 }
@@ -191,8 +189,8 @@ internal proof fn Freedom.permits_multiples(self, motion: Motor, factor: Rationa
   claim @permits(motion.times(factor))
 
   rational.zero_is_trivial(factor)
-  prove every row in @resisted { motion.times(factor).product(row.value()) == zero() } by {
-    linear.product_of_multiple(motion, factor, row.value())
+  prove every row in values_of(@resisted) { motion.times(factor).product(row) == zero() } by {
+    linear.product_of_multiple(motion, factor, row)
   }
 }
 

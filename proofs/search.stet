@@ -2,13 +2,13 @@
 part of search
 
 // The body can make this motion, and no stop blocks it.
-spec fn is_open(basis: [Screw], stops: [Stop], motion: Motor) -> Bool {
-  spans(basis, motion) and is_unblocked(stops, motion)
+spec fn is_open(basis: [Motor], stops: [Stop], motion: Motor) -> Bool {
+  is_in_span(motion, basis) and is_unblocked(stops, motion)
 }
 
 // As more of `extra` is added to `standing`, no open motion gets positive power before this does.
 spec fn goes_first(
-  basis: [Screw],
+  basis: [Motor],
   stops: [Stop],
   standing: Motor,
   extra: Motor,
@@ -24,16 +24,16 @@ spec fn goes_first(
     }
 }
 
-spec fn is_balance(basis: [Screw], stops: [Stop], load: Motor, balance: Balance) -> Bool {
+spec fn is_balance(basis: [Motor], stops: [Stop], load: Motor, balance: Balance) -> Bool {
   balance.rest.value() == total(loads_of(balance.reactions)).plus(load)
     and is_reciprocal(balance.rest.value(), basis)
     and are_multiples(balance.reactions, stops)
 }
 
 // Between two motions there's one on which the load has no power.
-proof fn blend_is_narrowed(basis: [Screw], load: Motor, narrow: [Screw], x: Motor, y: Motor) {
-  require is_narrowed(basis, load, narrow), spans(basis, x), spans(basis, y)
-  claim spans(narrow, blend(load, x, y))
+proof fn blend_is_narrowed(basis: [Motor], load: Motor, narrow: [Motor], x: Motor, y: Motor) {
+  require is_narrowed(basis, load, narrow), is_in_span(x, basis), is_in_span(y, basis)
+  claim is_in_span(blend(load, x, y), narrow)
 
   signs.of_zero()
   minors.product_of_blend(load, load, x, y)
@@ -44,27 +44,6 @@ proof fn blend_is_narrowed(basis: [Screw], load: Motor, narrow: [Screw], x: Moto
     minors.product_of_blend(other, load, x, y)
     minors.sign(other, load, x, y)
   }
-}
-
-// These two are `is_reciprocal` and `spans`, for a basis that's been made Unreduced.
-spec fn is_idle(load: Motor, rows: [Unreduced]) -> Bool {
-  every row in rows { load.product(row.value()) == zero() }
-}
-
-spec fn combines(rows: [Unreduced], motion: Motor) -> Bool {
-  every load: Motor {
-    if is_idle(load, rows) { load.product(motion) == zero() }
-  }
-}
-
-spec fn span_alike(basis: [Screw], rows: [Unreduced]) -> Bool {
-  (every load: Motor { is_idle(load, rows) == is_reciprocal(load, basis) })
-    and every motion: Motor { combines(rows, motion) == spans(basis, motion) }
-}
-
-proof fn same_rows_span_alike(basis: [Screw], rows: [Unreduced]) {
-  require rows.size == basis.size, every i in 0..rows.size { rows[i].value() == basis[i].value() }
-  claim span_alike(basis, rows)
 }
 
 proof fn reverse_has_opposite_powers(motion: Motor) {
@@ -80,13 +59,13 @@ proof fn reverse_has_opposite_powers(motion: Motor) {
 
 // The standing load drives the motion whatever the extra is, or else the motion ties with every
 // row.
-spec fn starts(rows: [Unreduced], standing: Motor, extra: Motor, motion: Motor) -> Bool {
-  combines(rows, motion)
+spec fn starts(basis: [Motor], standing: Motor, extra: Motor, motion: Motor) -> Bool {
+  is_in_span(motion, basis)
     and if extra.product(motion).sign() == 0 {
       standing.product(motion).sign() > 0
     } else {
       extra.product(motion).sign() > 0
-        and every row in rows { minor(standing, extra, row.value(), motion).sign() == 0 }
+        and every row in basis { minor(standing, extra, row, motion).sign() == 0 }
     }
 }
 
@@ -103,15 +82,15 @@ proof fn pivot_ties(standing: Motor, extra: Motor, row: Motor, driven: Motor) {
   signs.of_zero()
 }
 
-proof fn unworked_starts(rows: [Unreduced], at: Int, standing: Motor, extra: Motor, driven: Motor) {
-  require 0 <= at < rows.size, combines(rows, driven), extra.product(driven).sign() > 0
+proof fn unworked_starts(basis: [Motor], at: Int, standing: Motor, extra: Motor, driven: Motor) {
+  require 0 <= at < basis.size, is_in_span(driven, basis), extra.product(driven).sign() > 0
 
-  spec row = rows[at].value()
+  spec row = basis[at]
   spec unworked = row.plus(driven.times(cancelling_share(driven, row, extra)))
   spec sign = minor(standing, extra, row, driven).sign()
 
-  claim if sign > 0 { starts(rows, standing, extra, unworked) }
-  claim if sign < 0 { starts(rows, standing, extra, unworked.negated()) }
+  claim if sign > 0 { starts(basis, standing, extra, unworked) }
+  claim if sign < 0 { starts(basis, standing, extra, unworked.negated()) }
 
   signs.of_zero()
   reverse_has_opposite_powers(unworked)
@@ -119,21 +98,15 @@ proof fn unworked_starts(rows: [Unreduced], at: Int, standing: Motor, extra: Mot
   minors.cancelled_is_a_blend(extra, extra, row, driven)
   minors.repeated(extra, row, driven)
   prove every load: Motor {
-    if is_idle(load, rows) { load.product(unworked).sign() == 0 }
+    if is_reciprocal(load, basis) { load.product(unworked).sign() == 0 }
   } by {
     minors.cancelled_is_a_blend(load, extra, row, driven)
     minors.sign(load, extra, row, driven)
   }
 }
 
-proof fn first_of_all(
-  basis: [Screw],
-  rows: [Unreduced],
-  standing: Motor,
-  extra: Motor,
-  motion: Motor,
-) {
-  require span_alike(basis, rows), starts(rows, standing, extra, motion)
+proof fn first_of_all(basis: [Motor], standing: Motor, extra: Motor, motion: Motor) {
+  require starts(basis, standing, extra, motion)
   claim goes_first(basis, [], standing, extra, motion)
 
   if extra.product(motion).sign() == 0 { return }
@@ -150,25 +123,29 @@ proof fn first_of_all(
   }
 
   // It has none on any row, and so none on their combinations.
-  prove is_idle(margin, rows)
+  prove is_reciprocal(margin, basis)
 }
 
 // Some combination of the rows lifts off the wall, and the rest has no positive power on any that
 // does.
-spec fn presses_on(rows: [Unreduced], wall: Motor, rest: Motor) -> Bool {
-  not is_idle(wall, rows) and every motion: Motor {
-    if combines(rows, motion) and wall.product(motion).sign() > 0 {
+spec fn presses_on(basis: [Motor], wall: Motor, rest: Motor) -> Bool {
+  not is_reciprocal(wall, basis) and every motion: Motor {
+    if is_in_span(motion, basis) and wall.product(motion).sign() > 0 {
       rest.product(motion).sign() <= 0
     }
   }
 }
 
-proof fn rest_presses(basis: [Screw], narrow: [Screw], wall: Motor, rest: Motor, blocked: Motor) {
+proof fn rest_presses(basis: [Motor], narrow: [Motor], wall: Motor, rest: Motor, blocked: Motor) {
   require is_narrowed(basis, wall, narrow), is_reciprocal(rest, narrow)
-  require spans(basis, blocked), wall.product(blocked).sign() < 0, rest.product(blocked).sign() >= 0
+  require is_in_span(blocked, basis),
+    wall.product(blocked).sign() < 0,
+    rest.product(blocked).sign() >= 0
   claim not is_reciprocal(wall, basis)
   claim every motion: Motor {
-    if spans(basis, motion) and wall.product(motion).sign() > 0 { rest.product(motion).sign() <= 0 }
+    if is_in_span(motion, basis) and wall.product(motion).sign() > 0 {
+      rest.product(motion).sign() <= 0
+    }
   } by {
     blend_is_narrowed(basis, wall, narrow, blocked, motion)
     minors.product_of_blend(rest, wall, blocked, motion)
@@ -178,8 +155,8 @@ proof fn rest_presses(basis: [Screw], narrow: [Screw], wall: Motor, rest: Motor,
 
 // If a stop blocks the motion that went first, then one that slides along that stop goes first now.
 proof fn next_motion(
-  basis: [Screw],
-  narrow: [Screw],
+  basis: [Motor],
+  narrow: [Motor],
   met: [Stop],
   stop: Stop,
   standing: Motor,
@@ -236,7 +213,7 @@ proof fn blend_is_unblocked(stops: [Stop], wall: Motor, x: Motor, y: Motor) {
 }
 
 proof fn more_stops_are_open(
-  basis: [Screw],
+  basis: [Motor],
   few: [Stop],
   many: [Stop],
   standing: Motor,
@@ -296,8 +273,8 @@ proof fn share_cancels(rest: Motor, wall: Motor, blocked: Motor, ratio: Rational
 }
 
 proof fn next_balance(
-  basis: [Screw],
-  narrow: [Screw],
+  basis: [Motor],
+  narrow: [Motor],
   met: [Stop],
   stops: [Stop],
   stop: Stop,
@@ -308,7 +285,9 @@ proof fn next_balance(
 ) {
   spec wall = stop.load.value()
 
-  require is_narrowed(basis, wall, narrow), spans(basis, lifting), wall.product(lifting).sign() > 0
+  require is_narrowed(basis, wall, narrow),
+    is_in_span(lifting, basis),
+    wall.product(lifting).sign() > 0
   require stops.has(stop), every earlier in met { stops.has(earlier) }
   require is_balance(narrow, met, load, before), adds_reaction(before, stop, lifting, after)
 
@@ -324,9 +303,9 @@ proof fn next_balance(
   }
 
   signs.of_zero()
-  prove every row in basis { rest.product(row.value()) == zero() } by {
-    between = blend(wall, lifting, row.value())
-    blend_is_narrowed(basis, wall, narrow, lifting, row.value())
+  prove every row in basis { rest.product(row) == zero() } by {
+    between = blend(wall, lifting, row)
+    blend_is_narrowed(basis, wall, narrow, lifting, row)
     prove every share: Rational { wall.times(share).product(between).sign() == 0 } by {
       linear.product_of_multiple(wall, share, between)
       signs.of_product(wall.product(between), share)
@@ -334,16 +313,15 @@ proof fn next_balance(
 
     linear.product_of_sum(before.rest.value(), added, between)
     signs.of_sum(before.rest.value().product(between), added.product(between))
-    minors.product_of_blend(rest, wall, lifting, row.value())
-    minors.sign(rest, wall, lifting, row.value())
+    minors.product_of_blend(rest, wall, lifting, row)
+    minors.sign(rest, wall, lifting, row)
   }
 }
 
 // It doesn't matter which motion the reaction was worked out from.
 proof fn balance_widens(
-  basis: [Screw],
-  rows: [Unreduced],
-  narrow: [Screw],
+  basis: [Motor],
+  narrow: [Motor],
   met: [Stop],
   stops: [Stop],
   stop: Stop,
@@ -353,11 +331,11 @@ proof fn balance_widens(
 ) {
   spec wall = stop.load.value()
 
-  require is_narrowed(basis, wall, narrow), span_alike(basis, rows)
+  require is_narrowed(basis, wall, narrow)
   require stops.has(stop), every earlier in met { stops.has(earlier) }
   require is_balance(narrow, met, load, before)
   require any lifting: Motor {
-    combines(rows, lifting)
+    is_in_span(lifting, basis)
       and wall.product(lifting).sign() > 0
       and adds_reaction(before, stop, lifting, after)
   }
@@ -365,7 +343,7 @@ proof fn balance_widens(
   claim is_balance(basis, stops, load, after)
 
   prove every lifting: Motor {
-    if combines(rows, lifting)
+    if is_in_span(lifting, basis)
         and wall.product(lifting).sign() > 0
         and adds_reaction(before, stop, lifting, after) {
       is_balance(basis, stops, load, after)
@@ -520,8 +498,8 @@ proof fn limit_is_greatest(
   }
 }
 
-proof fn balance_holds(units: [Screw], stops: [Stop], load: Motor, balance: Balance) {
-  require is_balance(units, stops, load, balance), every motion: Motor { spans(units, motion) }
+proof fn balance_holds(units: [Motor], stops: [Stop], load: Motor, balance: Balance) {
+  require is_balance(units, stops, load, balance), every motion: Motor { is_in_span(motion, units) }
   claim total(loads_of(balance.reactions)).plus(load) == no_motor() and can_hold(stops, load)
 
   prove every motion: Motor {
@@ -538,17 +516,18 @@ proof fn balance_holds(units: [Screw], stops: [Stop], load: Motor, balance: Bala
   }
 }
 
-proof fn only_slides_are_left(stops: [Stop], loads: [Screw], slides: [Screw]) {
+proof fn only_slides_are_left(stops: [Stop], slides: [Motor]) {
+  spec loads = loads_of(stops)
+
   require can_hold(stops, total(loads_of(stops)))
-  require loads.size == stops.size,
-    every i in 0..stops.size { loads[i].value() == stops[i].load.value() }
-  require screw.are_complements(loads, slides), screw.are_independent(slides)
+  require are_complements(loads, slides), are_independent(slides)
+
   claim if slides.is_empty() {
     every motion: Motor {
       if is_unblocked(stops, motion) { motion == no_motor() }
     }
   } else {
-    is_unblocked(stops, slides[0].value()) and slides[0].value() != no_motor()
+    is_unblocked(stops, slides[0]) and slides[0] != no_motor()
   }
 
   signs.of_zero()
@@ -558,7 +537,7 @@ proof fn only_slides_are_left(stops: [Stop], loads: [Screw], slides: [Screw]) {
 
   if not slides.is_empty() {
     prove every probe: Motor {
-      if screw.singles_out(probe, slides, 0) { slides[0].value() != no_motor() }
+      if singles_out(probe, slides, 0) { slides[0] != no_motor() }
     }
 
     return

@@ -1,20 +1,10 @@
 // The sums of multiples of some motors are just what no reciprocal motor can tell from them.
-import ../motor { Amounts, Motor, no_motor, weighted_sum }
+import ../motor { Amounts, Motor, is_in_span, is_reciprocal, no_motor, weighted_sum }
 import ../rational { Rational, zero }
 import ../triple { Triple }
 import ./algebra { same_vector, vector }
 import ./elimination { eliminated, less }
 import ./shifts
-
-pub spec fn is_reciprocal_to(motor: Motor, parts: [Motor]) -> Bool {
-  every part in parts { motor.product(part) == zero() }
-}
-
-pub spec fn is_in_span(motor: Motor, parts: [Motor]) -> Bool {
-  every other: Motor {
-    if is_reciprocal_to(other, parts) { other.product(motor) == zero() }
-  }
-}
 
 pub proof fn span_is_combinations(motor: Motor, parts: [Motor]) {
   claim is_in_span(motor, parts) == motor.is_combination(parts)
@@ -100,7 +90,7 @@ proof fn span_has_combinations(motor: Motor, parts: [Motor]) {
   } by {
     span_has_combinations(less(motor, last, amount), rest)
     prove every other: Motor {
-      if is_reciprocal_to(other, parts) { other.product(motor) == zero() }
+      if is_reciprocal(other, parts) { other.product(motor) == zero() }
     } by {
       elimination.less_is_unseen(motor, last, amount, other)
     }
@@ -143,7 +133,7 @@ proof fn last_part_goes(motor: Motor, rest: [Motor], last: Motor) {
 
   if is_in_span(last, rest) {
     prove every other: Motor {
-      if is_reciprocal_to(other, rest) { other.product(less(motor, last, zero())) == zero() }
+      if is_reciprocal(other, rest) { other.product(less(motor, last, zero())) == zero() }
     } by {
       elimination.less_is_unseen(motor, last, zero(), other)
     }
@@ -152,7 +142,7 @@ proof fn last_part_goes(motor: Motor, rest: [Motor], last: Motor) {
   }
 
   prove every probe: Motor {
-    if is_reciprocal_to(probe, rest) and probe.product(last) != zero() { goes }
+    if is_reciprocal(probe, rest) and probe.product(last) != zero() { goes }
   } by {
     elimination.product_commutes(probe, last)
     probe_measures(motor, rest, last, probe)
@@ -160,12 +150,12 @@ proof fn last_part_goes(motor: Motor, rest: [Motor], last: Motor) {
 }
 
 proof fn probe_measures(motor: Motor, rest: [Motor], last: Motor, probe: Motor) {
-  require is_in_span(motor, rest + [last]), is_reciprocal_to(probe, rest)
+  require is_in_span(motor, rest + [last]), is_reciprocal(probe, rest)
   require probe.product(last) != zero(), last.product(probe) != zero()
   claim is_in_span(eliminated(motor, last, probe), rest)
 
   prove every other: Motor {
-    if is_reciprocal_to(other, rest) { other.product(eliminated(motor, last, probe)) == zero() }
+    if is_reciprocal(other, rest) { other.product(eliminated(motor, last, probe)) == zero() }
   } by {
     stand_in = eliminated(other, probe, last)
     elimination.elimination_changes_sides(motor, last, probe, other)
@@ -184,7 +174,7 @@ pub proof fn shift_span(motor: Motor, parts: [Motor], moved: [Motor], from: Trip
   claim if is_in_span(motor, parts) { is_in_span(motor.shifted(from, to), moved) }
 
   prove every other: Motor {
-    if is_in_span(motor, parts) and is_reciprocal_to(other, moved) {
+    if is_in_span(motor, parts) and is_reciprocal(other, moved) {
       other.product(motor.shifted(from, to)) == zero()
     }
   } by {

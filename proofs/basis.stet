@@ -1,18 +1,18 @@
 // Why `reciprocal_basis` finds all that's reciprocal to its screws, nothing else, and nothing
 // twice.
-part of screw
+part of basis
 
-spec fn are_units(rows: [Screw]) -> Bool {
+internal spec fn are_units(rows: [Motor]) -> Bool {
   rows.size == 6
-    and rows[0].value() == elimination.whole(1, 0, 0, 0, 0, 0)
-    and rows[1].value() == elimination.whole(0, 1, 0, 0, 0, 0)
-    and rows[2].value() == elimination.whole(0, 0, 1, 0, 0, 0)
-    and rows[3].value() == elimination.whole(0, 0, 0, 1, 0, 0)
-    and rows[4].value() == elimination.whole(0, 0, 0, 0, 1, 0)
-    and rows[5].value() == elimination.whole(0, 0, 0, 0, 0, 1)
+    and rows[0] == elimination.whole(1, 0, 0, 0, 0, 0)
+    and rows[1] == elimination.whole(0, 1, 0, 0, 0, 0)
+    and rows[2] == elimination.whole(0, 0, 1, 0, 0, 0)
+    and rows[3] == elimination.whole(0, 0, 0, 1, 0, 0)
+    and rows[4] == elimination.whole(0, 0, 0, 0, 1, 0)
+    and rows[5] == elimination.whole(0, 0, 0, 0, 0, 1)
 }
 
-proof fn units_span_all(rows: [Screw]) {
+proof fn units_span_all(rows: [Motor]) {
   require are_units(rows)
   claim are_complements([], rows)
 
@@ -26,8 +26,8 @@ proof fn units_span_all(rows: [Screw]) {
 }
 
 // `after` spans those combinations of `before` that are reciprocal to `screw`.
-spec fn is_narrowing(before: [Screw], screw: Screw, after: [Screw]) -> Bool {
-  is_reciprocal(screw.value(), after)
+spec fn is_narrowing(before: [Motor], screw: Motor, after: [Motor]) -> Bool {
+  is_reciprocal(screw, after)
     and (every a: Motor {
       if is_reciprocal(a, before) { is_reciprocal(a, after) }
     })
@@ -37,26 +37,25 @@ spec fn is_narrowing(before: [Screw], screw: Screw, after: [Screw]) -> Bool {
 }
 
 // Some motor is reciprocal to `rows`, and differs from this one only by a multiple of `screw`.
-spec fn has_stand_in(motor: Motor, screw: Screw, rows: [Screw]) -> Bool {
+spec fn has_stand_in(motor: Motor, screw: Motor, rows: [Motor]) -> Bool {
   any stand_in: Motor {
     is_reciprocal(stand_in, rows) and look_alike(stand_in, motor, screw)
   }
 }
 
-spec fn look_alike(a: Motor, b: Motor, screw: Screw) -> Bool {
+spec fn look_alike(a: Motor, b: Motor, screw: Motor) -> Bool {
   every other: Motor {
-    if other.product(screw.value()) == zero() { other.product(a) == other.product(b) }
+    if other.product(screw) == zero() { other.product(a) == other.product(b) }
   }
 }
 
 // `after` is the rows of `before` but the pivot, which is the one at `at`, each eliminated by it.
-spec fn is_elimination(before: [Screw], at: Int, screw: Screw, after: [Screw]) -> Bool {
+spec fn is_elimination(before: [Motor], at: Int, screw: Motor, after: [Motor]) -> Bool {
   0 <= at < before.size
-    and before[at].value().product(screw.value()) != zero()
+    and before[at].product(screw) != zero()
     and after.size == before.size - 1
     and every i in 0..after.size {
-      after[i].value()
-        == elimination.eliminated(before[source(i, at)].value(), before[at].value(), screw.value())
+      after[i] == elimination.eliminated(before[source(i, at)], before[at], screw)
     }
 }
 
@@ -65,21 +64,21 @@ spec fn source(row: Int, removed: Int) -> Int {
   if row < removed { row } else { row + 1 }
 }
 
-proof fn elimination_narrows(before: [Screw], at: Int, screw: Screw, after: [Screw]) {
+proof fn elimination_narrows(before: [Motor], at: Int, screw: Motor, after: [Motor]) {
   require is_elimination(before, at, screw, after)
   claim is_narrowing(before, screw, after)
 
-  (pivot, s) = (before[at].value(), screw.value())
+  (pivot, s) = (before[at], screw)
   elimination.product_commutes(pivot, s)
-  prove every i in 0..after.size { s.product(after[i].value()) == zero() } by {
-    elimination.elimination_works(before[source(i, at)].value(), pivot, s)
+  prove every i in 0..after.size { s.product(after[i]) == zero() } by {
+    elimination.elimination_works(before[source(i, at)], pivot, s)
   }
 
   prove every a: Motor {
     if is_reciprocal(a, before) { is_reciprocal(a, after) }
   } by {
-    prove every i in 0..after.size { a.product(after[i].value()) == zero() } by {
-      elimination.elimination_is_unseen(before[source(i, at)].value(), pivot, s, a)
+    prove every i in 0..after.size { a.product(after[i]) == zero() } by {
+      elimination.elimination_is_unseen(before[source(i, at)], pivot, s, a)
     }
   }
 
@@ -88,10 +87,10 @@ proof fn elimination_narrows(before: [Screw], at: Int, screw: Screw, after: [Scr
   } by {
     // Subtracting some of the screw from b makes it reciprocal to the pivot, and so to every row.
     stand_in = elimination.eliminated(b, s, pivot)
-    prove every i in 0..before.size { stand_in.product(before[i].value()) == zero() } by {
-      elimination.elimination_changes_sides(before[i].value(), pivot, s, b)
+    prove every i in 0..before.size { stand_in.product(before[i]) == zero() } by {
+      elimination.elimination_changes_sides(before[i], pivot, s, b)
       if i != at {
-        prove b.product(after[if i < at { i } else { i - 1 }].value()) == zero()
+        prove b.product(after[if i < at { i } else { i - 1 }]) == zero()
       }
     }
 
@@ -103,21 +102,19 @@ proof fn elimination_narrows(before: [Screw], at: Int, screw: Screw, after: [Scr
   }
 }
 
-proof fn narrowing_keeps_complements(done: [Screw], screw: Screw, before: [Screw], after: [Screw]) {
+proof fn narrowing_keeps_complements(done: [Motor], screw: Motor, before: [Motor], after: [Motor]) {
   require are_complements(done, before), is_narrowing(before, screw, after)
   claim are_complements(done + [screw], after)
 
   complements_commute(done, before)
-  prove every other in done + [screw] { is_reciprocal(other.value(), after) }
+  prove every other in done + [screw] { is_reciprocal(other, after) }
   prove every a: Motor {
-    if is_reciprocal(a, done + [screw]) {
-      is_reciprocal(a, done) and a.product(screw.value()) == zero()
-    }
+    if is_reciprocal(a, done + [screw]) { is_reciprocal(a, done) and a.product(screw) == zero() }
   }
 }
 
 // The complement of a complement spans what the first list does.
-internal proof fn complement_twice(first: [Screw], second: [Screw], third: [Screw]) {
+internal proof fn complement_twice(first: [Motor], second: [Motor], third: [Motor]) {
   require are_complements(first, second), are_complements(second, third)
   claim are_complements(third, second)
   claim every motor: Motor { is_reciprocal(motor, third) == is_reciprocal(motor, first) }
@@ -125,7 +122,7 @@ internal proof fn complement_twice(first: [Screw], second: [Screw], third: [Scre
   complements_commute(first, second)
 }
 
-proof fn complements_commute(left: [Screw], right: [Screw]) {
+proof fn complements_commute(left: [Motor], right: [Motor]) {
   require are_complements(left, right)
   claim are_complements(right, left)
 
@@ -136,7 +133,7 @@ proof fn complements_commute(left: [Screw], right: [Screw]) {
   }
 }
 
-proof fn units_are_independent(rows: [Screw]) {
+proof fn units_are_independent(rows: [Motor]) {
   require are_units(rows)
   claim are_independent(rows)
 
@@ -144,14 +141,14 @@ proof fn units_are_independent(rows: [Screw]) {
   prove every at in 0..6 {
     any probe: Motor { singles_out(probe, rows, at) }
   } by {
-    partner = rows[(at + 3) % 6].value()
+    partner = rows[(at + 3) % 6]
     elimination.products_with_units(partner)
     prove singles_out(partner, rows, at)
   }
 }
 
 // A probe for one row is reciprocal to the pivot, so it still works afterward.
-proof fn elimination_keeps_independence(before: [Screw], at: Int, screw: Screw, after: [Screw]) {
+proof fn elimination_keeps_independence(before: [Motor], at: Int, screw: Motor, after: [Motor]) {
   require is_elimination(before, at, screw, after)
   claim if are_independent(before) { are_independent(after) }
 
@@ -161,33 +158,28 @@ proof fn elimination_keeps_independence(before: [Screw], at: Int, screw: Screw, 
     }
   } by {
     prove every i in 0..after.size {
-      probe.product(after[i].value()) == probe.product(before[source(i, at)].value())
+      probe.product(after[i]) == probe.product(before[source(i, at)])
     } by {
-      elimination.elimination_is_unseen(
-        before[source(i, at)].value(),
-        before[at].value(),
-        screw.value(),
-        probe,
-      )
+      elimination.elimination_is_unseen(before[source(i, at)], before[at], screw, probe)
     }
   }
 }
 
 // A screw that's no combination of the ones before it isn't reciprocal to all that they leave.
-proof fn independent_screws_narrow(screws: [Screw], at: Int, basis: [Screw]) {
+proof fn independent_screws_narrow(screws: [Motor], at: Int, basis: [Motor]) {
   require 0 <= at < screws.size, are_complements(screws[..at], basis)
-  claim if are_independent(screws) { not is_reciprocal(screws[at].value(), basis) }
+  claim if are_independent(screws) { not is_reciprocal(screws[at], basis) }
 
   prove every probe: Motor {
     if singles_out(probe, screws, at) {
-      is_reciprocal(probe, screws[..at]) and probe.product(screws[at].value()) != zero()
+      is_reciprocal(probe, screws[..at]) and probe.product(screws[at]) != zero()
     }
   }
 }
 
-internal proof fn units_span_each(rows: [Screw]) {
+internal proof fn units_span_each(rows: [Motor]) {
   require are_units(rows)
-  claim every motor: Motor { spans(rows, motor) } by {
+  claim every motor: Motor { is_in_span(motor, rows) } by {
     prove every other: Motor { motor.product(other) == other.product(motor) } by {
       elimination.product_commutes(motor, other)
     }
@@ -196,16 +188,16 @@ internal proof fn units_span_each(rows: [Screw]) {
   units_span_all(rows)
 }
 
-// `after` spans those of the motors of `before` that are reciprocal to `wall`.
-internal spec fn is_narrowed(before: [Screw], wall: Motor, after: [Screw]) -> Bool {
+// `after` spans those of the motors of `before` that are reciprocal to `screw`.
+internal spec fn is_narrowed(before: [Motor], screw: Motor, after: [Motor]) -> Bool {
   every motor: Motor {
-    spans(after, motor) == (spans(before, motor) and wall.product(motor) == zero())
+    is_in_span(motor, after) == (is_in_span(motor, before) and screw.product(motor) == zero())
   }
 }
 
-internal proof fn narrowing_narrows(before: [Screw], screw: Screw, after: [Screw]) {
+internal proof fn narrowing_narrows(before: [Motor], screw: Motor, after: [Motor]) {
   require is_narrowing(before, screw, after)
-  claim is_narrowed(before, screw.value(), after)
+  claim is_narrowed(before, screw, after)
 
   linear.products_commute()
 }
