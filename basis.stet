@@ -1,7 +1,7 @@
 // Gaussian elimination on rows of six numbers, which are twists or wrenches measured at the origin.
 part proofs/basis, proofs/echelon, proofs/one_form
 
-import ./motor { Motor, is_in_span, is_reciprocal, no_motor }
+import ./motor { Motor, is_in_span, is_reciprocal, no_motor, products_commute }
 import ./proofs/elimination
 import ./proofs/linear
 import ./rational { one, zero }
@@ -109,7 +109,7 @@ internal fn narrowed<R: Row>(take basis: List<R>, screw: R) -> List<R> {
     == if is_reciprocal(screw.value(), before) { basis.size } else { basis.size - 1 }
 
   at = last_pivot(basis, screw) else return basis
-  proof elimination.product_commutes(basis[at].value(), screw.value())
+  proof products_commute()
   pivot = basis.remove(at)
   rows = basis.map(row => row.eliminated(pivot, screw))
   proof elimination_narrows(before, at, screw.value(), values_of(rows))

@@ -54,6 +54,12 @@ pub spec fn Motor.product(self, other: Motor) -> Rational {
   @direction.dot(other.moment).plus(@moment.dot(other.direction))
 }
 
+internal proof fn products_commute() {
+  claim every a: Motor {
+    every b: Motor { a.product(b) == b.product(a) }
+  }
+}
+
 // Two motors are *reciprocal* if their product is zero. This says that `motor` is to all of these.
 internal spec fn is_reciprocal(motor: Motor, parts: [Motor]) -> Bool {
   every part in parts { motor.product(part) == zero() }

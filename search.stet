@@ -14,7 +14,7 @@ import ./basis {
   singles_out, units_span_each, values_of,
 }
 import ./fraction { Fraction }
-import ./motor { Motor, is_in_span, is_reciprocal, no_motor, total }
+import ./motor { Motor, is_in_span, is_reciprocal, no_motor, products_commute, total }
 import ./proofs/algebra { raw_zero, same_scalar, scalar }
 import ./proofs/linear
 import ./proofs/minors { blend, cancelling_share, minor }

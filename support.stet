@@ -4,7 +4,7 @@ part proofs/support
 import ./directions { ZeroDirection, check_direction }
 import ./frame { Frame }
 import ./freedom { Freedom, loads_at }
-import ./motor { Motor, no_motor }
+import ./motor { Motor, no_motor, products_commute }
 import ./proofs/algebra { RawScalar, raw_zero, raw_zeros, same_scalar, same_vector, scalar }
 import ./proofs/joints as lemmas
 import ./proofs/linear

@@ -69,7 +69,7 @@ proof fn elimination_narrows(before: [Motor], at: Int, screw: Motor, after: [Mot
   claim is_narrowing(before, screw, after)
 
   (pivot, s) = (before[at], screw)
-  elimination.product_commutes(pivot, s)
+  products_commute()
   prove every i in 0..after.size { s.product(after[i]) == zero() } by {
     elimination.elimination_works(before[source(i, at)], pivot, s)
   }
@@ -108,6 +108,7 @@ proof fn narrowing_keeps_complements(done: [Motor], screw: Motor, before: [Motor
 
   complements_commute(done, before)
   prove every other in done + [screw] { is_reciprocal(other, after) }
+  prove every row in after { is_reciprocal(row, done + [screw]) } by { products_commute() }
   prove every a: Motor {
     if is_reciprocal(a, done + [screw]) { is_reciprocal(a, done) and a.product(screw) == zero() }
   }
@@ -126,11 +127,7 @@ proof fn complements_commute(left: [Motor], right: [Motor]) {
   require are_complements(left, right)
   claim are_complements(right, left)
 
-  prove every a: Motor {
-    every b: Motor { a.product(b) == b.product(a) }
-  } by {
-    elimination.product_commutes(a, b)
-  }
+  products_commute()
 }
 
 proof fn units_are_independent(rows: [Motor]) {
@@ -179,11 +176,7 @@ proof fn independent_screws_narrow(screws: [Motor], at: Int, basis: [Motor]) {
 
 internal proof fn units_span_each(rows: [Motor]) {
   require are_units(rows)
-  claim every motor: Motor { is_in_span(motor, rows) } by {
-    prove every other: Motor { motor.product(other) == other.product(motor) } by {
-      elimination.product_commutes(motor, other)
-    }
-  }
+  claim every motor: Motor { is_in_span(motor, rows) } by { products_commute() }
 
   units_span_all(rows)
 }
@@ -199,5 +192,5 @@ internal proof fn narrowing_narrows(before: [Motor], screw: Motor, after: [Motor
   require is_narrowing(before, screw, after)
   claim is_narrowed(before, screw, after)
 
-  linear.products_commute()
+  products_commute()
 }

@@ -1,5 +1,5 @@
 // One step of Gaussian elimination on motors.
-import ../motor { Motor }
+import ../motor { Motor, products_commute }
 import ../rational { Rational, one, ratio, zero }
 import ../triple { Triple, zeros }
 import ./algebra { raw_one, raw_zero, same_scalar, scalar, vector }
@@ -19,8 +19,6 @@ pub spec fn less(row: Motor, pivot: Motor, share: Rational) -> Motor {
     moment: row.moment.minus(pivot.moment.times(share)),
   }
 }
-
-pub proof fn product_commutes(a: Motor, b: Motor) { claim a.product(b) == b.product(a) }
 
 pub proof fn share_is_unique(row: Motor, pivot: Motor, screw: Motor, share: Rational) {
   require pivot.product(screw) != zero()
@@ -56,7 +54,7 @@ pub proof fn elimination_is_unseen(row: Motor, pivot: Motor, screw: Motor, other
 
   share = row.product(screw).times(pivot.product(screw).inverse())
   product_is_linear(row, pivot, share, other)
-  product_commutes(other, pivot)
+  products_commute()
   r = scalar(row.product(other))
   same_scalar(r.minus(scalar(share).times(raw_zero())), r)
 }
@@ -67,11 +65,7 @@ pub proof fn elimination_changes_sides(row: Motor, pivot: Motor, screw: Motor, o
   require pivot.product(screw) != zero(), screw.product(pivot) != zero()
   claim other.product(eliminated(row, pivot, screw)) == eliminated(other, screw, pivot).product(row)
 
-  product_commutes(pivot, screw)
-  product_commutes(row, screw)
-  product_commutes(other, pivot)
-  product_commutes(other, row)
-  product_commutes(other, eliminated(row, pivot, screw))
+  products_commute()
   inverse = pivot.product(screw).inverse()
   product_is_linear(row, pivot, row.product(screw).times(inverse), other)
   product_is_linear(other, screw, other.product(pivot).times(inverse), row)
@@ -140,7 +134,7 @@ pub proof fn picker_picks(at: Int, motor: Motor) {
   claim picker(at).product(motor) == motor.number(at)
 
   products_with_units(motor)
-  product_commutes(picker(at), motor)
+  products_commute()
 }
 
 pub proof fn elimination_keeps_number(row: Motor, pivot: Motor, screw: Motor, at: Int) {
@@ -150,7 +144,7 @@ pub proof fn elimination_keeps_number(row: Motor, pivot: Motor, screw: Motor, at
   }
 
   share = row.product(screw).times(pivot.product(screw).inverse())
-  product_commutes(screw, row)
+  products_commute()
   same_scalar(raw_zero().times(scalar(pivot.product(screw).inverse())), raw_zero())
   numbers_are_linear(row, pivot, share, at)
   nothing_is_subtracted(row.number(at), share, pivot.number(at))
@@ -171,7 +165,7 @@ proof fn numbers_are_linear(row: Motor, pivot: Motor, share: Rational, at: Int) 
   product_is_linear(row, pivot, share, picker(at))
   prove every motor: Motor { motor.product(picker(at)) == motor.number(at) } by {
     picker_picks(at, motor)
-    product_commutes(picker(at), motor)
+    products_commute()
   }
 }
 
@@ -192,7 +186,7 @@ pub proof fn less_is_unseen(row: Motor, pivot: Motor, share: Rational, other: Mo
   }
 
   product_is_linear(row, pivot, share, other)
-  product_commutes(other, pivot)
+  products_commute()
   nothing_is_subtracted(row.product(other), share, zero())
 }
 

@@ -35,10 +35,7 @@ proof fn withstands_combinations(freedom: Freedom, loads: [Wrench], load: Motor)
 
   claim freedom.withstands(load) == load.is_combination(parts)
 
-  prove every motion: Motor {
-    is_reciprocal(motion, values_of(freedom.resisted)) == is_reciprocal(motion, parts)
-  }
-
+  reciprocal_is_in_span(values_of(freedom.allowed), values_of(freedom.resisted), parts, load)
   spans.span_is_combinations(load, parts)
 }
 

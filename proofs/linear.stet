@@ -1,5 +1,5 @@
 // Sums and multiples of motors, and their products with others.
-import ../motor { Motor, no_motor, total }
+import ../motor { Motor, no_motor, products_commute, total }
 import ../rational { Rational, one, ratio, zero }
 import ../triple { Triple }
 import ./algebra {
@@ -8,12 +8,6 @@ import ./algebra {
 import ./elimination
 import ./shifts
 import ./signs
-
-pub proof fn products_commute() {
-  claim every a: Motor {
-    every b: Motor { a.product(b) == b.product(a) }
-  }
-}
 
 pub proof fn product_of_sum(a: Motor, b: Motor, other: Motor) {
   claim a.plus(b).product(other) == a.product(other).plus(b.product(other))
@@ -61,7 +55,7 @@ pub proof fn product_of_nothing(other: Motor) {
   claim no_motor().product(other) == zero() and other.product(no_motor()) == zero()
 
   elimination.products_with_units(other)
-  elimination.product_commutes(other, no_motor())
+  products_commute()
 }
 
 pub proof fn same_products(a: Motor, b: Motor) {

@@ -1,5 +1,5 @@
 // Two-by-two determinants of products, which compare two motions under two loads without dividing.
-import ../motor { Motor }
+import ../motor { Motor, products_commute }
 import ../rational { Rational, zero }
 import ./algebra { raw_one, raw_zero, same_scalar, scalar }
 import ./linear
@@ -61,7 +61,7 @@ pub proof fn cancelled_is_a_blend(a: Motor, b: Motor, x: Motor, y: Motor) {
 
   claim a.product(cancelled).sign() == minor(a, b, x, y).sign()
 
-  linear.products_commute()
+  products_commute()
   share_cancels_product(y, x, b)
   linear.product_of_sum(x, y.times(share), a)
   linear.product_of_multiple(y, share, a)
@@ -82,7 +82,7 @@ pub proof fn product_of_blend(a: Motor, b: Motor, x: Motor, y: Motor) {
   linear.product_of_reverse(y.times(b.product(x)), a)
   linear.product_of_multiple(x, b.product(y), a)
   linear.product_of_multiple(y, b.product(x), a)
-  linear.products_commute()
+  products_commute()
 }
 
 spec fn sign_of_term(a: Rational, b: Rational) -> Int {

@@ -1,7 +1,7 @@
 // Why the answers about a body don't depend on how it's described.
 import ../body { Body, ShareRange }
 import ../freedom { Freedom }
-import ../motor { Motor, Motors, no_motor, total }
+import ../motor { Motor, Motors, no_motor, products_commute, total }
 import ../rational { Rational, one, ratio, zero }
 import ./algebra { raw_one, same_scalar, scalar }
 import ./linear
@@ -19,7 +19,7 @@ pub proof fn joints_act_both_ways(body: Body, freedom: Freedom, load: Motor) {
   } by {
     freedom.permits_multiples(motion, ratio(-1, 1))
     linear.product_of_reverse(motion, load)
-    linear.products_commute()
+    products_commute()
   }
 }
 

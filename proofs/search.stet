@@ -53,7 +53,7 @@ proof fn reverse_has_opposite_powers(motion: Motor) {
       and motion.product(load) == load.product(motion)
   } by {
     linear.product_of_reverse(motion, load)
-    linear.products_commute()
+    products_commute()
   }
 }
 
@@ -74,7 +74,7 @@ proof fn pivot_ties(standing: Motor, extra: Motor, row: Motor, driven: Motor) {
   claim minor(standing, extra, row, driven).sign() == 0
 
   (s, e) = (scalar(standing.product(row)), scalar(extra.product(row)))
-  linear.products_commute()
+  products_commute()
   linear.product_of_reverse(row, standing)
   linear.product_of_reverse(row, extra)
   same_scalar(s.times(e).minus(s.times(e)), raw_zero())
@@ -536,6 +536,7 @@ proof fn only_slides_are_left(stops: [Stop], slides: [Motor]) {
   }
 
   if not slides.is_empty() {
+    prove is_unblocked(stops, slides[0]) by { products_commute() }
     prove every probe: Motor {
       if singles_out(probe, slides, 0) { slides[0] != no_motor() }
     }

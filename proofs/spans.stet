@@ -1,5 +1,7 @@
 // The sums of multiples of some motors are just what no reciprocal motor can tell from them.
-import ../motor { Amounts, Motor, is_in_span, is_reciprocal, no_motor, weighted_sum }
+import ../motor {
+  Amounts, Motor, is_in_span, is_reciprocal, no_motor, products_commute, weighted_sum,
+}
 import ../rational { Rational, zero }
 import ../triple { Triple }
 import ./algebra { same_vector, vector }
@@ -144,7 +146,7 @@ proof fn last_part_goes(motor: Motor, rest: [Motor], last: Motor) {
   prove every probe: Motor {
     if is_reciprocal(probe, rest) and probe.product(last) != zero() { goes }
   } by {
-    elimination.product_commutes(probe, last)
+    products_commute()
     probe_measures(motor, rest, last, probe)
   }
 }
@@ -161,7 +163,7 @@ proof fn probe_measures(motor: Motor, rest: [Motor], last: Motor, probe: Motor) 
     elimination.elimination_changes_sides(motor, last, probe, other)
     elimination.elimination_works(other, probe, last)
     prove every part in rest { stand_in.product(part) == zero() } by {
-      elimination.product_commutes(part, stand_in)
+      products_commute()
       elimination.elimination_is_unseen(other, probe, last, part)
     }
   }

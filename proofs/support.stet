@@ -50,7 +50,7 @@ proof fn pairs_make_a_joint(freedom: Freedom, loads: [Unreduced], opposites: [Un
         and opposites[i].value().product(motion).sign() == -loads[i].value().product(motion).sign()
     } by {
       linear.product_of_reverse(loads[i].value(), motion)
-      linear.products_commute()
+      products_commute()
     }
   }
 
