@@ -5,8 +5,8 @@
 // six deep, and no tie between stops can make it go round in circles. This is Seidel's method for
 // linear programs with few unknowns.
 //
-// A load's numbers may be very long, and the search takes thousands of products. So all that a load
-// touches is Unreduced. The basis comes only from the stops, and is reduced so that it stays short.
+// A load's numbers may be very long, and the search takes thousands of products, so everything here
+// is Unreduced. The basis comes only from the stops, and so it stays short.
 part proofs/search
 
 import ./basis {
@@ -20,7 +20,6 @@ import ./proofs/linear
 import ./proofs/minors { blend, cancelling_share, minor }
 import ./proofs/signs
 import ./rational { Rational, zero }
-import ./screw { Screw }
 import ./unreduced { Unreduced, minor_sign }
 
 // A load that a support can put on the body, as it can any multiple of it from zero up. It blocks
@@ -95,7 +94,7 @@ internal fn search(stops: [Stop], load: Unreduced) -> Outcome {
       is_unblocked(stops, motion.value()) and load.value().product(motion.value()).sign() > 0
   }
 
-  units = Screw.units()
+  units = Unreduced.units()
   outcome = search_within(units, stops, Unreduced.zero(), load)
   proof units_span_each(values_of(units))
   proof signs.of_zero()
@@ -122,7 +121,7 @@ internal fn tipping_point(stops: [Stop], standing: Unreduced, extra: Unreduced) 
       and base.plus(step.times(multiple.value())).product(motion.value()) == zero()
   }
 
-  units = Screw.units()
+  units = Unreduced.units()
   proof units_span_each(values_of(units))
   proof signs.of_zero()
   match search_within(units, stops, standing, extra) {
@@ -164,17 +163,22 @@ internal fn unblocked_motion(stops: [Stop]) -> Unreduced? {
   if search(stops, sum) is :moves(motion) { return motion }
 
   // Otherwise it has to slide along them all.
-  loads = stops.map(stop => stop.load.reduced())
+  loads = stops.map(stop => stop.load)
   prove values_of(loads) == loads_of(stops)
   slides = reciprocal_basis(loads)
   proof only_slides_are_left(stops, values_of(slides))
-  Unreduced(try slides.first())
+  slides.first()
 }
 
 // Finds reactions that hold `extra`, or else the motion that goes first as more and more of it is
 // added to `standing`. The body can only make combinations of the motions in `basis`, so the rest
 // only has to do no work on those.
-fn search_within(basis: [Screw], stops: [Stop], standing: Unreduced, extra: Unreduced) -> Outcome {
+fn search_within(
+  basis: [Unreduced],
+  stops: [Stop],
+  standing: Unreduced,
+  extra: Unreduced,
+) -> Outcome {
   spec base = standing.value()
   spec step = extra.value()
   spec free = values_of(basis)
@@ -188,9 +192,7 @@ fn search_within(basis: [Screw], stops: [Stop], standing: Unreduced, extra: Unre
   }
 
   proof linear.nothing_is_added(step)
-  rows = basis.map(row => Unreduced(row))
-  prove values_of(rows) == free
-  var motion = first_motion(rows, standing, extra)
+  var motion = first_motion(basis, standing, extra)
     else return :held(Balance { reactions: [], rest: copy extra })
   proof first_of_all(free, base, step, motion.value())
 
@@ -201,7 +203,7 @@ fn search_within(basis: [Screw], stops: [Stop], standing: Unreduced, extra: Unre
     decreases unmet.size
 
     stop = unmet.remove(at)
-    along = narrowed(copy basis, stop.load.reduced())
+    along = narrowed(copy basis, stop.load)
     if along.size >= basis.size { panic("a stop that blocks a motion takes a freedom away") }
 
     spec blocked = motion.value()
@@ -212,7 +214,7 @@ fn search_within(basis: [Screw], stops: [Stop], standing: Unreduced, extra: Unre
       :held(balance) => {
         proof reactions_add_power(balance.reactions, met, step, blocked)
         proof rest_presses(free, values_of(along), stop.load.value(), balance.rest.value(), blocked)
-        widened = balance.with_reaction(stop, rows)
+        widened = balance.with_reaction(stop, basis)
         proof balance_widens(free, values_of(along), met, stops, stop, step, balance, widened)
         return :held(widened)
       }
@@ -229,32 +231,32 @@ fn search_within(basis: [Screw], stops: [Stop], standing: Unreduced, extra: Unre
   :moves(motion)
 }
 
-// Returns the combination of `rows` that goes first when there are no stops, or none if `extra`
+// Returns the combination of `basis` that goes first when there are no stops, or none if `extra`
 // does no work on any.
-fn first_motion(rows: [Unreduced], standing: Unreduced, extra: Unreduced) -> Unreduced? {
+fn first_motion(basis: [Unreduced], standing: Unreduced, extra: Unreduced) -> Unreduced? {
   spec base = standing.value()
   spec step = extra.value()
 
   claim if result is some(motion) {
-    starts(values_of(rows), base, step, motion.value())
+    starts(values_of(basis), base, step, motion.value())
   } else {
-    is_reciprocal(step, values_of(rows))
+    is_reciprocal(step, values_of(basis))
   }
 
-  (pivot, driven) = try driven_row(rows, extra)
-  proof pivot_ties(base, step, rows[pivot].value(), driven.value())
+  (pivot, driven) = try driven_row(basis, extra)
+  proof pivot_ties(base, step, basis[pivot].value(), driven.value())
 
   // Nothing goes sooner than a motion that the standing load drives whatever the extra is. The
   // minor has the sign of its power, and is far quicker to find if both loads are long.
-  for at, row in reverse rows {
-    invariant every i in at..rows.size {
-      minor(base, step, rows[i].value(), driven.value()).sign() == 0
+  for at, row in reverse basis {
+    invariant every i in at..basis.size {
+      minor(base, step, basis[i].value(), driven.value()).sign() == 0
     }
 
     if at == pivot { continue }
     sign = minor_sign(standing, extra, row, driven)
     if sign == 0 { continue }
-    proof unworked_starts(values_of(rows), at, base, step, driven.value())
+    proof unworked_starts(values_of(basis), at, base, step, driven.value())
     unworked = row.add(driven.cancelling(row, extra))
     return if sign > 0 { unworked } else { unworked.neg() }
   }
@@ -263,19 +265,19 @@ fn first_motion(rows: [Unreduced], standing: Unreduced, extra: Unreduced) -> Unr
 }
 
 // Finds a row that the load works on, and points it the way in which that power is positive.
-fn driven_row(rows: [Unreduced], load: Unreduced) -> (Size, Unreduced)? {
+fn driven_row(basis: [Unreduced], load: Unreduced) -> (Size, Unreduced)? {
   claim if result is some((at, motion)) {
-    at < rows.size
-      and (motion.value() == rows[at].value() or motion.value() == rows[at].value().negated())
-      and is_in_span(motion.value(), values_of(rows))
+    at < basis.size
+      and (motion.value() == basis[at].value() or motion.value() == basis[at].value().negated())
+      and is_in_span(motion.value(), values_of(basis))
       and load.value().product(motion.value()).sign() > 0
       and motion.value().product(load.value()).sign() > 0
   } else {
-    is_reciprocal(load.value(), values_of(rows))
+    is_reciprocal(load.value(), values_of(basis))
   }
 
   proof signs.of_zero()
-  for at, row in reverse rows {
+  for at, row in reverse basis {
     proof reverse_has_opposite_powers(row.value())
     sign = load.product_sign(row)
     if sign != 0 {
@@ -286,18 +288,18 @@ fn driven_row(rows: [Unreduced], load: Unreduced) -> (Size, Unreduced)? {
   none
 }
 
-// Adds as much of a stop as leaves the rest with no power on `rows`, where it already has none on
+// Adds as much of a stop as leaves the rest with no power on `basis`, where it already has none on
 // those of their combinations that slide along the stop.
-fn Balance.with_reaction(self, stop: Stop, rows: [Unreduced]) -> Balance {
-  proved require presses_on(values_of(rows), stop.load.value(), @rest.value())
+fn Balance.with_reaction(self, stop: Stop, basis: [Unreduced]) -> Balance {
+  proved require presses_on(values_of(basis), stop.load.value(), @rest.value())
   claim any motion: Motor {
-    is_in_span(motion, values_of(rows))
+    is_in_span(motion, values_of(basis))
       and stop.load.value().product(motion).sign() > 0
       and adds_reaction(self, stop, motion, result)
   }
 
   // The motion that the stop blocked would give the same share, but it may be long.
-  (_, lifting) = driven_row(rows, stop.load) else panic("it blocks one of their combinations")
+  (_, lifting) = driven_row(basis, stop.load) else panic("it blocks one of their combinations")
   reaction = Stop { support: stop.support, load: stop.load.cancelling(@rest, lifting) }
   proof minors.share_cancels_product(stop.load.value(), @rest.value(), lifting.value())
   widened = Balance { reactions: @reactions + [reaction], rest: @rest.add(reaction.load) }
