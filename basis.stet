@@ -6,6 +6,16 @@ import ./proofs/elimination
 import ./proofs/linear
 import ./rational { one, zero }
 
+// Six numbers come in two shapes, because neither is quick for every job.
+//
+// - A Screw is six Fractions. It has just one form, which `==` on Freedoms relies on. It also needs
+//   no common denominator, which is slow to find for the sake of a few products. freedom.stet uses
+//   only this.
+// - An Unreduced is six numerators over one denominator, and is quick where a long load goes into
+//   thousands of sums and products. body.stet and search.stet use only this.
+//
+// support.stet turns the first into the second. Claims know neither, and use the Motor that a row
+// stands for.
 internal trait Row: Owned + Copy {
   spec value(self) -> Motor
 

@@ -14,13 +14,12 @@ import ./rational { Rational, one, zero }
 import ./screw { Screw }
 import ./triple { Triple, zeros }
 import ./twist { Twist }
-import ./unreduced { Unreduced }
 import ./vector { Vector }
 import ./wrench { Wrench }
 
 // A set of allowed motions, which has every sum and multiple of its members. Each set has just one
 // form, so `==` says whether two allow the same motions.
-pub type Freedom { allowed: List<Screw>, resisted: List<Screw> }
+pub type Freedom { allowed: List<Screw>, internal readonly resisted: List<Screw> }
   claim are_complements(values_of(@allowed), values_of(@resisted))
     and are_complements(values_of(@resisted), values_of(@allowed))
   claim are_independent(values_of(@allowed)) and are_independent(values_of(@resisted))
@@ -188,12 +187,6 @@ pub fn Freedom.allows(self, motion: Twist) -> Bool {
   screw_of_motion(motion).is_reciprocal_to_all(@resisted)
 }
 
-internal fn Freedom.allows_unreduced(self, motion: Unreduced) -> Bool {
-  claim result == @permits(motion.value())
-
-  @resisted.all(load => motion.product_sign(Unreduced(load)) == 0)
-}
-
 // Returns true if the load is held in full, so that it does no work on any allowed motion.
 pub fn Freedom.resists(self, load: Wrench) -> Bool {
   spec numbers = load.value_at(zeros())
@@ -274,16 +267,6 @@ pub fn Freedom.resisted_loads(self) -> List<Wrench> {
     @resisted.map(row => Wrench { at: Vector.zero(), force: row.direction, moment: row.moment })
   prove loads_at(loads, zeros()) == values_of(@resisted)
   loads
-}
-
-// The same loads as `resisted_loads` lists.
-internal fn Freedom.unreduced_loads(self) -> List<Unreduced> {
-  claim every load in result { @withstands(load.value()) }
-  claim every motion: Motor {
-    @permits(motion) == every load in result { motion.product(load.value()) == zero() }
-  }
-
-  @resisted.map(row => Unreduced(row))
 }
 
 fn spanned_by(motions: [Screw]) -> Freedom {

@@ -1,4 +1,5 @@
-// Six numbers as Fractions, which is how a Freedom keeps them.
+// Six numbers as Fractions, which is how a Freedom keeps them. basis.stet says why there are
+// two shapes.
 import ./basis { Row, values_of }
 import ./fraction { Fraction }
 import ./motor { Motor, is_reciprocal }

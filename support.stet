@@ -1,4 +1,6 @@
 // What a body can rest on or hang from: joints, and supports that act only one way.
+//
+// A support is kept as it was given, and is made Unreduced here for each of a body's questions.
 part proofs/support
 
 import ./directions { ZeroDirection, check_direction }
@@ -122,7 +124,7 @@ internal fn Support.allows(self, motion: Unreduced) -> Bool {
   claim result == @permits(motion.value())
 
   match @kind {
-    :joint(freedom) => freedom.allows_unreduced(motion)
+    :joint(freedom) => freedom.resisted.all(load => motion.is_reciprocal_to(Unreduced(load)))
     :one_way(unit) => Unreduced.of_load(unit).product_sign(motion) >= 0
   }
 }
@@ -136,7 +138,7 @@ internal fn Support.stop_loads(self) -> List<Unreduced> {
 
   match @kind {
     :joint(freedom) => {
-      loads = freedom.unreduced_loads()
+      loads = freedom.resisted.map(load => Unreduced(load))
       opposites = loads.map(load => load.neg())
       proof pairs_make_a_joint(freedom, loads, opposites)
       loads + opposites

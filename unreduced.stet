@@ -1,4 +1,5 @@
 // A screw's six numbers over one denominator, for a body's work on loads that may be very long.
+// basis.stet says why there are two shapes.
 //
 // A sum of two long Fractions has to search for a common divisor, which takes thousands of times as
 // long as multiplying one by a short number. Here nothing is cancelled until it's made into
