@@ -5,6 +5,11 @@
 // six deep, and no tie between stops can make it go round in circles. This is Seidel's method for
 // linear programs with few unknowns.
 //
+// To find a limit, it has a standing load and an extra one, and proposes the motion that *goes
+// first*. Think of the multiple of the extra as rising from far below zero. The motion that goes
+// first is the one on which the total gets positive power soonest. A search for reactions is the
+// same, with no standing load.
+//
 // A load's numbers may be very long, and the search takes thousands of products, so everything here
 // is Unreduced. The basis comes only from the stops, and so it stays short.
 part proofs/search
@@ -95,7 +100,7 @@ internal fn search(stops: [Stop], load: Unreduced) -> Outcome {
   }
 
   units = Unreduced.units()
-  outcome = search_within(units, stops, Unreduced.zero(), load)
+  outcome = search_within(units, stops, Unreduced.zero(), load, hardest_blocker)
   proof units_span_each(values_of(units))
   proof signs.of_zero()
   proof if outcome is :held(balance) {
@@ -124,7 +129,7 @@ internal fn tipping_point(stops: [Stop], standing: Unreduced, extra: Unreduced) 
   units = Unreduced.units()
   proof units_span_each(values_of(units))
   proof signs.of_zero()
-  match search_within(units, stops, standing, extra) {
+  match search_within(units, stops, standing, extra, hardest_blocker) {
     :held(balance) => {
       proof balance_holds(values_of(units), stops, step, balance)
       proof no_limit(stops, base, step)
@@ -173,11 +178,15 @@ internal fn unblocked_motion(stops: [Stop]) -> Unreduced? {
 // Finds reactions that hold `extra`, or else the motion that goes first as more and more of it is
 // added to `standing`. The body can only make combinations of the motions in `basis`, so the rest
 // only has to do no work on those.
+//
+// `next_blocker` picks a stop that blocks a motion. Any would give a right answer, but the choice
+// decides the speed, and which answer is given where several are right.
 fn search_within(
   basis: [Unreduced],
   stops: [Stop],
   standing: Unreduced,
   extra: Unreduced,
+  next_blocker: pure fn([Stop], Unreduced) -> Size?,
 ) -> Outcome {
   spec base = standing.value()
   spec step = extra.value()
@@ -197,20 +206,23 @@ fn search_within(
   proof first_of_all(free, base, step, motion.value())
 
   var unmet = copy stops, met = List<Stop>()
-  while next_blocker(unmet, motion, is_outermost: basis.size == 6) is some(at) {
+  while next_blocker(unmet, motion) is some(at) {
     invariant goes_first(free, met, base, step, motion.value())
     invariant every stop in stops { met.has(stop) or unmet.has(stop) }
     decreases unmet.size
 
     stop = unmet.remove(at)
     along = narrowed(copy basis, stop.load)
+
+    // This can't fail. It's what shows `must not panic` that the recursion is shallow.
+    proof blocker_narrows(free, stop.load.value(), motion.value())
     if along.size >= basis.size { panic("a stop that blocks a motion takes a freedom away") }
 
     spec blocked = motion.value()
 
     // `along` spans just the motions that slide along the stop.
     proof narrowing_narrows(free, stop.load.value(), values_of(along))
-    match take search_within(along, met, standing, extra) {
+    match take search_within(along, met, standing, extra, first_blocker) {
       :held(balance) => {
         proof reactions_add_power(balance.reactions, met, step, blocked)
         proof rest_presses(free, values_of(along), stop.load.value(), balance.rest.value(), blocked)
@@ -233,6 +245,10 @@ fn search_within(
 
 // Returns the combination of `basis` that goes first when there are no stops, or none if `extra`
 // does no work on any.
+//
+// A motion on which the extra does no work and the standing load has positive power is driven at
+// every multiple, so nothing goes sooner. If there's no such motion, then all those that the extra
+// drives get positive power at the same multiple, and any of them will do.
 fn first_motion(basis: [Unreduced], standing: Unreduced, extra: Unreduced) -> Unreduced? {
   spec base = standing.value()
   spec step = extra.value()
@@ -246,8 +262,10 @@ fn first_motion(basis: [Unreduced], standing: Unreduced, extra: Unreduced) -> Un
   (pivot, driven) = try driven_row(basis, extra)
   proof pivot_ties(base, step, basis[pivot].value(), driven.value())
 
-  // Nothing goes sooner than a motion that the standing load drives whatever the extra is. The
-  // minor has the sign of its power, and is far quicker to find if both loads are long.
+  // Each other row can be mixed with `driven` so that the extra does no work on it. The standing
+  // load's power on that mix has the sign of the *minor*, which is the determinant of the two
+  // loads' powers on the two motions. If both loads are long, that's far quicker to find than the
+  // mix.
   for at, row in reverse basis {
     invariant every i in at..basis.size {
       minor(base, step, basis[i].value(), driven.value()).sign() == 0
@@ -289,7 +307,7 @@ fn driven_row(basis: [Unreduced], load: Unreduced) -> (Size, Unreduced)? {
 }
 
 // Adds as much of a stop as leaves the rest with no power on `basis`, where it already has none on
-// those of their combinations that slide along the stop.
+// those of its combinations that slide along the stop.
 fn Balance.with_reaction(self, stop: Stop, basis: [Unreduced]) -> Balance {
   proved require presses_on(values_of(basis), stop.load.value(), @rest.value())
   claim any motion: Motor {
@@ -298,8 +316,9 @@ fn Balance.with_reaction(self, stop: Stop, basis: [Unreduced]) -> Balance {
       and adds_reaction(self, stop, motion, result)
   }
 
-  // The motion that the stop blocked would give the same share, but it may be long.
-  (_, lifting) = driven_row(basis, stop.load) else panic("it blocks one of their combinations")
+  // Any motion that lifts off the stop gives the same share, and a row of the basis is short.
+  (_, lifting) =
+    driven_row(basis, stop.load) else panic("the stop blocks some combination of the basis")
   reaction = Stop { support: stop.support, load: stop.load.cancelling(@rest, lifting) }
   proof minors.share_cancels_product(stop.load.value(), @rest.value(), lifting.value())
   widened = Balance { reactions: @reactions + [reaction], rest: @rest.add(reaction.load) }
@@ -307,25 +326,25 @@ fn Balance.with_reaction(self, stop: Stop, basis: [Unreduced]) -> Balance {
   widened
 }
 
-// Finds a stop that blocks the motion. Any would give a right answer, but the choice decides the
-// speed. The user's order may creep round a curve, so the outermost search takes the stop that's
-// hit hardest. The others take the first, since `touching_first` has sorted theirs.
-fn next_blocker(stops: [Stop], motion: Unreduced, is_outermost: Bool) -> Size? {
-  claim if result is some(at) {
-    at < stops.size and stops[at].load.value().product(motion.value()).sign() < 0
-  } else {
-    is_unblocked(stops, motion.value())
-  }
+// The user's order may creep round a curve, so the search begins with the stop that's hit hardest.
+fn hardest_blocker(stops: [Stop], motion: Unreduced) -> Size? {
+  claim picks_a_blocker(stops, motion.value(), result)
 
   var hardest: Size? = none, lowest = Fraction(0)
   for at, stop in stops {
     if stop.load.product_sign(motion) >= 0 { continue }
-    if not is_outermost { return at }
     power = stop.load.scaled_product(motion)
     if hardest is none or power.compare(lowest) < 0 { (hardest, lowest) = (at, power) }
   }
 
   hardest
+}
+
+// This suits stops that `touching_first` has put in order.
+fn first_blocker(stops: [Stop], motion: Unreduced) -> Size? {
+  claim picks_a_blocker(stops, motion.value(), result)
+
+  stops.find_where(stop => stop.load.product_sign(motion) < 0)
 }
 
 // The stops that one motion slides along are the likeliest to block the next.

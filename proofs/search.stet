@@ -24,6 +24,15 @@ spec fn goes_first(
     }
 }
 
+// The stop at `picked` blocks the motion, and there's none only if no stop does.
+spec fn picks_a_blocker(stops: [Stop], motion: Motor, picked: Size?) -> Bool {
+  if picked is some(at) {
+    at < stops.size and stops[at].load.value().product(motion).sign() < 0
+  } else {
+    is_unblocked(stops, motion)
+  }
+}
+
 spec fn is_balance(basis: [Motor], stops: [Stop], load: Motor, balance: Balance) -> Bool {
   balance.rest.value() == total(loads_of(balance.reactions)).plus(load)
     and is_reciprocal(balance.rest.value(), basis)
@@ -126,31 +135,44 @@ proof fn first_of_all(basis: [Motor], standing: Motor, extra: Motor, motion: Mot
   prove is_reciprocal(margin, basis)
 }
 
-// Some combination of the rows lifts off the wall, and the rest has no positive power on any that
+// Some combination of the basis lifts off the stop, and the rest has no positive power on any that
 // does.
-spec fn presses_on(basis: [Motor], wall: Motor, rest: Motor) -> Bool {
-  not is_reciprocal(wall, basis) and every motion: Motor {
-    if is_in_span(motion, basis) and wall.product(motion).sign() > 0 {
+spec fn presses_on(basis: [Motor], stop_load: Motor, rest: Motor) -> Bool {
+  not is_reciprocal(stop_load, basis) and every motion: Motor {
+    if is_in_span(motion, basis) and stop_load.product(motion).sign() > 0 {
       rest.product(motion).sign() <= 0
     }
   }
 }
 
-proof fn rest_presses(basis: [Motor], narrow: [Motor], wall: Motor, rest: Motor, blocked: Motor) {
-  require is_narrowed(basis, wall, narrow), is_reciprocal(rest, narrow)
+proof fn rest_presses(
+  basis: [Motor],
+  narrow: [Motor],
+  stop_load: Motor,
+  rest: Motor,
+  blocked: Motor,
+) {
+  require is_narrowed(basis, stop_load, narrow), is_reciprocal(rest, narrow)
   require is_in_span(blocked, basis),
-    wall.product(blocked).sign() < 0,
+    stop_load.product(blocked).sign() < 0,
     rest.product(blocked).sign() >= 0
-  claim not is_reciprocal(wall, basis)
+  claim not is_reciprocal(stop_load, basis)
   claim every motion: Motor {
-    if is_in_span(motion, basis) and wall.product(motion).sign() > 0 {
+    if is_in_span(motion, basis) and stop_load.product(motion).sign() > 0 {
       rest.product(motion).sign() <= 0
     }
   } by {
-    blend_is_narrowed(basis, wall, narrow, blocked, motion)
-    minors.product_of_blend(rest, wall, blocked, motion)
-    minors.sign(rest, wall, blocked, motion)
+    blend_is_narrowed(basis, stop_load, narrow, blocked, motion)
+    minors.product_of_blend(rest, stop_load, blocked, motion)
+    minors.sign(rest, stop_load, blocked, motion)
   }
+}
+
+proof fn blocker_narrows(basis: [Motor], stop_load: Motor, blocked: Motor) {
+  require is_in_span(blocked, basis), stop_load.product(blocked).sign() < 0
+  claim not is_reciprocal(stop_load, basis)
+
+  signs.of_zero()
 }
 
 // If a stop blocks the motion that went first, then one that slides along that stop goes first now.
@@ -164,9 +186,9 @@ proof fn next_motion(
   blocked: Motor,
   next: Motor,
 ) {
-  spec wall = stop.load.value()
+  spec stop_load = stop.load.value()
 
-  require is_narrowed(basis, wall, narrow), wall.product(blocked).sign() < 0
+  require is_narrowed(basis, stop_load, narrow), stop_load.product(blocked).sign() < 0
   require goes_first(basis, met, standing, extra, blocked)
   require goes_first(narrow, met, standing, extra, next)
 
@@ -192,23 +214,25 @@ proof fn next_motion(
   prove every other: Motor {
     if is_open(basis, [stop] + met, other) { minor(extra, standing, other, next).sign() >= 0 }
   } by {
-    between = blend(wall, blocked, other)
-    blend_is_narrowed(basis, wall, narrow, blocked, other)
-    blend_is_unblocked(met, wall, blocked, other)
+    between = blend(stop_load, blocked, other)
+    blend_is_narrowed(basis, stop_load, narrow, blocked, other)
+    blend_is_unblocked(met, stop_load, blocked, other)
     prove is_open(narrow, met, between)
-    minors.product_of_blend(margin, wall, blocked, other)
-    minors.sign(margin, wall, blocked, other)
+    minors.product_of_blend(margin, stop_load, blocked, other)
+    minors.sign(margin, stop_load, blocked, other)
   }
 }
 
-proof fn blend_is_unblocked(stops: [Stop], wall: Motor, x: Motor, y: Motor) {
+proof fn blend_is_unblocked(stops: [Stop], stop_load: Motor, x: Motor, y: Motor) {
   require is_unblocked(stops, x), is_unblocked(stops, y)
-  require wall.product(x).sign() < 0, wall.product(y).sign() >= 0
-  claim is_unblocked(stops, blend(wall, x, y))
+  require stop_load.product(x).sign() < 0, stop_load.product(y).sign() >= 0
+  claim is_unblocked(stops, blend(stop_load, x, y))
 
-  prove every stop in stops { stop.load.value().product(blend(wall, x, y)).sign() >= 0 } by {
-    minors.product_of_blend(stop.load.value(), wall, x, y)
-    minors.sign(stop.load.value(), wall, x, y)
+  prove every stop in stops {
+    stop.load.value().product(blend(stop_load, x, y)).sign() >= 0
+  } by {
+    minors.product_of_blend(stop.load.value(), stop_load, x, y)
+    minors.sign(stop.load.value(), stop_load, x, y)
   }
 }
 
@@ -262,13 +286,13 @@ spec fn adds_reaction(before: Balance, stop: Stop, lifting: Motor, after: Balanc
     and is_multiple(after.reactions[before.reactions.size], stop)
 }
 
-proof fn share_cancels(rest: Motor, wall: Motor, blocked: Motor, ratio: Rational) {
-  require ratio.times(wall.product(blocked)) == rest.product(blocked)
-  claim rest.plus(wall.times(ratio.negated())).product(blocked) == zero()
+proof fn share_cancels(rest: Motor, stop_load: Motor, blocked: Motor, ratio: Rational) {
+  require ratio.times(stop_load.product(blocked)) == rest.product(blocked)
+  claim rest.plus(stop_load.times(ratio.negated())).product(blocked) == zero()
 
-  linear.product_of_sum(rest, wall.times(ratio.negated()), blocked)
-  linear.product_of_multiple(wall, ratio.negated(), blocked)
-  (k, w) = (scalar(ratio), scalar(wall.product(blocked)))
+  linear.product_of_sum(rest, stop_load.times(ratio.negated()), blocked)
+  linear.product_of_multiple(stop_load, ratio.negated(), blocked)
+  (k, w) = (scalar(ratio), scalar(stop_load.product(blocked)))
   same_scalar(k.times(w).plus(w.times(k.negated())), raw_zero())
 }
 
@@ -283,11 +307,11 @@ proof fn next_balance(
   before: Balance,
   after: Balance,
 ) {
-  spec wall = stop.load.value()
+  spec stop_load = stop.load.value()
 
-  require is_narrowed(basis, wall, narrow),
+  require is_narrowed(basis, stop_load, narrow),
     is_in_span(lifting, basis),
-    wall.product(lifting).sign() > 0
+    stop_load.product(lifting).sign() > 0
   require stops.has(stop), every earlier in met { stops.has(earlier) }
   require is_balance(narrow, met, load, before), adds_reaction(before, stop, lifting, after)
 
@@ -304,17 +328,17 @@ proof fn next_balance(
 
   signs.of_zero()
   prove every row in basis { rest.product(row) == zero() } by {
-    between = blend(wall, lifting, row)
-    blend_is_narrowed(basis, wall, narrow, lifting, row)
-    prove every share: Rational { wall.times(share).product(between).sign() == 0 } by {
-      linear.product_of_multiple(wall, share, between)
-      signs.of_product(wall.product(between), share)
+    between = blend(stop_load, lifting, row)
+    blend_is_narrowed(basis, stop_load, narrow, lifting, row)
+    prove every share: Rational { stop_load.times(share).product(between).sign() == 0 } by {
+      linear.product_of_multiple(stop_load, share, between)
+      signs.of_product(stop_load.product(between), share)
     }
 
     linear.product_of_sum(before.rest.value(), added, between)
     signs.of_sum(before.rest.value().product(between), added.product(between))
-    minors.product_of_blend(rest, wall, lifting, row)
-    minors.sign(rest, wall, lifting, row)
+    minors.product_of_blend(rest, stop_load, lifting, row)
+    minors.sign(rest, stop_load, lifting, row)
   }
 }
 
@@ -329,14 +353,14 @@ proof fn balance_widens(
   before: Balance,
   after: Balance,
 ) {
-  spec wall = stop.load.value()
+  spec stop_load = stop.load.value()
 
-  require is_narrowed(basis, wall, narrow)
+  require is_narrowed(basis, stop_load, narrow)
   require stops.has(stop), every earlier in met { stops.has(earlier) }
   require is_balance(narrow, met, load, before)
   require any lifting: Motor {
     is_in_span(lifting, basis)
-      and wall.product(lifting).sign() > 0
+      and stop_load.product(lifting).sign() > 0
       and adds_reaction(before, stop, lifting, after)
   }
 
@@ -344,7 +368,7 @@ proof fn balance_widens(
 
   prove every lifting: Motor {
     if is_in_span(lifting, basis)
-        and wall.product(lifting).sign() > 0
+        and stop_load.product(lifting).sign() > 0
         and adds_reaction(before, stop, lifting, after) {
       is_balance(basis, stops, load, after)
     }
