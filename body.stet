@@ -1,7 +1,6 @@
 // One rigid body on a list of supports: whether it stays put, and what each support bears.
 part preload, proofs/body, proofs/preload
 
-import ./basis { values_of }
 import ./fraction { Fraction }
 import ./freedom { Freedom, is_shared, loads_at }
 import ./motor { Motor, Motors, no_motor, total }
@@ -13,6 +12,7 @@ import ./search {
   Stop, are_multiples, can_hold, is_held_up_to, is_unblocked, loads_of, search, tipping_point,
   unblocked_motion,
 }
+import ./shapes { values_of }
 import ./support { Support }
 import ./triple { zeros }
 import ./twist { Twist }

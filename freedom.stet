@@ -1,17 +1,17 @@
 // The motions that a joint or a contact allows, and the loads that it resists.
 part proofs/freedom
 
-import ./basis {
-  are_complements, are_independent, complement_twice, is_echelon, reciprocal_basis, singles_out,
-  values_of,
-}
 import ./motor { Amounts, Motor, is_in_span, is_reciprocal, no_motor, weighted_sum }
 import ./proofs/elimination
 import ./proofs/linear
 import ./proofs/shifts
 import ./proofs/spans
 import ./rational { Rational, one, zero }
-import ./screw { Screw }
+import ./screw {
+  Screw, are_complements, are_independent, complement_twice, is_echelon, reciprocal_basis,
+  singles_out,
+}
+import ./shapes { values_of }
 import ./triple { Triple, zeros }
 import ./twist { Twist }
 import ./vector { Vector }
@@ -52,10 +52,10 @@ pub proof fn Freedom.equals_by_value(self, other: Freedom) {
   claim (self == other) == resist_alike
 
   (motions, loads) = (values_of(@allowed), values_of(@resisted))
-  basis.complements_span_alike(motions, loads, values_of(other.allowed), values_of(other.resisted))
+  screw.complements_span_alike(motions, loads, values_of(other.allowed), values_of(other.resisted))
   if allow_alike or resist_alike {
-    basis.echelon_is_unique(motions, values_of(other.allowed))
-    basis.echelon_is_unique(loads, values_of(other.resisted))
+    screw.echelon_is_unique(motions, values_of(other.allowed))
+    screw.echelon_is_unique(loads, values_of(other.resisted))
     screw.are_equal_by_value(@allowed, other.allowed)
     screw.are_equal_by_value(@resisted, other.resisted)
   }

@@ -20,12 +20,6 @@ fn denominator_of(vector: Vector) -> Integer {
   multiple
 }
 
-fn Numerators.whole(x: Int, y: Int, z: Int) -> Numerators {
-  claim result.over(1).value() == Triple { x: ratio(x, 1), y: ratio(y, 1), z: ratio(z, 1) }
-
-  Numerators { x: Integer.from_int(x), y: Integer.from_int(y), z: Integer.from_int(z) }
-}
-
 fn Numerators.of(vector: Vector, denominator: Integer) -> Numerators {
   proved require clears(denominator.value(), vector)
   claim result.over(denominator.value()).value() == vector.value()
@@ -92,35 +86,6 @@ fn Numerators.add(self, other: Numerators) -> Numerators {
 
 fn Numerators.scale(self, factor: Integer) -> Numerators {
   Numerators { x: @x.mul(factor), y: @y.mul(factor), z: @z.mul(factor) }
-}
-
-// Returns the greatest factor that all three share with the number.
-fn Numerators.common_factor(self, number: Integer) -> Integer {
-  proved require number.value() > 0
-  claim result.value() > 0 and divides(result.value(), number.value())
-  claim @are_multiples_of(result.value())
-
-  first = common_factor(@x, number)
-  second = common_factor(@y, first)
-  third = common_factor(@z, second)
-  proof divisors.divides_in_turn(third.value(), second.value(), first.value())
-  proof divisors.divides_in_turn(third.value(), second.value(), @y.value())
-  proof divisors.divides_in_turn(third.value(), first.value(), @x.value())
-  proof divisors.divides_in_turn(third.value(), first.value(), number.value())
-  third
-}
-
-fn Numerators.divided_by(self, factor: Integer) -> Numerators {
-  proved require factor.value() > 0 and @are_multiples_of(factor.value())
-  claim result.x.value() * factor.value() == @x.value()
-  claim result.y.value() * factor.value() == @y.value()
-  claim result.z.value() * factor.value() == @z.value()
-
-  Numerators {
-    x: divide_exactly(@x, factor),
-    y: divide_exactly(@y, factor),
-    z: divide_exactly(@z, factor),
-  }
 }
 
 fn Numerators.dot(self, other: Numerators) -> Integer {

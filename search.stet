@@ -14,10 +14,7 @@
 // is Unreduced. The basis comes only from the stops, and so it stays short.
 part proofs/search
 
-import ./basis {
-  are_complements, are_independent, is_narrowed, narrowed, narrowing_narrows, reciprocal_basis,
-  singles_out, units_span_each, values_of,
-}
+import ./basis { Basis, motion_along_all }
 import ./fraction { Fraction }
 import ./motor { Motor, is_in_span, is_reciprocal, no_motor, products_commute, total }
 import ./proofs/algebra { raw_zero, same_scalar, scalar }
@@ -25,6 +22,8 @@ import ./proofs/linear
 import ./proofs/minors { blend, cancelling_share, minor }
 import ./proofs/signs
 import ./rational { Rational, zero }
+import ./screw { is_narrowed }
+import ./shapes { values_of }
 import ./unreduced { Unreduced, minor_sign }
 
 // A load that a support can put on the body, as it can any multiple of it from zero up. It blocks
@@ -99,13 +98,10 @@ internal fn search(stops: [Stop], load: Unreduced) -> Outcome {
       is_unblocked(stops, motion.value()) and load.value().product(motion.value()).sign() > 0
   }
 
-  units = Unreduced.units()
-  outcome = search_within(units, stops, Unreduced.zero(), load, hardest_blocker)
-  proof units_span_each(values_of(units))
+  basis = Basis.of_every_motion()
+  outcome = search_within(basis, stops, Unreduced.zero(), load, hardest_blocker)
   proof signs.of_zero()
-  proof if outcome is :held(balance) {
-    balance_holds(values_of(units), stops, load.value(), balance)
-  }
+  proof if outcome is :held(balance) { balance_holds(basis.value(), stops, load.value(), balance) }
 
   proof if outcome is :moves(motion) { linear.product_of_nothing(motion.value()) }
 
@@ -126,12 +122,11 @@ internal fn tipping_point(stops: [Stop], standing: Unreduced, extra: Unreduced) 
       and base.plus(step.times(multiple.value())).product(motion.value()) == zero()
   }
 
-  units = Unreduced.units()
-  proof units_span_each(values_of(units))
+  basis = Basis.of_every_motion()
   proof signs.of_zero()
-  match search_within(units, stops, standing, extra, hardest_blocker) {
+  match search_within(basis, stops, standing, extra, hardest_blocker) {
     :held(balance) => {
-      proof balance_holds(values_of(units), stops, step, balance)
+      proof balance_holds(basis.value(), stops, step, balance)
       proof no_limit(stops, base, step)
       none
     }
@@ -170,9 +165,8 @@ internal fn unblocked_motion(stops: [Stop]) -> Unreduced? {
   // Otherwise it has to slide along them all.
   loads = stops.map(stop => stop.load)
   prove values_of(loads) == loads_of(stops)
-  slides = reciprocal_basis(loads)
-  proof only_slides_are_left(stops, values_of(slides))
-  slides.first()
+  proof only_slides_are_left(stops)
+  motion_along_all(loads)
 }
 
 // Finds reactions that hold `extra`, or else the motion that goes first as more and more of it is
@@ -182,7 +176,7 @@ internal fn unblocked_motion(stops: [Stop]) -> Unreduced? {
 // `next_blocker` picks a stop that blocks a motion. Any would give a right answer, but the choice
 // decides the speed, and which answer is given where several are right.
 fn search_within(
-  basis: [Unreduced],
+  basis: Basis,
   stops: [Stop],
   standing: Unreduced,
   extra: Unreduced,
@@ -190,10 +184,10 @@ fn search_within(
 ) -> Outcome {
   spec base = standing.value()
   spec step = extra.value()
-  spec free = values_of(basis)
+  spec free = basis.value()
 
-  require basis.size <= 6
-  decreases basis.size
+  require basis.rows.size <= 6
+  decreases basis.rows.size
   claim terminates
   claim match result {
     :held(balance) => is_balance(free, stops, step, balance)
@@ -201,7 +195,7 @@ fn search_within(
   }
 
   proof linear.nothing_is_added(step)
-  var motion = first_motion(basis, standing, extra)
+  var motion = first_motion(basis.rows, standing, extra)
     else return :held(Balance { reactions: [], rest: copy extra })
   proof first_of_all(free, base, step, motion.value())
 
@@ -212,28 +206,27 @@ fn search_within(
     decreases unmet.size
 
     stop = unmet.remove(at)
-    along = narrowed(copy basis, stop.load)
+    along = basis.along(stop.load)
 
     // This can't fail. It's what shows `must not panic` that the recursion is shallow.
     proof blocker_narrows(free, stop.load.value(), motion.value())
-    if along.size >= basis.size { panic("a stop that blocks a motion takes a freedom away") }
+    if along.rows.size >= basis.rows.size {
+      panic("a stop that blocks a motion takes a freedom away")
+    }
 
     spec blocked = motion.value()
-
-    // `along` spans just the motions that slide along the stop.
-    proof narrowing_narrows(free, stop.load.value(), values_of(along))
     match take search_within(along, met, standing, extra, first_blocker) {
       :held(balance) => {
         proof reactions_add_power(balance.reactions, met, step, blocked)
-        proof rest_presses(free, values_of(along), stop.load.value(), balance.rest.value(), blocked)
-        widened = balance.with_reaction(stop, basis)
-        proof balance_widens(free, values_of(along), met, stops, stop, step, balance, widened)
+        proof rest_presses(free, along.value(), stop.load.value(), balance.rest.value(), blocked)
+        widened = balance.with_reaction(stop, basis.rows)
+        proof balance_widens(free, along.value(), met, stops, stop, step, balance, widened)
         return :held(widened)
       }
       :moves(next) => motion = next
     }
 
-    proof next_motion(free, values_of(along), met, stop, base, step, blocked, motion.value())
+    proof next_motion(free, along.value(), met, stop, base, step, blocked, motion.value())
     spec unsorted = [stop] + met
     met = touching_first([stop] + met, motion)
     proof more_stops_are_open(free, unsorted, met, base, step, motion.value())
@@ -243,38 +236,38 @@ fn search_within(
   :moves(motion)
 }
 
-// Returns the combination of `basis` that goes first when there are no stops, or none if `extra`
+// Returns the combination of `rows` that goes first when there are no stops, or none if `extra`
 // does no work on any.
 //
 // A motion on which the extra does no work and the standing load has positive power is driven at
 // every multiple, so nothing goes sooner. If there's no such motion, then all those that the extra
 // drives get positive power at the same multiple, and any of them will do.
-fn first_motion(basis: [Unreduced], standing: Unreduced, extra: Unreduced) -> Unreduced? {
+fn first_motion(rows: [Unreduced], standing: Unreduced, extra: Unreduced) -> Unreduced? {
   spec base = standing.value()
   spec step = extra.value()
 
   claim if result is some(motion) {
-    starts(values_of(basis), base, step, motion.value())
+    starts(values_of(rows), base, step, motion.value())
   } else {
-    is_reciprocal(step, values_of(basis))
+    is_reciprocal(step, values_of(rows))
   }
 
-  (pivot, driven) = try driven_row(basis, extra)
-  proof pivot_ties(base, step, basis[pivot].value(), driven.value())
+  (pivot, driven) = try driven_row(rows, extra)
+  proof pivot_ties(base, step, rows[pivot].value(), driven.value())
 
   // Each other row can be mixed with `driven` so that the extra does no work on it. The standing
   // load's power on that mix has the sign of the *minor*, which is the determinant of the two
   // loads' powers on the two motions. If both loads are long, that's far quicker to find than the
   // mix.
-  for at, row in reverse basis {
-    invariant every i in at..basis.size {
-      minor(base, step, basis[i].value(), driven.value()).sign() == 0
+  for at, row in reverse rows {
+    invariant every i in at..rows.size {
+      minor(base, step, rows[i].value(), driven.value()).sign() == 0
     }
 
     if at == pivot { continue }
     sign = minor_sign(standing, extra, row, driven)
     if sign == 0 { continue }
-    proof unworked_starts(values_of(basis), at, base, step, driven.value())
+    proof unworked_starts(values_of(rows), at, base, step, driven.value())
     unworked = row.add(driven.cancelling(row, extra))
     return if sign > 0 { unworked } else { unworked.neg() }
   }
@@ -283,19 +276,19 @@ fn first_motion(basis: [Unreduced], standing: Unreduced, extra: Unreduced) -> Un
 }
 
 // Finds a row that the load works on, and points it the way in which that power is positive.
-fn driven_row(basis: [Unreduced], load: Unreduced) -> (Size, Unreduced)? {
+fn driven_row(rows: [Unreduced], load: Unreduced) -> (Size, Unreduced)? {
   claim if result is some((at, motion)) {
-    at < basis.size
-      and (motion.value() == basis[at].value() or motion.value() == basis[at].value().negated())
-      and is_in_span(motion.value(), values_of(basis))
+    at < rows.size
+      and (motion.value() == rows[at].value() or motion.value() == rows[at].value().negated())
+      and is_in_span(motion.value(), values_of(rows))
       and load.value().product(motion.value()).sign() > 0
       and motion.value().product(load.value()).sign() > 0
   } else {
-    is_reciprocal(load.value(), values_of(basis))
+    is_reciprocal(load.value(), values_of(rows))
   }
 
   proof signs.of_zero()
-  for at, row in reverse basis {
+  for at, row in reverse rows {
     proof reverse_has_opposite_powers(row.value())
     sign = load.product_sign(row)
     if sign != 0 {
@@ -306,19 +299,19 @@ fn driven_row(basis: [Unreduced], load: Unreduced) -> (Size, Unreduced)? {
   none
 }
 
-// Adds as much of a stop as leaves the rest with no power on `basis`, where it already has none on
-// those of its combinations that slide along the stop.
-fn Balance.with_reaction(self, stop: Stop, basis: [Unreduced]) -> Balance {
-  proved require presses_on(values_of(basis), stop.load.value(), @rest.value())
+// Adds as much of a stop as leaves the rest with no power on `rows`, where it already has none on
+// those of their combinations that slide along the stop.
+fn Balance.with_reaction(self, stop: Stop, rows: [Unreduced]) -> Balance {
+  proved require presses_on(values_of(rows), stop.load.value(), @rest.value())
   claim any motion: Motor {
-    is_in_span(motion, values_of(basis))
+    is_in_span(motion, values_of(rows))
       and stop.load.value().product(motion).sign() > 0
       and adds_reaction(self, stop, motion, result)
   }
 
-  // Any motion that lifts off the stop gives the same share, and a row of the basis is short.
+  // Any motion that lifts off the stop gives the same share, and a row is short.
   (_, lifting) =
-    driven_row(basis, stop.load) else panic("the stop blocks some combination of the basis")
+    driven_row(rows, stop.load) else panic("the stop blocks some combination of the basis")
   reaction = Stop { support: stop.support, load: stop.load.cancelling(@rest, lifting) }
   proof minors.share_cancels_product(stop.load.value(), @rest.value(), lifting.value())
   widened = Balance { reactions: @reactions + [reaction], rest: @rest.add(reaction.load) }

@@ -124,7 +124,7 @@ internal fn Support.allows(self, motion: Unreduced) -> Bool {
   claim result == @permits(motion.value())
 
   match @kind {
-    :joint(freedom) => freedom.resisted.all(load => motion.is_reciprocal_to(Unreduced(load)))
+    :joint(freedom) => freedom.resisted.all(load => motion.product_sign(Unreduced(load)) == 0)
     :one_way(unit) => Unreduced.of_load(unit).product_sign(motion) >= 0
   }
 }

@@ -1,5 +1,5 @@
 // A screw's six numbers over one denominator, for a body's work on loads that may be very long.
-// basis.stet says why there are two shapes.
+// shapes.stet says where it's used.
 //
 // A sum of two long Fractions has to search for a common divisor, which takes thousands of times as
 // long as multiplying one by a short number. Here nothing is cancelled until it's made into
@@ -7,18 +7,17 @@
 part numerators, proofs/unreduced
 
 import big { Integer }
-import ./basis { Row }
 import ./factors { common_factor, common_multiple, divide_exactly }
 import ./fraction { Fraction, cancelled, in_lowest_terms }
 import ./motor { Motor, no_motor }
 import ./proofs/algebra { RawScalar, RawVector, raw_zeros, same_scalar, same_vector, scalar }
 import ./proofs/divisors { divides }
-import ./proofs/elimination
 import ./proofs/minors { cancelling_share, minor }
 import ./proofs/shifts
 import ./proofs/signs
 import ./rational { ratio, zero }
 import ./screw { Screw }
+import ./shapes { SixNumbers }
 import ./triple { Triple, zeros }
 import ./twist { Twist }
 import ./vector { Vector }
@@ -27,37 +26,12 @@ import ./wrench { Wrench }
 internal type Unreduced { direction: Numerators, moment: Numerators, denominator: Integer }
   where denominator.sign() > 0
 
-pub Unreduced is Row {
+pub Unreduced is SixNumbers {
   spec fn value(self) -> Motor {
     Motor {
       direction: @direction.over(@denominator.value()).value(),
       moment: @moment.over(@denominator.value()).value(),
     }
-  }
-
-  fn units() -> List<Unreduced> {
-    (x, y, z) = (Numerators.whole(1, 0, 0), Numerators.whole(0, 1, 0), Numerators.whole(0, 0, 1))
-    (no_part, denominator) = (Numerators.whole(0, 0, 0), Integer.from_int(1))
-    [
-      Unreduced { direction: x, moment: no_part, denominator },
-      Unreduced { direction: y, moment: no_part, denominator },
-      Unreduced { direction: z, moment: no_part, denominator },
-      Unreduced { direction: no_part, moment: x, denominator },
-      Unreduced { direction: no_part, moment: y, denominator },
-      Unreduced { direction: no_part, moment: z, denominator },
-    ]
-  }
-
-  fn is_reciprocal_to(self, other: Unreduced) -> Bool { @product_sign(other) == 0 }
-
-  fn eliminated(self, pivot: Unreduced, screw: Unreduced) -> Unreduced {
-    proof elimination.reciprocal_rows_stay(@value(), pivot.value(), screw.value())
-    if @is_reciprocal_to(screw) { return self }
-
-    // A basis is eliminated again and again, so its rows are kept short.
-    facing = if pivot.product_sign(screw) > 0 { pivot } else { pivot.neg() }
-    proof minors.cancelling_eliminates(@value(), pivot.value(), facing.value(), screw.value())
-    @add(facing.cancelling(self, screw)).shortened()
   }
 }
 
@@ -87,7 +61,7 @@ internal fn Unreduced.of_motion(motion: Twist) -> Unreduced {
   of_vectors(motion.spin, motion.velocity).shifted_by(motion.at.neg())
 }
 
-fn Unreduced.reduced(self) -> Screw {
+internal fn Unreduced.reduced(self) -> Screw {
   claim result.value() == @value()
 
   numerators = [@direction.x, @direction.y, @direction.z, @moment.x, @moment.y, @moment.z]
@@ -220,24 +194,6 @@ fn Unreduced.product_numerator(self, other: Unreduced) -> Integer {
     other.moment.over(n),
   )
   @direction.dot(other.moment).add(@moment.dot(other.direction))
-}
-
-// The same numbers, over the least denominator that will do.
-fn Unreduced.shortened(take self) -> Unreduced {
-  claim result.value() == @value()
-
-  partial = @direction.common_factor(@denominator)
-  factor = @moment.common_factor(partial)
-  proof @direction.keep_smaller_factors(partial.value(), factor.value())
-  proof divisors.divides_in_turn(factor.value(), partial.value(), @denominator.value())
-  if factor.to_int() == 1 { return self }
-
-  denominator = divide_exactly(@denominator, factor)
-  (direction, moment) = (@direction.divided_by(factor), @moment.divided_by(factor))
-  spec (short, long) = (denominator.value(), @denominator.value())
-  proof dividing_tops(@direction.over(long), direction.over(short), factor.value())
-  proof dividing_tops(@moment.over(long), moment.over(short), factor.value())
-  Unreduced { direction, moment, denominator }
 }
 
 // Moves the reference point.

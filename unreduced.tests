@@ -1,6 +1,5 @@
 // Each operation is compared with the same one on wrenches and twists.
-import ./basis { reciprocal_basis }
-import ./samples { Arrow, Several, SixParts }
+import ./samples { Arrow, SixParts }
 
 fn SixParts.load(self) -> Unreduced { Unreduced.of_load(@wrench()) }
 fn SixParts.motion(self) -> Unreduced { Unreduced.of_motion(@twist()) }
@@ -61,12 +60,4 @@ test "a minor has the sign of the powers'" (p: SixParts, q: SixParts, r: SixPart
   (x, y) = (r.twist(), s.twist())
   expect minor_sign(p.load(), Unreduced.of_load(b), r.motion(), s.motion())
     == a.power(x).mul(b.power(y)).compare(a.power(y).mul(b.power(x)))
-}
-
-test "elimination gives the same rows as on Screws, over their least denominators" (
-  parts: Several,
-) {
-  screws = parts.map(part => part.load().reduced())
-  expect reciprocal_basis(screws.map(screw => Unreduced(screw)))
-    == reciprocal_basis(screws).map(row => Unreduced(row))
 }

@@ -1,5 +1,5 @@
 // Why `reciprocal_basis` keeps its rows in reduced row echelon form.
-part of basis
+part of screw
 
 proof fn units_are_echelon(rows: [Motor]) {
   require are_units(rows)

@@ -45,20 +45,6 @@ pub proof fn elimination_works(row: Motor, pivot: Motor, screw: Motor) {
   same_scalar(r.minus(r.times(raw_one())), raw_zero())
 }
 
-pub proof fn reciprocal_rows_stay(row: Motor, pivot: Motor, screw: Motor) {
-  require pivot.product(screw) != zero()
-  claim if row.product(screw) == zero() { eliminated(row, pivot, screw) == row }
-
-  products_commute()
-  prove every at in 0..6 {
-    if row.product(screw) == zero() { eliminated(row, pivot, screw).number(at) == row.number(at) }
-  } by {
-    elimination_keeps_number(row, pivot, screw, at)
-  }
-
-  if row.product(screw) == zero() { same_numbers(eliminated(row, pivot, screw), row) }
-}
-
 // What's reciprocal to the pivot can't tell that any of it was subtracted.
 pub proof fn elimination_is_unseen(row: Motor, pivot: Motor, screw: Motor, other: Motor) {
   require pivot.product(screw) != zero()

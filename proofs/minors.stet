@@ -1,8 +1,7 @@
 // Two-by-two determinants of products, which compare two motions under two loads without dividing.
 import ../motor { Motor, products_commute }
 import ../rational { Rational, zero }
-import ./algebra { RawScalar, raw_one, raw_zero, same_scalar, same_vector, scalar, vector }
-import ./elimination
+import ./algebra { raw_one, raw_zero, same_scalar, scalar }
 import ./linear
 import ./signs
 
@@ -50,33 +49,6 @@ pub proof fn share_cancels_product(part: Motor, other: Motor, screw: Motor) {
   same_scalar(o.plus(o.negated()), raw_zero())
   signs.of_product(share, part.product(screw))
   signs.of_negated(other.product(screw))
-}
-
-// Cancelling with the pivot or with its reverse is a step of elimination.
-pub proof fn cancelling_eliminates(row: Motor, pivot: Motor, facing: Motor, screw: Motor) {
-  require pivot.product(screw) != zero()
-  require facing == if pivot.product(screw).sign() > 0 { pivot } else { pivot.negated() }
-  claim facing.product(screw).sign() > 0
-  claim row.plus(facing.times(cancelling_share(facing, row, screw)))
-    == elimination.eliminated(row, pivot, screw)
-
-  signs.of_zero()
-  linear.product_of_reverse(pivot, screw)
-  share_cancels_product(facing, row, screw)
-  share = cancelling_share(facing, row, screw)
-  amount = if facing == pivot { share.negated() } else { share }
-  (k, p, r) = (scalar(share), scalar(pivot.product(screw)), scalar(row.product(screw)))
-  same_scalar(k.negated().times(p), k.times(p).negated())
-  same_scalar(k.times(p), k.times(p.negated()).negated())
-  same_scalar(r.negated().negated(), r)
-  prove amount.times(pivot.product(screw)) == row.product(screw)
-  elimination.share_is_unique(row, pivot, screw, amount)
-  (d, m) = (vector(pivot.direction), vector(pivot.moment))
-  same_vector(d.times(k.negated()).negated(), d.times(k))
-  same_vector(m.times(k.negated()).negated(), m.times(k))
-  minus_one = RawScalar { top: -1, bottom: 1 }
-  same_vector(d.times(k).negated(), d.times(minus_one).times(k))
-  same_vector(m.times(k).negated(), m.times(minus_one).times(k))
 }
 
 // `x`, with as much of `y` as leaves its product with `b` zero, is a positive multiple of their

@@ -1,5 +1,5 @@
 // Why two lists in echelon form are equal if they span the same motors.
-part of basis
+part of screw
 
 internal spec fn span_alike(left: [Motor], right: [Motor]) -> Bool {
   every motor: Motor { is_reciprocal(motor, left) == is_reciprocal(motor, right) }
@@ -13,6 +13,17 @@ internal proof fn echelon_is_unique(left: [Motor], right: [Motor]) {
   leads_are_shared(right, left)
   same_leads(left, right, max(left.size, right.size))
   prove every i in 0..left.size { left[i] == right[i] } by { same_row(left, right, i) }
+}
+
+// Screws are `==` if they stand for the same numbers.
+internal proof fn are_equal_by_value(left: [Screw], right: [Screw]) {
+  require values_of(left) == values_of(right)
+  claim left == right
+
+  prove every i in 0..left.size { left[i] == right[i] } by {
+    left[i].direction.equals_by_value(right[i].direction)
+    left[i].moment.equals_by_value(right[i].moment)
+  }
 }
 
 internal proof fn complements_span_alike(a: [Motor], b: [Motor], c: [Motor], d: [Motor]) {

@@ -540,40 +540,14 @@ proof fn balance_holds(units: [Motor], stops: [Stop], load: Motor, balance: Bala
   }
 }
 
-proof fn only_slides_are_left(stops: [Stop], slides: [Motor]) {
-  spec loads = loads_of(stops)
-
+// If the stops' sum is held, no motion can lift off any of them.
+proof fn only_slides_are_left(stops: [Stop]) {
   require can_hold(stops, total(loads_of(stops)))
-  require are_complements(loads, slides), are_independent(slides)
-
-  claim if slides.is_empty() {
-    every motion: Motor {
-      if is_unblocked(stops, motion) { motion == no_motor() }
-    }
-  } else {
-    is_unblocked(stops, slides[0]) and slides[0] != no_motor()
-  }
-
-  signs.of_zero()
-  prove every other: Motor { no_motor().product(other) == zero() } by {
-    linear.product_of_nothing(other)
-  }
-
-  if not slides.is_empty() {
-    prove is_unblocked(stops, slides[0]) by { products_commute() }
-    prove every probe: Motor {
-      if singles_out(probe, slides, 0) { slides[0] != no_motor() }
-    }
-
-    return
-  }
-
-  prove every motion: Motor {
-    if is_unblocked(stops, motion) { motion == no_motor() }
+  claim every motion: Motor {
+    is_unblocked(stops, motion) == is_reciprocal(motion, loads_of(stops))
   } by {
-    linear.power_of_total(loads_of(stops), motion)
-    prove is_reciprocal(motion, loads)
-
-    linear.same_products(motion, no_motor())
+    signs.of_zero()
+    products_commute()
+    if is_unblocked(stops, motion) { linear.power_of_total(loads_of(stops), motion) }
   }
 }

@@ -14,19 +14,6 @@ proof fn multiples_clear(bottom: Int, multiple: Int, vector: Vector) {
   claim clears(multiple, vector)
 }
 
-spec fn Numerators.are_multiples_of(self, factor: Int) -> Bool {
-  divides(factor, @x.value()) and divides(factor, @y.value()) and divides(factor, @z.value())
-}
-
-proof fn Numerators.keep_smaller_factors(self, factor: Int, smaller: Int) {
-  require @are_multiples_of(factor), divides(smaller, factor)
-  claim @are_multiples_of(smaller)
-
-  divisors.divides_in_turn(smaller, factor, @x.value())
-  divisors.divides_in_turn(smaller, factor, @y.value())
-  divisors.divides_in_turn(smaller, factor, @z.value())
-}
-
 proof fn offsets_from_the_origin(at: Triple) {
   claim at.minus(zeros()) == at and zeros().minus(at) == at.negated()
 
@@ -75,14 +62,6 @@ proof fn scaling_tops(v: RawVector, factor: Int, bottom: Int) {
   claim scaled.value() == v.value().times(ratio(factor * v.bottom, bottom))
 
   same_vector(scaled, v.times(RawScalar { top: factor * v.bottom, bottom }))
-}
-
-proof fn dividing_tops(long: RawVector, short: RawVector, k: Int) {
-  require short.x * k == long.x, short.y * k == long.y, short.z * k == long.z
-  require short.bottom * k == long.bottom
-  claim short.value() == long.value()
-
-  same_vector(short, long)
 }
 
 proof fn shifting_tops(d: RawVector, m: RawVector, arm: RawVector) {

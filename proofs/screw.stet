@@ -1,8 +1,8 @@
 // Why `reciprocal_basis` finds all that's reciprocal to its screws, nothing else, and nothing
 // twice.
-part of basis
+part of screw
 
-internal spec fn are_units(rows: [Motor]) -> Bool {
+spec fn are_units(rows: [Motor]) -> Bool {
   rows.size == 6
     and rows[0] == elimination.whole(1, 0, 0, 0, 0, 0)
     and rows[1] == elimination.whole(0, 1, 0, 0, 0, 0)
@@ -193,4 +193,33 @@ internal proof fn narrowing_narrows(before: [Motor], screw: Motor, after: [Motor
   claim is_narrowed(before, screw, after)
 
   products_commute()
+}
+
+// An independent row isn't zero, and if there are no rows then only zero is reciprocal to `given`.
+internal proof fn complement_starts_with_a_motion(given: [Motor], rows: [Motor]) {
+  require are_complements(given, rows), are_independent(rows)
+  claim if rows.is_empty() {
+    every motion: Motor {
+      if is_reciprocal(motion, given) { motion == no_motor() }
+    }
+  } else {
+    rows[0] != no_motor()
+  }
+
+  prove every other: Motor {
+    no_motor().product(other) == zero() and other.product(no_motor()) == zero()
+  } by {
+    linear.product_of_nothing(other)
+  }
+
+  if not rows.is_empty() {
+    prove any probe: Motor { singles_out(probe, rows, 0) }
+    return
+  }
+
+  prove every motion: Motor {
+    if is_reciprocal(motion, given) { motion == no_motor() }
+  } by {
+    linear.same_products(motion, no_motor())
+  }
 }
