@@ -8,8 +8,8 @@
 //   this.
 //
 // The two meet in support.stet, which hands a joint's loads to a body, and in basis.stet, which
-// does the search's elimination. Claims and lemmas know neither, and use the Motor that each stands
-// for.
+// does the search's elimination. The linear algebra's lemmas know neither, and use the Motor that
+// each stands for.
 import ./motor { Motor }
 
 internal trait SixNumbers {
