@@ -43,7 +43,6 @@ internal fn motion_along_all(loads: [Unreduced]) -> Unreduced? {
   }
 
   screws = loads.map(load => load.reduced())
-  prove values_of(screws) == values_of(loads)
   motions = reciprocal_basis(screws)
   proof screw.complement_starts_with_a_motion(values_of(loads), values_of(motions))
   Unreduced(try motions.first())

@@ -52,6 +52,8 @@ pub proof fn Freedom.equals_by_value(self, other: Freedom) {
   claim (self == other) == resist_alike
 
   (motions, loads) = (values_of(@allowed), values_of(@resisted))
+
+  // Sets that allow alike resist alike, and the other way round.
   screw.complements_span_alike(motions, loads, values_of(other.allowed), values_of(other.resisted))
   if allow_alike or resist_alike {
     screw.echelon_is_unique(motions, values_of(other.allowed))

@@ -15,6 +15,8 @@ fn denominator_of(vector: Vector) -> Integer {
 
   partial = common_multiple(vector.x.denominator, vector.y.denominator)
   multiple = common_multiple(partial, vector.z.denominator)
+
+  // A multiple of `partial` is a multiple of the first two denominators.
   proof divisors.divides_in_turn(vector.x.denominator.value(), partial.value(), multiple.value())
   proof divisors.divides_in_turn(vector.y.denominator.value(), partial.value(), multiple.value())
   multiple

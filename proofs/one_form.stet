@@ -123,6 +123,8 @@ proof fn same_leads(left: [Motor], right: [Motor], count: Int) {
   if count == 0 { return }
   at = count - 1
   same_leads(left, right, at)
+
+  // Each list's next lead is somewhere in the other.
   prove if at < left.size { has_lead(right, left[at].lead()) }
   prove if at < right.size { has_lead(left, right[at].lead()) }
 }

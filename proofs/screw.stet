@@ -107,11 +107,7 @@ proof fn narrowing_keeps_complements(done: [Motor], screw: Motor, before: [Motor
   claim are_complements(done + [screw], after)
 
   complements_commute(done, before)
-  prove every other in done + [screw] { is_reciprocal(other, after) }
   prove every row in after { is_reciprocal(row, done + [screw]) } by { products_commute() }
-  prove every a: Motor {
-    if is_reciprocal(a, done + [screw]) { is_reciprocal(a, done) and a.product(screw) == zero() }
-  }
 }
 
 // The complement of a complement spans what the first list does.
@@ -134,13 +130,11 @@ proof fn units_are_independent(rows: [Motor]) {
   require are_units(rows)
   claim are_independent(rows)
 
-  rational.cross_multiply(1, 1, 0, 1)
   prove every at in 0..6 {
     any probe: Motor { singles_out(probe, rows, at) }
   } by {
     partner = rows[(at + 3) % 6]
     elimination.products_with_units(partner)
-    prove singles_out(partner, rows, at)
   }
 }
 
@@ -166,12 +160,6 @@ proof fn elimination_keeps_independence(before: [Motor], at: Int, screw: Motor, 
 proof fn independent_screws_narrow(screws: [Motor], at: Int, basis: [Motor]) {
   require 0 <= at < screws.size, are_complements(screws[..at], basis)
   claim if are_independent(screws) { not is_reciprocal(screws[at], basis) }
-
-  prove every probe: Motor {
-    if singles_out(probe, screws, at) {
-      is_reciprocal(probe, screws[..at]) and probe.product(screws[at]) != zero()
-    }
-  }
 }
 
 internal proof fn units_span_each(rows: [Motor]) {

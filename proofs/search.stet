@@ -171,8 +171,6 @@ proof fn rest_presses(
 proof fn blocker_narrows(basis: [Motor], stop_load: Motor, blocked: Motor) {
   require is_in_span(blocked, basis), stop_load.product(blocked).sign() < 0
   claim not is_reciprocal(stop_load, basis)
-
-  signs.of_zero()
 }
 
 // If a stop blocks the motion that went first, then one that slides along that stop goes first now.
@@ -214,10 +212,8 @@ proof fn next_motion(
   prove every other: Motor {
     if is_open(basis, [stop] + met, other) { minor(extra, standing, other, next).sign() >= 0 }
   } by {
-    between = blend(stop_load, blocked, other)
     blend_is_narrowed(basis, stop_load, narrow, blocked, other)
     blend_is_unblocked(met, stop_load, blocked, other)
-    prove is_open(narrow, met, between)
     minors.product_of_blend(margin, stop_load, blocked, other)
     minors.sign(margin, stop_load, blocked, other)
   }
@@ -247,10 +243,6 @@ proof fn more_stops_are_open(
   require goes_first(basis, few, standing, extra, motion)
   require is_unblocked(many, motion), every stop in few { many.has(stop) }
   claim goes_first(basis, many, standing, extra, motion)
-
-  prove every other: Motor {
-    if is_unblocked(many, other) { is_unblocked(few, other) }
-  }
 }
 
 // Reactions never take power from a motion that their stops don't block.
